@@ -1,0 +1,34 @@
+// The stored data, and the rules that every change to it has to pass.
+import server/saved_state { Tx }
+import server/store
+import ./game { Game }
+
+pub data GameIndexes { host: store.Index<Text> }
+
+pub GameIndexes is store.Indexes<Text, Game> {
+  fn add_keys(edit self, _id: Text, game: Game) { @host.add(game.host) }
+}
+
+pub type State { pub games: store.Table<Text, Game, store.InMemory, GameIndexes> = store.Table() }
+pub State is store.Tables
+
+pub const database = saved_state.Database<State>.new()
+
+const max_hosted_games = 1_000
+
+pub State is saved_state.Stored {
+  keeps_members = true
+
+  fn rules(before: State, after: State, edit tx: Tx) {
+    // A new table won't compile until it's listed here.
+    State { games } = after
+
+    within_quota = games.all_new_values(
+      before.games,
+      game => game.host,
+      host => games.count_by(it => it.host, host) <= max_hosted_games,
+    )
+
+    tx.guard_rule("a host's games are limited", within_quota, message: "You host too many games.")
+  }
+}
