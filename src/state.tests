@@ -1,4 +1,5 @@
 // These tests break each rule in `State.rules` on purpose, since the routes never do.
+import ./samples
 
 // Returns whether the rules let `member` make this edit to `before`.
 fn is_allowed(before: State, member: Str, make_edit: fn(edit State)) -> Bool {
@@ -9,7 +10,9 @@ fn is_allowed(before: State, member: Str, make_edit: fn(edit State)) -> Bool {
 }
 
 fn host_games(edit state: State, count: Int) {
-  for i in 0..count { state.games.insert("{i}", Game("ann", "Bells")) }
+  for i in 0..count {
+    state.games.insert("{i}", Game("ann", "Bells", samples.hamlet()))
+  }
 }
 
 test "a member hosts at most 1,000 games" {

@@ -1,0 +1,31 @@
+// The village that the tests share.
+import ./village { Label, PlaceId, Rows, Village }
+
+// A to F are houses, 1 to 3 are belfries, and x is a corner. There are lamps at x and 3.
+pub const rows: Rows = [
+  "A---B-------1",
+  "|   |       |",
+  "|   |       |",
+  "C---x---D---2",
+  "    |   |",
+  "3---E---F",
+]
+
+pub fn legend() -> List<Label> {
+  var labels = List<Label>()
+  for mark in ["A", "B", "C", "D", "E", "F"] {
+    labels.push(Label { mark, name: "House {mark}", kind: :house })
+  }
+
+  for mark in ["1", "2", "3"] {
+    labels.push(Label { mark, name: "Belfry {mark}", kind: :belfry, lamp: mark == "3" })
+  }
+
+  labels + [Label { mark: "x", name: "the Cross", kind: :corner, lamp: true }]
+}
+
+pub fn hamlet() -> Village {
+  Village.draw(rows, legend()) catch _ { panic("the sample is valid") }
+}
+
+pub fn place(mark: Str) -> PlaceId { hamlet().find(mark) else panic("the sample has this mark") }
