@@ -1,16 +1,19 @@
 // The routes that set a game up, and show it.
-import error
 import json { Json }
 import server/http { Created, Reply, Request, Response, SignedIn }
 import server/verbs { Verbs }
 import ./game { Game, Title }
+import ./games
 import ./state { database }
 import ./views { GameView }
 import ./village { Label, Rows, Village }
 
 pub fn add_routes(edit router: http.Router<Text>) {
   router.write("POST /games", create)
+  router.read("GET /games", list)
   router.read("GET /games/:id", show)
+  router.write("POST /games/:id/players", join)
+  router.write("DELETE /games/:id/players/:name", unseat)
 }
 
 data NewGame is Json { title: Title, drawing: Rows, legend: List<Label> }
@@ -25,7 +28,36 @@ fn create(caller: SignedIn<Text>, request: Request, new: NewGame) -> Response {
   })
 }
 
+type PageSize = Int where 1 <= it <= 200
+data Wanted is http.Query { from: Text = "", limit: PageSize = 50 }
+data Listed { id: Text, title: Text }
+data Listing is Json { games: List<Listed>, next: Text? }
+
+// Lists the games that the caller hosts or plays in, newest first.
+fn list(caller: SignedIn<Text>, request: Request, wanted: Wanted) -> Listing {
+  database.read(request, state => {
+    own = state.games.all_with_key(it => it.member, caller.id).reversed()
+    page = own.page(wanted.from, wanted.limit, (id, game) => Listed { id, title: game.title })
+    Listing { games: page.items, next: page.next }
+  })
+}
+
 // Any member who has a game's id may watch it.
 fn show(_: SignedIn<Text>, request: Request, id: Str) -> GameView {
-  database.read(request, state => views.of_game(id, error.found(state.games.get(id))))
+  games.read(request, id, game => views.of_game(id, game))
+}
+
+fn join(caller: SignedIn<Text>, request: Request, id: Str) -> Response {
+  account = database.members().get(caller.id) else panic("accounts are never deleted")
+  games.change(request, caller, id, (game, tx) => {
+    game.join(tx.user_id, account.name)
+    http.empty(204)
+  })
+}
+
+fn unseat(caller: SignedIn<Text>, request: Request, id: Str, name: Str) -> Response {
+  games.change(request, caller, id, (game, tx) => {
+    game.unseat(tx.user_id, name)
+    http.empty(204)
+  })
 }

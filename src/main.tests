@@ -1,5 +1,6 @@
 // These tests run the real server on a simulated network, disk and clock.
 import json
+import tasks
 import server/scenarios { TestClient, anonymous, as_user }
 import ./samples
 
@@ -40,5 +41,43 @@ test "any member can see the village that a host drew" with scenarios {
     refused = ann.post("/games", new_game().replace("A---B", "A-- B"))
     expect refused.status() == 400 and refused.text_at("error") == "bad_village"
     expect refused.text_at("message").starts_with("row 1, column 3")
+  })
+}
+
+// Returns the path of a new game.
+fn host_game(host: TestClient) -> Text { "/games/{host.post("/games", new_game()).text_at("id")}" }
+
+test "a member's list has the games that they host or play in" with scenarios {
+  with_server(() => {
+    (ann, bo) = (sign_up("ann"), sign_up("bo"))
+    (first, second) = (host_game(ann), host_game(ann))
+    expect bo.get("/games").int_at("games.size") == 0
+
+    for player in [ann, bo] { expect player.post("{first}/players", "").status() == 204 }
+    expect bo.post("{first}/players", "").text_at("error") == "already_seated"
+    expect bo.get(first).text_at("players.1.name") == "bo"
+    expect bo.get("/games").int_at("games.size") == 1
+
+    page = ann.get("/games?limit=1")
+    expect second.ends_with(page.text_at("games.0.id"))
+    expect first.ends_with(ann.get("/games?from={page.text_at("next")}").text_at("games.0.id"))
+
+    expect bo.delete("{first}/players/ann").status() == 403
+    expect ann.delete("{first}/players/bo").status() == 204
+    expect bo.get("/games").int_at("games.size") == 0
+  })
+}
+
+test "when two members race for the last house, only one gets it" with scenarios {
+  with_server(() => {
+    clients = (samples.names + ["gus"]).map(name => sign_up(name))
+    path = host_game(clients[0])
+    for client in clients[..5] { expect client.post("{path}/players", "").status() == 204 }
+    statuses = simulate(only: [], () => {
+      tasks.map_index(2, i => clients[5 + i].post("{path}/players", "").status())
+    })
+
+    expect statuses.sorted() == [204, 409]
+    expect clients[0].get(path).int_at("players.size") == 6
   })
 }

@@ -1,4 +1,5 @@
-// The village that the tests share.
+// The village and the games that the tests share.
+import ./game { Game }
 import ./village { Label, PlaceId, Rows, Village }
 
 // A to F are houses, 1 to 3 are belfries, and x is a corner. There are lamps at x and 3.
@@ -29,3 +30,12 @@ pub fn hamlet() -> Village {
 }
 
 pub fn place(mark: Str) -> PlaceId { hamlet().find(mark) else panic("the sample has this mark") }
+
+// Each player's member id is their name too.
+pub const names: List<Text> = ["ann", "bo", "cy", "di", "ed", "flo"]
+
+pub fn lobby_of(player_count: Size) -> Game {
+  var game = Game("host", "Bells", hamlet())
+  for name in names[..player_count] { game.join(name, name) }
+  game
+}

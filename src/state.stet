@@ -3,10 +3,16 @@ import server/saved_state { Tx }
 import server/store
 import ./game { Game }
 
-pub data GameIndexes { host: store.Index<Text> }
+pub data GameIndexes { host: store.Index<Text>, member: store.Index<Text> }
 
 pub GameIndexes is store.Indexes<Text, Game> {
-  fn add_keys(edit self, _id: Text, game: Game) { @host.add(game.host) }
+  fn add_keys(edit self, _id: Text, game: Game) {
+    @host.add(game.host)
+    @member.add(game.host)
+    for player in game.players {
+      if player.member != game.host { @member.add(player.member) }
+    }
+  }
 }
 
 pub type State { pub games: store.Table<Text, Game, store.InMemory, GameIndexes> = store.Table() }

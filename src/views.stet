@@ -5,7 +5,15 @@ import ./game { Game }
 import ./village { Kind, Village }
 
 data PlaceView { mark: Text, name: Text, kind: Kind, lamp: Bool, lanes_to: List<Text> }
-pub data GameView is Json { id: Text, title: Text, drawing: List<Text>, places: List<PlaceView> }
+data PlayerView { name: Text }
+
+pub data GameView is Json {
+  id: Text,
+  title: Text,
+  drawing: List<Text>,
+  places: List<PlaceView>,
+  players: List<PlayerView>,
+}
 
 pub fn of_game(id: Str, game: Game) -> GameView {
   GameView {
@@ -13,6 +21,7 @@ pub fn of_game(id: Str, game: Game) -> GameView {
     title: game.title,
     drawing: game.village.rows.map(row => row),
     places: places_of(game.village),
+    players: game.players.map(player => PlayerView { name: player.name }),
   }
 }
 

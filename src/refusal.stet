@@ -1,0 +1,11 @@
+// Why a game may turn a member down. A case's name is the code that the client is sent.
+import error
+
+pub table Refusal | status: u16 | message: Literal {
+  not_host        | 403         | "only the host may do that"
+  no_such_player  | 404         | "nobody of that name plays in this game"
+  already_seated  | 409         | "you've joined this game already"
+  village_full    | 409         | "every house is taken"
+}
+
+pub fn Refusal.to_error(self) -> error.Error { error.new(@status, "{@message}", code: "{self}") }
