@@ -1,4 +1,4 @@
-import ./samples { names, lobby_of }
+import ./samples { dealt, names, lobby_of }
 
 fn seated(game: Game) -> List<Text> { game.players.map(player => player.name) }
 
@@ -17,4 +17,27 @@ test "a seat is given up by its player or the host, and by nobody else" {
   game.unseat("bo", "bo")
   game.unseat("host", "cy")
   expect seated(game) == ["ann", "di"]
+}
+
+test "only the host deals, and the seats are fixed from then on" {
+  var game = lobby_of(5), rng = random.new(1)
+  deck = Deck { mischief_makers: 1 }
+  expect game.deal("ann", deck, edit rng) fails :not_host
+  game.deal("host", deck, edit rng)
+  expect game.deal("host", deck, edit rng) fails :already_dealt
+  expect game.join("flo", "flo") fails :already_dealt
+  expect game.unseat(each("host", "bo"), "bo") fails :already_dealt
+}
+
+// Lists the players whose roles a member knows.
+fn known_to(game: Game, member: Str) -> List<Text> {
+  seats = List.filled_by(game.players.size, seat => seat)
+  seats.filter(seat => game.role_known_to(member, seat) is not none).map(seat => names[seat])
+}
+
+test "a player knows their own role, and mischief makers know each other" {
+  game = dealt(6, [:mischief_maker, :mischief_maker, :lookout])
+  expect known_to(game, "ann") == ["ann", "bo"] and known_to(game, "bo") == ["ann", "bo"]
+  expect known_to(game, "cy") == ["cy"] and known_to(game, "di") == ["di"]
+  expect known_to(game, "host").is_empty() and known_to(lobby_of(4), "ann").is_empty()
 }

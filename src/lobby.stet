@@ -1,9 +1,11 @@
 // The routes that set a game up, and show it.
 import json { Json }
+import random
 import server/http { Created, Reply, Request, Response, SignedIn }
 import server/verbs { Verbs }
 import ./game { Game, Title }
 import ./games
+import ./roles { Deck }
 import ./state { database }
 import ./views { GameView }
 import ./village { Label, Rows, Village }
@@ -14,6 +16,7 @@ pub fn add_routes(edit router: http.Router<Text>) {
   router.read("GET /games/:id", show)
   router.write("POST /games/:id/players", join)
   router.write("DELETE /games/:id/players/:name", unseat)
+  router.write("POST /games/:id/deal", deal)
 }
 
 data NewGame is Json { title: Title, drawing: Rows, legend: List<Label> }
@@ -24,7 +27,7 @@ fn create(caller: SignedIn<Text>, request: Request, new: NewGame) -> Response {
     id = tx.new_id()
     game = Game(tx.user_id, new.title, village)
     state.games.insert(id, game)
-    Created(views.of_game(id, game)).respond()
+    Created(views.of_game(id, game, tx.user_id)).respond()
   })
 }
 
@@ -43,8 +46,8 @@ fn list(caller: SignedIn<Text>, request: Request, wanted: Wanted) -> Listing {
 }
 
 // Any member who has a game's id may watch it.
-fn show(_: SignedIn<Text>, request: Request, id: Str) -> GameView {
-  games.read(request, id, game => views.of_game(id, game))
+fn show(caller: SignedIn<Text>, request: Request, id: Str) -> GameView {
+  games.read(request, id, game => views.of_game(id, game, caller.id))
 }
 
 fn join(caller: SignedIn<Text>, request: Request, id: Str) -> Response {
@@ -58,6 +61,15 @@ fn join(caller: SignedIn<Text>, request: Request, id: Str) -> Response {
 fn unseat(caller: SignedIn<Text>, request: Request, id: Str, name: Str) -> Response {
   games.change(request, caller, id, (game, tx) => {
     game.unseat(tx.user_id, name)
+    http.empty(204)
+  })
+}
+
+fn deal(caller: SignedIn<Text>, request: Request, id: Str, deck: Deck) -> Response {
+  seed = Random.below(Int.max_value())
+  games.change(request, caller, id, (game, tx) => {
+    var rng = random.new(seed)
+    game.deal(tx.user_id, deck, edit rng)
     http.empty(204)
   })
 }

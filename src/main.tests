@@ -81,3 +81,30 @@ test "when two members race for the last house, only one gets it" with scenarios
     expect clients[0].get(path).int_at("players.size") == 6
   })
 }
+
+// A game of five on its first night. `all` has the players in seat order.
+data Party { path: Text, host: TestClient, all: List<TestClient> }
+
+fn start_party() -> Party {
+  host = sign_up("host")
+  path = host_game(host)
+  all = samples.names[..5].map(name => sign_up(name))
+  for player in all { expect player.post("{path}/players", "").status() == 204 }
+  expect host.post("{path}/deal", `{"mischief_makers":1}`).status() == 204
+  Party { path, host, all }
+}
+
+fn Party.role_of(self, seat: Size) -> Text { @all[seat].get(@path).text_at("players.{seat}.role") }
+
+test "the deal shows each player their role, and the host none" with scenarios {
+  with_server(() => {
+    party = start_party()
+    expect List.filled_by(5, seat => party.role_of(seat)).count(role => role == "villager") == 4
+    for player in party.all { expect player.get(party.path).body.count(`"role"`) == 1 }
+
+    public = party.host.get(party.path)
+    expect public.text_at("phase") == "night" and public.int_at("deck.mischief_makers") == 1
+    expect public.json_at("players.1") == `{"name":"bo","home":"B","cloak":"green","boots":"clogs"}`
+    expect not public.contains(`"role"`)
+  })
+}

@@ -6,6 +6,9 @@ pub table Refusal | status: u16 | message: Literal {
   no_such_player  | 404         | "nobody of that name plays in this game"
   already_seated  | 409         | "you've joined this game already"
   village_full    | 409         | "every house is taken"
+  already_dealt   | 409         | "the roles have been dealt"
+  too_few_players | 409         | "a game needs at least four players"
+  unfair_deck     | 409         | "deal at least one mischief maker, fewer than half, and one role a player"
 }
 
 pub fn Refusal.to_error(self) -> error.Error { error.new(@status, "{@message}", code: "{self}") }

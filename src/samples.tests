@@ -1,5 +1,7 @@
 // The village and the games that the tests share.
+import random
 import ./game { Game }
+import ./roles { Deck, Role }
 import ./village { Label, PlaceId, Rows, Village }
 
 // A to F are houses, 1 to 3 are belfries, and x is a corner. There are lamps at x and 3.
@@ -38,4 +40,22 @@ pub fn lobby_of(player_count: Size) -> Game {
   var game = Game("host", "Bells", hamlet())
   for name in names[..player_count] { game.join(name, name) }
   game
+}
+
+// A game on its first night, in which the first seats have these roles and the rest are villagers.
+pub fn dealt(player_count: Size, first_roles: [Role]) -> Game {
+  deck = Deck {
+    mischief_makers: first_roles.count(role => role is :mischief_maker),
+    lookouts: first_roles.count(role => role is :lookout),
+  }
+
+  lobby = lobby_of(player_count)
+  var rng = random.new(1)
+  loop {
+    var game = copy lobby
+    game.deal("host", deck, edit rng)
+    if every seat, role in first_roles { game.role_known_to(names[seat], seat) == role } {
+      return game
+    }
+  }
 }

@@ -5,9 +5,7 @@
 import error
 import json { Json }
 import server/store
-
-pub const min_houses = 4
-pub const max_houses = 25
+import ./roles { max_players, min_players }
 
 pub type Coordinate = Int where 0 <= it < 80
 pub type Row = Text where it.size <= 80
@@ -97,8 +95,8 @@ fn Village.check_playable(self, legend: [Label]) {
     fail bad_village("each place needs a name of its own")
   }
 
-  if not min_houses <= @all_of(:house).size <= max_houses {
-    fail bad_village("a village needs {min_houses} to {max_houses} houses")
+  if not min_players <= @all_of(:house).size <= max_players {
+    fail bad_village("a village needs {min_players} to {max_players} houses")
   }
 
   if @all_of(:belfry).is_empty() { fail bad_village("a village needs a belfry") }
