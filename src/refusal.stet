@@ -9,6 +9,9 @@ pub table Refusal | status: u16 | message: Literal {
   already_dealt   | 409         | "the roles have been dealt"
   too_few_players | 409         | "a game needs at least four players"
   unfair_deck     | 409         | "deal at least one mischief maker, fewer than half, and one role a player"
+  not_from_home   | 400         | "a route starts at your own house"
+  no_such_lane    | 400         | "each place on a route has to be one lane from the last"
+  wrong_place     | 400         | "that errand can't be done where the route ends"
 }
 
 pub fn Refusal.to_error(self) -> error.Error { error.new(@status, "{@message}", code: "{self}") }

@@ -3,6 +3,7 @@ import random
 import ./game { Game }
 import ./roles { Deck, Role }
 import ./village { Label, PlaceId, Rows, Village }
+import ./walk { Errand, Minute, Walk }
 
 // A to F are houses, 1 to 3 are belfries, and x is a corner. There are lamps at x and 3.
 pub const rows: Rows = [
@@ -58,4 +59,33 @@ pub fn dealt(player_count: Size, first_roles: [Role]) -> Game {
       return game
     }
   }
+}
+
+// A walk through the places with these marks.
+pub fn walk_along(marks: Str, errand: Errand, leave_at: Minute = 0, lantern: Bool = false) -> Walk {
+  Walk { route: marks.char_list().map(mark => place("{mark}")), errand, leave_at, lantern }
+}
+
+type Turns = List<u8> where it.size <= 5
+type Early = Int where 0 <= it <= 30
+
+// What a test generates in place of a Walk, which would seldom follow the lanes.
+pub data Ramble { turns: Turns, errand: u8, leave_at: Early, lantern: Bool }
+
+pub fn Ramble.walk_from(self, drawn: Village, home: PlaceId) -> Walk {
+  var route: List<PlaceId> = [home]
+  for turn in @turns {
+    choices = drawn.neighbors(route[route.size - 1])
+    route.push(choices[turn % choices.size])
+  }
+
+  label = drawn.label(route[route.size - 1])
+  var errands: List<Errand> = match label.kind {
+    :house => [:watch_door, :knock]
+    :belfry => [:steal_bell, :guard_bell]
+    :corner => [:stroll]
+  }
+
+  if label.lamp { errands.push(:douse_lamp) }
+  Walk { route, errand: errands[@errand % errands.size], leave_at: @leave_at, lantern: @lantern }
 }

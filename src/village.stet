@@ -38,6 +38,11 @@ fn is_one_line(text: Str) -> Bool {
 // The number of squares between two others, going across and then down, through any walls.
 pub fn Square.distance(self, other: Square) -> Int { (@x - other.x).abs() + (@y - other.y).abs() }
 
+// The square that's `steps` from this one on the way to another in the same row or column.
+pub fn Square.toward(self, other: Square, steps: Int) -> Square {
+  Square { x: @x + (other.x - @x).sign() * steps, y: @y + (other.y - @y).sign() * steps }
+}
+
 // Fails with a 400 that says what the host has to mend.
 pub fn Village.draw(rows: Rows, legend: [Label]) -> Village {
   var places = List<Place>()

@@ -1,0 +1,128 @@
+// One player's walk: out along a route, an errand at its end, and home again the same way.
+import ./refusal { Refusal }
+import ./village { Label, PlaceId, Square, Village }
+
+pub const longest_night = 240
+
+// Minutes after curfew. A night whose dawn is 60 has the minutes 0 to 59.
+pub type Minute = Int where 0 <= it <= longest_night
+
+pub table Errand | minutes: Int | is_mischief: Bool {
+  stroll         | 1            | false
+  knock          | 2            | false
+  watch_door     | 20           | false
+  guard_bell     | 15           | false
+  steal_bell     | 8            | true
+  douse_lamp     | 3            | true
+}
+
+fn Errand.suits(self, label: Label) -> Bool {
+  match self {
+    :stroll => true
+    :knock | :watch_door => label.kind is :house
+    :guard_bell | :steal_bell => label.kind is :belfry
+    :douse_lamp => label.lamp
+  }
+}
+
+// The shortest lane takes two minutes, so no longer route could be walked in a night.
+pub const longest_route = longest_night / 2 + 1
+
+pub type Route = List<PlaceId> where 1 <= it.size <= longest_route
+pub data Walk { route: Route, errand: Errand, leave_at: Minute, lantern: Bool }
+
+pub fn Walk.destination(self) -> PlaceId { @route[@route.size - 1] }
+
+// Minutes for each square.
+pub fn Walk.pace(self) -> Int {
+  if @lantern { 1 } else { 2 }
+}
+
+// Doesn't check the time: a walk that's too long can be walked, and its errand fails.
+pub fn Walk.check_route(self, village: Village, home: PlaceId) {
+  if @route[0] != home { fail Refusal.not_from_home }
+  for leg in 1..@route.size {
+    if not village.has_lane(@route[leg - 1], @route[leg]) { fail Refusal.no_such_lane }
+  }
+
+  if not @errand.suits(village.label(@destination())) { fail Refusal.wrong_place }
+}
+
+// Which way someone is going along a lane.
+pub data Leg { from: PlaceId, to: PlaceId }
+
+pub type Activity = walking(Leg) | working(errand: Errand, at: PlaceId) | standing(PlaceId)
+
+// Where someone is during one minute out of doors, and what they're doing.
+pub data Pose { square: Square, activity: Activity }
+
+data Step { square: Square, leg: Leg }
+
+// A walk that's been laid out on a village, for a night of a certain length.
+pub type Outing {
+  pub readonly walk: Walk,
+  pub readonly dawn: Minute,
+  pub readonly steps: List<Step>,  // each square of the route but the last
+  pub readonly end: Square,
+}
+
+// The number of squares from a route's first place to the one at position `last`.
+pub spec fn squares_along(village: Village, route: [PlaceId], last: Int) -> Int {
+  if not 0 < last < route.size { return 0 }
+  from = village.places.get(u8(route[last - 1]))?.square else return 0
+  to = village.places.get(u8(route[last]))?.square else return 0
+  squares_along(village, route, last - 1) + (to.x - from.x).abs() + (to.y - from.y).abs()
+}
+
+// The walk has to have passed `check_route`.
+pub fn Outing.new(village: Village, walk: Walk, dawn: Minute) -> Outing {
+  claim result.walk == walk and result.dawn == dawn
+  claim result.end == village.square(walk.destination())
+  claim result.steps.size == squares_along(village, walk.route, walk.route.size - 1)
+
+  var steps = List<Step>()
+  for next in 1..walk.route.size {
+    invariant steps.size == squares_along(village, walk.route, next - 1)
+
+    leg = Leg { from: walk.route[next - 1], to: walk.route[next] }
+    (from, to) = (village.square(leg.from), village.square(leg.to))
+    steps.append(List.filled_by(from.distance(to), i => Step { square: from.toward(to, i), leg }))
+  }
+
+  Outing { walk, dawn, steps, end: village.square(walk.destination()) }
+}
+
+// The first minute at the destination, which may be after dawn.
+pub fn Outing.arrival(self) -> Int { @walk.leave_at + @steps.size * @walk.pace() }
+
+// The first minute after the errand.
+pub fn Outing.finish(self) -> Int { @arrival() + @walk.errand.minutes }
+
+pub fn Outing.is_in_time(self) -> Bool { @finish() <= @dawn }
+
+// Returns none while the walker is at home. One who arrives too late doesn't begin the errand, and
+// stands there until dawn.
+pub fn Outing.pose(self, minute: Minute) -> Pose? {
+  claim (result?.activity is some(:working(_, _)))
+    == (@is_in_time() and @arrival() <= minute < @finish())
+  claim if result is some(pose) and pose.activity is :working(errand, place) {
+    errand == @walk.errand and place == @walk.destination() and pose.square == @end
+  }
+
+  if minute < @walk.leave_at { return none }
+  if minute < @arrival() {
+    step = @steps[(minute - @walk.leave_at) / @walk.pace()]
+    return Pose { square: step.square, activity: :walking(step.leg) }
+  }
+
+  place = @walk.destination()
+  if not @is_in_time() { return Pose { square: @end, activity: :standing(place) } }
+  if minute < @finish() {
+    return Pose { square: @end, activity: :working(@walk.errand, place) }
+  }
+
+  retraced = (minute - @finish()) / @walk.pace()
+  if retraced >= @steps.size { return none }
+  step = @steps[@steps.size - 1 - retraced]
+  Pose { square: step.square, activity: :walking(Leg { from: step.leg.to, to: step.leg.from }) }
+}
