@@ -1,9 +1,10 @@
 // The village and the games that the tests share.
 import random
 import ./game { Game }
+import ./night { Night, Walker }
 import ./roles { Deck, Role }
 import ./village { Label, PlaceId, Rows, Village }
-import ./walk { Errand, Minute, Walk }
+import ./walk { Errand, Minute, Outing, Walk }
 
 // A to F are houses, 1 to 3 are belfries, and x is a corner. There are lamps at x and 3.
 pub const rows: Rows = [
@@ -88,4 +89,25 @@ pub fn Ramble.walk_from(self, drawn: Village, home: PlaceId) -> Walk {
 
   if label.lamp { errands.push(:douse_lamp) }
   Walk { route, errand: errands[@errand % errands.size], leave_at: @leave_at, lantern: @lantern }
+}
+
+// A night of 60 minutes, with one walk for each house from A on. The cloaks go red, green, red and
+// so on, and the boots go clogs, clogs, hobnails, hobnails.
+pub fn night_of(walks: [Walk?], lookout: Size? = none) -> Night {
+  drawn = hamlet()
+  walkers = List.filled_by(walks.size, who => Walker {
+    home: drawn.all_of(:house)[who],
+    outfit: roles.outfit_for(who, 6),
+    is_lookout: lookout == who,
+    outing: walks[who].map(planned => Outing(drawn, planned, 60)),
+  })
+
+  Night { village: drawn, dawn: 60, walkers }
+}
+
+pub fn rambling_night(rambles: [Ramble?], lookout: Size? = none) -> Night {
+  drawn = hamlet()
+  homes = drawn.all_of(:house)
+  walks = List.filled_by(rambles.size, who => rambles[who].map(ramble => ramble.walk_from(drawn, homes[who])))
+  night_of(walks, lookout)
 }

@@ -100,6 +100,10 @@ pub fn Outing.finish(self) -> Int { @arrival() + @walk.errand.minutes }
 
 pub fn Outing.is_in_time(self) -> Bool { @finish() <= @dawn }
 
+pub fn Outing.completes(self, errand: Errand, place: PlaceId) -> Bool {
+  @walk.errand == errand and @walk.destination() == place and @is_in_time()
+}
+
 // Returns none while the walker is at home. One who arrives too late doesn't begin the errand, and
 // stands there until dawn.
 pub fn Outing.pose(self, minute: Minute) -> Pose? {

@@ -1,0 +1,103 @@
+// All of one night's walks run together, and what comes of their errands.
+import ./roles { Outfit }
+import ./village { PlaceId, Village }
+import ./walk { Errand, Minute, Outing, Pose }
+
+// Someone who stays in bed has no outing.
+pub data Walker { home: PlaceId, outfit: Outfit, is_lookout: Bool, outing: Outing? }
+
+pub fn Walker.pose(self, minute: Minute) -> Pose? { (try @outing).pose(minute) }
+
+// `walkers` has the living players, and each is known by their position in it.
+pub data Night { village: Village, dawn: Minute, walkers: List<Walker> }
+
+pub table Outcome | is_success: Bool {
+  done            | true
+  answered        | true  // These two are for a knock.
+  unanswered      | true
+  too_late        | false
+  bell_guarded    | false
+  beaten_to_it    | false
+}
+
+// Returns none for someone who stayed in bed.
+pub fn Night.outcome(self, who: Size) -> Outcome? {
+  claim (result is none) == (@walkers[who].outing is none)
+  claim if @walkers[who].outing is some(outing) and result is some(outcome) {
+    walk = outing.walk
+    minutes_left = outing.dawn - walk.leave_at - outing.steps.size * walk.pace()
+    (outcome is :too_late) == (minutes_left < walk.errand.minutes)
+  }
+
+  // Only a theft can fail for any other reason.
+  claim if @walkers[who].outing is some(outing) and result is some(outcome) {
+    outcome.is_success or outcome is :too_late or outing.walk.errand is :steal_bell
+  }
+
+  outing = try @walkers[who].outing
+  if not outing.is_in_time() { return :too_late }
+  match outing.walk.errand {
+    :knock => if @is_anyone_in(outing.walk.destination(), outing.finish() - 1) {
+      :answered
+    } else {
+      :unanswered
+    }
+    :steal_bell if @is_foiled(outing) => :bell_guarded
+    :steal_bell if @is_beaten(who, outing) => :beaten_to_it
+    :steal_bell | :stroll | :watch_door | :guard_bell | :douse_lamp => :done
+  }
+}
+
+// Nobody gets anything done from afar, or after dawn.
+pub proof fn success_takes_being_there(night: Night, who: Size, minute: Minute) {
+  require who < night.walkers.size
+  claim if night.walkers[who].outing is some(outing) and night.outcome(who)?.is_success == true {
+    outing.arrival() + outing.walk.errand.minutes <= outing.dawn
+      and (if outing.arrival() <= minute < outing.arrival() + outing.walk.errand.minutes {
+        outing.pose(minute)?.square == outing.end
+      })
+  }
+}
+
+fn Night.is_anyone_in(self, house: PlaceId, minute: Minute) -> Bool {
+  @walkers.any(walker => walker.home == house and walker.pose(minute) is none)
+}
+
+// A guard foils a theft by being on duty in its last minute, when the bell would come loose.
+fn Night.is_foiled(self, theft: Outing) -> Bool {
+  on_duty = walk.Activity.working(:guard_bell, theft.walk.destination())
+  @walkers.any(walker => walker.pose(theft.finish() - 1)?.activity == on_duty)
+}
+
+// Of two thieves, the first to finish gets the bell. If they tie, the earlier seat does.
+fn Night.is_beaten(self, who: Size, theft: Outing) -> Bool {
+  any rival, walker in @walkers {
+    walker.outing is some(other)
+      and other.completes(:steal_bell, theft.walk.destination())
+      and not @is_foiled(other)
+      and (other.finish(), rival) < (theft.finish(), who)
+  }
+}
+
+// Returns the belfry whose bell this walker carries off.
+pub fn Night.loot(self, who: Size) -> PlaceId? {
+  claim (result is not none)
+    == (@walkers[who].outing?.walk.errand == Errand.steal_bell and @outcome(who) == Outcome.done)
+  claim if result is some(belfry) { @walkers[who].outing?.walk.destination() == belfry }
+
+  outing = try @walkers[who].outing
+  if outing.walk.errand is :steal_bell and @outcome(who) == :done {
+    outing.walk.destination()
+  } else {
+    none
+  }
+}
+
+// They're in the village's order, since the order of the thieves' seats is a secret.
+pub fn Night.stolen_bells(self) -> List<PlaceId> {
+  claim every belfry in result {
+    any who in 0..@walkers.size { @loot(who) == belfry }
+  }
+
+  @village.all_of(:belfry).filter(belfry => any who in 0..@walkers.size { @loot(who) == belfry })
+}
