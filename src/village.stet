@@ -149,3 +149,19 @@ pub fn Village.has_lane(self, from: PlaceId, to: PlaceId) -> Bool {
     false
   }
 }
+
+// Whether two squares are on one straight stretch, which may pass through places.
+pub fn Village.has_clear_line(self, a: Square, b: Square) -> Bool {
+  if a == b { return true }
+  if a.y == b.y {
+    every x in min(a.x, b.x)..=max(a.x, b.x) { not character_at(@rows, x, a.y) is ' ' | '|' }
+  } else if a.x == b.x {
+    every y in min(a.y, b.y)..=max(a.y, b.y) { not character_at(@rows, a.x, y) is ' ' | '-' }
+  } else {
+    false
+  }
+}
+
+pub fn Village.is_in_view(self, a: Square, b: Square, range: Int) -> Bool {
+  a.distance(b) <= range and @has_clear_line(a, b)
+}

@@ -50,3 +50,16 @@ test "a village that can't be played in is refused" {
 }
 
 test "no drawing causes a panic" (rows: Rows, legend: List<Label>) { _ = complaint(rows, legend) }
+
+test "a line of sight follows a lane, and doesn't cross to one that runs beside it" {
+  drawn = Village.draw(["A---B-1", "|", "C---D", "    |", "E---F"], legend_of("AB1CDEF"))
+  expect drawn.has_clear_line(Square { x: 1, y: 0 }, Square { x: 6, y: 0 })
+  expect drawn.has_clear_line(Square { x: 0, y: 2 }, Square { x: 0, y: 0 })
+  expect not drawn.has_clear_line(Square { x: 0, y: 2 }, Square { x: 0, y: 4 })
+  expect not drawn.has_clear_line(Square { x: 1, y: 0 }, Square { x: 0, y: 1 })
+
+  // The lane from A to B and the one from C to D are in neighboring rows.
+  tight = Village.draw(["A-----B", "| C-D |", "| |   |", "E-1---F"], legend_of("ABCDE1F"))
+  expect not tight.has_clear_line(Square { x: 3, y: 0 }, Square { x: 3, y: 1 })
+  expect not tight.has_clear_line(Square { x: 2, y: 0 }, Square { x: 2, y: 1 })
+}
