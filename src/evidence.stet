@@ -1,0 +1,173 @@
+// All that one witness sees, hears and finds during a night.
+import ./night { Night, Walker }
+import ./roles { Boots }
+import ./sight { Glimpse }
+import ./village { PlaceId, Square, Village }
+import ./walk { Leg, Minute }
+
+// A sound carries through walls, for this many squares.
+pub table Sound | range: Int {
+  footsteps     | 3
+  knocking      | 6
+  clang         | 16
+}
+
+pub type Clue =
+  | saw(Glimpse)
+  | heard(sound: Sound, near: PlaceId)
+  | found_prints(boots: Boots, leg: Leg)
+
+// A clue that held in every minute from `first` to `last`.
+pub data Sighting { first: Minute, last: Minute, clue: Clue }
+
+fn square_of(night: Night, who: Size, minute: Minute) -> Square {
+  walker = night.walkers[who]
+  walker.pose(minute)?.square else night.village.square(walker.home)
+}
+
+fn nearer_end(village: Village, leg: Leg, square: Square) -> PlaceId {
+  if square.distance(village.square(leg.from)) <= square.distance(village.square(leg.to)) {
+    leg.from
+  } else {
+    leg.to
+  }
+}
+
+// The sound that a walker makes in one minute, and the place that it seems to come from.
+fn noise(night: Night, who: Size, minute: Minute) -> (Sound, PlaceId)? {
+  outing = try night.walkers[who].outing
+  pose = try outing.pose(minute)
+  match pose.activity {
+    :walking(leg) => (:footsteps, nearer_end(night.village, leg, pose.square))
+    :working(:knock, house) => (:knocking, house)
+    :working(:steal_bell, belfry)
+      if minute == outing.finish() - 1 and night.loot(who) is not none => (:clang, belfry)
+    :working(_, _) | :standing(_) => none
+  }
+}
+
+// Even someone in bed hears. Footsteps are left out if the witness can see who makes them.
+fn sound_of(night: Night, witness: Size, other: Size, minute: Minute) -> Clue? {
+  claim if result is some(clue) { is_true(night, witness, other, minute, clue) }
+
+  (sound, near) = try noise(night, other, minute)
+  distance = square_of(night, witness, minute).distance(square_of(night, other, minute))
+  if distance > sound.range + night.walkers[witness].extra_range() { return none }
+  if sound is :footsteps and sight.glimpse(night, witness, other, minute) is not none {
+    return none
+  }
+
+  :heard(sound, near)
+}
+
+// Prints last all night, but only show by the light of the witness's own lantern.
+fn prints_of(night: Night, witness: Size, other: Size, minute: Minute) -> List<Clue> {
+  claim every clue in result { is_true(night, witness, other, minute, clue) }
+
+  (viewer, subject) = (night.walkers[witness], night.walkers[other])
+  here = viewer.pose(minute) else return []
+  if not viewer.has_lantern() { return [] }
+
+  var found = List<Clue>()
+  for earlier in 0..minute {
+    invariant every clue in found { is_true(night, witness, other, minute, clue) }
+
+    there = subject.pose(earlier) else continue
+    :walking(leg) = there.activity else continue
+    if night.village.is_in_view(here.square, there.square, sight.lantern_reach) {
+      found.push_unique(:found_prints(subject.outfit.boots, leg))
+    }
+  }
+
+  found
+}
+
+// Clues that are just alike count as one, even if they come from different walkers.
+fn clues_at(night: Night, witness: Size, minute: Minute) -> List<Clue> {
+  claim every clue in result { really_happened(night, witness, minute, clue) }
+
+  var clues = List<Clue>()
+  for other in 0..night.walkers.size {
+    invariant every clue in clues { really_happened(night, witness, minute, clue) }
+
+    if other == witness { continue }
+    if sight.glimpse(night, witness, other, minute) is some(seen) { clues.push_unique(:saw(seen)) }
+    if sound_of(night, witness, other, minute) is some(sound) { clues.push_unique(sound) }
+    for prints in prints_of(night, witness, other, minute) { clues.push_unique(prints) }
+  }
+
+  clues
+}
+
+// Returns the witness's sightings in order of time.
+pub fn sightings(night: Night, witness: Size) -> List<Sighting> {
+  claim every sighting in result { is_truthful(night, witness, sighting) }
+
+  timeline = List.filled_by(night.dawn, minute => clues_at(night, witness, minute))
+  var found = List<Sighting>()
+  for first, clues in timeline {
+    for clue in clues {
+      if first > 0 and timeline[first - 1].has(clue) { continue }
+      var last = first
+      while last + 1 < timeline.size and timeline[last + 1].has(clue) { last += 1 }
+      found.push(Sighting { first, last, clue })
+    }
+  }
+
+  // They were found in the order of the walkers' seats, which would put names to shadows.
+  found.sort_by(sighting => (sighting.first, "{sighting.clue}"))
+  found
+}
+
+// The rest of this file says what the claims above mean by the truth.
+
+spec fn is_truthful(night: Night, witness: Size, sighting: Sighting) -> Bool {
+  sighting.first <= sighting.last < night.dawn and every minute in sighting.first..=sighting.last {
+    really_happened(night, witness, minute, sighting.clue)
+  }
+}
+
+spec fn really_happened(night: Night, witness: Size, minute: Minute, clue: Clue) -> Bool {
+  any other in 0..night.walkers.size {
+    other != witness and is_true(night, witness, other, minute, clue)
+  }
+}
+
+spec fn is_true(night: Night, witness: Size, other: Size, minute: Minute, clue: Clue) -> Bool {
+  viewer = night.walkers.get(witness) else return false
+  subject = night.walkers.get(other) else return false
+  match clue {
+    :saw(seen) => sight.is_true_glimpse(night, witness, other, minute, seen)
+    :heard(sound, near) => is_true_sound(night.village, viewer, subject, minute, sound, near)
+    :found_prints(boots, leg) => boots == subject.outfit.boots
+      and viewer.outing?.walk.lantern == true
+      and viewer.pose(minute) is some(here)
+      and any earlier in 0..minute {
+        subject.pose(earlier) is some(there)
+          and there.activity == :walking(leg)
+          and here.square.distance(there.square) <= 1
+      }
+  }
+}
+
+spec fn is_true_sound(
+  village: Village,
+  viewer: Walker,
+  subject: Walker,
+  minute: Minute,
+  sound: Sound,
+  near: PlaceId,
+) -> Bool {
+  there = subject.pose(minute) else return false
+  here =
+    (viewer.pose(minute)?.square else village.places.get(u8(viewer.home))?.square) else return false
+  distance = (here.x - there.square.x).abs() + (here.y - there.square.y).abs()
+  extra = if viewer.is_lookout { 2 } else { 0 }
+  match sound {
+    :footsteps => there.activity is :walking(leg)
+      and (near == leg.from or near == leg.to)
+      and distance <= 3 + extra
+    :knocking => there.activity == :working(:knock, near) and distance <= 6 + extra
+    :clang => there.activity == :working(:steal_bell, near) and distance <= 16 + extra
+  }
+}
