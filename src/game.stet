@@ -2,23 +2,34 @@
 // is asking.
 import random
 import server/store
+import ./night { Night, Walker }
+import ./options { Options }
 import ./refusal { Refusal }
 import ./roles { Deck, Outfit, Role }
 import ./village { PlaceId, Village }
+import ./walk { Outing, Walk }
 
 pub type Title = Text where 1 <= it.size <= 200
 
 // A position in a game's `players`.
 pub type Seat = Size
 
-pub type Phase = lobby | night
+pub type Phase = lobby | night | day
+pub type Plan = sleep | walk(Walk)
 
-// The private fields of a Player and of a Game are the secrets. Only a method that takes who is
+// What a living player did on a night that's over. They have no walk if they stayed in bed.
+data Deed { seat: Seat, walk: Walk? }
+
+pub type PastNight { pub readonly stolen_bells: List<PlaceId>, deeds: List<Deed> }
+pub PastNight is store.Row
+
+// The private fields in this module are the secrets. Only a method that takes who is
 // asking may give one out.
 pub type Player {
   pub readonly member: Text,  // the id of their account
   pub readonly name: Text,
   role: Role = :villager,
+  plan: Plan? = none,  // for tonight
 }
 
 pub Player is store.Row
@@ -27,18 +38,24 @@ pub type Game {
   pub readonly host: Text,  // a member's id
   pub readonly title: Title,
   pub readonly village: Village,
+  pub readonly options: Options,
   pub readonly players: List<Player> = [],
   pub readonly deck: Deck? = none,
   pub readonly phase: Phase = :lobby,
+  pub readonly nights: List<PastNight> = [],
 }
 
 pub Game is store.Row
 
-pub fn Game.new(host: Str, title: Title, village: Village) -> Game { Game { host, title, village } }
+pub fn Game.new(host: Str, title: Title, village: Village, options: Options = Options {}) -> Game {
+  Game { host, title, village, options }
+}
 
 pub fn Game.seat_of(self, member: Str) -> Seat? {
   @players.find_where(player => player.member == member)
 }
+
+pub fn Game.seats(self) -> List<Seat> { List.filled_by(@players.size, seat => seat) }
 
 fn Game.seat_named(self, name: Str) -> Seat {
   @players.find_where(player => player.name == name) else fail Refusal.no_such_player
@@ -90,4 +107,59 @@ pub fn Game.role_known_to(self, member: Str, seat: Seat) -> Role? {
   role = @players[seat].role
   are_accomplices = role.team is :mischief and @players[own].role.team is :mischief
   if seat == own or are_accomplices { role } else { none }
+}
+
+// The number of this night, or of the night before this day. The first is 1.
+pub fn Game.round(self) -> Int {
+  if @phase is :night { @nights.size + 1 } else { @nights.size }
+}
+
+pub fn Game.stolen_bells(self) -> List<PlaceId> { @nights.flat_map(past => past.stolen_bells) }
+
+pub fn Game.outing(self, planned: Walk) -> Outing {
+  Outing(@village, planned, @options.minutes_to_dawn)
+}
+
+// Replaces the member's plan for tonight. Dawn comes as soon as everyone has one.
+pub fn Game.plan(edit self, member: Str, number: Int, plan: Plan) {
+  seat = @seat_of(member) else fail Refusal.not_playing
+  if @phase is not :night or number != @round() { fail Refusal.wrong_time }
+  if plan is :walk(planned) { @check_walk(seat, planned) }
+  @players[seat].plan = plan
+  if @players.all(player => player.plan is not none) { @end_night() }
+}
+
+fn Game.check_walk(self, seat: Seat, planned: Walk) {
+  planned.check_route(@village, @home(seat))
+  if planned.errand.is_mischief and @players[seat].role.team is not :mischief {
+    fail Refusal.not_your_errand
+  }
+
+  if planned.errand is :steal_bell | :guard_bell and @stolen_bells().has(planned.destination()) {
+    fail Refusal.bell_gone
+  }
+}
+
+pub fn Game.plan_of(self, member: Str) -> Plan? { @players[try @seat_of(member)].plan }
+
+fn Game.end_night(edit self) {
+  deeds = @seats().map(seat => {
+    Deed { seat, walk: if @players[seat].plan is some(:walk(planned)) { planned } else { none } }
+  })
+
+  @nights.push(PastNight { stolen_bells: @stage(deeds).stolen_bells(), deeds })
+  for edit player in @players { player.plan = none }
+  @phase = :day
+}
+
+// The night in which these deeds are done, with a walker for each.
+fn Game.stage(self, deeds: [Deed]) -> Night {
+  walkers = deeds.map(deed => Walker {
+    home: @home(deed.seat),
+    outfit: roles.outfit_for(deed.seat, @players.size),
+    is_lookout: @players[deed.seat].role is :lookout,
+    outing: deed.walk.map(planned => @outing(planned)),
+  })
+
+  Night { village: @village, dawn: @options.minutes_to_dawn, walkers }
 }

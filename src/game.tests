@@ -1,4 +1,4 @@
-import ./samples { dealt, names, lobby_of }
+import ./samples { dealt, names, lobby_of, place, walk_along }
 
 fn seated(game: Game) -> List<Text> { game.players.map(player => player.name) }
 
@@ -31,8 +31,7 @@ test "only the host deals, and the seats are fixed from then on" {
 
 // Lists the players whose roles a member knows.
 fn known_to(game: Game, member: Str) -> List<Text> {
-  seats = List.filled_by(game.players.size, seat => seat)
-  seats.filter(seat => game.role_known_to(member, seat) is not none).map(seat => names[seat])
+  game.seats().filter(seat => game.role_known_to(member, seat) is not none).map(seat => names[seat])
 }
 
 test "a player knows their own role, and mischief makers know each other" {
@@ -40,4 +39,28 @@ test "a player knows their own role, and mischief makers know each other" {
   expect known_to(game, "ann") == ["ann", "bo"] and known_to(game, "bo") == ["ann", "bo"]
   expect known_to(game, "cy") == ["cy"] and known_to(game, "di") == ["di"]
   expect known_to(game, "host").is_empty() and known_to(lobby_of(4), "ann").is_empty()
+}
+
+test "a plan is refused unless it's a player's, for tonight, and fits their role and home" {
+  var game = dealt(4, [:mischief_maker]), lobby = lobby_of(4)
+  expect lobby.plan("ann", each(0, 1), :sleep) fails :wrong_time
+  expect game.plan("host", 1, :sleep) fails :not_playing
+  expect game.plan("ann", each(0, 2), :sleep) fails :wrong_time
+  expect game.plan("ann", 1, :walk(walk_along("B1", :steal_bell))) fails :not_from_home
+  expect game.plan("bo", 1, :walk(walk_along("B1", :steal_bell))) fails :not_your_errand
+  expect game.plan("bo", 1, :walk(walk_along("Bx", :douse_lamp))) fails :not_your_errand
+  expect names.all(name => game.plan_of(name) is none)
+}
+
+test "dawn comes when everyone has a plan, and the last plan of each is the one that counts" {
+  var game = dealt(4, [:mischief_maker])
+  game.plan("ann", 1, :sleep)
+  game.plan("ann", 1, :walk(walk_along("AB1", :steal_bell)))
+  for name in ["bo", "cy"] { game.plan(name, 1, :sleep) }
+  expect game.phase is :night and game.plan_of("bo") == :sleep
+
+  game.plan("di", 1, :sleep)
+  expect game.phase is :day and game.round() == 1 and game.stolen_bells() == [place("1")]
+  expect game.plan_of("bo") is none
+  expect game.plan("di", each(1, 2), :sleep) fails :wrong_time
 }

@@ -5,6 +5,7 @@ import server/http { Created, Reply, Request, Response, SignedIn }
 import server/verbs { Verbs }
 import ./game { Game, Title }
 import ./games
+import ./options { Options }
 import ./roles { Deck }
 import ./state { database }
 import ./views { GameView }
@@ -19,13 +20,18 @@ pub fn add_routes(edit router: http.Router<Text>) {
   router.write("POST /games/:id/deal", deal)
 }
 
-data NewGame is Json { title: Title, drawing: Rows, legend: List<Label> }
+data NewGame is Json {
+  title: Title,
+  drawing: Rows,
+  legend: List<Label>,
+  options: Options = Options {},
+}
 
 fn create(caller: SignedIn<Text>, request: Request, new: NewGame) -> Response {
   village = Village.draw(new.drawing, new.legend)
   database.write(request, caller, (state, tx) => {
     id = tx.new_id()
-    game = Game(tx.user_id, new.title, village)
+    game = Game(tx.user_id, new.title, village, new.options)
     state.games.insert(id, game)
     Created(views.of_game(id, game, tx.user_id)).respond()
   })

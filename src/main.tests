@@ -1,7 +1,7 @@
 // These tests run the real server on a simulated network, disk and clock.
 import json
 import tasks
-import server/scenarios { TestClient, anonymous, as_user }
+import server/scenarios { Reply, TestClient, anonymous, as_user }
 import ./samples
 
 fn with_server(scenario: fn()) { scenarios.run(main, scenario) }
@@ -106,5 +106,52 @@ test "the deal shows each player their role, and the host none" with scenarios {
     expect public.text_at("phase") == "night" and public.int_at("deck.mischief_makers") == 1
     expect public.json_at("players.1") == `{"name":"bo","home":"B","cloak":"green","boots":"clogs"}`
     expect not public.contains(`"role"`)
+  })
+}
+
+fn Party.thief(self) -> Size {
+  List.filled_by(5, seat => @role_of(seat)).find("mischief_maker") else panic("one was dealt")
+}
+
+fn Party.walk(self, seat: Size, night: Int, route: Str, errand: Str, leave_at: Int = 0) -> Reply {
+  marks = route.char_list().map(mark => "{mark}")
+  body = json.object().put("route", marks).put("errand", errand).put("leave_at", leave_at).finish()
+  @all[seat].put("{@path}/nights/{night}/walk", body)
+}
+
+fn Party.sleep(self, seat: Size, night: Int) -> Reply {
+  @all[seat].put("{@path}/nights/{night}/sleep", "")
+}
+
+// A way from each seat's house to belfry 2.
+const to_second_bell: List<Text> = ["ABxD2", "BxD2", "CxD2", "D2", "ExD2"]
+
+test "a walk's reply says when it arrives, and warns if that's too late" with scenarios {
+  with_server(() => {
+    party = start_party()
+    expect party.walk(0, 1, "AB1", "guard_bell", 21).json_at("in_time") == "true"
+
+    late = party.walk(0, 1, "AB1", "guard_bell", 22)
+    expect late.int_at("arrives_at") == 46 and late.json_at("in_time") == "false"
+    expect party.walk(0, 1, "AZ", "stroll").text_at("error") == "no_such_place"
+    expect party.walk(0, 1, "", "stroll").status() == 400
+    expect party.walk(0, 1, "A", "stroll", -1).status() == 400
+    expect party.all[0].get(party.path).json_at("your_plan.walk") == late.body
+  })
+}
+
+test "a night runs once when everyone's plans come at the same time" with scenarios {
+  with_server(() => {
+    party = start_party()
+    thief = party.thief()
+    statuses = simulate(only: [], () => tasks.map_index(5, seat => {
+      if seat != thief { return party.sleep(seat, 1).status() }
+      party.walk(seat, 1, to_second_bell[seat], "steal_bell").status()
+    }))
+
+    expect statuses.sorted() == [200, 204, 204, 204, 204]
+    morning = party.host.get(party.path)
+    expect morning.text_at("phase") == "day"
+    expect morning.json_at("nights") == `[{"number":1,"stolen_bells":["2"]}]`
   })
 }

@@ -11,7 +11,9 @@ pub fn Walker.pose(self, minute: Minute) -> Pose? { (try @outing).pose(minute) }
 pub fn Walker.has_lantern(self) -> Bool { @outing is some(outing) and outing.walk.lantern }
 
 // How many squares farther than others this walker sees and hears.
-pub fn Walker.extra_range(self) -> Int { if @is_lookout { 2 } else { 0 } }
+pub fn Walker.extra_range(self) -> Int {
+  if @is_lookout { 2 } else { 0 }
+}
 
 // `walkers` has the living players, and each is known by their position in it.
 pub data Night { village: Village, dawn: Minute, walkers: List<Walker> }

@@ -12,6 +12,11 @@ pub table Refusal | status: u16 | message: Literal {
   not_from_home   | 400         | "a route starts at your own house"
   no_such_lane    | 400         | "each place on a route has to be one lane from the last"
   wrong_place     | 400         | "that errand can't be done where the route ends"
+  no_such_place   | 400         | "a route has a mark that isn't in the village"
+  not_playing     | 403         | "you aren't playing in this game"
+  not_your_errand | 403         | "only a mischief maker may do that errand"
+  wrong_time      | 409         | "that night or day isn't the one being played"
+  bell_gone       | 409         | "that bell has been stolen already"
 }
 
 pub fn Refusal.to_error(self) -> error.Error { error.new(@status, "{@message}", code: "{self}") }

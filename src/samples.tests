@@ -108,6 +108,9 @@ pub fn night_of(walks: [Walk?], lookout: Size? = none) -> Night {
 pub fn rambling_night(rambles: [Ramble?], lookout: Size? = none) -> Night {
   drawn = hamlet()
   homes = drawn.all_of(:house)
-  walks = List.filled_by(rambles.size, who => rambles[who].map(ramble => ramble.walk_from(drawn, homes[who])))
+  walks = List.filled_by(
+    rambles.size,
+    who => rambles[who].map(ramble => ramble.walk_from(drawn, homes[who])),
+  )
   night_of(walks, lookout)
 }

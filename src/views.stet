@@ -2,20 +2,39 @@
 // to a Game isn't sent by accident.
 import json { Json }
 import ./game { Game, Seat }
+import ./options { Options }
 import ./roles { Boots, Cloak, Deck, Role }
-import ./village { Kind, Village }
+import ./village { Kind, PlaceId, Village }
+import ./walk { Errand, Outing }
 
 data PlaceView { mark: Text, name: Text, kind: Kind, lamp: Bool, lanes_to: List<Text> }
 data PlayerView { name: Text, home: Text, cloak: Cloak?, boots: Boots?, role: Role? }
+
+data NightView { number: Int, stolen_bells: List<Text> }
+
+pub data WalkView is Json {
+  route: List<Text>,
+  errand: Errand,
+  leave_at: Int,
+  lantern: Bool,
+  arrives_at: Int,
+  in_time: Bool,
+}
+
+type PlanView = sleep | walk(WalkView)
 
 pub data GameView is Json {
   id: Text,
   title: Text,
   phase: Text,
+  round: Int,
+  options: Options,
   deck: Deck?,
   drawing: List<Text>,
   places: List<PlaceView>,
   players: List<PlayerView>,
+  nights: List<NightView>,
+  your_plan: PlanView?,
 }
 
 // The game as one member may see it.
@@ -24,10 +43,19 @@ pub fn of_game(id: Str, game: Game, member: Str) -> GameView {
     id,
     title: game.title,
     phase: game.phase.name,
+    round: game.round(),
+    options: game.options,
     deck: game.deck,
     drawing: game.village.rows.map(row => row),
     places: places_of(game.village),
-    players: List.filled_by(game.players.size, seat => of_player(game, seat, member)),
+    players: game.seats().map(seat => of_player(game, seat, member)),
+    nights: List.filled_by(game.nights.size, i => {
+      NightView { number: i + 1, stolen_bells: marks(game.village, game.nights[i].stolen_bells) }
+    }),
+    your_plan: game.plan_of(member).map(plan => match plan {
+      :sleep => PlanView.sleep
+      :walk(planned) => :walk(of_walk(game.village, game.outing(planned)))
+    }),
   }
 }
 
@@ -45,7 +73,22 @@ fn of_player(game: Game, seat: Seat, member: Str) -> PlayerView {
 fn places_of(village: Village) -> List<PlaceView> {
   village.ids().map(id => {
     label = village.label(id)
-    lanes_to = village.neighbors(id).map(next => village.label(next).mark)
+    lanes_to = marks(village, village.neighbors(id))
     PlaceView { mark: label.mark, name: label.name, kind: label.kind, lamp: label.lamp, lanes_to }
   })
+}
+
+fn marks(village: Village, places: [PlaceId]) -> List<Text> {
+  places.map(id => village.label(id).mark)
+}
+
+pub fn of_walk(village: Village, outing: Outing) -> WalkView {
+  WalkView {
+    route: marks(village, outing.walk.route),
+    errand: outing.walk.errand,
+    leave_at: outing.walk.leave_at,
+    lantern: outing.walk.lantern,
+    arrives_at: outing.arrival(),
+    in_time: outing.is_in_time(),
+  }
 }

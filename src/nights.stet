@@ -1,0 +1,45 @@
+// The routes for a night. Their paths have its number, so that a request that was delayed can't
+// count toward a later one.
+import json { Json }
+import server/http { Request, Response, SignedIn }
+import server/verbs { Verbs }
+import ./games
+import ./refusal { Refusal }
+import ./views
+import ./village { Mark, Village }
+import ./walk { Errand, Minute, Walk }
+
+pub fn add_routes(edit router: http.Router<Text>) {
+  router.write("PUT /games/:id/nights/:number/walk", plan_walk)
+  router.write("PUT /games/:id/nights/:number/sleep", plan_sleep)
+}
+
+type Marks = List<Mark> where 1 <= it.size <= walk.longest_route
+data NewWalk is Json { route: Marks, errand: Errand, leave_at: Minute = 0, lantern: Bool = false }
+
+fn NewWalk.in_village(self, village: Village) -> Walk {
+  route = @route.map(mark => village.find(mark) else fail Refusal.no_such_place)
+  Walk { route, errand: @errand, leave_at: @leave_at, lantern: @lantern }
+}
+
+// The reply tells the walker when they'd arrive, and whether that's in time.
+fn plan_walk(
+  caller: SignedIn<Text>,
+  request: Request,
+  id: Str,
+  number: Int,
+  new: NewWalk,
+) -> Response {
+  games.change(request, caller, id, (game, tx) => {
+    planned = new.in_village(game.village)
+    game.plan(tx.user_id, number, :walk(planned))
+    http.json_of(200, views.of_walk(game.village, game.outing(planned)))
+  })
+}
+
+fn plan_sleep(caller: SignedIn<Text>, request: Request, id: Str, number: Int) -> Response {
+  games.change(request, caller, id, (game, tx) => {
+    game.plan(tx.user_id, number, :sleep)
+    http.empty(204)
+  })
+}
