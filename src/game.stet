@@ -2,7 +2,8 @@
 // is asking.
 import random
 import server/store
-import ./night { Night, Walker }
+import ./evidence { Sighting }
+import ./night { Night, Outcome, Walker }
 import ./options { Options }
 import ./refusal { Refusal }
 import ./roles { Deck, Outfit, Role }
@@ -162,4 +163,26 @@ fn Game.stage(self, deeds: [Deed]) -> Night {
   })
 
   Night { village: @village, dawn: @options.minutes_to_dawn, walkers }
+}
+
+// One player's side of a night. `names` has the name of each of its walkers.
+pub data Report { outing: Outing?, outcome: Outcome?, sightings: List<Sighting>, names: List<Text> }
+
+// Only the walks are saved, and a report is worked out from them each time that it's asked for.
+pub fn Game.report_for(self, member: Str, number: Int) -> Report {
+  seat = @seat_of(member) else fail Refusal.not_playing
+  deeds = @past_night(number).deeds
+  witness = deeds.find_where(deed => deed.seat == seat) else fail Refusal.not_playing
+  staged = @stage(deeds)
+  Report {
+    outing: staged.walkers[witness].outing,
+    outcome: staged.outcome(witness),
+    sightings: evidence.sightings(staged, witness),
+    names: deeds.map(deed => @players[deed.seat].name),
+  }
+}
+
+fn Game.past_night(self, number: Int) -> read PastNight {
+  if not 1 <= number <= @nights.size { fail Refusal.no_such_night }
+  @nights[number - 1]
 }

@@ -155,3 +155,18 @@ test "a night runs once when everyone's plans come at the same time" with scenar
     expect morning.json_at("nights") == `[{"number":1,"stolen_bells":["2"]}]`
   })
 }
+
+test "a report is there after dawn, for those who played" with scenarios {
+  with_server(() => {
+    party = start_party()
+    report = "{party.path}/nights/1/report"
+    expect party.walk(0, 1, "AB", "knock").status() == 200
+    expect party.all[0].get(report).status() == 404
+
+    for seat in 1..5 { expect party.sleep(seat, 1).status() == 204 }
+    expect party.all[0].get(report).text_at("outcome") == "answered"
+    expect party.all[1].get(report).contains("From 00:08 to 00:09 you heard knocking at House B.")
+    expect party.host.get(report).status() == 403
+    expect party.all[0].get("{party.path}/nights/{Int.min_value()}/report").status() == 404
+  })
+}

@@ -5,6 +5,7 @@ import server/http { Request, Response, SignedIn }
 import server/verbs { Verbs }
 import ./games
 import ./refusal { Refusal }
+import ./reports { ReportView }
 import ./views
 import ./village { Mark, Village }
 import ./walk { Errand, Minute, Walk }
@@ -12,6 +13,7 @@ import ./walk { Errand, Minute, Walk }
 pub fn add_routes(edit router: http.Router<Text>) {
   router.write("PUT /games/:id/nights/:number/walk", plan_walk)
   router.write("PUT /games/:id/nights/:number/sleep", plan_sleep)
+  router.read("GET /games/:id/nights/:number/report", report)
 }
 
 type Marks = List<Mark> where 1 <= it.size <= walk.longest_route
@@ -42,4 +44,8 @@ fn plan_sleep(caller: SignedIn<Text>, request: Request, id: Str, number: Int) ->
     game.plan(tx.user_id, number, :sleep)
     http.empty(204)
   })
+}
+
+fn report(caller: SignedIn<Text>, request: Request, id: Str, number: Int) -> ReportView {
+  games.read(request, id, game => reports.view(game.village, game.report_for(caller.id, number)))
 }

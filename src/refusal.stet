@@ -17,6 +17,7 @@ pub table Refusal | status: u16 | message: Literal {
   not_your_errand | 403         | "only a mischief maker may do that errand"
   wrong_time      | 409         | "that night or day isn't the one being played"
   bell_gone       | 409         | "that bell has been stolen already"
+  no_such_night   | 404         | "no night of that number has ended"
 }
 
 pub fn Refusal.to_error(self) -> error.Error { error.new(@status, "{@message}", code: "{self}") }

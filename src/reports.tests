@@ -1,0 +1,62 @@
+import ./game { Game }
+import ./samples { dealt, walk_along }
+
+// Ann steals a bell in the dark. Bo watches her door, Cy follows her with a lantern, and Di sleeps.
+fn night_of_the_theft() -> Game {
+  var played = dealt(4, [:mischief_maker])
+  played.plan("ann", 1, :walk(walk_along("AB1", :steal_bell, 10)))
+  played.plan("bo", 1, :walk(walk_along("BA", :watch_door)))
+  played.plan("cy", 1, :walk(walk_along("CAB1", :guard_bell, 33, lantern: true)))
+  played.plan("di", 1, :sleep)
+  played
+}
+
+fn view_for(member: Str) -> ReportView {
+  played = night_of_the_theft()
+  view(played.village, played.report_for(member, 1))
+}
+
+fn told_to(member: Str) -> List<Text> {
+  report = view_for(member)
+  [report.text] + report.sightings.map(sighting => sighting.text)
+}
+
+test "a thief is told whom they passed" {
+  expect told_to("ann") == [
+    "You reached Belfry 1 at 00:34, and you made off with the bell.",
+    "From 00:02 to 00:05 you heard footsteps near House B.",
+    "From 00:06 to 00:07 you heard footsteps near House A.",
+    "From 00:10 to 00:13 you saw someone in a green cloak watching the door of House A.",
+    "From 00:14 to 00:15 you saw a shadow watching the door of House A.",
+    "From 00:40 to 00:41 you saw a shadow with a lantern going from House B toward Belfry 1.",
+    "From 00:42 to 00:43 you saw someone in a red cloak with a lantern going from House B toward Belfry 1.",
+    "From 00:44 to 00:47 you saw cy with a lantern going from House B toward Belfry 1.",
+    "From 00:48 to 00:51 you saw someone in a red cloak with a lantern standing at Belfry 1.",
+    "From 00:52 to 00:57 you saw a shadow with a lantern standing at Belfry 1.",
+  ]
+}
+
+test "the others each get a different piece of the theft" {
+  expect told_to("bo")[1] == "From 00:10 to 00:13 you saw ann going from House A toward House B."
+  expect told_to("cy")[0]
+    == "You reached Belfry 1 at 00:48, and too little of the night was left for your errand."
+
+  expect told_to("cy")[4]
+    == "From 00:39 to 00:59 you found prints of clogs leading from House B toward Belfry 1."
+
+  expect told_to("di")[0] == "You stayed in bed."
+  expect told_to("di")[2] == "At 00:41 you heard the bell at Belfry 1 come down with a clang."
+  expect clock(125) == "02:05"
+}
+
+fn clue_json(member: Str, at: Size) -> Text { json.encode(view_for(member).sightings[at].clue) }
+
+test "a clue's fields say no more than its sentence" {
+  expect clue_json("bo", 0) == `{"kind":"glimpse","name":"ann","lantern":false,"from":"A","to":"B"}`
+  expect clue_json("bo", 1) == `{"kind":"glimpse","lantern":false,"from":"A","to":"B"}`
+  expect clue_json("ann", 2)
+    == `{"kind":"glimpse","cloak":"green","lantern":false,"errand":"watch_door","at":"A"}`
+
+  expect clue_json("cy", 3) == `{"kind":"footprints","boots":"clogs","from":"B","to":"1"}`
+  expect clue_json("di", 1) == `{"kind":"sound","sound":"clang","near":"1"}`
+}
