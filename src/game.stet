@@ -2,6 +2,7 @@
 // is asking.
 import random
 import server/store
+import ./ballot { Ballot }
 import ./evidence { Sighting }
 import ./night { Night, Outcome, Walker }
 import ./options { Options }
@@ -24,14 +25,20 @@ data Deed { seat: Seat, walk: Walk? }
 pub type PastNight { pub readonly stolen_bells: List<PlaceId>, deeds: List<Deed> }
 pub PastNight is store.Row
 
+// `ballots` has an entry for each seat.
+pub data PastDay { ballots: List<Ballot?>, banished: Seat? }
+
 // The private fields in this module are the secrets. Only a method that takes who is
 // asking may give one out.
 pub type Player {
   pub readonly member: Text,  // the id of their account
   pub readonly name: Text,
+  pub readonly is_banished: Bool = false,
+  pub readonly ballot: Ballot? = none,  // for today
   role: Role = :villager,
   plan: Plan? = none,  // for tonight
 }
+  claim if @is_banished { @ballot is none }
 
 pub Player is store.Row
 
@@ -44,6 +51,7 @@ pub type Game {
   pub readonly deck: Deck? = none,
   pub readonly phase: Phase = :lobby,
   pub readonly nights: List<PastNight> = [],
+  pub readonly days: List<PastDay> = [],
 }
 
 pub Game is store.Row
@@ -56,9 +64,15 @@ pub fn Game.seat_of(self, member: Str) -> Seat? {
   @players.find_where(player => player.member == member)
 }
 
+fn Game.living_seat(self, member: Str) -> Seat {
+  seat = @seat_of(member) else fail Refusal.not_playing
+  if @players[seat].is_banished { fail Refusal.banished }
+  seat
+}
+
 pub fn Game.seats(self) -> List<Seat> { List.filled_by(@players.size, seat => seat) }
 
-fn Game.seat_named(self, name: Str) -> Seat {
+pub fn Game.seat_named(self, name: Str) -> Seat {
   @players.find_where(player => player.name == name) else fail Refusal.no_such_player
 }
 
@@ -92,20 +106,19 @@ pub fn Game.outfit(self, seat: Seat) -> Outfit? {
   if @phase is :lobby { none } else { roles.outfit_for(seat, @players.size) }
 }
 
-// Returns a seat's role if this member may know it. Mischief makers know each other.
+// Returns a seat's role if this member may know it.
 pub fn Game.role_known_to(self, member: Str, seat: Seat) -> Role? {
   claim if result is some(role) { role == @players[seat].role }
-  claim if result is not none {
-    any asker in @players {
-      asker.member == member
-        and (@players[seat].member == member
-          or (asker.role is :mischief_maker and result == asker.role))
-    }
+  claim if result is not none and not @players[seat].is_banished {
+    @players[seat].member == member
+      or (result == Role.mischief_maker
+        and any asker in @players { asker.member == member and asker.role is :mischief_maker })
   }
 
   if @phase is :lobby { return none }
-  own = try @seat_of(member)
   role = @players[seat].role
+  if @players[seat].is_banished { return role }
+  own = try @seat_of(member)
   are_accomplices = role.team is :mischief and @players[own].role.team is :mischief
   if seat == own or are_accomplices { role } else { none }
 }
@@ -123,11 +136,11 @@ pub fn Game.outing(self, planned: Walk) -> Outing {
 
 // Replaces the member's plan for tonight. Dawn comes as soon as everyone has one.
 pub fn Game.plan(edit self, member: Str, number: Int, plan: Plan) {
-  seat = @seat_of(member) else fail Refusal.not_playing
+  seat = @living_seat(member)
   if @phase is not :night or number != @round() { fail Refusal.wrong_time }
   if plan is :walk(planned) { @check_walk(seat, planned) }
   @players[seat].plan = plan
-  if @players.all(player => player.plan is not none) { @end_night() }
+  if @players.all(player => player.is_banished or player.plan is not none) { @end_night() }
 }
 
 fn Game.check_walk(self, seat: Seat, planned: Walk) {
@@ -144,7 +157,8 @@ fn Game.check_walk(self, seat: Seat, planned: Walk) {
 pub fn Game.plan_of(self, member: Str) -> Plan? { @players[try @seat_of(member)].plan }
 
 fn Game.end_night(edit self) {
-  deeds = @seats().map(seat => {
+  living = @seats().filter(seat => not @players[seat].is_banished)
+  deeds = living.map(seat => {
     Deed { seat, walk: if @players[seat].plan is some(:walk(planned)) { planned } else { none } }
   })
 
@@ -172,7 +186,7 @@ pub data Report { outing: Outing?, outcome: Outcome?, sightings: List<Sighting>,
 pub fn Game.report_for(self, member: Str, number: Int) -> Report {
   seat = @seat_of(member) else fail Refusal.not_playing
   deeds = @past_night(number).deeds
-  witness = deeds.find_where(deed => deed.seat == seat) else fail Refusal.not_playing
+  witness = deeds.find_where(deed => deed.seat == seat) else fail Refusal.banished
   staged = @stage(deeds)
   Report {
     outing: staged.walkers[witness].outing,
@@ -185,4 +199,66 @@ pub fn Game.report_for(self, member: Str, number: Int) -> Report {
 fn Game.past_night(self, number: Int) -> read PastNight {
   if not 1 <= number <= @nights.size { fail Refusal.no_such_night }
   @nights[number - 1]
+}
+
+// Replaces the member's vote for today. The day ends as soon as everyone has voted.
+pub fn Game.vote(edit self, member: Str, number: Int, choice: Ballot) {
+  @cast(member, number, choice)
+  if @players.all(player => player.is_banished or player.ballot is not none) { @end_day() }
+}
+
+fn Game.cast(edit self, member: Str, number: Int, choice: Ballot) {
+  // A living player can always vote by day, for anyone who's living, and nobody else can.
+  claim succeeds
+    == (old @phase is :day
+      and number == old @nights.size
+      and old @seat_of(member) is some(own)
+      and not (old @players)[own].is_banished
+      and (choice is :abstain
+        or (choice is :against(accused)
+          and accused < old @players.size
+          and not (old @players)[accused].is_banished)))
+
+  // It takes the place of their earlier vote, and touches nobody else's.
+  claim @players.size == old @players.size
+  claim every seat, player in @players {
+    player.ballot
+      == if succeeds and old @seat_of(member) == seat {
+        some(choice)
+      } else {
+        (old @players)[seat].ballot
+      }
+  }
+
+  seat = @living_seat(member)
+  if @phase is not :day or number != @round() { fail Refusal.wrong_time }
+  if choice is :against(accused) {
+    suspect = @players.get(accused) else fail Refusal.no_such_player
+    if suspect.is_banished { fail Refusal.already_banished }
+  }
+
+  @players[seat].ballot = choice
+}
+
+// Today's ballots so far, by seat.
+pub fn Game.ballots(self) -> List<Ballot?> { @players.map(player => player.ballot) }
+
+fn Game.end_day(edit self) {
+  // The count alone decides who is banished, and no vote is carried over to the next day.
+  claim @players.size == old @players.size
+  claim every seat, player in @players {
+    player.is_banished
+        == ((old @players)[seat].is_banished or ballot.verdict(old @ballots()) == seat)
+      and player.ballot is none
+  }
+
+  ballots = @ballots()
+  banished = ballot.verdict(ballots)
+  @players = List.filled_by(@players.size, seat => {
+    player = @players[seat]
+    Player { ..player, ballot: none, is_banished: player.is_banished or banished == seat }
+  })
+
+  @days.push(PastDay { ballots, banished })
+  @phase = :night
 }

@@ -64,3 +64,64 @@ test "dawn comes when everyone has a plan, and the last plan of each is the one 
   expect game.plan_of("bo") is none
   expect game.plan("di", each(1, 2), :sleep) fails :wrong_time
 }
+
+fn Game.living(self) -> List<Text> {
+  @players.filter(player => not player.is_banished).map(player => player.name)
+}
+
+// Sends to bed everyone who has no plan yet.
+fn Game.sleep_through(edit self) {
+  number = @round()
+  for name in @living().filter(name => @plan_of(name) is none) { @plan(name, number, :sleep) }
+}
+
+fn Game.vote_together(edit self, choice: Ballot) {
+  number = @round()
+  for name in @living() { @vote(name, number, choice) }
+}
+
+test "voting again moves a vote, and doesn't add one" {
+  var game = dealt(4, [:mischief_maker])
+  expect game.vote("ann", 1, :against(1)) fails :wrong_time
+  game.sleep_through()
+  for _ in 0..3 { game.vote("ann", 1, :against(1)) }
+  game.vote("bo", 1, :against(1))
+  game.vote("bo", 1, :against(2))
+  game.vote("cy", 1, :abstain)
+  expect game.vote("host", 1, :against(1)) fails :not_playing
+  expect game.vote("di", each(0, 2), :against(1)) fails :wrong_time
+  expect game.phase is :day
+
+  game.vote("di", 1, :abstain)
+  expect game.days[0].banished is none and game.living().size == 4
+  expect game.phase is :night and game.round() == 2
+}
+
+test "a banished player's role is shown, and they neither walk, witness nor vote" {
+  var game = dealt(5, [:mischief_maker])
+  game.sleep_through()
+  game.vote_together(:against(1))
+  expect game.living() == ["ann", "cy", "di", "ed"] and known_to(game, "host") == ["bo"]
+  expect game.plan("bo", 2, :sleep) fails :banished
+
+  game.plan("ann", 2, :walk(walk_along("AB", :knock)))
+  game.sleep_through()
+  report = game.report_for("ann", 2)
+  expect report.outcome == :unanswered and report.names == game.living()
+  expect game.report_for("bo", 1).sightings.is_empty()
+  expect game.report_for("bo", 2) fails :banished
+  expect game.vote("bo", 2, :against(0)) fails :banished
+  expect game.vote("ann", 2, :against(1)) fails :already_banished
+}
+
+test "a bell can't be stolen or guarded once it's gone" {
+  var game = dealt(4, [:mischief_maker])
+  game.plan("ann", 1, :walk(walk_along("AB1", :steal_bell)))
+  game.sleep_through()
+  game.vote_together(:abstain)
+  expect game.plan(
+    "ann",
+    2,
+    :walk(walk_along("AB1", each(:steal_bell, :guard_bell))),
+  ) fails :bell_gone
+}

@@ -104,7 +104,8 @@ test "the deal shows each player their role, and the host none" with scenarios {
 
     public = party.host.get(party.path)
     expect public.text_at("phase") == "night" and public.int_at("deck.mischief_makers") == 1
-    expect public.json_at("players.1") == `{"name":"bo","home":"B","cloak":"green","boots":"clogs"}`
+    expect public.json_at("players.1")
+      == `{"name":"bo","home":"B","cloak":"green","boots":"clogs","banished":false}`
     expect not public.contains(`"role"`)
   })
 }
@@ -168,5 +169,37 @@ test "a report is there after dawn, for those who played" with scenarios {
     expect party.all[1].get(report).contains("From 00:08 to 00:09 you heard knocking at House B.")
     expect party.host.get(report).status() == 403
     expect party.all[0].get("{party.path}/nights/{Int.min_value()}/report").status() == 404
+  })
+}
+
+fn Party.sleep_through(self, night: Int) {
+  for seat in 0..5 { expect @sleep(seat, night).status() == 204 }
+}
+
+fn Party.vote(self, seat: Size, day: Int, name: Str) -> Reply {
+  @all[seat].put("{@path}/days/{day}/vote", json.object().put("banish", name).finish())
+}
+
+test "a player who sends several votes at once still has one" with scenarios {
+  with_server(() => {
+    party = start_party()
+    party.sleep_through(1)
+    voters: List<Size> = [0, 0, 0, 1]
+    replies = simulate(only: [], () => {
+      tasks.map_index(4, i => party.vote(voters[i], 1, if i < 3 { "cy" } else { "di" }))
+    })
+
+    expect replies.all(reply => reply.status() == 204)
+    expect party.vote(2, 1, "nobody").status() == 404
+    expect party.host.get(party.path).json_at("votes_today")
+      == `[{"by":"ann","banish":"cy"},{"by":"bo","banish":"di"}]`
+
+    for player in party.all[2..] {
+      expect player.put("{party.path}/days/1/abstain", "").status() == 204
+    }
+
+    evening = party.host.get(party.path)
+    expect evening.int_at("days.0.votes.size") == 5 and evening.int_at("round") == 2
+    expect not evening.contains(`"banished":true`)
   })
 }

@@ -1,6 +1,7 @@
 // What clients are sent. These types are apart from the stored ones, so that a field that's added
 // to a Game isn't sent by accident.
 import json { Json }
+import ./ballot { Ballot }
 import ./game { Game, Seat }
 import ./options { Options }
 import ./roles { Boots, Cloak, Deck, Role }
@@ -8,9 +9,20 @@ import ./village { Kind, PlaceId, Village }
 import ./walk { Errand, Outing }
 
 data PlaceView { mark: Text, name: Text, kind: Kind, lamp: Bool, lanes_to: List<Text> }
-data PlayerView { name: Text, home: Text, cloak: Cloak?, boots: Boots?, role: Role? }
+
+data PlayerView {
+  name: Text,
+  home: Text,
+  cloak: Cloak?,
+  boots: Boots?,
+  role: Role?,
+  banished: Bool,
+}
 
 data NightView { number: Int, stolen_bells: List<Text> }
+
+data VoteView { by: Text, banish: Text? }  // An abstention names nobody.
+data DayView { number: Int, votes: List<VoteView>, banished: Text? }
 
 pub data WalkView is Json {
   route: List<Text>,
@@ -34,6 +46,8 @@ pub data GameView is Json {
   places: List<PlaceView>,
   players: List<PlayerView>,
   nights: List<NightView>,
+  days: List<DayView>,
+  votes_today: List<VoteView>,
   your_plan: PlanView?,
 }
 
@@ -52,6 +66,12 @@ pub fn of_game(id: Str, game: Game, member: Str) -> GameView {
     nights: List.filled_by(game.nights.size, i => {
       NightView { number: i + 1, stolen_bells: marks(game.village, game.nights[i].stolen_bells) }
     }),
+    days: List.filled_by(game.days.size, i => DayView {
+      number: i + 1,
+      votes: votes(game, game.days[i].ballots),
+      banished: game.days[i].banished.map(seat => game.players[seat].name),
+    }),
+    votes_today: votes(game, game.ballots()),
     your_plan: game.plan_of(member).map(plan => match plan {
       :sleep => PlanView.sleep
       :walk(planned) => :walk(of_walk(game.village, game.outing(planned)))
@@ -67,7 +87,16 @@ fn of_player(game: Game, seat: Seat, member: Str) -> PlayerView {
     cloak: outfit?.cloak,
     boots: outfit?.boots,
     role: game.role_known_to(member, seat),
+    banished: game.players[seat].is_banished,
   }
+}
+
+fn votes(game: Game, ballots: [Ballot?]) -> List<VoteView> {
+  game.seats().filter_map(seat => {
+    choice = try ballots[seat]
+    banish: Text? = if choice is :against(accused) { game.players[accused].name } else { none }
+    VoteView { by: game.players[seat].name, banish }
+  })
 }
 
 fn places_of(village: Village) -> List<PlaceView> {
