@@ -7,7 +7,8 @@ import ./evidence { Sighting }
 import ./night { Night, Outcome, Walker }
 import ./options { Options }
 import ./refusal { Refusal }
-import ./roles { Deck, Outfit, Role }
+import ./roles { Deck, Outfit, Role, Team }
+import ./victory { Standing }
 import ./village { PlaceId, Village }
 import ./walk { Outing, Walk }
 
@@ -16,7 +17,7 @@ pub type Title = Text where 1 <= it.size <= 200
 // A position in a game's `players`.
 pub type Seat = Size
 
-pub type Phase = lobby | night | day
+pub type Phase = lobby | night | day | over(winner: Team)
 pub type Plan = sleep | walk(Walk)
 
 // What a living player did on a night that's over. They have no walk if they stayed in bed.
@@ -109,7 +110,7 @@ pub fn Game.outfit(self, seat: Seat) -> Outfit? {
 // Returns a seat's role if this member may know it.
 pub fn Game.role_known_to(self, member: Str, seat: Seat) -> Role? {
   claim if result is some(role) { role == @players[seat].role }
-  claim if result is not none and not @players[seat].is_banished {
+  claim if result is not none and not @players[seat].is_banished and @phase is not :over(_) {
     @players[seat].member == member
       or (result == Role.mischief_maker
         and any asker in @players { asker.member == member and asker.role is :mischief_maker })
@@ -117,7 +118,7 @@ pub fn Game.role_known_to(self, member: Str, seat: Seat) -> Role? {
 
   if @phase is :lobby { return none }
   role = @players[seat].role
-  if @players[seat].is_banished { return role }
+  if @players[seat].is_banished or @phase is :over(_) { return role }
   own = try @seat_of(member)
   are_accomplices = role.team is :mischief and @players[own].role.team is :mischief
   if seat == own or are_accomplices { role } else { none }
@@ -182,11 +183,22 @@ fn Game.stage(self, deeds: [Deed]) -> Night {
 // One player's side of a night. `names` has the name of each of its walkers.
 pub data Report { outing: Outing?, outcome: Outcome?, sightings: List<Sighting>, names: List<Text> }
 
-// Only the walks are saved, and a report is worked out from them each time that it's asked for.
 pub fn Game.report_for(self, member: Str, number: Int) -> Report {
-  seat = @seat_of(member) else fail Refusal.not_playing
+  @report(@seat_of(member) else fail Refusal.not_playing, number)
+}
+
+// Once the game is over, anyone may read anyone's report.
+pub fn Game.revealed_report(self, seat: Seat, number: Int) -> Report {
+  claim if succeeds { @phase is :over(_) }
+
+  if @phase is not :over(_) { fail Refusal.not_over }
+  @report(seat, number)
+}
+
+// Only the walks are saved, and a report is worked out from them each time that it's asked for.
+fn Game.report(self, seat: Seat, number: Int) -> Report {
   deeds = @past_night(number).deeds
-  witness = deeds.find_where(deed => deed.seat == seat) else fail Refusal.banished
+  witness = deeds.find_where(deed => deed.seat == seat) else fail Refusal.missed_night
   staged = @stage(deeds)
   Report {
     outing: staged.walkers[witness].outing,
@@ -260,5 +272,16 @@ fn Game.end_day(edit self) {
   })
 
   @days.push(PastDay { ballots, banished })
-  @phase = :night
+  @phase = if @standing().winner() is some(team) { :over(team) } else { :night }
+}
+
+fn Game.standing(self) -> Standing {
+  living = @players.filter(player => not player.is_banished)
+  Standing {
+    mischief_makers: living.count(player => player.role.team is :mischief),
+    others: living.count(player => player.role.team is :village),
+    bells_stolen: @stolen_bells().size,
+    bells: @village.all_of(:belfry).size,
+    is_last_day: @days.size >= @options.nights,
+  }
 }

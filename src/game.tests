@@ -109,7 +109,7 @@ test "a banished player's role is shown, and they neither walk, witness nor vote
   report = game.report_for("ann", 2)
   expect report.outcome == :unanswered and report.names == game.living()
   expect game.report_for("bo", 1).sightings.is_empty()
-  expect game.report_for("bo", 2) fails :banished
+  expect game.report_for("bo", 2) fails :missed_night
   expect game.vote("bo", 2, :against(0)) fails :banished
   expect game.vote("ann", 2, :against(1)) fails :already_banished
 }
@@ -124,4 +124,46 @@ test "a bell can't be stolen or guarded once it's gone" {
     2,
     :walk(walk_along("AB1", each(:steal_bell, :guard_bell))),
   ) fails :bell_gone
+}
+
+// Plays two nights, in which Ann steals two of the three bells, and stops before the second vote.
+fn after_two_thefts() -> Game {
+  var game = dealt(5, [:mischief_maker])
+  game.plan("ann", 1, :walk(walk_along("AB1", :steal_bell)))
+  game.sleep_through()
+  game.vote_together(:abstain)
+  game.plan("ann", 2, :walk(walk_along("AB12", :steal_bell)))
+  game.sleep_through()
+  game
+}
+
+test "a thief who has enough bells still has to survive the day" {
+  var caught = after_two_thefts(), missed = after_two_thefts()
+  caught.vote_together(:against(0))
+  missed.vote_together(:against(1))
+  expect caught.phase == :over(:village) and missed.phase == :over(:mischief)
+}
+
+test "mischief wins with half of the living, and the village by lasting five nights" {
+  var rash = dealt(5, [:mischief_maker, :mischief_maker]), quiet = copy rash
+  rash.sleep_through()
+  rash.vote_together(:against(2))
+  expect rash.phase == :over(:mischief)
+
+  for _ in 0..5 {
+    quiet.sleep_through()
+    quiet.vote_together(:abstain)
+  }
+
+  expect quiet.phase == :over(:village)
+}
+
+test "when the game is over, nobody can act and everything is revealed" {
+  var game = after_two_thefts()
+  expect game.revealed_report(0, 1) fails :not_over
+  game.vote_together(:abstain)
+  expect game.plan("ann", each(2, 3), :sleep) fails :wrong_time
+  expect game.vote("ann", each(2, 3), :abstain) fails :wrong_time
+  expect known_to(game, "host") == names[..5]
+  expect game.revealed_report(0, 1).outcome == :done
 }

@@ -203,3 +203,23 @@ test "a player who sends several votes at once still has one" with scenarios {
     expect not evening.contains(`"banished":true`)
   })
 }
+
+test "the village catches a thief, and can then read what they did" with scenarios {
+  with_server(() => {
+    party = start_party()
+    thief = party.thief()
+    expect party.walk(thief, 1, to_second_bell[thief], "steal_bell").status() == 200
+    for seat in 0..5 {
+      if seat != thief { expect party.sleep(seat, 1).status() == 204 }
+    }
+
+    confession = "{party.path}/nights/1/reports/{samples.names[thief]}"
+    expect party.host.get(confession).status() == 403
+    for seat in 0..5 {
+      expect party.vote(seat, 1, samples.names[thief]).status() == 204
+    }
+
+    expect party.host.get(party.path).text_at("winner") == "village"
+    expect party.host.get(confession).text_at("walk.errand") == "steal_bell"
+  })
+}

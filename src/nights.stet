@@ -14,6 +14,7 @@ pub fn add_routes(edit router: http.Router<Text>) {
   router.write("PUT /games/:id/nights/:number/walk", plan_walk)
   router.write("PUT /games/:id/nights/:number/sleep", plan_sleep)
   router.read("GET /games/:id/nights/:number/report", report)
+  router.read("GET /games/:id/nights/:number/reports/:name", reveal_report)
 }
 
 type Marks = List<Mark> where 1 <= it.size <= walk.longest_route
@@ -48,4 +49,16 @@ fn plan_sleep(caller: SignedIn<Text>, request: Request, id: Str, number: Int) ->
 
 fn report(caller: SignedIn<Text>, request: Request, id: Str, number: Int) -> ReportView {
   games.read(request, id, game => reports.view(game.village, game.report_for(caller.id, number)))
+}
+
+fn reveal_report(
+  _: SignedIn<Text>,
+  request: Request,
+  id: Str,
+  number: Int,
+  name: Str,
+) -> ReportView {
+  games.read(request, id, game => {
+    reports.view(game.village, game.revealed_report(game.seat_named(name), number))
+  })
 }

@@ -20,6 +20,8 @@ pub table Refusal  | status: u16 | message: Literal {
   no_such_night    | 404         | "no night of that number has ended"
   banished         | 403         | "you've been banished"
   already_banished | 409         | "that player has been banished already"
+  missed_night     | 404         | "that player was banished before that night"
+  not_over         | 403         | "reports are secret until the game is over"
 }
 
 pub fn Refusal.to_error(self) -> error.Error { error.new(@status, "{@message}", code: "{self}") }

@@ -2,9 +2,10 @@
 // to a Game isn't sent by accident.
 import json { Json }
 import ./ballot { Ballot }
-import ./game { Game, Seat }
+import ./game { Game, Phase, Seat }
 import ./options { Options }
-import ./roles { Boots, Cloak, Deck, Role }
+import ./roles { Boots, Cloak, Deck, Role, Team }
+import ./victory
 import ./village { Kind, PlaceId, Village }
 import ./walk { Errand, Outing }
 
@@ -39,9 +40,11 @@ pub data GameView is Json {
   id: Text,
   title: Text,
   phase: Text,
+  winner: Team?,
   round: Int,
   options: Options,
   deck: Deck?,
+  bells_to_win: Int,
   drawing: List<Text>,
   places: List<PlaceView>,
   players: List<PlayerView>,
@@ -56,10 +59,12 @@ pub fn of_game(id: Str, game: Game, member: Str) -> GameView {
   GameView {
     id,
     title: game.title,
-    phase: game.phase.name,
+    phase: phase_name(game.phase),
+    winner: if game.phase is :over(team) { team } else { none },
     round: game.round(),
     options: game.options,
     deck: game.deck,
+    bells_to_win: victory.bells_to_win(game.village.all_of(:belfry).size),
     drawing: game.village.rows.map(row => row),
     places: places_of(game.village),
     players: game.seats().map(seat => of_player(game, seat, member)),
@@ -77,6 +82,13 @@ pub fn of_game(id: Str, game: Game, member: Str) -> GameView {
       :walk(planned) => :walk(of_walk(game.village, game.outing(planned)))
     }),
   }
+}
+
+table phase_name(phase: Phase) -> Str {
+  :lobby   => "lobby"
+  :night   => "night"
+  :day     => "day"
+  :over(_) => "over"
 }
 
 fn of_player(game: Game, seat: Seat, member: Str) -> PlayerView {
