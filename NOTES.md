@@ -19,4 +19,4 @@ SPEC.md is a short brief, so these are decisions that the owner may want to chan
 5. Until the game is over, nobody learns my role or my walk except by the rules of the game. That
    includes the host.
 6. Nobody else can walk or vote for me, and what has happened is never rewritten or lost.
-7. A game comes to an end by itself, even if the host and every player walk away.
+7. Once it's dealt, a game comes to an end by itself, even if the host and every player walk away.

@@ -17,7 +17,7 @@ pub type Title = Text where 1 <= it.size <= 200
 // A position in a game's `players`.
 pub type Seat = Size
 
-pub type Phase = lobby | night | day | over(winner: Team)
+pub type Phase = lobby | night(ends: Moment) | day(ends: Moment) | over(winner: Team)
 pub type Plan = sleep | walk(Walk)
 
 // What a living player did on a night that's over. They have no walk if they stayed in bed.
@@ -92,12 +92,12 @@ pub fn Game.unseat(edit self, member: Str, name: Str) {
   _ = @players.remove(seat)
 }
 
-pub fn Game.deal(edit self, member: Str, deck: Deck, edit rng: random.Rng) {
+pub fn Game.deal(edit self, member: Str, deck: Deck, edit rng: random.Rng, now: Moment) {
   if member != @host { fail Refusal.not_host }
   if @phase is not :lobby { fail Refusal.already_dealt }
   for seat, role in deck.shuffled(@players.size, edit rng) { @players[seat].role = role }
   @deck = deck
-  @phase = :night
+  @phase = :night(now + @options.phase_length())
 }
 
 pub fn Game.home(self, seat: Seat) -> PlaceId { @village.all_of(:house)[seat] }
@@ -126,7 +126,7 @@ pub fn Game.role_known_to(self, member: Str, seat: Seat) -> Role? {
 
 // The number of this night, or of the night before this day. The first is 1.
 pub fn Game.round(self) -> Int {
-  if @phase is :night { @nights.size + 1 } else { @nights.size }
+  if @phase is :night(_) { @nights.size + 1 } else { @nights.size }
 }
 
 pub fn Game.stolen_bells(self) -> List<PlaceId> { @nights.flat_map(past => past.stolen_bells) }
@@ -136,12 +136,13 @@ pub fn Game.outing(self, planned: Walk) -> Outing {
 }
 
 // Replaces the member's plan for tonight. Dawn comes as soon as everyone has one.
-pub fn Game.plan(edit self, member: Str, number: Int, plan: Plan) {
+pub fn Game.plan(edit self, member: Str, number: Int, plan: Plan, now: Moment) {
   seat = @living_seat(member)
-  if @phase is not :night or number != @round() { fail Refusal.wrong_time }
+  :night(ends) = @phase else fail Refusal.wrong_time
+  if number != @round() or now >= ends { fail Refusal.wrong_time }
   if plan is :walk(planned) { @check_walk(seat, planned) }
   @players[seat].plan = plan
-  if @players.all(player => player.is_banished or player.plan is not none) { @end_night() }
+  if @players.all(player => player.is_banished or player.plan is not none) { @end_night(now) }
 }
 
 fn Game.check_walk(self, seat: Seat, planned: Walk) {
@@ -157,7 +158,7 @@ fn Game.check_walk(self, seat: Seat, planned: Walk) {
 
 pub fn Game.plan_of(self, member: Str) -> Plan? { @players[try @seat_of(member)].plan }
 
-fn Game.end_night(edit self) {
+fn Game.end_night(edit self, now: Moment) {
   living = @seats().filter(seat => not @players[seat].is_banished)
   deeds = living.map(seat => {
     Deed { seat, walk: if @players[seat].plan is some(:walk(planned)) { planned } else { none } }
@@ -165,7 +166,7 @@ fn Game.end_night(edit self) {
 
   @nights.push(PastNight { stolen_bells: @stage(deeds).stolen_bells(), deeds })
   for edit player in @players { player.plan = none }
-  @phase = :day
+  @phase = :day(now + @options.phase_length())
 }
 
 // The night in which these deeds are done, with a walker for each.
@@ -214,15 +215,16 @@ fn Game.past_night(self, number: Int) -> read PastNight {
 }
 
 // Replaces the member's vote for today. The day ends as soon as everyone has voted.
-pub fn Game.vote(edit self, member: Str, number: Int, choice: Ballot) {
-  @cast(member, number, choice)
-  if @players.all(player => player.is_banished or player.ballot is not none) { @end_day() }
+pub fn Game.vote(edit self, member: Str, number: Int, choice: Ballot, now: Moment) {
+  @cast(member, number, choice, now)
+  if @players.all(player => player.is_banished or player.ballot is not none) { @end_day(now) }
 }
 
-fn Game.cast(edit self, member: Str, number: Int, choice: Ballot) {
+fn Game.cast(edit self, member: Str, number: Int, choice: Ballot, now: Moment) {
   // A living player can always vote by day, for anyone who's living, and nobody else can.
   claim succeeds
-    == (old @phase is :day
+    == (old @phase is :day(deadline)
+      and now < deadline
       and number == old @nights.size
       and old @seat_of(member) is some(own)
       and not (old @players)[own].is_banished
@@ -243,7 +245,7 @@ fn Game.cast(edit self, member: Str, number: Int, choice: Ballot) {
   }
 
   seat = @living_seat(member)
-  if @phase is not :day or number != @round() { fail Refusal.wrong_time }
+  @check_day(number, now)
   if choice is :against(accused) {
     suspect = @players.get(accused) else fail Refusal.no_such_player
     if suspect.is_banished { fail Refusal.already_banished }
@@ -252,10 +254,15 @@ fn Game.cast(edit self, member: Str, number: Int, choice: Ballot) {
   @players[seat].ballot = choice
 }
 
+fn Game.check_day(self, number: Int, now: Moment) {
+  :day(ends) = @phase else fail Refusal.wrong_time
+  if number != @round() or now >= ends { fail Refusal.wrong_time }
+}
+
 // Today's ballots so far, by seat.
 pub fn Game.ballots(self) -> List<Ballot?> { @players.map(player => player.ballot) }
 
-fn Game.end_day(edit self) {
+fn Game.end_day(edit self, now: Moment) {
   // The count alone decides who is banished, and no vote is carried over to the next day.
   claim @players.size == old @players.size
   claim every seat, player in @players {
@@ -272,7 +279,11 @@ fn Game.end_day(edit self) {
   })
 
   @days.push(PastDay { ballots, banished })
-  @phase = if @standing().winner() is some(team) { :over(team) } else { :night }
+  @phase = if @standing().winner() is some(team) {
+    :over(team)
+  } else {
+    :night(now + @options.phase_length())
+  }
 }
 
 fn Game.standing(self) -> Standing {
@@ -284,4 +295,24 @@ fn Game.standing(self) -> Standing {
     bells: @village.all_of(:belfry).size,
     is_last_day: @days.size >= @options.nights,
   }
+}
+
+pub fn Game.deadline(self) -> Moment? {
+  match @phase {
+    :night(ends) | :day(ends) => ends
+    :lobby | :over(_) => none
+  }
+}
+
+// Ends the night or day whose deadline has come. Whoever has no plan stays in bed. The next one
+// runs from `now` and not from that deadline, so that an outage doesn't play the game out unseen.
+pub fn Game.time_out(edit self, now: Moment) {
+  require @deadline() is not none
+
+  claim if old @phase is :night(_) { @phase is :day(_) and @days.size == old @days.size }
+  claim if old @phase is :day(_) {
+    @days.size == old @days.size + 1 and (@days.size < @options.nights or @phase is :over(_))
+  }
+
+  if @phase is :night(_) { @end_night(now) } else { @end_day(now) }
 }

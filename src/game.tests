@@ -1,4 +1,4 @@
-import ./samples { dealt, names, lobby_of, place, walk_along }
+import ./samples { dealt, names, lobby_of, now, place, walk_along }
 
 fn seated(game: Game) -> List<Text> { game.players.map(player => player.name) }
 
@@ -22,9 +22,9 @@ test "a seat is given up by its player or the host, and by nobody else" {
 test "only the host deals, and the seats are fixed from then on" {
   var game = lobby_of(5), rng = random.new(1)
   deck = Deck { mischief_makers: 1 }
-  expect game.deal("ann", deck, edit rng) fails :not_host
-  game.deal("host", deck, edit rng)
-  expect game.deal("host", deck, edit rng) fails :already_dealt
+  expect game.deal("ann", deck, edit rng, now) fails :not_host
+  game.deal("host", deck, edit rng, now)
+  expect game.deal("host", deck, edit rng, now) fails :already_dealt
   expect game.join("flo", "flo") fails :already_dealt
   expect game.unseat(each("host", "bo"), "bo") fails :already_dealt
 }
@@ -43,26 +43,26 @@ test "a player knows their own role, and mischief makers know each other" {
 
 test "a plan is refused unless it's a player's, for tonight, and fits their role and home" {
   var game = dealt(4, [:mischief_maker]), lobby = lobby_of(4)
-  expect lobby.plan("ann", each(0, 1), :sleep) fails :wrong_time
-  expect game.plan("host", 1, :sleep) fails :not_playing
-  expect game.plan("ann", each(0, 2), :sleep) fails :wrong_time
-  expect game.plan("ann", 1, :walk(walk_along("B1", :steal_bell))) fails :not_from_home
-  expect game.plan("bo", 1, :walk(walk_along("B1", :steal_bell))) fails :not_your_errand
-  expect game.plan("bo", 1, :walk(walk_along("Bx", :douse_lamp))) fails :not_your_errand
+  expect lobby.plan("ann", each(0, 1), :sleep, now) fails :wrong_time
+  expect game.plan("host", 1, :sleep, now) fails :not_playing
+  expect game.plan("ann", each(0, 2), :sleep, now) fails :wrong_time
+  expect game.plan("ann", 1, :walk(walk_along("B1", :steal_bell)), now) fails :not_from_home
+  expect game.plan("bo", 1, :walk(walk_along("B1", :steal_bell)), now) fails :not_your_errand
+  expect game.plan("bo", 1, :walk(walk_along("Bx", :douse_lamp)), now) fails :not_your_errand
   expect names.all(name => game.plan_of(name) is none)
 }
 
 test "dawn comes when everyone has a plan, and the last plan of each is the one that counts" {
   var game = dealt(4, [:mischief_maker])
-  game.plan("ann", 1, :sleep)
-  game.plan("ann", 1, :walk(walk_along("AB1", :steal_bell)))
-  for name in ["bo", "cy"] { game.plan(name, 1, :sleep) }
-  expect game.phase is :night and game.plan_of("bo") == :sleep
+  game.plan("ann", 1, :sleep, now)
+  game.plan("ann", 1, :walk(walk_along("AB1", :steal_bell)), now)
+  for name in ["bo", "cy"] { game.plan(name, 1, :sleep, now) }
+  expect game.phase is :night(_) and game.plan_of("bo") == :sleep
 
-  game.plan("di", 1, :sleep)
-  expect game.phase is :day and game.round() == 1 and game.stolen_bells() == [place("1")]
+  game.plan("di", 1, :sleep, now)
+  expect game.phase is :day(_) and game.round() == 1 and game.stolen_bells() == [place("1")]
   expect game.plan_of("bo") is none
-  expect game.plan("di", each(1, 2), :sleep) fails :wrong_time
+  expect game.plan("di", each(1, 2), :sleep, now) fails :wrong_time
 }
 
 fn Game.living(self) -> List<Text> {
@@ -72,29 +72,29 @@ fn Game.living(self) -> List<Text> {
 // Sends to bed everyone who has no plan yet.
 fn Game.sleep_through(edit self) {
   number = @round()
-  for name in @living().filter(name => @plan_of(name) is none) { @plan(name, number, :sleep) }
+  for name in @living().filter(name => @plan_of(name) is none) { @plan(name, number, :sleep, now) }
 }
 
 fn Game.vote_together(edit self, choice: Ballot) {
   number = @round()
-  for name in @living() { @vote(name, number, choice) }
+  for name in @living() { @vote(name, number, choice, now) }
 }
 
 test "voting again moves a vote, and doesn't add one" {
   var game = dealt(4, [:mischief_maker])
-  expect game.vote("ann", 1, :against(1)) fails :wrong_time
+  expect game.vote("ann", 1, :against(1), now) fails :wrong_time
   game.sleep_through()
-  for _ in 0..3 { game.vote("ann", 1, :against(1)) }
-  game.vote("bo", 1, :against(1))
-  game.vote("bo", 1, :against(2))
-  game.vote("cy", 1, :abstain)
-  expect game.vote("host", 1, :against(1)) fails :not_playing
-  expect game.vote("di", each(0, 2), :against(1)) fails :wrong_time
-  expect game.phase is :day
+  for _ in 0..3 { game.vote("ann", 1, :against(1), now) }
+  game.vote("bo", 1, :against(1), now)
+  game.vote("bo", 1, :against(2), now)
+  game.vote("cy", 1, :abstain, now)
+  expect game.vote("host", 1, :against(1), now) fails :not_playing
+  expect game.vote("di", each(0, 2), :against(1), now) fails :wrong_time
+  expect game.phase is :day(_)
 
-  game.vote("di", 1, :abstain)
+  game.vote("di", 1, :abstain, now)
   expect game.days[0].banished is none and game.living().size == 4
-  expect game.phase is :night and game.round() == 2
+  expect game.phase is :night(_) and game.round() == 2
 }
 
 test "a banished player's role is shown, and they neither walk, witness nor vote" {
@@ -102,37 +102,38 @@ test "a banished player's role is shown, and they neither walk, witness nor vote
   game.sleep_through()
   game.vote_together(:against(1))
   expect game.living() == ["ann", "cy", "di", "ed"] and known_to(game, "host") == ["bo"]
-  expect game.plan("bo", 2, :sleep) fails :banished
+  expect game.plan("bo", 2, :sleep, now) fails :banished
 
-  game.plan("ann", 2, :walk(walk_along("AB", :knock)))
+  game.plan("ann", 2, :walk(walk_along("AB", :knock)), now)
   game.sleep_through()
   report = game.report_for("ann", 2)
   expect report.outcome == :unanswered and report.names == game.living()
   expect game.report_for("bo", 1).sightings.is_empty()
   expect game.report_for("bo", 2) fails :missed_night
-  expect game.vote("bo", 2, :against(0)) fails :banished
-  expect game.vote("ann", 2, :against(1)) fails :already_banished
+  expect game.vote("bo", 2, :against(0), now) fails :banished
+  expect game.vote("ann", 2, :against(1), now) fails :already_banished
 }
 
 test "a bell can't be stolen or guarded once it's gone" {
   var game = dealt(4, [:mischief_maker])
-  game.plan("ann", 1, :walk(walk_along("AB1", :steal_bell)))
+  game.plan("ann", 1, :walk(walk_along("AB1", :steal_bell)), now)
   game.sleep_through()
   game.vote_together(:abstain)
   expect game.plan(
     "ann",
     2,
     :walk(walk_along("AB1", each(:steal_bell, :guard_bell))),
+    now,
   ) fails :bell_gone
 }
 
 // Plays two nights, in which Ann steals two of the three bells, and stops before the second vote.
 fn after_two_thefts() -> Game {
   var game = dealt(5, [:mischief_maker])
-  game.plan("ann", 1, :walk(walk_along("AB1", :steal_bell)))
+  game.plan("ann", 1, :walk(walk_along("AB1", :steal_bell)), now)
   game.sleep_through()
   game.vote_together(:abstain)
-  game.plan("ann", 2, :walk(walk_along("AB12", :steal_bell)))
+  game.plan("ann", 2, :walk(walk_along("AB12", :steal_bell)), now)
   game.sleep_through()
   game
 }
@@ -162,8 +163,21 @@ test "when the game is over, nobody can act and everything is revealed" {
   var game = after_two_thefts()
   expect game.revealed_report(0, 1) fails :not_over
   game.vote_together(:abstain)
-  expect game.plan("ann", each(2, 3), :sleep) fails :wrong_time
-  expect game.vote("ann", each(2, 3), :abstain) fails :wrong_time
+  expect game.plan("ann", each(2, 3), :sleep, now) fails :wrong_time
+  expect game.vote("ann", each(2, 3), :abstain, now) fails :wrong_time
   expect known_to(game, "host") == names[..5]
   expect game.revealed_report(0, 1).outcome == :done
+}
+
+test "a plan or a vote is refused from its deadline on, and those that came before it count" {
+  var game = dealt(5, [:mischief_maker])
+  game.plan("ann", 1, :walk(walk_along("AB1", :steal_bell)), now + 24h - 1ms)
+  expect game.plan("bo", 1, :sleep, now + 24h) fails :wrong_time
+  game.time_out(now + 24h)
+  expect game.stolen_bells() == [place("1")] and game.report_for("bo", 1).outing is none
+
+  game.vote("ann", 1, :against(1), now + 48h - 1ms)
+  expect game.vote("bo", 1, :against(0), now + 48h) fails :wrong_time
+  game.time_out(now + 48h)
+  expect game.days[0].banished == 1 and game.deadline() == now + 72h
 }

@@ -1,10 +1,11 @@
-// How a route reads or changes one saved game.
+// How routes and deadlines reach a saved game.
 import error
 import server/http { Request, Response, SignedIn }
+import server/jobs
 import server/saved_state { Tx }
 import ./game { Game }
 import ./refusal { Refusal }
-import ./state { database }
+import ./state { State, database }
 
 pub fn read<T: Copy + Owned>(
   request: Request,
@@ -30,4 +31,15 @@ pub fn change(
     state.games.put(id, game)
     response
   })
+}
+
+// Runs for as long as the server does.
+pub fn keep_time() {
+  jobs.when_due(database, state => state.games.times(it => it.deadline), time_out)
+}
+
+fn time_out(edit state: State, edit tx: Tx, id: Str) {
+  if not state.games.update(id, game => game.time_out(tx.now)) {
+    panic("a game that's due is there")
+  }
 }

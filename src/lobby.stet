@@ -75,7 +75,7 @@ fn deal(caller: SignedIn<Text>, request: Request, id: Str, deck: Deck) -> Respon
   seed = Random.below(Int.max_value())
   games.change(request, caller, id, (game, tx) => {
     var rng = random.new(seed)
-    game.deal(tx.user_id, deck, edit rng)
+    game.deal(tx.user_id, deck, edit rng, tx.now)
     http.empty(204)
   })
 }

@@ -11,6 +11,7 @@ import server/members
 import server/saved_state
 import ./accounts
 import ./days
+import ./games
 import ./lobby
 import ./nights
 import ./state { database }
@@ -20,6 +21,7 @@ fn add_routes(edit router: http.Router<Text>) {
   lobby.add_routes(edit router)
   nights.add_routes(edit router)
   days.add_routes(edit router)
+  router.background(games.keep_time)
   router.health("/healthz", () => true)
 }
 

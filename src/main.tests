@@ -1,7 +1,7 @@
 // These tests run the real server on a simulated network, disk and clock.
 import json
 import tasks
-import server/scenarios { Reply, TestClient, anonymous, as_user }
+import server/scenarios { Reply, TestClient, anonymous, as_user, day, kill, start, wait }
 import ./samples
 
 fn with_server(scenario: fn()) { scenarios.run(main, scenario) }
@@ -176,8 +176,8 @@ fn Party.sleep_through(self, night: Int) {
   for seat in 0..5 { expect @sleep(seat, night).status() == 204 }
 }
 
-fn Party.vote(self, seat: Size, day: Int, name: Str) -> Reply {
-  @all[seat].put("{@path}/days/{day}/vote", json.object().put("banish", name).finish())
+fn Party.vote(self, seat: Size, number: Int, name: Str) -> Reply {
+  @all[seat].put("{@path}/days/{number}/vote", json.object().put("banish", name).finish())
 }
 
 test "a player who sends several votes at once still has one" with scenarios {
@@ -221,5 +221,28 @@ test "the village catches a thief, and can then read what they did" with scenari
 
     expect party.host.get(party.path).text_at("winner") == "village"
     expect party.host.get(confession).text_at("walk.errand") == "steal_bell"
+  })
+}
+
+test "a game that everyone walks away from plays itself out" with scenarios {
+  with_server(() => {
+    party = start_party()
+    wait(day + 1m)
+    expect party.host.get(party.path).text_at("phase") == "day"
+    wait(day * 9)
+    expect party.host.get(party.path).text_at("winner") == "village"
+  })
+}
+
+test "a long outage ends only the night that it interrupted" with scenarios {
+  with_server(() => {
+    party = start_party()
+    kill()
+    wait(day * 7)
+    start([])
+    wait(23h)
+    shown = party.host.get(party.path)
+    expect shown.text_at("phase") == "day" and shown.int_at("round") == 1
+    expect party.vote(0, 1, "bo").status() == 204
   })
 }

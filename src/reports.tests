@@ -1,13 +1,13 @@
 import ./game { Game }
-import ./samples { dealt, walk_along }
+import ./samples { dealt, now, walk_along }
 
 // Ann steals a bell in the dark. Bo watches her door, Cy follows her with a lantern, and Di sleeps.
 fn night_of_the_theft() -> Game {
   var played = dealt(4, [:mischief_maker])
-  played.plan("ann", 1, :walk(walk_along("AB1", :steal_bell, 10)))
-  played.plan("bo", 1, :walk(walk_along("BA", :watch_door)))
-  played.plan("cy", 1, :walk(walk_along("CAB1", :guard_bell, 33, lantern: true)))
-  played.plan("di", 1, :sleep)
+  played.plan("ann", 1, :walk(walk_along("AB1", :steal_bell, 10)), now)
+  played.plan("bo", 1, :walk(walk_along("BA", :watch_door)), now)
+  played.plan("cy", 1, :walk(walk_along("CAB1", :guard_bell, 33, lantern: true)), now)
+  played.plan("di", 1, :sleep, now)
   played
 }
 

@@ -35,6 +35,9 @@ pub fn hamlet() -> Village {
 
 pub fn place(mark: Str) -> PlaceId { hamlet().find(mark) else panic("the sample has this mark") }
 
+// When everything happens, unless a test is about time.
+pub const now = Moment.epoch()
+
 // Each player's member id is their name too.
 pub const names: List<Text> = ["ann", "bo", "cy", "di", "ed", "flo"]
 
@@ -55,7 +58,7 @@ pub fn dealt(player_count: Size, first_roles: [Role]) -> Game {
   var rng = random.new(1)
   loop {
     var game = copy lobby
-    game.deal("host", deck, edit rng)
+    game.deal("host", deck, edit rng, now)
     if every seat, role in first_roles { game.role_known_to(names[seat], seat) == role } {
       return game
     }

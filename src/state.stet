@@ -3,10 +3,11 @@ import server/saved_state { Tx }
 import server/store
 import ./game { Game }
 
-pub data GameIndexes { host: store.Index<Text>, member: store.Index<Text> }
+pub data GameIndexes { host: store.Index<Text>, member: store.Index<Text>, deadline: store.Due }
 
 pub GameIndexes is store.Indexes<Text, Game> {
   fn add_keys(edit self, _id: Text, game: Game) {
+    @deadline.add(game.deadline())
     @host.add(game.host)
     @member.add(game.host)
     for player in game.players {

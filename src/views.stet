@@ -42,6 +42,7 @@ pub data GameView is Json {
   phase: Text,
   winner: Team?,
   round: Int,
+  deadline: Moment?,
   options: Options,
   deck: Deck?,
   bells_to_win: Int,
@@ -62,6 +63,7 @@ pub fn of_game(id: Str, game: Game, member: Str) -> GameView {
     phase: phase_name(game.phase),
     winner: if game.phase is :over(team) { team } else { none },
     round: game.round(),
+    deadline: game.deadline(),
     options: game.options,
     deck: game.deck,
     bells_to_win: victory.bells_to_win(game.village.all_of(:belfry).size),
@@ -85,10 +87,10 @@ pub fn of_game(id: Str, game: Game, member: Str) -> GameView {
 }
 
 table phase_name(phase: Phase) -> Str {
-  :lobby   => "lobby"
-  :night   => "night"
-  :day     => "day"
-  :over(_) => "over"
+  :lobby    => "lobby"
+  :night(_) => "night"
+  :day(_)   => "day"
+  :over(_)  => "over"
 }
 
 fn of_player(game: Game, seat: Seat, member: Str) -> PlayerView {
