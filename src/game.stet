@@ -254,6 +254,13 @@ fn Game.cast(edit self, member: Str, number: Int, choice: Ballot, now: Moment) {
   @players[seat].ballot = choice
 }
 
+// Returns the member's name, if they may speak on this day.
+pub fn Game.speaker(self, member: Str, number: Int, now: Moment) -> Text {
+  seat = @living_seat(member)
+  @check_day(number, now)
+  @players[seat].name
+}
+
 fn Game.check_day(self, number: Int, now: Moment) {
   :day(ends) = @phase else fail Refusal.wrong_time
   if number != @round() or now >= ends { fail Refusal.wrong_time }

@@ -6,6 +6,7 @@ import server/verbs { Verbs }
 import ./game { Game, Title }
 import ./games
 import ./options { Options }
+import ./paging { Wanted }
 import ./roles { Deck }
 import ./state { database }
 import ./views { GameView }
@@ -37,8 +38,6 @@ fn create(caller: SignedIn<Text>, request: Request, new: NewGame) -> Response {
   })
 }
 
-type PageSize = Int where 1 <= it <= 200
-data Wanted is http.Query { from: Text = "", limit: PageSize = 50 }
 data Listed { id: Text, title: Text }
 data Listing is Json { games: List<Listed>, next: Text? }
 

@@ -15,12 +15,14 @@ import ./games
 import ./lobby
 import ./nights
 import ./state { database }
+import ./stories
 
 fn add_routes(edit router: http.Router<Text>) {
   accounts.add_routes(edit router)
   lobby.add_routes(edit router)
   nights.add_routes(edit router)
   days.add_routes(edit router)
+  stories.add_routes(edit router)
   router.background(games.keep_time)
   router.health("/healthz", () => true)
 }

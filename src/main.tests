@@ -246,3 +246,36 @@ test "a long outage ends only the night that it interrupted" with scenarios {
     expect party.vote(0, 1, "bo").status() == 204
   })
 }
+
+test "the living tell stories by day, and anyone can read them in order" with scenarios {
+  with_server(() => {
+    party = start_party()
+    square = "{party.path}/days/1/stories"
+    story = `{"text":"I saw a red cloak."}`
+    expect party.all[0].post(square, story).status() == 409
+    expect party.host.get(square).status() == 404
+
+    party.sleep_through(1)
+    for _ in 0..50 { expect party.all[0].post(square, story).status() == 201 }
+    expect party.all[0].post(square, story).text_at("message")
+      == "You've told enough stories for one day."
+    expect party.all[1].post(square, `{"text":"It wasn't mine."}`).status() == 201
+    expect party.host.post(square, story).status() == 403
+
+    page = party.host.get(square)
+    expect page.int_at("stories.size") == 50 and page.text_at("stories.0.by") == "ann"
+    expect party.host.get("{square}?from={page.text_at("next")}").text_at("stories.0.by") == "bo"
+
+    // An innocent is banished, so the game goes on without them.
+    innocent = (party.thief() + 1) % 5
+    for seat in 0..5 {
+      expect party.vote(seat, 1, samples.names[innocent]).status() == 204
+    }
+
+    wait(day + 1m)
+    for seat, player in party.all {
+      expect player.post("{party.path}/days/2/stories", story).status()
+        == if seat == innocent { 403 } else { 201 }
+    }
+  })
+}

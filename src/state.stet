@@ -16,19 +16,36 @@ pub GameIndexes is store.Indexes<Text, Game> {
   }
 }
 
-pub type State { pub games: store.Table<Text, Game, store.InMemory, GameIndexes> = store.Table() }
+pub type StoryText = Text where 1 <= it.size <= 8_000
+pub data Story { teller: Text, at: Moment, text: StoryText }
+
+// A game's id, a day's number and the story's own id.
+pub type StoryKey = (Text, Int, Text)
+
+pub data StoryIndexes { teller: store.Index<(Text, Int, Text)> }
+
+pub StoryIndexes is store.Indexes<StoryKey, Story> {
+  fn add_keys(edit self, key: StoryKey, story: Story) { @teller.add((key.0, key.1, story.teller)) }
+}
+
+pub type State {
+  pub games: store.Table<Text, Game, store.InMemory, GameIndexes> = store.Table(),
+  pub stories: store.Table<StoryKey, Story, store.InMemory, StoryIndexes> = store.Table(),
+}
+
 pub State is store.Tables
 
 pub const database = saved_state.Database<State>.new()
 
 const max_hosted_games = 1_000
+const max_daily_stories = 50
 
 pub State is saved_state.Stored {
   keeps_members = true
 
   fn rules(before: State, after: State, edit tx: Tx) {
     // A new table won't compile until it's listed here.
-    State { games } = after
+    State { games, stories } = after
 
     within_quota = games.all_new_values(
       before.games,
@@ -37,5 +54,16 @@ pub State is saved_state.Stored {
     )
 
     tx.guard_rule("a host's games are limited", within_quota, message: "You host too many games.")
+
+    not_too_talkative = stories.all_changes(before.stories, ((id, day, _), _, told) => {
+      story = told else return true
+      stories.count_by(it => it.teller, (id, day, story.teller)) <= max_daily_stories
+    })
+
+    tx.guard_rule(
+      "a player's stories are limited",
+      not_too_talkative,
+      message: "You've told enough stories for one day.",
+    )
   }
 }

@@ -1,0 +1,41 @@
+// The village square, where the living tell their stories by day. Nothing checks that they're true.
+import error
+import json { Json }
+import server/http { Created, Reply, Request, Response, SignedIn }
+import server/verbs { Verbs }
+import ./paging { Wanted }
+import ./state { Story, StoryText, database }
+
+pub fn add_routes(edit router: http.Router<Text>) {
+  router.write("POST /games/:id/days/:number/stories", tell)
+  router.read("GET /games/:id/days/:number/stories", list)
+}
+
+data NewStory is Json { text: StoryText }
+data StoryView is Json { by: Text, at: Moment, text: Text }
+data Listing is Json { stories: List<StoryView>, next: Text? }
+
+fn view(story: Story) -> StoryView {
+  StoryView { by: story.teller, at: story.at, text: story.text }
+}
+
+fn tell(caller: SignedIn<Text>, request: Request, id: Str, number: Int, new: NewStory) -> Response {
+  database.write(request, caller, (state, tx) => {
+    game = error.found(state.games.get(id))
+    teller = game.speaker(tx.user_id, number, tx.now) catch refusal { fail refusal.to_error() }
+    story = Story { teller, at: tx.now, text: new.text }
+    state.stories.insert((id, number, tx.new_id()), story)
+    Created(view(story)).respond()
+  })
+}
+
+// Lists one day's stories, oldest first.
+fn list(_: SignedIn<Text>, request: Request, id: Str, number: Int, wanted: Wanted) -> Listing {
+  database.read(request, state => {
+    game = error.found(state.games.get(id))
+    if not 1 <= number <= game.nights.size { fail error.not_found("that day hasn't begun") }
+    told = state.stories.all().under((id, number))
+    page = told.page(wanted.from, wanted.limit, (_, story) => view(story))
+    Listing { stories: page.items, next: page.next }
+  })
+}
