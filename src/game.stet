@@ -92,9 +92,14 @@ pub fn Game.unseat(edit self, member: Str, name: Str) {
   _ = @players.remove(seat)
 }
 
-pub fn Game.deal(edit self, member: Str, deck: Deck, edit rng: random.Rng, now: Moment) {
+// The host's powers end with the deal.
+pub fn Game.check_host_in_lobby(self, member: Str) {
   if member != @host { fail Refusal.not_host }
   if @phase is not :lobby { fail Refusal.already_dealt }
+}
+
+pub fn Game.deal(edit self, member: Str, deck: Deck, edit rng: random.Rng, now: Moment) {
+  @check_host_in_lobby(member)
   for seat, role in deck.shuffled(@players.size, edit rng) { @players[seat].role = role }
   @deck = deck
   @phase = :night(now + @options.phase_length())

@@ -1,4 +1,5 @@
 // The routes that set a game up, and show it.
+import error
 import json { Json }
 import random
 import server/http { Created, Reply, Request, Response, SignedIn }
@@ -16,6 +17,7 @@ pub fn add_routes(edit router: http.Router<Text>) {
   router.write("POST /games", create)
   router.read("GET /games", list)
   router.read("GET /games/:id", show)
+  router.write("DELETE /games/:id", call_off)
   router.write("POST /games/:id/players", join)
   router.write("DELETE /games/:id/players/:name", unseat)
   router.write("POST /games/:id/deal", deal)
@@ -53,6 +55,15 @@ fn list(caller: SignedIn<Text>, request: Request, wanted: Wanted) -> Listing {
 // Any member who has a game's id may watch it.
 fn show(caller: SignedIn<Text>, request: Request, id: Str) -> GameView {
   games.read(request, id, game => views.of_game(id, game, caller.id))
+}
+
+fn call_off(caller: SignedIn<Text>, request: Request, id: Str) -> Response {
+  database.write(request, caller, (state, tx) => {
+    game = error.found(state.games.get(id))
+    game.check_host_in_lobby(tx.user_id) catch refusal { fail refusal.to_error() }
+    state.games.remove(id)
+    http.empty(204)
+  })
 }
 
 fn join(caller: SignedIn<Text>, request: Request, id: Str) -> Response {

@@ -279,3 +279,15 @@ test "the living tell stories by day, and anyone can read them in order" with sc
     }
   })
 }
+
+test "the host can call a game off, but only before the deal" with scenarios {
+  with_server(() => {
+    party = start_party()
+    expect party.host.delete(party.path).text_at("error") == "already_dealt"
+
+    spare = host_game(party.host)
+    expect party.all[0].delete(spare).status() == 403
+    expect party.host.delete(spare).status() == 204
+    expect party.host.get(spare).status() == 404
+  })
+}
