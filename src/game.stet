@@ -1,5 +1,8 @@
 // One game, from its lobby to its end. Nothing here uses a port: callers pass in the time and who
 // is asking.
+//
+// The private fields in this module are the game's secrets. Until it's over, only a method that
+// takes who is asking may give one out.
 import random
 import server/store
 import ./ballot { Ballot }
@@ -29,8 +32,6 @@ pub PastNight is store.Row
 // `ballots` has an entry for each seat.
 pub data PastDay { ballots: List<Ballot?>, banished: Seat? }
 
-// The private fields in this module are the secrets. Only a method that takes who is
-// asking may give one out.
 pub type Player {
   pub readonly member: Text,  // the id of their account
   pub readonly name: Text,
@@ -327,4 +328,33 @@ pub fn Game.time_out(edit self, now: Moment) {
   }
 
   if @phase is :night(_) { @end_night(now) } else { @end_day(now) }
+}
+
+// Whether this game has all that had happened in an earlier version of it.
+pub fn Game.keeps_past_of(self, earlier: Game) -> Bool {
+  if earlier.phase is :lobby { return true }
+  if earlier.phase is :over(_) { return self == earlier }
+
+  // Reports are worked out from the village and the options, so those are part of the past too.
+  @village == earlier.village
+    and @options == earlier.options
+    and @nights.first_items(earlier.nights.size) == earlier.nights
+    and @days.first_items(earlier.days.size) == earlier.days
+    and @players.size == earlier.players.size
+    and every seat, was in earlier.players {
+      player = @players[seat]
+      player.member == was.member
+        and player.role == was.role
+        and (player.is_banished or not was.is_banished)
+    }
+}
+
+// Whether everyone but `member` has the plan and the vote that they had in an earlier version of
+// this game, or has none because a night or a day has ended since.
+pub fn Game.keeps_choices_of(self, earlier: Game, member: Str) -> Bool {
+  has_moved_on = @nights.size + @days.size > earlier.nights.size + earlier.days.size
+  every seat, player in @players {
+    kept = if has_moved_on { none } else { earlier.players.get(seat) }
+    player.member == member or (player.plan == kept?.plan and player.ballot == kept?.ballot)
+  }
 }

@@ -1,4 +1,4 @@
-import ./samples { dealt, names, lobby_of, now, place, walk_along }
+import ./samples { Ramble, dealt, names, lobby_of, now, place, walk_along }
 
 fn seated(game: Game) -> List<Text> { game.players.map(player => player.name) }
 
@@ -180,4 +180,58 @@ test "a plan or a vote is refused from its deadline on, and those that came befo
   expect game.vote("bo", 1, :against(0), now + 48h) fails :wrong_time
   game.time_out(now + 48h)
   expect game.days[0].banished == 1 and game.deadline() == now + 72h
+}
+
+type Who = Int where 0 <= it < 6
+type Move = walk(Who, Ramble) | vote(voter: Who, accused: Who) | abstain(Who) | time_out
+
+// The model keeps each voter's latest vote, and knows who has been banished.
+test "any play keeps the past, counts one vote each, and can be waited out" (moves: List<Move>) {
+  var game = dealt(6, [:mischief_maker, :lookout])
+  var latest = Map<Int, Int?>(), gone = Set<Int>()
+  for move in moves {
+    earlier = copy game
+    actor = game.try_move(move) else {
+      expect game == earlier
+      continue
+    }
+
+    expect game.keeps_past_of(earlier) and game.keeps_choices_of(earlier, actor)
+    if move is :vote(voter, accused) { latest[voter] = accused }
+    if move is :abstain(voter) { latest[voter] = none }
+    expect latest.all((voter, _) => not gone.has(voter))
+    if game.days.size == earlier.days.size { continue }
+
+    votes = List.filled_by(6, seat => latest.count((_, accused) => accused == seat))
+    for seat, count in votes {
+      if votes.count(other => other >= count) == 1 { gone.add(seat) }
+    }
+
+    latest.clear()
+    expect every seat, player in game.players { player.is_banished == gone.has(seat) }
+  }
+
+  for _ in 0..10 { _ = game.try_move(:time_out) }
+  expect game.phase is :over(_) and game.nights.size <= 5
+}
+
+// Returns the member who moved, or none if the game refused.
+fn Game.try_move(edit self, move: Move) -> Text? {
+  number = @round()
+  {
+    match move {
+      :walk(who, ramble) =>
+        @plan(names[who], number, :walk(ramble.walk_from(@village, @home(who))), now)
+      :vote(voter, accused) => @vote(names[voter], number, :against(accused), now)
+      :abstain(who) => @vote(names[who], number, :abstain, now)
+      :time_out => @time_out(try @deadline())
+    }
+  } catch _ {
+    return none
+  }
+
+  match move {
+    :walk(who, _) | :vote(who, _) | :abstain(who) => names[who]
+    :time_out => ""
+  }
 }

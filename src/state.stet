@@ -47,6 +47,22 @@ pub State is saved_state.Stored {
     // A new table won't compile until it's listed here.
     State { games, stories } = after
 
+    past_is_kept = games.all_changes(before.games, (_, was, now) => {
+      earlier = was else return true
+      if now is some(game) { game.keeps_past_of(earlier) } else { earlier.phase is :lobby }
+    })
+
+    tx.guard_rule("a game's past is never rewritten", past_is_kept)
+
+    choices_are_own = games.all_changes(before.games, (_, was, now) => match (was, now) {
+      (some(earlier), some(game)) => game.keeps_choices_of(earlier, tx.user_id)
+      else => true
+    })
+
+    tx.guard_rule("nobody walks or votes for another", choices_are_own)
+    tx.guard_rule("a story is never changed", stories.all_old_rows(before.stories, _ => false))
+
+    // A request may break these last two, so they have messages.
     within_quota = games.all_new_values(
       before.games,
       game => game.host,
