@@ -1,7 +1,10 @@
 // These tests run the real server on a simulated network, disk and clock.
 import json
 import tasks
+import server/access_test { Customer }
+import server/request_search
 import server/scenarios { Reply, TestClient, anonymous, as_user, day, kill, start, wait }
+import server/two_worlds
 import ./samples
 
 fn with_server(scenario: fn()) { scenarios.run(main, scenario) }
@@ -290,4 +293,85 @@ test "the host can call a game off, but only before the deal" with scenarios {
     expect party.host.delete(spare).status() == 204
     expect party.host.get(spare).status() == 404
   })
+}
+
+// Ed is out of range of both of Ann's walks, so neither he nor the host may learn which she chose.
+test "nobody else can tell where Ann walks, before dawn or after" with scenarios {
+  set_time_limit(5m)
+  two_worlds.run(with_server, worlds => {
+    party = start_party()
+    (report, revealed) = ("{party.path}/nights/1/report", "{party.path}/nights/1/reports/ann")
+    outsiders = [party.host, party.all[4]]
+    _ = worlds.secretly_either(
+      owner: party.all[0],
+      outsiders: outsiders,
+      () => party.walk(0, 1, "AB1", "guard_bell"),
+      () => party.walk(0, 1, "A", "watch_door"),
+    )
+
+    for outsider in outsiders {
+      for path in [party.path, report, revealed] { _ = outsider.get(path) }
+    }
+
+    expect party.walk(4, 1, "EF", "knock").status() == 200
+    for seat in 1..4 { expect party.sleep(seat, 1).status() == 204 }
+    for outsider in outsiders {
+      _ = outsider.delete("{party.path}/players/ann")
+      _ = outsider.post("{party.path}/days/1/stories", `{"text":"Where was Ann?"}`)
+      _ = outsider.put("{party.path}/days/1/abstain", "")
+    }
+
+    worlds.also_get([report, revealed])
+  })
+}
+
+fn vote_once(party: Party, seat: Size) -> Reply {
+  voter = party.all[seat].with_header("idempotency-key", "day-1")
+  voter.put("{party.path}/days/1/vote", `{"banish":"ann"}`)
+}
+
+// This runs many times, with a crash, a power loss or a disk fault at each write in turn.
+test "whatever fails, an acknowledged vote is kept and a day ends only once" with scenarios {
+  set_time_limit(5m)
+  with_server(() => {
+    party = start_party()
+    party.sleep_through(1)
+    for seat in 2..5 { expect vote_once(party, seat).status() == 204 }
+    replies = simulate(() => tasks.map_index(2, seat => vote_once(party, seat)))
+
+    saved = party.host.get(party.path).body
+    for seat, reply in replies {
+      if reply.end is :status(204) { expect saved.contains(`"by":"` + samples.names[seat]) }
+    }
+
+    for seat in 0..2 { expect vote_once(party, seat).status() == 204 }
+    evening = party.host.get(party.path)
+    expect evening.int_at("days.size") == 1 and evening.int_at("days.0.votes.size") == 5
+    expect evening.text_at("days.0.banished") == "ann"
+  })
+}
+
+// Takes a game of four through a request to each route, for the search to vary.
+fn set_up_game(name: Str) -> Customer {
+  people = List.filled_by(4, seat => sign_up("{name}{seat}"))
+  host = people[0]
+  _ = host.delete(host_game(host))
+  path = host_game(host)
+  _ = host.post("{path}/players", "")
+  _ = host.delete("{path}/players/{name}0")
+  for player in people { _ = player.post("{path}/players", "") }
+  _ = host.post("{path}/deal", `{"mischief_makers":1}`)
+  _ = host.put("{path}/nights/1/walk", `{"route":["A","B","1"],"errand":"guard_bell"}`)
+  for player in people[1..] { _ = player.put("{path}/nights/1/sleep", "") }
+  _ = host.get("{path}/nights/1/report")
+  _ = host.post("{path}/days/1/stories", `{"text":"I guarded the bell."}`)
+  _ = host.put("{path}/days/1/vote", json.object().put("banish", "{name}1").finish())
+  expect people[1].put("{path}/days/1/abstain", "").status() == 204
+  Customer { people }
+}
+
+test "no sequence of requests breaks a rule or gets a 500" (seed: request_search.Seed)
+    with scenarios {
+  set_time_limit(5m)
+  request_search.run(with_server, seed, set_up_game)
 }
