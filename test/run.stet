@@ -1,32 +1,149 @@
-// Runs the built server, with real sockets and files.
+// Plays the largest game that the limits allow through the built server, and then kills it.
 import exec
 import json { Json }
+import random
 import settings
 import web
 
-data Login is Json { name: Text, password: Text }
-
-const new_game = `{"title":"Bells","drawing":["A-B-C-D-1"],"legend":[`
-  + `{"mark":"A","name":"A","kind":"house"},{"mark":"B","name":"B","kind":"house"},`
-  + `{"mark":"C","name":"C","kind":"house"},{"mark":"D","name":"D","kind":"house"},`
-  + `{"mark":"1","name":"1","kind":"belfry"}]}`
+const player_count = 25
+const night_count = 30
+const longest_route = 121
+const marks = "ABCDEFGHIJKLMNOPQRSTUVWXYZabcdefghijklmnopqrstuvwxyz0123456789"
 
 // Starts the server, and waits until it says that it's ready.
 fn start() -> exec.Child {
   program = settings.program("PROGRAM") else panic("PROGRAM isn't set")
-  options = exec.Start { output: :pipe, error: :inherit, overrides: exec.any_environment() }
+  options = exec.Start { output: :pipe, overrides: exec.any_environment() }
   :started(server) = exec.start(program, options) else panic("the server didn't start")
   if Exec.stream(server, :output)?.next() is none { panic("the server didn't start") }
   server
 }
 
+fn mark(place: Size) -> Text { marks[place..place + 1] }
+
+// Sixty places are packed six to a row, so that everyone sees and hears as much as they can. The
+// other two are at the ends of the longest lanes, which begin at A's row and column.
+fn drawing() -> List<Text> {
+  var rows = List<Text>()
+  for row in 0..10 {
+    if row > 0 { rows.push("| | | | | |") }
+    rows.push(List.filled_by(6, column => mark(row * 6 + column)).join("-"))
+  }
+
+  rows[0].add("-".repeat(68) + mark(60))
+  rows.grow_to(79, "|")
+  rows + [mark(61)]
+}
+
+data Label is Json { mark: Text, name: Text, kind: Text, lamp: Bool }
+
+fn new_game() -> Text {
+  legend = List.filled_by(marks.size, place => Label {
+    mark: mark(place),
+    name: mark(place).repeat(80),
+    kind: if place < player_count { "house" } else { "belfry" },
+    lamp: true,
+  })
+
+  json.object()
+    .put("title", "t".repeat(200))
+    .put("drawing", drawing())
+    .put("legend", legend)
+    .object("options", json.object().put("minutes_to_dawn", 240).put("nights", night_count))
+    .finish()
+}
+
+data Place is Json { mark: Text, lanes_to: List<Text> }
+
+// Wanders among the houses.
+fn crowded_route(places: [Place], seat: Size, edit rng: random.Rng) -> List<Text> {
+  var route: List<Text> = [mark(seat)]
+  while route.size < longest_route {
+    here =
+      places.first_where(place => place.mark == route[route.size - 1]) else panic("no such place")
+    houses = here.lanes_to.filter(next => marks[..player_count].contains(next))
+    route.push(rng.choice(houses) else panic("each house is next to another"))
+  }
+
+  route
+}
+
+// Goes to the top right of the packed places, and then up and down the long lane from there.
+fn farthest_route(seat: Size) -> List<Text> {
+  var route: List<Text> = [mark(seat)], place = seat
+  while route.size < longest_route {
+    place = if place == 60 {
+      5
+    } else if place >= 6 {
+      place - 6
+    } else if place < 5 {
+      place + 1
+    } else {
+      60
+    }
+
+    route.push(mark(place))
+  }
+
+  route
+}
+
+fn sign_up(url: Url, name: Str) -> web.Client {
+  var client = web.Client { site: web.site(url) }
+  login = json.object().put("name", name).put("password", "a long password").finish()
+  token = client.post_json<json.Tree>("/join", login).at("token").text()
+  client.auth = web.bearer_from_secret(copy token, url)
+  client
+}
+
+fn send(client: web.Client, method: Str, path: Url, body: Str = "\{}") {
+  _ = client.request(path, web.Request {
+    method,
+    body: :bytes("application/json", copy body.bytes),
+  })
+}
+
 fn main() {
   url = settings.url("URL") else panic("URL isn't set")
-  var api = web.Client { site: web.site(url) }
+  var server = start(), rng = random.new(1)
+  players = List.filled_by(player_count, seat => sign_up(url, "player{seat}"))
+  host = players[0]
+  created = host.post_json<json.Tree>("/games", new_game())
+  (id, places) = (created.at("id").text(), created.at("places").decode<List<Place>>())
+  for player in players { send(player, "POST", "/games/{id}/players") }
+  send(host, "POST", "/games/{id}/deal", `{"mischief_makers":1,"lookouts":24}`)
+
+  for night in 1..=night_count {
+    for seat, player in players {
+      route = if night == 2 { farthest_route(seat) } else { crowded_route(places, seat, edit rng) }
+      plan = json.object().put("route", route).put("errand", "stroll").put("lantern", true)
+      send(player, "PUT", "/games/{id}/nights/{night}/walk", plan.finish())
+    }
+
+    story = json.object().put("text", "s".repeat(8_000)).finish()
+    send(host, "POST", "/games/{id}/days/{night}/stories", story)
+    for player in players { send(player, "PUT", "/games/{id}/days/{night}/abstain") }
+  }
+
+  reports = [1, 2].map(night => {
+    began = Clock.monotonic()
+    report = host.get_json<json.Tree>("/games/{id}/nights/{night}/report")
+    Console.print(
+      "night {night}: {report.at("sightings").items().count()} sightings in {Clock.monotonic() - began}"
+    )
+    report
+  })
+
+  // The game is really on the disk.
+  _ = exec.stop(server, :kill, 0s)
   server = start()
-  login = Login { name: "ann", password: "a long password" }
-  joined = api.post_json<json.Tree>("/join", json.encode(login))
-  api.auth = web.bearer_from_secret(copy joined.at("token").text(), url)
-  _ = api.post_json<json.Tree>("/games", new_game)
+  if host.get_json<json.Tree>("/games/{id}").at("winner").text() != "village" {
+    panic("the ending is lost")
+  }
+
+  if host.get_json<json.Tree>("/games/{id}/nights/1/report") != reports[0] {
+    panic("a report has changed")
+  }
+
   if exec.stop(server, :term, 10s) is not :exited(0) { panic("the server didn't stop cleanly") }
 }
