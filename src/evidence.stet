@@ -104,22 +104,41 @@ pub fn sightings(night: Night, witness: Size) -> List<Sighting> {
   claim every sighting in result { is_truthful(night, witness, sighting) }
 
   timeline = List.filled_by(night.dawn, minute => clues_at(night, witness, minute))
-  var found = List<Sighting>()
-  for first, clues in timeline {
-    for clue in clues {
-      if first > 0 and timeline[first - 1].has(clue) { continue }
-      var last = first
-      while last + 1 < timeline.size and timeline[last + 1].has(clue) { last += 1 }
-      found.push(Sighting { first, last, clue })
-    }
+  prove every minute, clues in timeline {
+    every clue in clues { really_happened(night, witness, minute, clue) }
   }
+
+  var found = runs_of(timeline)
+  prove every sighting in found { is_truthful(night, witness, sighting) }
 
   // They were found in the order of the walkers' seats, which would put names to shadows.
   found.sort_by(sighting => (sighting.first, "{sighting.clue}"))
   found
 }
 
+// Makes one sighting of each clue that lasts for some minutes in a row.
+fn runs_of(timeline: [List<Clue>]) -> List<Sighting> {
+  claim every run in result { holds_throughout(timeline, run) }
+
+  var runs = List<Sighting>()
+  for first, clues in timeline {
+    for clue in clues {
+      if first > 0 and timeline[first - 1].has(clue) { continue }
+      var last = first
+      while last + 1 < timeline.size and timeline[last + 1].has(clue) { last += 1 }
+      runs.push(Sighting { first, last, clue })
+    }
+  }
+
+  runs
+}
+
 // The rest of this file says what the claims above mean by the truth.
+
+spec fn holds_throughout(timeline: [List<Clue>], run: Sighting) -> Bool {
+  run.first <= run.last < timeline.size
+    and every minute in run.first..=run.last { timeline[minute].has(run.clue) }
+}
 
 spec fn is_truthful(night: Night, witness: Size, sighting: Sighting) -> Bool {
   sighting.first <= sighting.last < night.dawn and every minute in sighting.first..=sighting.last {
@@ -139,6 +158,7 @@ spec fn is_true(night: Night, witness: Size, other: Size, minute: Minute, clue: 
   match clue {
     :saw(seen) => sight.is_true_glimpse(night, witness, other, minute, seen)
     :heard(sound, near) => is_true_sound(night.village, viewer, subject, minute, sound, near)
+      and (sound is not :clang or night.loot(other) == near)
     :found_prints(boots, leg) => boots == subject.outfit.boots
       and viewer.outing?.walk.lantern == true
       and viewer.pose(minute) is some(here)
