@@ -15,7 +15,6 @@ pub fn verdict(ballots: [Ballot?]) -> Size? {
     List.filled_by(ballots.size, seat => ballots.count(ballot => ballot == Ballot.against(seat)))
   prove every seat in 0..ballots.size { tally[seat] == votes_against(ballots, seat) }
   leader = try tally.find_max_by(votes => votes)
-  prove tally[leader] == votes_against(ballots, leader)
   is_tied = any seat, votes in tally { seat != leader and votes == tally[leader] }
   if is_tied or tally[leader] == 0 { none } else { leader }
 }

@@ -70,8 +70,6 @@ fn prints_of(night: Night, witness: Size, other: Size, minute: Minute) -> List<C
 
   var found = List<Clue>()
   for earlier in 0..minute {
-    invariant every clue in found { is_true(night, witness, other, minute, clue) }
-
     there = subject.pose(earlier) else continue
     :walking(leg) = there.activity else continue
     if night.village.is_in_view(here.square, there.square, sight.lantern_reach) {
@@ -104,9 +102,6 @@ pub fn sightings(night: Night, witness: Size) -> List<Sighting> {
   claim every sighting in result { is_truthful(night, witness, sighting) }
 
   timeline = List.filled_by(night.dawn, minute => clues_at(night, witness, minute))
-  prove every minute, clues in timeline {
-    every clue in clues { really_happened(night, witness, minute, clue) }
-  }
 
   var found = runs_of(timeline)
   prove every sighting in found { is_truthful(night, witness, sighting) }

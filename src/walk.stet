@@ -82,8 +82,6 @@ pub fn Outing.new(village: Village, walk: Walk, dawn: Minute) -> Outing {
 
   var steps = List<Step>()
   for next in 1..walk.route.size {
-    invariant steps.size == squares_along(village, walk.route, next - 1)
-
     leg = Leg { from: walk.route[next - 1], to: walk.route[next] }
     (from, to) = (village.square(leg.from), village.square(leg.to))
     steps.append(List.filled_by(from.distance(to), i => Step { square: from.toward(to, i), leg }))
