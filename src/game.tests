@@ -235,3 +235,23 @@ fn Game.try_move(edit self, move: Move) -> Text? {
     :time_out => ""
   }
 }
+
+test "a host's options set how long the night, the deadlines and the game are" {
+  var game = Game("host", "Bells", samples.hamlet(), Options {
+    minutes_to_dawn: 20,
+    nights: 1,
+    phase_minutes: 5,
+  })
+
+  var rng = random.new(1)
+  for name in names { game.join(name, name) }
+  game.deal("host", Deck { mischief_makers: 1 }, edit rng, now)
+  expect game.deadline() == now + 5m
+
+  game.plan("ann", 1, :walk(walk_along("AB", :knock, 11)), now)
+  game.sleep_through()
+  expect game.report_for("ann", 1).outcome == :too_late
+
+  game.vote_together(:abstain)
+  expect game.phase == :over(:village)
+}

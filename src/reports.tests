@@ -60,3 +60,11 @@ test "a clue's fields say no more than its sentence" {
   expect clue_json("cy", 3) == `{"kind":"footprints","boots":"clogs","from":"B","to":"1"}`
   expect clue_json("di", 1) == `{"kind":"sound","sound":"clang","near":"1"}`
 }
+
+test "a walker who is still on the way at dawn isn't told that they arrived" {
+  var played = dealt(4, [:mischief_maker])
+  played.plan("ann", 1, :walk(walk_along("AB", :knock, 52)), now)
+  played.time_out(now)
+  expect view(played.village, played.report_for("ann", 1)).text
+    == "Dawn came before you could reach House B."
+}

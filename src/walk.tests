@@ -54,3 +54,8 @@ test "a walker keeps to the lanes and never jumps a square" (ramble: Ramble, daw
     last = square
   }
 }
+
+test "each errand takes the minutes that players are told" {
+  worked = Errand.all.map(errand => timeline(walk_along("A", errand), 60).count("w"))
+  expect worked == [1, 2, 20, 15, 8, 3]
+}
