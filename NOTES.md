@@ -20,3 +20,26 @@ SPEC.md is a short brief, so these are decisions that the owner may want to chan
    includes the host.
 6. Nobody else can walk or vote for me, and what has happened is never rewritten or lost.
 7. Once it's dealt, a game comes to an end by itself, even if the host and every player walk away.
+
+## Other rules that a user would notice
+- Any member who has a game's id can watch it, read its stories, and take a free seat before the deal.
+- Seats get the houses in the drawing's reading order, in the order that the players joined.
+- Nobody can leave a game after the deal, and an account can't be deleted.
+- The plan or vote of the last player to act ends the night or day, so they can't change it.
+- A plan, a vote or a story gets 409 from its deadline on, even if the next phase hasn't begun yet.
+- After an outage, only the night or day that was running ends, and the next gets its full time.
+- A walker who arrives too late doesn't begin the errand, and stands there until dawn. So a late
+  guard foils nothing, and a late watcher sees no more than anyone else.
+- Of two thieves at one bell, the first to finish gets it, and the earlier seat if they tie.
+- A bell that was stolen on an earlier night can't be the errand of a thief or a guard.
+- A knock is answered if the house's player is living, and indoors in the knock's last minute.
+- Footsteps aren't reported while the witness can see who makes them.
+- Clues that are just alike, at the same time or with no gap between, make one sighting, even if
+  two walkers caused them.
+- A banished player can't walk, vote or tell stories, and keeps the reports that they had.
+- Reports are worked out from the saved walks whenever they're read. So a release that changes a
+  range, a pace or an errand's minutes changes old reports too.
+- A drawing has at most 80 rows of 80 squares. Its lanes are straight, meet only at places and lead
+  to every place, and no two places touch or share a name. It needs a belfry.
+- A route has at most 121 places, a title 200 bytes, a place's name 80 and a story 8,000.
+- A member may host 1,000 games, and a player may tell 50 stories on each day of a game.

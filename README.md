@@ -1,3 +1,136 @@
 # Lanterns After Curfew
 
-An HTTP service that referees a slow hidden-role game for a forum. SPEC.md describes it.
+An HTTP service that referees a slow hidden-role game for a forum. By night, players walk the
+village's lanes on errands, and some of them steal bells. At dawn each is told what they saw, heard
+and found. By day they compare stories, and vote to banish someone.
+
+> From 00:21 to 00:22 you saw a shadow going from the Forge toward the Bakery.
+> At 00:44 you heard the bell at the Chapel come down with a clang.
+
+## Running it
+
+Build it with `stet build`, and run `tmp/main`. It listens at `HOST` and `PORT` (127.0.0.1:8080), and
+keeps its data in the folder `DATA` (data/). Before other machines call it, set `HOSTS` to its names.
+
+This plays a short game, from the project's folder:
+
+```sh
+api=127.0.0.1:8080
+field() { sed "s/.*\"$1\":\"\([^\"]*\)\".*/\1/"; }
+as() { who=$1 method=$2 path=$3; shift 3; curl -s -X $method $api$path -H "Authorization: Bearer $(cat tmp/$who.token)" "$@"; }
+
+for name in ann bo cy di; do
+  curl -s $api/join -d "name=$name&password=a+long+password" | field token > tmp/$name.token
+done
+game=/games/$(as ann POST /games --json @examples/bellwick.json | field id)
+for name in ann bo cy di; do as $name POST $game/players; done
+as ann POST $game/deal --json '{"mischief_makers": 1}'
+
+as ann PUT $game/nights/1/walk --json '{"route": ["A", "B"], "errand": "watch_door"}'
+as bo PUT $game/nights/1/walk --json '{"route": ["B", "2"], "errand": "guard_bell", "leave_at": 15, "lantern": true}'
+for name in cy di; do as $name PUT $game/nights/1/sleep; done
+as ann GET $game/nights/1/report
+
+as ann POST $game/days/1/stories --json '{"text": "Bo slipped out at a quarter past."}'
+for name in ann bo cy di; do as $name PUT $game/days/1/vote --json '{"banish": "bo"}'; done
+as ann GET $game
+```
+
+## How to play
+
+**The village.** The host draws it as text, with a legend, as in examples/bellwick.json. Each
+character is a square. A letter or a digit is a place (a `house`, a `belfry` or a `corner`, any of
+which may have a `lamp`), and `-` and `|` are lanes. There's a seat for each house, from 4 to 25.
+
+```
+1---A---B---2
+|   |   |   |
+C---x---y---D
+```
+
+**The deal.** The host says how many `mischief_makers` and `lookouts` there are, and the service
+shuffles them among the villagers. Mischief makers know each other. Everyone can see each player's
+house, cloak and boots, but every cloak and every kind of boot is worn by at least two players.
+
+**The night** begins at midnight, and has 60 minutes. A walker leaves home at the minute `leave_at`,
+follows their `route`, does their `errand` at its end, and goes home the same way. A square takes
+one minute with a `lantern`, and two without. An errand that couldn't be finished by dawn fails.
+
+| Errand | Where | Minutes | What it does |
+|-|-|-|-|
+| `stroll` | anywhere | 1 | Nothing, but you see what's on the way |
+| `knock` | a house | 2 | Tells you whether anyone is home |
+| `watch_door` | a house | 20 | Shows you the face of anyone within a square, even in the dark |
+| `guard_bell` | a belfry | 15 | Foils any theft there that would finish while you're on duty |
+| `steal_bell` | a belfry | 8 | Takes the bell for good. Mischief makers only |
+| `douse_lamp` | a lamp | 3 | Puts it out for the rest of the night. Mischief makers only |
+
+**The evidence.** You see along straight lanes, and not around corners or from your bed. A lamp
+lights two squares each way, and a lantern one. Sound goes through walls, with its distance counted
+across and then down. A lookout sees and hears two squares farther than this table says.
+
+| You notice | Within this many squares |
+|-|-|
+| A face | 3, if they carry a lantern. Without one they're hooded |
+| A cloak's color | 5 if they're in the light, and 1 in the dark |
+| A shadow | 8 if they're in the light, and 2 in the dark |
+| Footsteps, a knock, a bell being taken | 3, 6 and 16 |
+| Tonight's footprints, with their boots and heading | 1, if you carry a lantern, even for a lookout |
+
+**The day.** Everyone learns which bells are gone. Each living player has one vote, which is public
+and can be changed until the day ends. Whoever has the most votes is banished, and their role is
+shown. A tie banishes nobody.
+
+**The end.** After each vote, the village wins if no mischief maker is left. Otherwise the mischief
+makers win if they have more than half of the bells, or are at least half of the living. If neither
+has happened by the fifth vote, the village wins. Every role and report is then revealed.
+
+A night or a day ends when every living player has acted, or after 24 real hours. Whoever hasn't
+acted stays in bed, or casts no vote. A new game's `options` can change `minutes_to_dawn` (20 to
+240), `nights` (1 to 30) and those 24 hours, as `phase_minutes` (1 to 43,200).
+
+## Routes
+
+`POST /join` and `POST /login` take a `name` and a `password`, and return the bearer `token` that the
+routes below need, until `POST /logout`. A refusal looks like `{"error": "wrong_time", "message": "…"}`.
+A list takes `limit`, and `from`, which is the `next` of the page before.
+
+| Route | Body | What it does |
+|-|-|-|
+| `POST /games` | `title`, `drawing`, `legend`, `options` | Hosts a game |
+| `GET /games` | | Lists the games that you host or play in |
+| `GET /games/:id` | | Shows what's public, the roles that you know, and your plan |
+| `DELETE /games/:id` | | Calls your game off, before the deal |
+| `POST /games/:id/players` | | Takes a seat |
+| `DELETE /games/:id/players/:name` | | Frees your seat, or as host anyone's, before the deal |
+| `POST /games/:id/deal` | `mischief_makers`, `lookouts` | Begins the first night of your game |
+| `PUT /games/:id/nights/:n/walk` | `route`, `errand`, `leave_at`, `lantern` | Sets your plan, and says if it's `in_time` |
+| `PUT /games/:id/nights/:n/sleep` | | Sets your plan to staying in bed |
+| `GET /games/:id/nights/:n/report` | | Shows your report, after dawn |
+| `GET /games/:id/nights/:n/reports/:name` | | Shows anyone's, once the game is over |
+| `POST /games/:id/days/:n/stories` | `text` | Tells a story, true or not |
+| `GET /games/:id/days/:n/stories` | | Lists that day's stories |
+| `PUT /games/:id/days/:n/vote` | `banish` | Votes against the player of that name |
+| `PUT /games/:id/days/:n/abstain` | | Votes against nobody |
+
+## What's proved, and what's only tested
+
+The numbers are those of the rules in NOTES.md. A proof covers the calls that return.
+
+- **Sightings (1).** It's proved that each one matches another walker's whereabouts, doings and
+  clothes in every minute that it covers, within the ranges above. Only tested: where a route puts a
+  walker, which squares are lit or in line, that nothing is left out, that a saved night is replayed
+  for the right player, and the wording.
+- **Errands (2).** It's proved that one is too late exactly when the route's length, at the walker's
+  pace, leaves too few minutes, and that a bell only goes to a theft that succeeded. The paces, the
+  errands' minutes, guards and rival thieves are only tested.
+- **Votes (3, 4).** It's proved that a living player's vote is accepted by day, replaces their last
+  one and changes nobody else's, that a banished player has none, and that someone is banished
+  exactly when they have more votes than anyone else. That a member gets only one seat is only tested.
+- **Secrets (5).** It's proved that the function which gives out a role gives a living player's only
+  to them and their accomplices, and that another's report is refused, until the game is over. That
+  replies give away nothing more is only tested, by comparing games that differ only in a secret.
+- **The past, and acting for others (6),** are checked on every save. Crashes, disk faults and racing
+  requests are tested.
+- **Ending (7).** It's proved that a deadline turns a night into a day, and that the last day's ends
+  the game. That deadlines fire, and who wins, are only tested.
