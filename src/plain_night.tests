@@ -1,0 +1,267 @@
+// A slow, plain version of a night, written from README.md and NOTES.md. It knows a game only by
+// the JSON that clients are sent, and it imports none of the program, so that a slip there can't
+// change it too. Keep it that way.
+import json { Json }
+
+data Place { mark: Text, lamp: Bool }
+data Player { name: Text, home: Text, cloak: Text, boots: Text, banished: Bool }
+data Options { minutes_to_dawn: Int }
+
+// The parts of a game that anyone is shown.
+pub data Shown { drawing: List<Text>, places: List<Place>, players: List<Player>, options: Options }
+pub Shown is Json
+
+pub data Walk { route: List<Text>, errand: Text, leave_at: Int, lantern: Bool }
+
+pub data Clue {
+  kind: Text,
+  name: Text? = none,
+  cloak: Text? = none,
+  lantern: Bool? = none,
+  errand: Text? = none,
+  at: Text? = none,
+  from: Text? = none,
+  to: Text? = none,
+  sound: Text? = none,
+  near: Text? = none,
+  boots: Text? = none,
+}
+
+pub data Sighting { first_minute: Int, last_minute: Int, clue: Clue }
+pub data Report { outcome: Text? = none, sightings: List<Sighting> }
+pub Report is Json
+
+data Spot { x: Int, y: Int }
+
+// One minute out of doors. Someone who's walking has `from` and `to`, and anyone else has `at`.
+data Doing {
+  spot: Spot,
+  from: Text? = none,
+  to: Text? = none,
+  at: Text? = none,
+  errand: Text? = none,
+}
+
+// `minutes` has an entry for each minute until dawn, which is none while they're indoors.
+data Person { player: Player, walk: Walk?, minutes: List<Doing?> }
+
+pub type Night { shown: Shown, people: List<Person> }
+
+// `walks` has the walk of each player who goes out, by name.
+pub fn Night.new(shown: Shown, walks: Map<Text, Walk>) -> Night {
+  people = shown.players.filter(player => not player.banished).map(player => {
+    walk: Walk? = walks.get(player.name)
+    var minutes = if walk is some(planned) { shown.act_out(planned) } else { [] }
+    minutes.grow_to(max(minutes.size, shown.options.minutes_to_dawn), none)
+    minutes.truncate(shown.options.minutes_to_dawn)
+    Person { player, walk, minutes }
+  })
+
+  Night { shown, people }
+}
+
+fn Shown.spot_of(self, mark: Str) -> Spot {
+  for y, row in @drawing {
+    if row.find(mark[0]) is some(x) { return Spot { x, y } }
+  }
+
+  panic("every place is drawn")
+}
+
+fn apart(a: Spot, b: Spot) -> Int { (a.x - b.x).abs() + (a.y - b.y).abs() }
+
+fn step_toward(a: Spot, b: Spot) -> Spot {
+  Spot { x: a.x + (b.x - a.x).sign(), y: a.y + (b.y - a.y).sign() }
+}
+
+table minutes_for(errand: Str) -> Int {
+  "stroll"     => 1
+  "knock"      => 2
+  "watch_door" => 20
+  "guard_bell" => 15
+  "steal_bell" => 8
+  "douse_lamp" => 3
+  else         => panic("there's no such errand")
+}
+
+fn Shown.act_out(self, walk: Walk) -> List<Doing?> {
+  var way = List<Doing?>()
+  for i in 1..walk.route.size {
+    (from, to) = (walk.route[i - 1], walk.route[i])
+    var spot = @spot_of(from)
+    while spot != @spot_of(to) {
+      way.grow_by(if walk.lantern { 1 } else { 2 }, Doing { spot, from, to })
+      spot = step_toward(spot, @spot_of(to))
+    }
+  }
+
+  var minutes = List<Doing?>()
+  minutes.grow_by(walk.leave_at, none)
+  minutes.extend(way)
+
+  at = walk.route[walk.route.size - 1]
+  standing = Doing { spot: @spot_of(at), at }
+  if minutes.size + minutes_for(walk.errand) > @options.minutes_to_dawn {
+    minutes.grow_by(@options.minutes_to_dawn, standing)
+    return minutes
+  }
+
+  minutes.grow_by(minutes_for(walk.errand), Doing { ..standing, errand: walk.errand })
+  minutes + way.reversed().map(out => out.map(it => Doing { ..it, from: it.to, to: it.from }))
+}
+
+// Whether one could go straight from one spot to another without leaving the lanes.
+fn Shown.is_in_line(self, a: Spot, b: Spot) -> Bool {
+  if a.x != b.x and a.y != b.y { return false }
+  lane: u8 = if a.y == b.y { '-' } else { '|' }
+  var spot = a
+  while spot != b {
+    next = step_toward(spot, b)
+    for crossed in [spot, next] {
+      drawn = @drawing[crossed.y].get(crossed.x) else return false
+      if drawn != lane and not @places.any(place => place.mark[0] == drawn) { return false }
+    }
+
+    spot = next
+  }
+
+  true
+}
+
+fn Person.has_lantern(self) -> Bool { @walk?.lantern == true }
+
+fn Person.is_doing(self, minute: Int, errand: Str, at: Str) -> Bool {
+  @minutes[minute] is some(doing) and doing.errand == errand and doing.at == at
+}
+
+// The last minute that they spend on this errand at this place.
+fn Person.ends(self, errand: Str, at: Str) -> Int? {
+  @minutes.find_last_where(doing => doing?.errand == errand and doing?.at == at)
+}
+
+fn Night.is_lit(self, spot: Spot, minute: Int) -> Bool {
+  for person in @people {
+    held = person.minutes[minute]?.spot else continue
+    if person.has_lantern() and apart(held, spot) <= 1 and @shown.is_in_line(held, spot) {
+      return true
+    }
+  }
+
+  for place in @shown.places {
+    if not place.lamp { continue }
+    lamp = @shown.spot_of(place.mark)
+    if apart(lamp, spot) > 2 or not @shown.is_in_line(lamp, spot) { continue }
+    if not @people.any(
+      person => person.ends("douse_lamp", place.mark) is some(last) and last < minute
+    ) {
+      return true
+    }
+  }
+
+  false
+}
+
+fn Night.is_guarded(self, belfry: Str, minute: Int) -> Bool {
+  @people.any(person => person.is_doing(minute, "guard_bell", belfry))
+}
+
+// The name of whoever gets this belfry's bell.
+fn Night.thief_of(self, belfry: Str) -> Text? {
+  for minute in 0..@shown.options.minutes_to_dawn {
+    if @is_guarded(belfry, minute) { continue }
+    for person in @people {
+      if person.ends("steal_bell", belfry) == minute { return person.player.name }
+    }
+  }
+
+  none
+}
+
+pub fn Night.stolen_bells(self) -> List<Text> {
+  @shown.places.map(place => place.mark).filter(mark => @thief_of(mark) is not none)
+}
+
+fn Night.person(self, name: Str) -> read Person {
+  @people.first_where(person => person.player.name == name) else panic("only the living are asked")
+}
+
+// Returns none for someone who stayed in bed.
+pub fn Night.outcome(self, name: Str) -> Text? {
+  walk = try @person(name).walk
+  at = walk.route[walk.route.size - 1]
+  last = @person(name).ends(walk.errand, at) else return "too_late"
+  if walk.errand == "knock" {
+    is_in = @people.any(person => person.player.home == at and person.minutes[last] is none)
+    return if is_in { "answered" } else { "unanswered" }
+  }
+
+  if walk.errand != "steal_bell" or @thief_of(at) == name { return "done" }
+  if @is_guarded(at, last) { "bell_guarded" } else { "beaten_to_it" }
+}
+
+fn Night.glimpse(self, witness: Person, extra: Int, other: Person, minute: Int) -> Clue? {
+  (here, there) = (try witness.minutes[minute], try other.minutes[minute])
+  if not @shown.is_in_line(here.spot, there.spot) { return none }
+
+  Doing { spot, from, to, at, errand } = there
+  shadow = Clue { kind: "glimpse", lantern: other.has_lantern(), errand, at, from, to }
+  (distance, is_lit) = (apart(here.spot, spot), @is_lit(spot, minute))
+  if (other.has_lantern() and distance <= 3 + extra)
+      or (here.errand == "watch_door" and distance <= 1) {
+    return Clue { ..shadow, name: other.player.name }
+  }
+
+  if distance <= 1 + extra or (is_lit and distance <= 5 + extra) {
+    return Clue { ..shadow, cloak: other.player.cloak }
+  }
+
+  if distance <= 2 + extra or (is_lit and distance <= 8 + extra) { shadow } else { none }
+}
+
+fn Night.sound(self, witness: Person, extra: Int, other: Person, minute: Int) -> Clue? {
+  there = try other.minutes[minute]
+  ear = witness.minutes[minute]?.spot else @shown.spot_of(witness.player.home)
+  distance = apart(ear, there.spot) - extra
+  if there.from is some(from) and there.to is some(to) {
+    if distance > 3 or @glimpse(witness, extra, other, minute) is not none { return none }
+    is_past_halfway =
+      apart(there.spot, @shown.spot_of(to)) < apart(there.spot, @shown.spot_of(from))
+    return Clue { kind: "sound", sound: "footsteps", near: if is_past_halfway { to } else { from } }
+  }
+
+  near = try there.at
+  if there.errand == "knock" and distance <= 6 {
+    return Clue { kind: "sound", sound: "knocking", near }
+  }
+
+  if other.ends("steal_bell", near) == minute and @thief_of(near) == other.player.name {
+    if distance <= 16 { return Clue { kind: "sound", sound: "clang", near } }
+  }
+
+  none
+}
+
+fn Night.prints(self, witness: Person, other: Person, minute: Int) -> List<Clue> {
+  if not witness.has_lantern() { return [] }
+  here = witness.minutes[minute] else return []
+  other.minutes[..minute].filter_map(earlier => {
+    there = try earlier
+    if there.from is none or apart(here.spot, there.spot) > 1 { return none }
+    if not @shown.is_in_line(here.spot, there.spot) { return none }
+    Clue { kind: "footprints", boots: other.player.boots, from: there.from, to: there.to }
+  })
+}
+
+// All that a player notices in one minute, each clue once.
+pub fn Night.clues(self, name: Str, is_lookout: Bool, minute: Int) -> List<Clue> {
+  (witness, extra) = (@person(name), if is_lookout { 2 } else { 0 })
+  var clues = List<Clue>()
+  for other in @people {
+    if other.player.name == name { continue }
+    if @glimpse(witness, extra, other, minute) is some(seen) { clues.push_unique(seen) }
+    if @sound(witness, extra, other, minute) is some(heard) { clues.push_unique(heard) }
+    for found in @prints(witness, other, minute) { clues.push_unique(found) }
+  }
+
+  clues
+}

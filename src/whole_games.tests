@@ -1,0 +1,157 @@
+// Plays whole games at random, and compares all that each player is told with plain_night.tests.
+import json
+import random
+import ./game { Game }
+import ./options { Options }
+import ./plain_night
+import ./reports
+import ./roles { Deck }
+import ./samples { Ramble, now }
+import ./views
+import ./village { Label, Rows, Village }
+import ./walk { Walk }
+
+// Its lanes run side by side, so that light and sight have many walls to be stopped by.
+const warren: Rows = [
+  "A-----B---E",
+  "| C-D |   |",
+  "| | | |   |",
+  "F-1-G-2-H-3",
+  "  |     |",
+  "I-4---J-5",
+]
+
+// Its one long street reaches past the end of every range.
+const high_street: Rows = [
+  "A-B---1--C-----D-2---E-F",
+  "|     |        |       |",
+  "G-----3--------H-------I",
+]
+
+// Capitals are houses and digits are belfries. About a third of the places get a lamp.
+fn random_village(edit rng: random.Rng) -> Village {
+  drawings: List<Rows> = [samples.rows, warren, high_street]
+  rows = drawings[rng.below(drawings.size)]
+  var legend = List<Label>()
+  for mark in rows.join("").chars {
+    if mark is ' ' | '-' | '|' { continue }
+    legend.push(Label {
+      mark: "{mark}",
+      name: "{mark}",
+      kind: if mark.is_digit() { :belfry } else if mark is 'A'..='Z' { :house } else { :corner },
+      lamp: rng.below(3) == 0,
+    })
+  }
+
+  Village.draw(rows, legend) catch _ { panic("these drawings are valid") }
+}
+
+// A game on its first night. Each player's name isn't their member id, so the two can't be mixed
+// up.
+pub fn random_game(edit rng: random.Rng) -> Game {
+  options = Options { minutes_to_dawn: rng.between(20, 50), nights: 3 }
+  var played = Game("host", "Bells", random_village(edit rng), options)
+  player_count = rng.between(5, played.village.all_of(:house).size)
+  for seat in 0..player_count { played.join("member {seat}", "name {seat}") }
+  deck = Deck { mischief_makers: rng.between(2, (player_count - 1) / 2), lookouts: rng.below(3) }
+  played.deal("host", deck, edit rng, now)
+  played
+}
+
+// Has most of the living plan a walk, and then brings dawn. Returns the walks that were accepted,
+// by name.
+pub fn play_night(edit played: Game, edit rng: random.Rng) -> Map<Text, Walk> {
+  var walks = Map<Text, Walk>()
+  number = played.round()
+  for seat, player in copy played.players {
+    if player.is_banished or rng.below(6) == 0 { continue }
+
+    // Each walk replaces the one before, so that mischief and guards come up more often.
+    for _ in 0..=rng.below(12) {
+      ramble = Ramble {
+        turns: rng.bytes(rng.below(5)),
+        errand: u8.wrap(rng.next()),
+        leave_at: rng.below(15),
+        lantern: rng.chance(0.4),
+      }
+
+      planned = ramble.walk_from(played.village, played.home(seat))
+      played.plan(player.member, number, :walk(planned), now) catch _ { continue }
+      walks[player.name] = planned
+      if planned.errand.is_mischief or planned.errand is :guard_bell { break }
+    }
+  }
+
+  if played.phase is :night(_) { played.time_out(now) }
+  walks
+}
+
+// One living player votes against another, and the rest let the day run out.
+pub fn play_day(edit played: Game, edit rng: random.Rng) {
+  living = played.seats().filter(seat => not played.players[seat].is_banished)
+  pair = rng.sample(living, 2)
+  played.vote(played.players[pair[0]].member, played.round(), :against(pair[1]), now)
+  played.time_out(now)
+}
+
+fn plain_night_of(played: Game, walks: Map<Text, Walk>) -> plain_night.Night {
+  shown = json.decode<plain_night.Shown>(json.encode(views.of_game("g", played, "host")))
+  plain_walks = walks.map((name, planned) => {
+    route: List<Text> = planned.route.map(place => played.village.label(place).mark)
+    Walk { errand, leave_at, lantern, .. } = planned
+    (name, plain_night.Walk { route, errand: errand.name, leave_at, lantern })
+  })
+
+  plain_night.Night(shown, Map.of_pairs(plain_walks))
+}
+
+fn report_of(played: Game, member: Str, number: Int) -> plain_night.Report {
+  sent = json.encode(reports.view(played.village, played.report_for(member, number)))
+  json.decode<plain_night.Report>(sent)
+}
+
+// Returns the outcomes and the kinds of clue that came up.
+fn compare_game(seed: Int) -> Set<Text> {
+  var rng = random.new(seed), met = Set<Text>()
+  var played = random_game(edit rng)
+  while played.phase is :night(_) {
+    walks = play_night(edit played, edit rng)
+    plain = plain_night_of(played, walks)
+    stolen = played.nights[played.round() - 1].stolen_bells
+    expect stolen.map(belfry => played.village.label(belfry).mark) == plain.stolen_bells()
+
+    for seat, player in played.players {
+      if player.is_banished { continue }
+      report = report_of(played, player.member, played.round())
+      expect report.outcome == plain.outcome(player.name)
+      met.add(report.outcome else "asleep")
+
+      is_lookout = played.role_known_to(player.member, seat) == :lookout
+      dawn = played.options.minutes_to_dawn
+      expect report.sightings.all(it => 0 <= it.first_minute <= it.last_minute < dawn)
+      for minute in 0..dawn {
+        current = report.sightings.filter(it => it.first_minute <= minute <= it.last_minute)
+        expected = plain.clues(player.name, is_lookout, minute)
+        expect current.map(it => "{it.clue}").sorted() == expected.map(it => "{it}").sorted()
+        for clue in expected { met.add(clue.sound else clue.kind) }
+      }
+    }
+
+    play_day(edit played, edit rng)
+  }
+
+  met
+}
+
+test "each report has just what a plain version of its night gives" (seed: Int) {
+  _ = compare_game(seed)
+}
+
+// A quick run gives the test above only a few seeds, so these are always played.
+test "the plain version agrees in games that have every outcome and kind of clue" {
+  set_time_limit(120s)
+  var met = Set<Text>()
+  for seed in 0..300 { met.add_all(compare_game(seed)) }
+  expect met.keys().sorted().join(" ")
+    == "answered asleep beaten_to_it bell_guarded clang done footprints footsteps glimpse knocking too_late unanswered"
+}
