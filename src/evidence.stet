@@ -2,7 +2,7 @@
 import ./night { Night, Walker }
 import ./roles { Boots }
 import ./sight { Glimpse }
-import ./village { PlaceId, Square, Village }
+import ./village { PlaceId, Square, Village, is_in_line, place_at, squares_apart }
 import ./walk { Leg, Minute }
 
 // A sound carries through walls, for this many squares.
@@ -160,7 +160,8 @@ spec fn is_true(night: Night, witness: Size, other: Size, minute: Minute, clue: 
       and any earlier in 0..minute {
         subject.pose(earlier) is some(there)
           and there.activity == :walking(leg)
-          and here.square.distance(there.square) <= 1
+          and squares_apart(here.square, there.square) <= 1
+          and is_in_line(night.village, here.square, there.square)
       }
   }
 }
@@ -174,9 +175,8 @@ spec fn is_true_sound(
   near: PlaceId,
 ) -> Bool {
   there = subject.pose(minute) else return false
-  here =
-    (viewer.pose(minute)?.square else village.places.get(u8(viewer.home))?.square) else return false
-  distance = (here.x - there.square.x).abs() + (here.y - there.square.y).abs()
+  here = (viewer.pose(minute)?.square else place_at(village, viewer.home)?.square) else return false
+  distance = squares_apart(here, there.square)
   extra = if viewer.is_lookout { 2 } else { 0 }
   match sound {
     :footsteps => there.activity is :walking(leg)

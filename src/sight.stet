@@ -1,7 +1,7 @@
 // What one walker sees of another, by distance and light. All ranges are in squares.
 import ./night { Night, Walker }
 import ./roles { Cloak }
-import ./village { PlaceId, Square }
+import ./village { PlaceId, Square, is_in_line, squares_apart }
 import ./walk { Activity, Minute, Pose }
 
 const lamp_reach = 2
@@ -21,6 +21,8 @@ fn is_burning(night: Night, place: PlaceId, minute: Minute) -> Bool {
 
 // Light goes along a lane, and not around a corner.
 pub fn is_lit(night: Night, square: Square, minute: Minute) -> Bool {
+  claim result == is_in_light(night, square, minute)
+
   village = night.village
   by_lantern = night.walkers.any(walker => {
     walker.has_lantern()
@@ -32,6 +34,32 @@ pub fn is_lit(night: Night, square: Square, minute: Minute) -> Bool {
     village.is_in_view(village.square(place), square, lamp_reach)
       and is_burning(night, place, minute)
   })
+}
+
+// README.md's rule: a lantern lights one square each way, and a lamp two until it's put out.
+spec fn is_in_light(night: Night, square: Square, minute: Minute) -> Bool {
+  by_lantern = any walker in night.walkers {
+    walker.outing?.walk.lantern == true
+      and walker.pose(minute) is some(held)
+      and squares_apart(held.square, square) <= 1
+      and is_in_line(night.village, held.square, square)
+  }
+
+  by_lantern or any id, place in night.village.places {
+    place.label.lamp
+      and squares_apart(place.square, square) <= 2
+      and is_in_line(night.village, place.square, square)
+      and not is_put_out(night, id, minute)
+  }
+}
+
+spec fn is_put_out(night: Night, lamp: Int, minute: Minute) -> Bool {
+  any walker in night.walkers {
+    walker.outing is some(outing)
+      and outing.walk.errand is :douse_lamp
+      and u8(outing.walk.route[outing.walk.route.size - 1]) == lamp
+      and walk.errand_ends(outing) <= min(minute, outing.dawn)
+  }
 }
 
 // README.md's table of ranges, and what a glimpse has to get right.
@@ -46,10 +74,10 @@ pub spec fn is_true_glimpse(
   subject = night.walkers.get(other) else return false
   here = viewer.pose(minute) else return false
   there = subject.pose(minute) else return false
-  distance = (here.square.x - there.square.x).abs() + (here.square.y - there.square.y).abs()
+  distance = squares_apart(here.square, there.square)
   extra = if viewer.is_lookout { 2 } else { 0 }
-  is_in_light = is_lit(night, there.square, minute)
-  night.village.has_clear_line(here.square, there.square)
+  is_bright = is_in_light(night, there.square, minute)
+  is_in_line(night.village, here.square, there.square)
     and seen.activity == there.activity
     and seen.has_lantern == (subject.outing?.walk.lantern == true)
     and match seen.figure {
@@ -57,8 +85,8 @@ pub spec fn is_true_glimpse(
         and ((seen.has_lantern and distance <= 3 + extra)
           or (here.activity is :working(:watch_door, _) and distance <= 1))
       :cloak(color) => color == subject.outfit.cloak
-        and distance <= extra + if is_in_light { 5 } else { 1 }
-      :shadow => distance <= extra + if is_in_light { 8 } else { 2 }
+        and distance <= extra + if is_bright { 5 } else { 1 }
+      :shadow => distance <= extra + if is_bright { 8 } else { 2 }
     }
 }
 
@@ -69,7 +97,10 @@ pub fn glimpse(night: Night, witness: Size, other: Size, minute: Minute) -> Glim
   // Whoever is close and in plain view is noticed, however dark it is.
   claim if night.walkers[witness].pose(minute) is some(here)
       and night.walkers[other].pose(minute) is some(there) {
-    if night.village.is_in_view(here.square, there.square, 2) { result is not none }
+    if squares_apart(here.square, there.square) <= 2
+        and is_in_line(night.village, here.square, there.square) {
+      result is not none
+    }
   }
 
   (viewer, subject) = (night.walkers[witness], night.walkers[other])

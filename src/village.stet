@@ -152,6 +152,8 @@ pub fn Village.has_lane(self, from: PlaceId, to: PlaceId) -> Bool {
 
 // Whether two squares are on one straight stretch, which may pass through places.
 pub fn Village.has_clear_line(self, a: Square, b: Square) -> Bool {
+  claim result == is_in_line(self, a, b)
+
   if a == b { return true }
   if a.y == b.y {
     every x in min(a.x, b.x)..=max(a.x, b.x) { not character_at(@rows, x, a.y) is ' ' | '|' }
@@ -163,5 +165,29 @@ pub fn Village.has_clear_line(self, a: Square, b: Square) -> Bool {
 }
 
 pub fn Village.is_in_view(self, a: Square, b: Square, range: Int) -> Bool {
+  claim result == (squares_apart(a, b) <= range and is_in_line(self, a, b))
+
   a.distance(b) <= range and @has_clear_line(a, b)
+}
+
+// The rest of this file is the geometry that claims use. It calls none of the code above, so that a
+// slip there can't change it too.
+
+pub spec fn squares_apart(a: Square, b: Square) -> Int { (a.x - b.x).abs() + (a.y - b.y).abs() }
+
+pub spec fn place_at(village: Village, id: PlaceId) -> Place? { village.places.get(u8(id)) }
+
+// Whether no wall stands between two squares.
+pub spec fn is_in_line(village: Village, a: Square, b: Square) -> Bool {
+  a == b
+    or (a.y == b.y and every x in min(a.x, b.x)..=max(a.x, b.x) { is_open(village, x, a.y, '|') })
+    or (a.x == b.x and every y in min(a.y, b.y)..=max(a.y, b.y) { is_open(village, a.x, y, '-') })
+}
+
+// A blank square is a wall, and so is the side of a lane that runs `crosswise`.
+spec fn is_open(village: Village, x: Int, y: Int, crosswise: u8) -> Bool {
+  0 <= y < village.rows.size
+    and 0 <= x < village.rows[y].size
+    and village.rows[y][x] != ' '
+    and village.rows[y][x] != crosswise
 }

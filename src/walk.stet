@@ -128,3 +128,29 @@ pub fn Outing.pose(self, minute: Minute) -> Pose? {
   step = @steps[@steps.size - 1 - retraced]
   Pose { square: step.square, activity: :walking(Leg { from: step.leg.to, to: step.leg.from }) }
 }
+
+// The rest of this file is README.md's timetable, for claims. It calls none of the code above, so
+// that a slip there can't change it too.
+
+spec fn minutes_a_square(walk: Walk) -> Int {
+  if walk.lantern { 1 } else { 2 }
+}
+
+spec fn minutes_for(errand: Errand) -> Int {
+  match errand {
+    :stroll => 1
+    :knock => 2
+    :watch_door => 20
+    :guard_bell => 15
+    :steal_bell => 8
+    :douse_lamp => 3
+  }
+}
+
+pub spec fn errand_begins(outing: Outing) -> Int {
+  outing.walk.leave_at + outing.steps.size * minutes_a_square(outing.walk)
+}
+
+pub spec fn errand_ends(outing: Outing) -> Int {
+  errand_begins(outing) + minutes_for(outing.walk.errand)
+}
