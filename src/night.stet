@@ -1,12 +1,16 @@
 // All of one night's walks run together, and what comes of their errands.
 import ./roles { Outfit }
 import ./village { PlaceId, Village }
-import ./walk { Errand, Minute, Outing, Pose }
+import ./walk { Errand, Minute, Outing, Pose, errand_begins, errand_ends }
 
 // Someone who stays in bed has no outing.
 pub data Walker { home: PlaceId, outfit: Outfit, is_lookout: Bool, outing: Outing? }
 
-pub fn Walker.pose(self, minute: Minute) -> Pose? { (try @outing).pose(minute) }
+pub fn Walker.pose(self, minute: Minute) -> Pose? {
+  claim result == if @outing is some(outing) { outing.pose(minute) } else { none }
+
+  (try @outing).pose(minute)
+}
 
 pub fn Walker.has_lantern(self) -> Bool { @outing is some(outing) and outing.walk.lantern }
 
@@ -31,9 +35,7 @@ pub table Outcome | is_success: Bool {
 pub fn Night.outcome(self, who: Size) -> Outcome? {
   claim (result is none) == (@walkers[who].outing is none)
   claim if @walkers[who].outing is some(outing) and result is some(outcome) {
-    walk = outing.walk
-    minutes_left = outing.dawn - walk.leave_at - outing.steps.size * walk.pace()
-    (outcome is :too_late) == (minutes_left < walk.errand.minutes)
+    (outcome is :too_late) == (errand_ends(outing) > outing.dawn)
   }
 
   // Only a theft can fail for any other reason.
@@ -59,8 +61,8 @@ pub fn Night.outcome(self, who: Size) -> Outcome? {
 pub proof fn success_takes_being_there(night: Night, who: Size, minute: Minute) {
   require who < night.walkers.size
   claim if night.walkers[who].outing is some(outing) and night.outcome(who)?.is_success == true {
-    outing.arrival() + outing.walk.errand.minutes <= outing.dawn
-      and (if outing.arrival() <= minute < outing.arrival() + outing.walk.errand.minutes {
+    errand_ends(outing) <= outing.dawn
+      and (if errand_begins(outing) <= minute < errand_ends(outing) {
         outing.pose(minute)?.square == outing.end
       })
   }

@@ -2,7 +2,7 @@
 import ./night { Night, Walker }
 import ./roles { Cloak }
 import ./village { PlaceId, Square, is_in_line, squares_apart }
-import ./walk { Activity, Minute, Pose }
+import ./walk { Activity, Minute, Pose, errand_ends }
 
 const lamp_reach = 2
 pub const lantern_reach = 1
@@ -58,7 +58,7 @@ spec fn is_put_out(night: Night, lamp: Int, minute: Minute) -> Bool {
     walker.outing is some(outing)
       and outing.walk.errand is :douse_lamp
       and u8(outing.walk.route[outing.walk.route.size - 1]) == lamp
-      and walk.errand_ends(outing) <= min(minute, outing.dawn)
+      and errand_ends(outing) <= min(minute, outing.dawn)
   }
 }
 

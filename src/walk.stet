@@ -1,6 +1,6 @@
 // One player's walk: out along a route, an errand at its end, and home again the same way.
 import ./refusal { Refusal }
-import ./village { Label, PlaceId, Square, Village }
+import ./village { Label, PlaceId, Square, Village, place_at, squares_apart }
 
 pub const longest_night = 240
 
@@ -40,6 +40,8 @@ pub fn Walk.pace(self) -> Int {
 
 // Doesn't check the time: a walk that's too long can be walked, and its errand fails.
 pub fn Walk.check_route(self, village: Village, home: PlaceId) {
+  claim if succeeds { goes_straight_from(village, home, @route) }
+
   if @route[0] != home { fail Refusal.not_from_home }
   for leg in 1..@route.size {
     if not village.has_lane(@route[leg - 1], @route[leg]) { fail Refusal.no_such_lane }
@@ -66,22 +68,16 @@ pub type Outing {
   pub readonly end: Square,
 }
 
-// The number of squares from a route's first place to the one at position `last`.
-pub spec fn squares_along(village: Village, route: [PlaceId], last: Int) -> Int {
-  if not 0 < last < route.size { return 0 }
-  from = village.places.get(u8(route[last - 1]))?.square else return 0
-  to = village.places.get(u8(route[last]))?.square else return 0
-  squares_along(village, route, last - 1) + (to.x - from.x).abs() + (to.y - from.y).abs()
-}
-
 // The walk has to have passed `check_route`.
 pub fn Outing.new(village: Village, walk: Walk, dawn: Minute) -> Outing {
   claim result.walk == walk and result.dawn == dawn
-  claim result.end == village.square(walk.destination())
-  claim result.steps.size == squares_along(village, walk.route, walk.route.size - 1)
+  claim is_laid_out(village, result)
 
   var steps = List<Step>()
   for next in 1..walk.route.size {
+    invariant steps.size == squares_along(village, walk.route, next - 1)
+    invariant every done in 1..next { follows_leg(village, walk.route, done, steps) }
+
     leg = Leg { from: walk.route[next - 1], to: walk.route[next] }
     (from, to) = (village.square(leg.from), village.square(leg.to))
     steps.append(List.filled_by(from.distance(to), i => Step { square: from.toward(to, i), leg }))
@@ -105,6 +101,7 @@ pub fn Outing.completes(self, errand: Errand, place: PlaceId) -> Bool {
 // Returns none while the walker is at home. One who arrives too late doesn't begin the errand, and
 // stands there until dawn.
 pub fn Outing.pose(self, minute: Minute) -> Pose? {
+  claim is_on_schedule(self, minute, result)
   claim (result?.activity is some(:working(_, _)))
     == (@is_in_time() and @arrival() <= minute < @finish())
   claim if result is some(pose) and pose.activity is :working(errand, place) {
@@ -153,4 +150,68 @@ pub spec fn errand_begins(outing: Outing) -> Int {
 
 pub spec fn errand_ends(outing: Outing) -> Int {
   errand_begins(outing) + minutes_for(outing.walk.errand)
+}
+
+// The number of squares from a route's first place to the one at position `last`.
+pub spec fn squares_along(village: Village, route: [PlaceId], last: Int) -> Int {
+  claim result >= 0
+
+  if not 0 < last < route.size { return 0 }
+  from = place_at(village, route[last - 1]) else return 0
+  to = place_at(village, route[last]) else return 0
+  squares_along(village, route, last - 1) + squares_apart(from.square, to.square)
+}
+
+pub spec fn goes_straight_from(village: Village, home: PlaceId, route: [PlaceId]) -> Bool {
+  route.first() == home and every next in 1..route.size {
+    place_at(village, route[next - 1])?.square is some(from)
+      and place_at(village, route[next])?.square is some(to)
+      and (from.x == to.x or from.y == to.y)
+  }
+}
+
+// Whether an outing's steps go square by square along its route.
+pub spec fn is_laid_out(village: Village, outing: Outing) -> Bool {
+  route = outing.walk.route
+  place_at(village, route[route.size - 1])?.square == outing.end
+    and outing.steps.size == squares_along(village, route, route.size - 1)
+    and every next in 1..route.size { follows_leg(village, route, next, outing.steps) }
+}
+
+// Whether each step of a straight leg is a square nearer to the place at position `next`.
+spec fn follows_leg(village: Village, route: [PlaceId], next: Int, steps: [Step]) -> Bool {
+  if not 0 < next < route.size { return false }
+  from = place_at(village, route[next - 1])?.square else return false
+  to = place_at(village, route[next])?.square else return false
+  (first, length) = (squares_along(village, route, next - 1), squares_apart(from, to))
+  first + length <= steps.size and every at in first..first + length {
+    steps[at].leg.from == route[next - 1]
+      and steps[at].leg.to == route[next]
+      and if from.x == to.x or from.y == to.y {
+        squares_apart(from, steps[at].square) == at - first
+          and squares_apart(steps[at].square, to) == length - (at - first)
+      }
+  }
+}
+
+// Whether this is where the timetable has a walker in one minute. None is at home.
+spec fn is_on_schedule(outing: Outing, minute: Minute, pose: Pose?) -> Bool {
+  Outing { walk, dawn, steps, end } = outing
+  (begins, ends, pace) = (errand_begins(outing), errand_ends(outing), minutes_a_square(walk))
+  is_home_again = ends <= dawn and minute >= ends + steps.size * pace
+  if minute < walk.leave_at or is_home_again { return pose is none }
+
+  Pose { square, activity } = pose else return false
+  place = walk.route[walk.route.size - 1]
+  if minute < begins {
+    step = steps.get((minute - walk.leave_at) / pace) else return false
+    square == step.square and activity == :walking(step.leg)
+  } else if ends > dawn {
+    square == end and activity == :standing(place)
+  } else if minute < ends {
+    square == end and activity == :working(walk.errand, place)
+  } else {
+    step = steps.get(steps.size - 1 - (minute - ends) / pace) else return false
+    square == step.square and activity == :walking(Leg { from: step.leg.to, to: step.leg.from })
+  }
 }
