@@ -375,3 +375,30 @@ test "no sequence of requests breaks a rule or gets a 500" (seed: request_search
   set_time_limit(5m)
   request_search.run(with_server, seed, set_up_game)
 }
+
+// The first release saved this game of eight, and told.txt has what it told them at each dawn.
+// Never make either again from newer code. If this test fails, a change has rewritten the reports
+// of games that are already saved, so it has to keep the old rule for their nights.
+const first_release_data = embed "first_release/data/"
+const first_release_told: [u8] = embed "first_release/told.txt"
+
+test "a game that the first release saved still has the reports that it gave" with scenarios {
+  paths = first_release_data.map(((name, _)) => "data/{name}")
+  files = List.filled_by(paths.size, i => (paths[i][..], first_release_data[i].1[..]))
+  scenarios.run(main, files: files, () => {
+    reader = sign_up("reader")
+    var told = List<Text>()
+    for night in 1..=2 {
+      for name in ["ann", "bo", "cy", "di", "ed", "flo", "gus", "hal"] {
+        report = reader.get("/games/0664615220f9903cbef19e569c8d1a0a/nights/{night}/reports/{name}")
+        if report.status() == 404 { continue }  // They'd been banished.
+        told.push("{name}, night {night}: {report.text_at("text")}")
+        for i in 0..report.int_at("sightings.size") {
+          told.push("  {report.text_at("sightings.{i}.text")}")
+        }
+      }
+    }
+
+    expect told == first_release_told.utf8_lossy().lines().map(line => "{line}")
+  })
+}

@@ -155,3 +155,30 @@ test "the plain version agrees in games that have every outcome and kind of clue
   expect met.keys().sorted().join(" ")
     == "answered asleep beaten_to_it bell_guarded clang done footprints footsteps glimpse knocking too_late unanswered"
 }
+
+data Told { seat: Size, number: Int, report: reports.ReportView }
+
+test "a report stays as it was first told, whatever happens later" (seed: Int) {
+  var rng = random.new(seed), told = List<Told>()
+  var played = random_game(edit rng)
+  while played.phase is :night(_) {
+    number = played.round()
+    _ = play_night(edit played, edit rng)
+    for seat, player in played.players {
+      if player.is_banished { continue }
+      report = reports.view(played.village, played.report_for(player.member, number))
+      told.push(Told { seat, number, report })
+    }
+
+    play_day(edit played, edit rng)
+    for first in told {
+      again = played.report_for(played.players[first.seat].member, first.number)
+      expect reports.view(played.village, again) == first.report
+    }
+  }
+
+  for first in told {
+    revealed = played.revealed_report(first.seat, first.number)
+    expect reports.view(played.village, revealed) == first.report
+  }
+}

@@ -1,0 +1,2 @@
+
+3143236938 56557 60 2 4384

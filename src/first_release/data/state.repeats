@@ -1,0 +1,1 @@
+µþÉé–ºâTN&{¿Œålgeêdã0æc,~¹E!ÙhW
