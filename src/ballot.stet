@@ -6,10 +6,7 @@ pub type Ballot = against(Size) | abstain
 // Returns the seat that has more votes than any other, if there is one. `ballots` has one entry for
 // each seat, which is none if its player cast no vote.
 pub fn verdict(ballots: [Ballot?]) -> Size? {
-  claim if result is some(seat) { seat < ballots.size and leads(ballots, seat) }
-  claim every seat in 0..ballots.size {
-    if leads(ballots, seat) { result == seat }
-  }
+  claim is_fair(ballots, result)
 
   tally =
     List.filled_by(ballots.size, seat => ballots.count(ballot => ballot == Ballot.against(seat)))
@@ -23,10 +20,16 @@ spec fn votes_against(ballots: [Ballot?], seat: Size) -> Int {
   ballots.count(ballot => ballot == Ballot.against(seat))
 }
 
-spec fn leads(ballots: [Ballot?], seat: Size) -> Bool {
+pub spec fn leads(ballots: [Ballot?], seat: Size) -> Bool {
   votes = votes_against(ballots, seat)
   votes > 0
     and every other in 0..ballots.size { other == seat or votes_against(ballots, other) < votes }
+}
+
+// Whether the seat that's banished is the one that leads, or none if no seat does.
+pub spec fn is_fair(ballots: [Ballot?], banished: Size?) -> Bool {
+  (if banished is some(seat) { seat < ballots.size })
+    and every seat in 0..ballots.size { leads(ballots, seat) == (banished == seat) }
 }
 
 pub proof fn a_tie_spares_both(ballots: [Ballot?], one: Size, other: Size) {

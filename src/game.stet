@@ -3,6 +3,8 @@
 //
 // The private fields in this module are the game's secrets. Until it's over, only a method that
 // takes who is asking may give one out.
+part game_specs
+
 import random
 import server/store
 import ./ballot { Ballot }
@@ -55,6 +57,20 @@ pub type Game {
   pub readonly nights: List<PastNight> = [],
   pub readonly days: List<PastDay> = [],
 }
+  // A member has one seat, and so one vote.
+  // allow(slow-guard): a game has at most 25 players
+  claim every seat, player in @players {
+    every earlier in 0..seat { @players[earlier].member != player.member }
+  }
+
+  // A player is banished exactly if, on some day, they had more votes than anyone else.
+  // allow(slow-guard): a game has at most 25 players and 30 days
+  claim every seat, player in @players {
+    player.is_banished == any day in @days { day.banished == seat }
+  }
+
+  claim every day in @days { ballot.is_fair(day.ballots, day.banished) }
+  claim if @phase is :lobby { @days.is_empty() }
 
 pub Game is store.Row
 
@@ -222,32 +238,19 @@ fn Game.past_night(self, number: Int) -> read PastNight {
 
 // Replaces the member's vote for today. The day ends as soon as everyone has voted.
 pub fn Game.vote(edit self, member: Str, number: Int, choice: Ballot, now: Moment) {
-  @cast(member, number, choice, now)
-  if @players.all(player => player.is_banished or player.ballot is not none) { @end_day(now) }
-}
-
-fn Game.cast(edit self, member: Str, number: Int, choice: Ballot, now: Moment) {
   // A living player can always vote by day, for anyone who's living, and nobody else can.
-  claim succeeds
-    == (old @phase is :day(deadline)
-      and now < deadline
-      and number == old @nights.size
-      and old @seat_of(member) is some(own)
-      and not (old @players)[own].is_banished
-      and (choice is :abstain
-        or (choice is :against(accused)
-          and accused < old @players.size
-          and not (old @players)[accused].is_banished)))
+  claim succeeds == may_vote(old self, member, number, choice, now)
+  claim if fails { self == old self }
 
-  // It takes the place of their earlier vote, and touches nobody else's.
-  claim @players.size == old @players.size
-  claim every seat, player in @players {
-    player.ballot
-      == if succeeds and old @seat_of(member) == seat {
-        some(choice)
-      } else {
-        (old @players)[seat].ballot
-      }
+  // It takes the place of their earlier vote, and touches nobody else's. The votes are counted once
+  // every living player has one, and not before.
+  claim if succeeds {
+    ballots = ballots_after(old self, member, choice)
+    if every seat, player in old @players { player.is_banished or ballots[seat] is not none } {
+      has_counted(old self, ballots, self)
+    } else {
+      @ballots() == ballots and @days == old @days and @phase == old @phase
+    }
   }
 
   seat = @living_seat(member)
@@ -258,6 +261,7 @@ fn Game.cast(edit self, member: Str, number: Int, choice: Ballot, now: Moment) {
   }
 
   @players[seat].ballot = choice
+  if @players.all(player => player.is_banished or player.ballot is not none) { @end_day(now) }
 }
 
 // Returns the member's name, if they may speak on this day.
@@ -276,13 +280,8 @@ fn Game.check_day(self, number: Int, now: Moment) {
 pub fn Game.ballots(self) -> List<Ballot?> { @players.map(player => player.ballot) }
 
 fn Game.end_day(edit self, now: Moment) {
-  // The count alone decides who is banished, and no vote is carried over to the next day.
-  claim @players.size == old @players.size
-  claim every seat, player in @players {
-    player.is_banished
-        == ((old @players)[seat].is_banished or ballot.verdict(old @ballots()) == seat)
-      and player.ballot is none
-  }
+  proved require @phase is :day(_)
+  claim has_counted(old self, old @ballots(), self)
 
   ballots = @ballots()
   banished = ballot.verdict(ballots)
@@ -323,6 +322,7 @@ pub fn Game.time_out(edit self, now: Moment) {
   require @deadline() is not none
 
   claim if old @phase is :night(_) { @phase is :day(_) and @days.size == old @days.size }
+  claim if old @phase is :day(_) { has_counted(old self, old @ballots(), self) }
   claim if old @phase is :day(_) {
     @days.size == old @days.size + 1 and (@days.size < @options.nights or @phase is :over(_))
   }
