@@ -135,7 +135,7 @@ spec fn holds_throughout(timeline: [List<Clue>], run: Sighting) -> Bool {
     and every minute in run.first..=run.last { timeline[minute].has(run.clue) }
 }
 
-spec fn is_truthful(night: Night, witness: Size, sighting: Sighting) -> Bool {
+pub spec fn is_truthful(night: Night, witness: Size, sighting: Sighting) -> Bool {
   sighting.first <= sighting.last < night.dawn and every minute in sighting.first..=sighting.last {
     really_happened(night, witness, minute, sighting.clue)
   }

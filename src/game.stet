@@ -159,6 +159,26 @@ pub fn Game.outing(self, planned: Walk) -> Outing {
 
 // Replaces the member's plan for tonight. Dawn comes as soon as everyone has one.
 pub fn Game.plan(edit self, member: Str, number: Int, plan: Plan, now: Moment) {
+  // Only a living player can plan, for tonight and from their own house. They can always sleep.
+  claim if succeeds { may_plan(old self, member, number, now) }
+  claim if plan is :sleep and may_plan(old self, member, number, now) { succeeds }
+  claim if fails { self == old self }
+  claim if succeeds and plan is :walk(planned) {
+    (old self).seat_of(member) is some(own)
+      and walk.goes_straight_from(@village, (old self).home(own), planned.route)
+  }
+
+  // It takes the place of their earlier plan, and touches nobody else's. The night is run once
+  // every living player has one, and not before.
+  claim if succeeds {
+    plans = plans_after(old self, member, plan)
+    if every seat, player in old @players { player.is_banished or plans[seat] is not none } {
+      has_run(old self, plans, self)
+    } else {
+      plans_in(self) == plans and @nights == old @nights and @phase == old @phase
+    }
+  }
+
   seat = @living_seat(member)
   :night(ends) = @phase else fail Refusal.wrong_time
   if number != @round() or now >= ends { fail Refusal.wrong_time }
@@ -181,6 +201,9 @@ fn Game.check_walk(self, seat: Seat, planned: Walk) {
 pub fn Game.plan_of(self, member: Str) -> Plan? { @players[try @seat_of(member)].plan }
 
 fn Game.end_night(edit self, now: Moment) {
+  proved require @phase is :night(_)
+  claim has_run(old self, plans_in(old self), self)
+
   living = @seats().filter(seat => not @players[seat].is_banished)
   deeds = living.map(seat => {
     Deed { seat, walk: if @players[seat].plan is some(:walk(planned)) { planned } else { none } }
@@ -193,6 +216,8 @@ fn Game.end_night(edit self, now: Moment) {
 
 // The night in which these deeds are done, with a walker for each.
 fn Game.stage(self, deeds: [Deed]) -> Night {
+  claim is_replay(self, deeds, result)
+
   walkers = deeds.map(deed => Walker {
     home: @home(deed.seat),
     outfit: roles.outfit_for(deed.seat, @players.size),
@@ -207,12 +232,19 @@ fn Game.stage(self, deeds: [Deed]) -> Night {
 pub data Report { outing: Outing?, outcome: Outcome?, sightings: List<Sighting>, names: List<Text> }
 
 pub fn Game.report_for(self, member: Str, number: Int) -> Report {
+  // A member is only ever given their own.
+  claim if succeeds {
+    any seat, player in @players {
+      player.member == member and is_report(self, seat, number, result)
+    }
+  }
+
   @report(@seat_of(member) else fail Refusal.not_playing, number)
 }
 
 // Once the game is over, anyone may read anyone's report.
 pub fn Game.revealed_report(self, seat: Seat, number: Int) -> Report {
-  claim if succeeds { @phase is :over(_) }
+  claim if succeeds { @phase is :over(_) and is_report(self, seat, number, result) }
 
   if @phase is not :over(_) { fail Refusal.not_over }
   @report(seat, number)
@@ -220,6 +252,10 @@ pub fn Game.revealed_report(self, seat: Seat, number: Int) -> Report {
 
 // Only the walks are saved, and a report is worked out from them each time that it's asked for.
 fn Game.report(self, seat: Seat, number: Int) -> Report {
+  claim succeeds
+    == (1 <= number <= @nights.size and any deed in @nights[number - 1].deeds { deed.seat == seat })
+  claim if succeeds { is_report(self, seat, number, result) }
+
   deeds = @past_night(number).deeds
   witness = deeds.find_where(deed => deed.seat == seat) else fail Refusal.missed_night
   staged = @stage(deeds)
@@ -321,6 +357,7 @@ pub fn Game.deadline(self) -> Moment? {
 pub fn Game.time_out(edit self, now: Moment) {
   require @deadline() is not none
 
+  claim if old @phase is :night(_) { has_run(old self, plans_in(old self), self) }
   claim if old @phase is :night(_) { @phase is :day(_) and @days.size == old @days.size }
   claim if old @phase is :day(_) { has_counted(old self, old @ballots(), self) }
   claim if old @phase is :day(_) {

@@ -27,3 +27,68 @@ spec fn has_counted(before: Game, ballots: [Ballot?], after: Game) -> Bool {
         and player.is_banished == (before.players[seat].is_banished or ballot.leads(ballots, seat))
     }
 }
+
+spec fn may_plan(game: Game, member: Str, number: Int, now: Moment) -> Bool {
+  game.phase is :night(deadline)
+    and now < deadline
+    and number == game.nights.size + 1
+    and any player in game.players { player.member == member and not player.is_banished }
+}
+
+spec fn plans_in(game: Game) -> [Plan?] { game.players.map(player => player.plan) }
+
+spec fn plans_after(game: Game, member: Str, plan: Plan) -> [Plan?] {
+  game.players.map(player => if player.member == member { some(plan) } else { player.plan })
+}
+
+// Whether a night has ended with these plans. It has one deed for each living player, which is what
+// they planned, and no plan is carried over to the next night.
+spec fn has_run(before: Game, plans: [Plan?], after: Game) -> Bool {
+  deeds = after.nights.last()?.deeds else return false
+  after.nights.size == before.nights.size + 1
+    and (every player in after.players { player.plan is none })
+    and (every seat, player in before.players {
+      player.is_banished != any deed in deeds { deed.seat == seat }
+    })
+    and (every i in 1..deeds.size { deeds[i - 1].seat < deeds[i].seat })
+    and every deed in deeds {
+      deed.seat < plans.size and match plans[deed.seat] {
+        some(:walk(planned)) => deed.walk == planned
+        some(:sleep) | none => deed.walk is none
+      }
+    }
+}
+
+// Whether a night has a walker for each of these deeds, who takes the walk that was saved, from the
+// house and in the outfit that everyone is shown for that seat.
+spec fn is_replay(game: Game, deeds: [Deed], night: Night) -> Bool {
+  night.village == game.village
+    and night.dawn == game.options.minutes_to_dawn
+    and night.walkers.size == deeds.size
+    and every i, deed in deeds {
+      walker = night.walkers[i]
+      game.players.get(deed.seat) is some(player)
+        and walker.home == game.home(deed.seat)
+        and (game.phase is :lobby or game.outfit(deed.seat) == walker.outfit)
+        and walker.is_lookout == (player.role is :lookout)
+        and walker.outing?.walk == deed.walk
+        and if walker.outing is some(outing) {
+          outing.dawn == night.dawn and walk.is_laid_out(game.village, outing)
+        }
+    }
+}
+
+// Whether a report tells this seat's side of the saved night, and nothing that didn't happen in it.
+spec fn is_report(game: Game, seat: Seat, number: Int, report: Report) -> Bool {
+  deeds = game.nights.get(number - 1)?.deeds else return false
+  staged = game.stage(deeds)
+  is_replay(game, deeds, staged)
+    and report.names.size == deeds.size
+    and (every i, deed in deeds { game.players.get(deed.seat)?.name == report.names[i] })
+    and any witness, deed in deeds {
+      deed.seat == seat
+        and report.outing == staged.walkers[witness].outing
+        and report.outcome == staged.outcome(witness)
+        and every sighting in report.sightings { evidence.is_truthful(staged, witness, sighting) }
+    }
+}

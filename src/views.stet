@@ -57,6 +57,15 @@ pub data GameView is Json {
 
 // The game as one member may see it.
 pub fn of_game(id: Str, game: Game, member: Str) -> GameView {
+  // Each player is shown with the house and the outfit that their walks are replayed with.
+  claim result.players.size == game.players.size
+  claim every seat, shown in result.players {
+    shown.name == game.players[seat].name
+      and shown.home == game.village.label(game.home(seat)).mark
+      and shown.cloak == game.outfit(seat)?.cloak
+      and shown.boots == game.outfit(seat)?.boots
+  }
+
   GameView {
     id,
     title: game.title,
