@@ -198,7 +198,16 @@ fn Game.check_walk(self, seat: Seat, planned: Walk) {
   }
 }
 
-pub fn Game.plan_of(self, member: Str) -> Plan? { @players[try @seat_of(member)].plan }
+pub fn Game.plan_of(self, member: Str) -> Plan? {
+  // A member is only ever given their own.
+  claim every player in @players {
+    if player.member == member { result == player.plan }
+  }
+
+  claim result is none or any player in @players { player.member == member }
+
+  @players[try @seat_of(member)].plan
+}
 
 fn Game.end_night(edit self, now: Moment) {
   proved require @phase is :night(_)
@@ -209,19 +218,20 @@ fn Game.end_night(edit self, now: Moment) {
     Deed { seat, walk: if @players[seat].plan is some(:walk(planned)) { planned } else { none } }
   })
 
-  @nights.push(PastNight { stolen_bells: @stage(deeds).stolen_bells(), deeds })
+  @nights.push(PastNight { stolen_bells: @stage(deeds, none).stolen_bells(), deeds })
   for edit player in @players { player.plan = none }
   @phase = :day(now + @options.phase_length())
 }
 
-// The night in which these deeds are done, with a walker for each.
-fn Game.stage(self, deeds: [Deed]) -> Night {
-  claim is_replay(self, deeds, result)
+// The night in which these deeds are done, with a walker for each. Only the witness's role goes
+// into it, so that their report can't give another's away.
+fn Game.stage(self, deeds: [Deed], witness: Seat?) -> Night {
+  claim is_replay(self, deeds, witness, result)
 
   walkers = deeds.map(deed => Walker {
     home: @home(deed.seat),
     outfit: roles.outfit_for(deed.seat, @players.size),
-    is_lookout: @players[deed.seat].role is :lookout,
+    is_lookout: witness == deed.seat and @players[deed.seat].role is :lookout,
     outing: deed.walk.map(planned => @outing(planned)),
   })
 
@@ -258,7 +268,7 @@ fn Game.report(self, seat: Seat, number: Int) -> Report {
 
   deeds = @past_night(number).deeds
   witness = deeds.find_where(deed => deed.seat == seat) else fail Refusal.missed_night
-  staged = @stage(deeds)
+  staged = @stage(deeds, seat)
   Report {
     outing: staged.walkers[witness].outing,
     outcome: staged.outcome(witness),

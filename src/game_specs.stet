@@ -61,16 +61,16 @@ spec fn has_run(before: Game, plans: [Plan?], after: Game) -> Bool {
 
 // Whether a night has a walker for each of these deeds, who takes the walk that was saved, from the
 // house and in the outfit that everyone is shown for that seat.
-spec fn is_replay(game: Game, deeds: [Deed], night: Night) -> Bool {
+spec fn is_replay(game: Game, deeds: [Deed], witness: Seat?, night: Night) -> Bool {
   night.village == game.village
     and night.dawn == game.options.minutes_to_dawn
     and night.walkers.size == deeds.size
     and every i, deed in deeds {
       walker = night.walkers[i]
-      game.players.get(deed.seat) is some(player)
-        and walker.home == game.home(deed.seat)
+      walker.home == game.home(deed.seat)
         and (game.phase is :lobby or game.outfit(deed.seat) == walker.outfit)
-        and walker.is_lookout == (player.role is :lookout)
+        and walker.is_lookout
+          == (witness == deed.seat and game.players.get(deed.seat)?.role == Role.lookout)
         and walker.outing?.walk == deed.walk
         and if walker.outing is some(outing) {
           outing.dawn == night.dawn and walk.is_laid_out(game.village, outing)
@@ -81,8 +81,8 @@ spec fn is_replay(game: Game, deeds: [Deed], night: Night) -> Bool {
 // Whether a report tells this seat's side of the saved night, and nothing that didn't happen in it.
 spec fn is_report(game: Game, seat: Seat, number: Int, report: Report) -> Bool {
   deeds = game.nights.get(number - 1)?.deeds else return false
-  staged = game.stage(deeds)
-  is_replay(game, deeds, staged)
+  staged = game.stage(deeds, seat)
+  is_replay(game, deeds, seat, staged)
     and report.names.size == deeds.size
     and (every i, deed in deeds { game.players.get(deed.seat)?.name == report.names[i] })
     and any witness, deed in deeds {
@@ -91,4 +91,47 @@ spec fn is_report(game: Game, seat: Seat, number: Int, report: Report) -> Bool {
         and report.outcome == staged.outcome(witness)
         and every sighting in report.sightings { evidence.is_truthful(staged, witness, sighting) }
     }
+}
+
+// Whether two games that aren't over differ only in what's kept from this member: the others' plans
+// and past walks, and the roles of the living. A mischief maker does know who the others are.
+pub spec fn differ_in_secrets(one: Game, other: Game, member: Str) -> Bool {
+  is_in_the_plot = any own in one.players { own.member == member and own.role is :mischief_maker }
+  one.phase is not :over(_)
+    and (one.host, one.title, one.village, one.options, one.deck, one.phase, one.days)
+      == (
+        other.host,
+        other.title,
+        other.village,
+        other.options,
+        other.deck,
+        other.phase,
+        other.days,
+      )
+    and one.nights.size == other.nights.size
+    and (every i, past in one.nights { past.stolen_bells == other.nights[i].stolen_bells })
+    and one.players.size == other.players.size
+    and every seat, player in one.players {
+      twin = other.players[seat]
+      twin == Player { ..player, role: twin.role, plan: twin.plan }
+        and (if player.member == member { twin == player })
+        and (if player.is_banished { twin.role == player.role })
+        and (if is_in_the_plot {
+          (twin.role is :mischief_maker) == (player.role is :mischief_maker)
+        })
+    }
+}
+
+// The fields that hold the secrets are private, so secrets.stet gets these facts from here.
+pub proof fn secrets_stay_in(one: Game, other: Game, member: Str) {
+  require differ_in_secrets(one, other, member)
+
+  claim one.seat_of(member) == other.seat_of(member)
+  claim one.plan_of(member) == other.plan_of(member)
+  claim one.ballots() == other.ballots()
+  claim one.seats() == other.seats()
+  claim one.stolen_bells() == other.stolen_bells()
+  claim every seat in 0..one.players.size {
+    one.role_known_to(member, seat) == other.role_known_to(member, seat)
+  }
 }

@@ -54,6 +54,8 @@ fn list(caller: SignedIn<Text>, request: Request, wanted: Wanted) -> Listing {
 
 // Any member who has a game's id may watch it.
 fn show(caller: SignedIn<Text>, request: Request, id: Str) -> GameView {
+  claim before views.of_game(_, _, member) { member == caller.id }
+
   games.read(request, id, game => views.of_game(id, game, caller.id))
 }
 

@@ -14,6 +14,7 @@ import ./days
 import ./games
 import ./lobby
 import ./nights
+import ./secrets  // Nothing calls it, but this has its proofs checked.
 import ./state { database }
 import ./stories
 

@@ -3,6 +3,7 @@
 import json { Json }
 import server/http { Request, Response, SignedIn }
 import server/verbs { Verbs }
+import ./game { Game }
 import ./games
 import ./refusal { Refusal }
 import ./reports { ReportView }
@@ -48,6 +49,8 @@ fn plan_sleep(caller: SignedIn<Text>, request: Request, id: Str, number: Int) ->
 }
 
 fn report(caller: SignedIn<Text>, request: Request, id: Str, number: Int) -> ReportView {
+  claim before Game.report_for(_, member, night) { member == caller.id and night == number }
+
   games.read(request, id, game => reports.view(game.village, game.report_for(caller.id, number)))
 }
 

@@ -2,7 +2,7 @@
 // to a Game isn't sent by accident.
 import json { Json }
 import ./ballot { Ballot }
-import ./game { Game, Phase, Seat }
+import ./game { Game, PastDay, Phase, Seat }
 import ./options { Options }
 import ./roles { Boots, Cloak, Deck, Role, Team }
 import ./victory
@@ -66,6 +66,7 @@ pub fn of_game(id: Str, game: Game, member: Str) -> GameView {
       and shown.boots == game.outfit(seat)?.boots
   }
 
+  names = game.players.map(player => player.name)
   GameView {
     id,
     title: game.title,
@@ -82,12 +83,8 @@ pub fn of_game(id: Str, game: Game, member: Str) -> GameView {
     nights: List.filled_by(game.nights.size, i => {
       NightView { number: i + 1, stolen_bells: marks(game.village, game.nights[i].stolen_bells) }
     }),
-    days: List.filled_by(game.days.size, i => DayView {
-      number: i + 1,
-      votes: votes(game, game.days[i].ballots),
-      banished: game.days[i].banished.map(seat => game.players[seat].name),
-    }),
-    votes_today: votes(game, game.ballots()),
+    days: of_days(names, game.days),
+    votes_today: votes(names, game.ballots()),
     your_plan: game.plan_of(member).map(plan => match plan {
       :sleep => PlanView.sleep
       :walk(planned) => :walk(of_walk(game.village, game.outing(planned)))
@@ -114,12 +111,23 @@ fn of_player(game: Game, seat: Seat, member: Str) -> PlayerView {
   }
 }
 
-fn votes(game: Game, ballots: [Ballot?]) -> List<VoteView> {
-  game.seats().filter_map(seat => {
-    choice = try ballots[seat]
-    banish: Text? = if choice is :against(accused) { game.players[accused].name } else { none }
-    VoteView { by: game.players[seat].name, banish }
+fn of_days(names: [Text], days: [PastDay]) -> List<DayView> {
+  List.filled_by(days.size, i => DayView {
+    number: i + 1,
+    votes: votes(names, days[i].ballots),
+    banished: days[i].banished.map(seat => names[seat]),
   })
+}
+
+fn votes(names: [Text], ballots: [Ballot?]) -> List<VoteView> {
+  var shown = List<VoteView>()
+  for seat, by in names {
+    choice = ballots[seat] else continue
+    banish: Text? = if choice is :against(accused) { names[accused] } else { none }
+    shown.push(VoteView { by, banish })
+  }
+
+  shown
 }
 
 fn places_of(village: Village) -> List<PlaceView> {
