@@ -84,6 +84,11 @@ fn unseat(caller: SignedIn<Text>, request: Request, id: Str, name: Str) -> Respo
 }
 
 fn deal(caller: SignedIn<Text>, request: Request, id: Str, deck: Deck) -> Response {
+  // The shuffle's seed is a fresh random number of full size, so that nobody can guess the roles.
+  claim before random.new(used) {
+    any Random.below(bound) returned drawn { used == drawn and bound == Int.max_value() }
+  }
+
   seed = Random.below(Int.max_value())
   games.change(request, caller, id, (game, tx) => {
     var rng = random.new(seed)

@@ -1,10 +1,12 @@
 // These tests run the real server on a simulated network, disk and clock.
 import json
+import random
 import tasks
 import server/access_test { Customer }
 import server/request_search
 import server/scenarios { Reply, TestClient, anonymous, as_user, day, kill, start, wait }
 import server/two_worlds
+import ./roles { Deck, Role }
 import ./samples
 
 fn with_server(scenario: fn()) { scenarios.run(main, scenario) }
@@ -110,6 +112,28 @@ test "the deal shows each player their role, and the host none" with scenarios {
     expect public.json_at("players.1")
       == `{"name":"bo","home":"B","cloak":"green","boots":"clogs","banished":false}`
     expect not public.contains(`"role"`)
+  })
+}
+
+test "the same four players can be dealt their roles in every way, and none much more often"
+    with scenarios {
+  set_time_limit(120s)
+  with_server(() => {
+    all = samples.names[..4].map(name => sign_up(name))
+    var times = Map<List<Text>, Int>()
+    for _ in 0..240 {
+      party = Party { path: host_game(all[0]), host: all[0], all }
+      for player in all {
+        expect player.post("{party.path}/players", "").status() == 204
+      }
+
+      expect party.host.post("{party.path}/deal", `{"mischief_makers":1,"lookouts":1}`).status()
+        == 204
+      times.increment(List.filled_by(4, seat => party.role_of(seat)))
+    }
+
+    // Each of the 12 ways should come up about 20 times.
+    expect times.size == 12 and times.all((_, count) => count < 50)
   })
 }
 
@@ -323,6 +347,68 @@ test "nobody else can tell where Ann walks, before dawn or after" with scenarios
 
     worlds.also_get([report, revealed])
   })
+}
+
+// Deals from a seed of the test's choosing.
+fn deal_from(host: TestClient, path: Text, seed: Int) -> Reply {
+  Random.below.answer_next(seed)
+  host.post("{path}/deal", `{"mischief_makers":1,"lookouts":1}`)
+}
+
+test "nobody else can tell who was dealt which role" with scenarios {
+  set_time_limit(5m)
+  two_worlds.run(with_server, worlds => {
+    host = sign_up("host")
+    party = Party {
+      path: host_game(host),
+      host,
+      all: samples.names[..5].map(name => sign_up(name)),
+    }
+
+    for player in party.all {
+      expect player.post("{party.path}/players", "").status() == 204
+    }
+
+    outsiders = [host, party.all[4]]
+    _ = worlds.secretly_either(
+      owner: party.all[0],
+      outsiders: outsiders,
+      () => deal_from(host, party.path, seed_for([:mischief_maker, :lookout])),
+      () => deal_from(host, party.path, seed_for([
+        :villager,
+        :villager,
+        :mischief_maker,
+        :lookout,
+      ])),
+    )
+
+    // Bo is the lookout in only one of the worlds, and Ed sees him come by in both.
+    expect party.walk(1, 1, "BxE", "stroll").status() == 200
+    expect party.walk(4, 1, "E", "watch_door").status() == 200
+    for seat in [0, 2, 3] { expect party.sleep(seat, 1).status() == 204 }
+    for outsider in outsiders {
+      _ = outsider.delete("{party.path}/players/ann")
+      for name in ["ann", "bo"] {
+        _ = outsider.put("{party.path}/days/1/vote", json.object().put("banish", name).finish())
+      }
+    }
+
+    worlds.also_get(["{party.path}/nights/1/report", "{party.path}/nights/1/reports/ann"])
+  })
+}
+
+// A seed that deals these roles to the first of five seats.
+fn seed_for(first_roles: [Role]) -> Int {
+  var seed = 0
+  loop {
+    var rng = random.new(seed)
+    dealt = Deck { mischief_makers: 1, lookouts: 1 }.shuffled(5, edit rng) catch _ {
+      panic("the deck is fair")
+    }
+
+    if dealt.first_items(first_roles.size) == first_roles { return seed }
+    seed += 1
+  }
 }
 
 fn vote_once(party: Party, seat: Size) -> Reply {
