@@ -70,7 +70,22 @@ pub type Game {
   }
 
   claim every day in @days { ballot.is_fair(day.ballots, day.banished) }
-  claim if @phase is :lobby { @days.is_empty() }
+
+  // Nights and days take turns, and a game that has had all of its days is over.
+  claim match @phase {
+    :lobby => @nights.is_empty() and @days.is_empty()
+    :night(_) => @nights.size == @days.size < @options.nights
+    :day(_) => @nights.size == @days.size + 1 <= @options.nights
+    :over(_) => @nights.size == @days.size <= @options.nights
+  }
+
+  // A plan lasts for one night, and a vote for one day.
+  claim every player in @players {
+    (player.plan is none or @phase is :night(_)) and (player.ballot is none or @phase is :day(_))
+  }
+
+  // Nothing puts a deadline off, or adds to the number that are left.
+  claim every method { moves_toward_its_end(old self, self) }
 
 pub Game is store.Row
 
@@ -331,31 +346,32 @@ fn Game.end_day(edit self, now: Moment) {
 
   ballots = @ballots()
   banished = ballot.verdict(ballots)
-  @players = List.filled_by(@players.size, seat => {
+  players = List.filled_by(@players.size, seat => {
     player = @players[seat]
     Player { ..player, ballot: none, is_banished: player.is_banished or banished == seat }
   })
 
+  winner = @standing_tonight(players).winner()
+  @players = players
   @days.push(PastDay { ballots, banished })
-  @phase = if @standing().winner() is some(team) {
-    :over(team)
-  } else {
-    :night(now + @options.phase_length())
-  }
+  @phase = if winner is some(team) { :over(team) } else { :night(now + @options.phase_length()) }
 }
 
-fn Game.standing(self) -> Standing {
-  living = @players.filter(player => not player.is_banished)
+// How the teams will stand if today's vote leaves these players.
+fn Game.standing_tonight(self, players: [Player]) -> Standing {
+  living = players.filter(player => not player.is_banished)
   Standing {
     mischief_makers: living.count(player => player.role.team is :mischief),
     others: living.count(player => player.role.team is :village),
     bells_stolen: @stolen_bells().size,
     bells: @village.all_of(:belfry).size,
-    is_last_day: @days.size >= @options.nights,
+    is_last_day: @days.size + 1 >= @options.nights,
   }
 }
 
 pub fn Game.deadline(self) -> Moment? {
+  claim (result is none) == (@phase is :lobby | :over(_))
+
   match @phase {
     :night(ends) | :day(ends) => ends
     :lobby | :over(_) => none
@@ -368,11 +384,11 @@ pub fn Game.time_out(edit self, now: Moment) {
   require @deadline() is not none
 
   claim if old @phase is :night(_) { has_run(old self, plans_in(old self), self) }
-  claim if old @phase is :night(_) { @phase is :day(_) and @days.size == old @days.size }
   claim if old @phase is :day(_) { has_counted(old self, old @ballots(), self) }
-  claim if old @phase is :day(_) {
-    @days.size == old @days.size + 1 and (@days.size < @options.nights or @phase is :over(_))
-  }
+
+  // Deadlines alone end a game, after at most two for each of its nights.
+  claim 0 <= phases_left(self) < phases_left(old self) <= 2 * @options.nights
+  claim phases_left(self) > 0 or @phase is :over(_)
 
   if @phase is :night(_) { @end_night(now) } else { @end_day(now) }
 }

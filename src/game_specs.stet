@@ -93,6 +93,17 @@ spec fn is_report(game: Game, seat: Seat, number: Int, report: Report) -> Bool {
     }
 }
 
+// The most nights and days that may be still to end.
+spec fn phases_left(game: Game) -> Int {
+  2 * game.options.nights - game.nights.size - game.days.size
+}
+
+spec fn moves_toward_its_end(before: Game, after: Game) -> Bool {
+  before.phase is :lobby
+    or (after.phase == before.phase and phases_left(after) == phases_left(before))
+    or (after.phase is not :lobby and phases_left(after) < phases_left(before))
+}
+
 // Whether two games that aren't over differ only in what's kept from this member: the others' plans
 // and past walks, and the roles of the living. A mischief maker does know who the others are.
 pub spec fn differ_in_secrets(one: Game, other: Game, member: Str) -> Bool {
