@@ -52,15 +52,20 @@ pub State is saved_state.Stored {
       if now is some(game) { game.keeps_past_of(earlier) } else { earlier.phase is :lobby }
     })
 
-    tx.guard_rule("a game's past is never rewritten", past_is_kept)
+    kept_past = tx.keeps_rule("a game's past is never rewritten", past_is_kept)
+    proved require kept_past
 
     choices_are_own = games.all_changes(before.games, (_, was, now) => match (was, now) {
       (some(earlier), some(game)) => game.keeps_choices_of(earlier, tx.user_id)
       else => true
     })
 
-    tx.guard_rule("nobody walks or votes for another", choices_are_own)
-    tx.guard_rule("a story is never changed", stories.all_old_rows(before.stories, _ => false))
+    kept_choices = tx.keeps_rule("nobody walks or votes for another", choices_are_own)
+    proved require kept_choices
+
+    stories_are_fixed = stories.all_old_rows(before.stories, _ => false)
+    kept_stories = tx.keeps_rule("a story is never changed", stories_are_fixed)
+    proved require kept_stories
 
     // A request may break these last two, so they have messages.
     within_quota = games.all_new_values(
