@@ -1,5 +1,9 @@
 // These tests break each rule in `State.rules` on purpose, since the routes never do.
-import ./samples { dealt, lobby_of, now }
+import random
+import ./ballot { Ballot }
+import ./game { Plan }
+import ./roles { Deck }
+import ./samples { dealt, lobby_of, now, walk_along }
 
 // Returns whether the rules let `member` make this edit to `before`.
 fn is_allowed(before: State, member: Str, make_edit: fn(edit State)) -> Bool {
@@ -40,8 +44,26 @@ test "a game that's been dealt can't be removed, dealt again or wound back" {
   expect may_replace(lobby_of(5), "host", none) and may_replace(first_night, "", first_day)
   expect not may_replace(first_night, "host", none)
   expect not may_replace(first_night, "host", dealt(5, [:villager, :mischief_maker]))
+  expect not may_replace(first_night, "host", lobby_of(5))
   expect not may_replace(first_day, "", first_night)
   expect not may_replace(timed_out(first_day), "", first_day)
+}
+
+// Only the names differ from one of these games to another.
+fn dealt_to(host: Str, title: game.Title, last_name: Str) -> Game {
+  var named = Game(host, title, samples.hamlet()), rng = random.new(1)
+  for name in samples.names[..4] { named.join(name, name) }
+  named.join("ed", last_name)
+  named.deal(host, Deck { mischief_makers: 1 }, edit rng, now)
+  named
+}
+
+test "a game that's been dealt keeps its host, its title and the names in its reports" {
+  first = dealt_to("host", "Bells", "ed")
+  expect may_replace(first, "ed", dealt_to("host", "Bells", "ed"))
+  expect not may_replace(first, "ed", dealt_to("ed", "Bells", "ed"))
+  expect not may_replace(first, "ed", dealt_to("host", "Whistles", "ed"))
+  expect not may_replace(first, "ed", dealt_to("host", "Bells", "flo"))
 }
 
 test "only a player can set or clear their own plan and vote" {
@@ -56,6 +78,46 @@ test "only a player can set or clear their own plan and vote" {
   expect not may_replace(first_night, other, planned)
     and not may_replace(planned, other, first_night)
   expect not may_replace(first_day, other, voted) and not may_replace(voted, other, first_day)
+}
+
+fn after_plan(take planned: Game, member: Str, plan: Plan) -> Game {
+  planned.plan(member, 1, plan, now)
+  planned
+}
+
+fn after_vote(take voted: Game, member: Str, choice: Ballot) -> Game {
+  voted.vote(member, 1, choice, now)
+  voted
+}
+
+test "nobody can add, change or drop another's walk in the change that ends a night" {
+  quiet = dealt(5, [:mischief_maker])
+  knocking = after_plan(quiet, "bo", :walk(walk_along("BA", :knock)))
+  guarding = after_plan(quiet, "bo", :walk(walk_along("B1", :guard_bell)))
+  expect may_replace(quiet, "bo", timed_out(knocking))
+  expect may_replace(knocking, "", timed_out(knocking))
+
+  other = each("ann", "host", "")
+  expect not may_replace(quiet, other, timed_out(knocking))
+  expect not may_replace(guarding, other, timed_out(knocking))
+  expect not may_replace(knocking, other, timed_out(quiet))
+}
+
+test "nobody can add, change or drop another's vote in the change that ends a day" {
+  quiet = timed_out(dealt(5, [:mischief_maker]))
+  (accusing, abstaining) = (after_vote(quiet, "bo", :against(2)), after_vote(quiet, "bo", :abstain))
+  expect may_replace(quiet, "bo", timed_out(accusing))
+  expect may_replace(accusing, "", timed_out(accusing))
+
+  other = each("ann", "host", "")
+  expect not may_replace(quiet, other, timed_out(accusing))
+  expect not may_replace(abstaining, other, timed_out(accusing))
+  expect not may_replace(accusing, other, timed_out(quiet))
+}
+
+test "nobody can skip a whole night or day, in which the others would have had their turn" {
+  first_night = dealt(5, [:mischief_maker])
+  expect not may_replace(first_night, each("ann", ""), timed_out(timed_out(first_night)))
 }
 
 test "not even its teller can take a story back" {
