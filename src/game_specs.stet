@@ -46,6 +46,7 @@ spec fn plans_after(game: Game, member: Str, plan: Plan) -> [Plan?] {
 spec fn has_run(before: Game, plans: [Plan?], after: Game) -> Bool {
   deeds = after.nights.last()?.deeds else return false
   after.nights.size == before.nights.size + 1
+    and blames_timely_thieves(before, after.nights[before.nights.size])
     and (every player in after.players { player.plan is none })
     and (every seat, player in before.players {
       player.is_banished != any deed in deeds { deed.seat == seat }
@@ -57,6 +58,18 @@ spec fn has_run(before: Game, plans: [Plan?], after: Game) -> Bool {
         some(:sleep) | none => deed.walk is none
       }
     }
+}
+
+// Whether each bell that's saved as stolen was the errand of a thief who had the time for it.
+spec fn blames_timely_thieves(game: Game, past: PastNight) -> Bool {
+  every belfry in past.stolen_bells {
+    any deed in past.deeds {
+      deed.walk is some(theft)
+        and theft.errand is :steal_bell
+        and theft.route.last() == belfry
+        and walk.leaves_time(game.village, theft, game.options.minutes_to_dawn)
+    }
+  }
 }
 
 // Whether a night has a walker for each of these deeds, who takes the walk that was saved, from the

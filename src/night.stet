@@ -43,6 +43,18 @@ pub fn Night.outcome(self, who: Size) -> Outcome? {
     outcome.is_success or outcome is :too_late or outing.walk.errand is :steal_bell
   }
 
+  // A theft that's in time fails exactly if a guard is on duty, or else if a rival is ahead.
+  claim if @walkers[who].outing is some(theft) and is_timely_theft(theft) {
+    result
+      == if meets_guard(self, theft) {
+        Outcome.bell_guarded
+      } else if has_rival_ahead(self, who, theft) {
+        :beaten_to_it
+      } else {
+        :done
+      }
+  }
+
   outing = try @walkers[who].outing
   if not outing.is_in_time() { return :too_late }
   match outing.walk.errand {
@@ -74,6 +86,8 @@ fn Night.is_anyone_in(self, house: PlaceId, minute: Minute) -> Bool {
 
 // A guard foils a theft by being on duty in its last minute, when the bell would come loose.
 fn Night.is_foiled(self, theft: Outing) -> Bool {
+  claim result == meets_guard(self, theft)
+
   on_duty = walk.Activity.working(:guard_bell, theft.walk.destination())
   @walkers.any(walker => walker.pose(theft.finish() - 1)?.activity == on_duty)
 }
@@ -109,4 +123,36 @@ pub fn Night.stolen_bells(self) -> List<PlaceId> {
   }
 
   @village.all_of(:belfry).filter(belfry => any who in 0..@walkers.size { @loot(who) == belfry })
+}
+
+// Two thieves are never both told that they made off with the same bell.
+pub proof fn a_bell_has_one_thief(night: Night, one: Size, other: Size) {
+  require one < other < night.walkers.size
+  claim night.loot(one) is none or night.loot(one) != night.loot(other)
+}
+
+// The rest of this file is README.md's and NOTES.md's rules for a theft, for claims.
+
+spec fn is_timely_theft(outing: Outing) -> Bool {
+  outing.walk.errand is :steal_bell and errand_ends(outing) <= outing.dawn
+}
+
+spec fn meets_guard(night: Night, theft: Outing) -> Bool {
+  any walker in night.walkers {
+    walker.outing is some(guard)
+      and guard.walk.errand is :guard_bell
+      and guard.walk.route.last() == theft.walk.route.last()
+      and errand_begins(guard) < errand_ends(theft) <= errand_ends(guard) <= guard.dawn
+  }
+}
+
+spec fn has_rival_ahead(night: Night, who: Size, theft: Outing) -> Bool {
+  any rival, walker in night.walkers {
+    walker.outing is some(other)
+      and is_timely_theft(other)
+      and other.walk.route.last() == theft.walk.route.last()
+      and not meets_guard(night, other)
+      and (errand_ends(other) < errand_ends(theft)
+        or (errand_ends(other) == errand_ends(theft) and rival < who))
+  }
 }

@@ -162,6 +162,12 @@ pub spec fn squares_along(village: Village, route: [PlaceId], last: Int) -> Int 
   squares_along(village, route, last - 1) + squares_apart(from.square, to.square)
 }
 
+// Whether a walk leaves enough of the night for its errand.
+pub spec fn leaves_time(village: Village, walk: Walk, dawn: Minute) -> Bool {
+  way = squares_along(village, walk.route, walk.route.size - 1) * minutes_a_square(walk)
+  walk.leave_at + way + minutes_for(walk.errand) <= dawn
+}
+
 pub spec fn goes_straight_from(village: Village, home: PlaceId, route: [PlaceId]) -> Bool {
   route.first() == home and every next in 1..route.size {
     place_at(village, route[next - 1])?.square is some(from)
