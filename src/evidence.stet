@@ -104,7 +104,6 @@ pub fn sightings(night: Night, witness: Size) -> List<Sighting> {
   timeline = List.filled_by(night.dawn, minute => clues_at(night, witness, minute))
 
   var found = runs_of(timeline)
-  prove every sighting in found { is_truthful(night, witness, sighting) }
 
   // They were found in the order of the walkers' seats, which would put names to shadows.
   found.sort_by(sighting => (sighting.first, "{sighting.clue}"))

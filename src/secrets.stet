@@ -11,12 +11,8 @@ pub fn a_view_keeps_secrets(id: Str, one: Game, other: Game, member: Str) -> Boo
 
   proof game.secrets_stay_in(one, other, member)
   (shown, twin) = (views.of_game(id, one, member), views.of_game(id, other, member))
-  prove shown.places == twin.places
-  prove shown.nights == twin.nights
   prove shown.players == twin.players
-  prove shown.votes_today == twin.votes_today
   prove shown.days == twin.days
-  prove shown.your_plan == twin.your_plan
   shown == twin
 }
 

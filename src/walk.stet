@@ -76,6 +76,8 @@ pub fn Outing.new(village: Village, walk: Walk, dawn: Minute) -> Outing {
   var steps = List<Step>()
   for next in 1..walk.route.size {
     invariant steps.size == squares_along(village, walk.route, next - 1)
+
+    // A new leg's steps go after those of the legs that are done, and leave them as they were.
     invariant every done in 1..next { follows_leg(village, walk.route, done, steps) }
 
     leg = Leg { from: walk.route[next - 1], to: walk.route[next] }
