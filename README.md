@@ -115,22 +115,58 @@ A list takes `limit`, and `from`, which is the `next` of the page before.
 
 ## What's proved, and what's only tested
 
-The numbers are those of the rules in NOTES.md. A proof covers the calls that return.
+The numbers are those of the rules in NOTES.md. A proof covers the calls that return, so that no
+request panics is only tested. The proofs take the store, the accounts and the random numbers of
+Stet's library on trust.
 
-- **Sightings (1).** It's proved that each one matches another walker's whereabouts, doings and
-  clothes in every minute that it covers, within the ranges above. Only tested: where a route puts a
-  walker, which squares are lit or in line, that nothing is left out, that a saved night is replayed
-  for the right player, and the wording.
-- **Errands (2).** It's proved that one is too late exactly when the route's length, at the walker's
-  pace, leaves too few minutes, and that a bell only goes to a theft that succeeded. The paces, the
-  errands' minutes, guards and rival thieves are only tested.
-- **Votes (3, 4).** It's proved that a living player's vote is accepted by day, replaces their last
-  one and changes nobody else's, that a banished player has none, and that someone is banished
-  exactly when they have more votes than anyone else. That a member gets only one seat is only tested.
-- **Secrets (5).** It's proved that the function which gives out a role gives a living player's only
-  to them and their accomplices, and that another's report is refused, until the game is over. That
-  replies give away nothing more is only tested, by comparing games that differ only in a secret.
-- **The past, and acting for others (6),** are checked on every save. Crashes, disk faults and racing
-  requests are tested.
-- **Ending (7).** It's proved that a deadline turns a night into a day, and that the last day's ends
-  the game. That deadlines fire, and who wins, are only tested.
+**Sightings (1)**
+- *Proved:* each sighting matches another walker's whereabouts, doings and clothes in every minute
+  that it covers, within the ranges above. That includes where a route puts a walker, and which
+  squares are lit or in line. A night saves the plans that were made, and a report replays them with
+  the houses and outfits that players are shown.
+- *Only tested:* that nothing is left out, that a route keeps to the drawn lanes, and turning a
+  report into JSON and sentences. Whole games are compared with a plain version of the night, in
+  src/plain_night.tests, which shares no code with the program.
+
+**Errands (2)**
+- *Proved:* an errand is too late exactly when its route, pace and minutes leave too little of the
+  night. A theft that's in time fails exactly when a guard is on duty or a rival is ahead, and no
+  other errand that's in time fails. A bell has at most one thief in a night, and is only saved as
+  stolen if a thief had the time to take it.
+- *Only tested:* that each theft that succeeds is saved, whether a knock is answered, who may do
+  which errand where, and that a valid walk is accepted.
+
+**Votes (3, 4)**
+- *Proved:* a member has at most one seat. A vote is accepted exactly when it's for today, before
+  the deadline, from a living player, and against a living one or nobody. It replaces their last one
+  and changes nobody else's. The votes are counted when the last living player has voted or the day
+  times out, and a player is banished exactly when they have more than anyone else.
+- *Only tested:* that the route finds the right player for a name, and shows the votes as they were
+  cast.
+
+**Secrets (5)**
+- *Proved:* a member is only given their own plan, and until the game is over, their own report.
+  Until then, the game as they're shown it, and whether and why it refuses their move, don't depend
+  on the others' plans and walks, apart from which bells are gone, or on a role that they may not
+  know. Their report doesn't depend on those plans and roles either. The deal's seed is a fresh
+  random number of full size.
+- *Where that stops:* src/secrets.stet proves this of the functions that today's routes call, and
+  not of the routes' own code. It says nothing of how long a reply takes.
+- *Only tested:* that the shuffle is fair, that a report gives away no more of a walk than was
+  witnessed, and that the routes give away nothing more. Two tests compare all that outsiders are
+  sent in two worlds, which differ in a walk or in the deal.
+
+**The past, and acting for others (6)**
+- *Proved of every route and job, and checked again on every save:* a game that's been dealt is
+  never removed, and keeps its village, options, players, roles and past nights and days. Nobody
+  sets, changes or drops another's plan or vote, even as a night or a day ends. No story is changed.
+- *Only tested:* that a report stays as it was first told, both later in the game and in a game that
+  the first release saved (src/first_release), and that crashes, disk faults and racing requests lose
+  nothing that was acknowledged.
+
+**Ending (7)**
+- *Proved:* no move puts a deadline off, and deadlines alone end a game, after at most two for each
+  of its nights.
+- *Only tested:* that deadlines fire, and on time, and who wins.
+
+The limits on a member's games and a player's stories are checked on every save, and aren't proved.
