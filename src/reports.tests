@@ -16,10 +16,13 @@ fn view_for(member: Str) -> ReportView {
   view(played.village, played.report_for(member, 1))
 }
 
-fn told_to(member: Str) -> List<Text> {
-  report = view_for(member)
+// What a member is told of the first night.
+fn sentences(played: Game, member: Str) -> List<Text> {
+  report = view(played.village, played.report_for(member, 1))
   [report.text] + report.sightings.map(sighting => sighting.text)
 }
+
+fn told_to(member: Str) -> List<Text> { sentences(night_of_the_theft(), member) }
 
 test "a thief is told whom they passed" {
   expect told_to("ann") == [
@@ -67,4 +70,19 @@ test "a walker who is still on the way at dawn isn't told that they arrived" {
   played.time_out(now)
   expect view(played.village, played.report_for("ann", 1)).text
     == "Dawn came before you could reach House B."
+}
+
+test "nobody is told of a guard or a thief at a bell that has already been carried off" {
+  // Ann has the bell at 00:19. Cy comes to guard it at 00:35, and Bo to steal it at 00:36.
+  var played = dealt(5, [:mischief_maker, :mischief_maker])
+  played.plan("ann", 1, :walk(walk_along("AB1", :steal_bell, lantern: true)), now)
+  played.plan("bo", 1, :walk(walk_along("B1", :steal_bell, 20)), now)
+  played.plan("cy", 1, :walk(walk_along("CAB1", :guard_bell, 20, lantern: true)), now)
+  played.time_out(now)
+
+  (thief, guard) = (sentences(played, "bo"), sentences(played, "cy"))
+  expect guard[0] == "You reached Belfry 1 at 00:35, and you stood guard over the belfry."
+  expect thief[0] == "You reached Belfry 1 at 00:36, and a guard kept you from the belfry."
+  expect guard.any(told => told.ends_with("creeping about the belfry at Belfry 1."))
+  expect thief.any(told => told.ends_with("guarding the belfry at Belfry 1."))
 }
