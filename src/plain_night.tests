@@ -177,6 +177,12 @@ fn Night.thief_of(self, belfry: Str) -> Text? {
   none
 }
 
+// Whether this belfry's bell was carried off tonight, before this minute began.
+pub fn Night.is_bell_gone(self, belfry: Str, minute: Int) -> Bool {
+  thief = @thief_of(belfry) else return false
+  @person(thief).ends("steal_bell", belfry) is some(last) and last < minute
+}
+
 pub fn Night.stolen_bells(self) -> List<Text> {
   @shown.places.map(place => place.mark).filter(mark => @thief_of(mark) is not none)
 }

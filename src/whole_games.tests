@@ -2,6 +2,7 @@
 import json
 import random
 import ./game { Game }
+import ./night { Outcome }
 import ./options { Options }
 import ./plain_night
 import ./reports
@@ -155,6 +156,43 @@ test "the plain version agrees in games that have every outcome and kind of clue
   expect met.keys().sorted().join(" ")
     == "answered asleep beaten_to_it bell_guarded clang done footprints footsteps glimpse knocking too_late unanswered"
 }
+
+// Each place is named by its mark, so a sentence's words show which belfries it's about.
+fn Game.bells_in(self, sentence: Str) -> List<Text> {
+  words = sentence.replace(".", "").replace(",", "").words().list()
+  if not words.has("bell") { return [] }
+  marks: List<Text> = @village.all_of(:belfry).map(belfry => @village.label(belfry).mark)
+  marks.filter(mark => words.has(mark))
+}
+
+test "a sentence only speaks of a bell while it hangs, or to say that it has gone" {
+  set_time_limit(120s)
+  var late_visits = 0
+  for seed in 0..300 {
+    var rng = random.new(seed)
+    var played = random_game(edit rng)
+    walks = play_night(edit played, edit rng)
+    plain = plain_night_of(played, walks)
+    for player in played.players {
+      report = reports.view(played.village, played.report_for(player.member, 1))
+      if report.walk is some(own) and own.in_time and report.outcome != Outcome.beaten_to_it {
+        is_gone = plain.is_bell_gone(own.route[own.route.size - 1], own.arrives_at)
+        if is_gone { late_visits += 1 }
+        expect not is_gone or played.bells_in(report.text).is_empty()
+      }
+
+      for told in json.decode<Sentences>(json.encode(report)).sightings {
+        expect not played.bells_in(told.text)
+          .any(bell => plain.is_bell_gone(bell, told.last_minute))
+      }
+    }
+  }
+
+  expect late_visits > 0
+}
+
+data Sentence { last_minute: Int, text: Text }
+data Sentences is json.Json { sightings: List<Sentence> }
 
 data Told { seat: Size, number: Int, report: reports.ReportView }
 
