@@ -37,8 +37,12 @@ SPEC.md is a short brief, so these are decisions that the owner may want to chan
 - Clues that are just alike, at the same time or with no gap between, make one sighting, even if
   two walkers caused them.
 - A banished player can't walk, vote or tell stories, and keeps the reports that they had.
+- A guard who comes after tonight's theft guards an empty belfry, and isn't told so. Reports speak of
+  guards and thieves as being at "the belfry", whether or not its bell is there.
 - Reports are worked out from the saved walks whenever they're read. So under rule 6, a release that
-  changes a range, a pace or an errand's minutes has to keep the old ones for nights that are saved.
+  changes their words, a range, a pace or an errand's minutes has to keep the old ones for nights
+  that are saved, by adding an edition to src/editions.stet.
+- Nights that the first release saved still say "the bell" for the belfry.
 - A drawing has at most 80 rows of 80 squares. Its lanes are straight, meet only at places and lead
   to every place, and no two places touch or share a name. It needs a belfry.
 - A route has at most 121 places, a title 200 bytes, a place's name 80 and a story 8,000.

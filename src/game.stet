@@ -8,6 +8,7 @@ part game_specs
 import random
 import server/store
 import ./ballot { Ballot }
+import ./editions { Edition }
 import ./evidence { Sighting }
 import ./night { Night, Outcome, Walker }
 import ./options { Options }
@@ -28,7 +29,12 @@ pub type Plan = sleep | walk(Walk)
 // What a living player did on a night that's over. They have no walk if they stayed in bed.
 data Deed { seat: Seat, walk: Walk? }
 
-pub type PastNight { pub readonly stolen_bells: List<PlaceId>, deeds: List<Deed> }
+pub type PastNight {
+  pub readonly stolen_bells: List<PlaceId>,
+  deeds: List<Deed>,
+  edition: Edition = :first,  // The first release didn't save one.
+}
+
 pub PastNight is store.Row
 
 // `ballots` has an entry for each seat.
@@ -234,7 +240,8 @@ fn Game.end_night(edit self, now: Moment) {
     Deed { seat, walk: if @players[seat].plan is some(:walk(planned)) { planned } else { none } }
   })
 
-  @nights.push(PastNight { stolen_bells: @stage(deeds, none).stolen_bells(), deeds })
+  stolen_bells = @stage(deeds, none).stolen_bells()
+  @nights.push(PastNight { stolen_bells, deeds, edition: editions.current })
   for edit player in @players { player.plan = none }
   @phase = :day(now + @options.phase_length())
 }
@@ -255,7 +262,13 @@ fn Game.stage(self, deeds: [Deed], witness: Seat?) -> Night {
 }
 
 // One player's side of a night. `names` has the name of each of its walkers.
-pub data Report { outing: Outing?, outcome: Outcome?, sightings: List<Sighting>, names: List<Text> }
+pub data Report {
+  edition: Edition,
+  outing: Outing?,
+  outcome: Outcome?,
+  sightings: List<Sighting>,
+  names: List<Text>,
+}
 
 pub fn Game.report_for(self, member: Str, number: Int) -> Report {
   // A member is only ever given their own.
@@ -282,10 +295,11 @@ fn Game.report(self, seat: Seat, number: Int) -> Report {
     == (1 <= number <= @nights.size and any deed in @nights[number - 1].deeds { deed.seat == seat })
   claim if succeeds { is_report(self, seat, number, result) }
 
-  deeds = @past_night(number).deeds
+  PastNight { deeds, edition, .. } = @past_night(number)
   witness = deeds.find_where(deed => deed.seat == seat) else fail Refusal.missed_night
   staged = @stage(deeds, seat)
   Report {
+    edition,
     outing: staged.walkers[witness].outing,
     outcome: staged.outcome(witness),
     sightings: evidence.sightings(staged, witness),

@@ -46,6 +46,7 @@ spec fn plans_after(game: Game, member: Str, plan: Plan) -> [Plan?] {
 spec fn has_run(before: Game, plans: [Plan?], after: Game) -> Bool {
   deeds = after.nights.last()?.deeds else return false
   after.nights.size == before.nights.size + 1
+    and after.nights[before.nights.size].edition == editions.current
     and blames_timely_thieves(before, after.nights[before.nights.size])
     and (every player in after.players { player.plan is none })
     and (every seat, player in before.players {
@@ -96,6 +97,7 @@ spec fn is_report(game: Game, seat: Seat, number: Int, report: Report) -> Bool {
   deeds = game.nights.get(number - 1)?.deeds else return false
   staged = game.stage(deeds, seat)
   is_replay(game, deeds, seat, staged)
+    and report.edition == game.nights[number - 1].edition
     and report.names.size == deeds.size
     and (every i, deed in deeds { game.players.get(deed.seat)?.name == report.names[i] })
     and any witness, deed in deeds {

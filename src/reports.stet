@@ -1,5 +1,6 @@
 // A player's report of a night, as fields for a program and as sentences for a forum post.
 import json { Json }
+import ./editions { Edition }
 import ./evidence { Clue, Sighting, Sound }
 import ./game { Report }
 import ./night { Outcome }
@@ -36,10 +37,10 @@ pub data ReportView is Json {
 }
 
 // `names` has the name of each of the night's walkers.
-data Narrator { village: read Village, names: [Text] }
+data Narrator { village: read Village, names: [Text], edition: Edition }
 
 pub fn view(village: Village, report: Report) -> ReportView {
-  narrator = Narrator { village, names: report.names }
+  narrator = Narrator { village, names: report.names, edition: report.edition }
   ReportView {
     text: match (report.outing, report.outcome) {
       (some(outing), some(outcome)) => narrator.tell_outing(outing, outcome)
@@ -86,33 +87,43 @@ fn Narrator.view_glimpse(self, seen: Glimpse) -> GlimpseView {
 // Curfew is at midnight.
 fn clock(minute: Int) -> Text { "{(minute / 60).zero_pad(2)}:{(minute % 60).zero_pad(2)}" }
 
-// A thief may yet be foiled, so these words say only what an onlooker would see.
-table doing(errand: Errand) -> Str {
-  :stroll     => "taking the air at"
-  :knock      => "knocking at"
-  :watch_door => "watching the door of"
-  :guard_bell => "guarding the bell at"
-  :steal_bell => "creeping about the bell at"
-  :douse_lamp => "meddling with the lamp at"
+// What a guard or a thief is said to be at. Its bell may have gone earlier in the night.
+table target(edition: Edition) -> Str {
+  :first => "the bell"
+  else   => "the belfry"
 }
 
-table ending(errand: Errand, outcome: Outcome) -> Str {
-  _                 | :too_late     => "too little of the night was left for your errand"
-  _                 | :answered     => "someone answered your knock"
-  _                 | :unanswered   => "nobody answered your knock"
-  _                 | :bell_guarded => "a guard kept you from the bell"
-  _                 | :beaten_to_it => "another thief got the bell"
-  :watch_door       | :done         => "you kept watch on the door"
-  :guard_bell       | :done         => "you stood guard over the bell"
-  :steal_bell       | :done         => "you made off with the bell"
-  :douse_lamp       | :done         => "you left the lamp dark"
-  :stroll or :knock | :done         => "you turned for home"
+// A thief may yet be foiled, so these words say only what an onlooker would see.
+fn Narrator.doing(self, errand: Errand) -> Text {
+  match errand {
+    :stroll => "taking the air at"
+    :knock => "knocking at"
+    :watch_door => "watching the door of"
+    :guard_bell => "guarding {target(@edition)} at"
+    :steal_bell => "creeping about {target(@edition)} at"
+    :douse_lamp => "meddling with the lamp at"
+  }
+}
+
+fn Narrator.ending(self, errand: Errand, outcome: Outcome) -> Text {
+  match (errand, outcome) {
+    (_, :too_late) => "too little of the night was left for your errand"
+    (_, :answered) => "someone answered your knock"
+    (_, :unanswered) => "nobody answered your knock"
+    (_, :bell_guarded) => "a guard kept you from {target(@edition)}"
+    (_, :beaten_to_it) => "another thief got the bell"
+    (:watch_door, :done) => "you kept watch on the door"
+    (:guard_bell, :done) => "you stood guard over {target(@edition)}"
+    (:steal_bell, :done) => "you made off with the bell"
+    (:douse_lamp, :done) => "you left the lamp dark"
+    (:stroll | :knock, :done) => "you turned for home"
+  }
 }
 
 fn Narrator.tell_outing(self, outing: Outing, outcome: Outcome) -> Text {
   place = @name(outing.walk.destination())
   if outing.arrival() >= outing.dawn { return "Dawn came before you could reach {place}." }
-  "You reached {place} at {clock(outing.arrival())}, and {ending(outing.walk.errand, outcome)}."
+  "You reached {place} at {clock(outing.arrival())}, and {@ending(outing.walk.errand, outcome)}."
 }
 
 fn Narrator.tell_sighting(self, sighting: Sighting) -> Text {
@@ -146,7 +157,7 @@ fn Narrator.tell_figure(self, seen: Glimpse) -> Text {
 fn Narrator.tell_activity(self, activity: Activity) -> Text {
   match activity {
     :walking(leg) => "going {@tell_leg(leg)}"
-    :working(errand, place) => "{doing(errand)} {@name(place)}"
+    :working(errand, place) => "{@doing(errand)} {@name(place)}"
     :standing(place) => "standing at {@name(place)}"
   }
 }
