@@ -1,5 +1,8 @@
+import random
 import ./game { Game }
+import ./roles { Deck }
 import ./samples { dealt, now, walk_along }
+import ./walk { Walk }
 
 // Ann steals a bell in the dark. Bo watches her door, Cy follows her with a lantern, and Di sleeps.
 fn night_of_the_theft() -> Game {
@@ -85,4 +88,30 @@ test "nobody is told of a guard or a thief at a bell that has already been carri
   expect thief[0] == "You reached Belfry 1 at 00:36, and a guard kept you from the belfry."
   expect guard.any(told => told.ends_with("creeping about the belfry at Belfry 1."))
   expect thief.any(told => told.ends_with("guarding the belfry at Belfry 1."))
+}
+
+test "footsteps halfway down a long lane aren't said to be near its end" {
+  // Di's house is two squares from the lane that Ann takes, and 22 from the Chapel.
+  rows: village.Rows = ["A{"-".repeat(39)}1", "|", "B-C{"-".repeat(17)}D"]
+  houses =
+    ["A", "B", "C", "D"].map(mark => village.Label { mark, name: "House {mark}", kind: :house })
+  drawn =
+    Village.draw(rows, houses + [village.Label { mark: "1", name: "the Chapel", kind: :belfry }])
+
+  var played = Game("host", "Bells", drawn), rng = random.new(1)
+  for name in samples.names[..4] { played.join(name, name) }
+  played.deal("host", Deck { mischief_makers: 1 }, edit rng, now)
+  route = ["A", "1"].map(mark => drawn.find(mark) else panic("it's drawn"))
+  played.plan(
+    "ann",
+    1,
+    :walk(Walk { route: copy route, errand: :stroll, leave_at: 0, lantern: true }),
+    now,
+  )
+  played.time_out(now)
+
+  expect sentences(played, "di")[1..] == [
+    "From 00:19 to 00:21 you heard footsteps between House A and the Chapel.",
+    "At 00:59 you heard footsteps between House A and the Chapel.",
+  ]
 }
