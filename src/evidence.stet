@@ -180,6 +180,8 @@ spec fn is_true_sound(
   match sound {
     :footsteps => there.activity is :walking(leg)
       and (near == leg.from or near == leg.to)
+      and place_at(village, near) is some(named)
+      and squares_apart(named.square, there.square) <= 3
       and distance <= 3 + extra
     :knocking => there.activity == :working(:knock, near) and distance <= 6 + extra
     :clang => there.activity == :working(:steal_bell, near) and distance <= 16 + extra
