@@ -15,6 +15,7 @@ pub table Sound | range: Int {
 pub type Clue =
   | saw(Glimpse)
   | heard(sound: Sound, near: PlaceId)
+  | heard_between(one: PlaceId, other: PlaceId)  // footsteps, far from both ends of their lane
   | found_prints(boots: Boots, leg: Leg)
 
 // A clue that held in every minute from `first` to `last`.
@@ -33,15 +34,29 @@ fn nearer_end(village: Village, leg: Leg, square: Square) -> PlaceId {
   }
 }
 
-// The sound that a walker makes in one minute, and the place that it seems to come from.
-fn noise(night: Night, who: Size, minute: Minute) -> (Sound, PlaceId)? {
+// Footsteps are near a place if someone there could hear them. Farther along a lane they're between
+// its ends, which go in reading order so as not to give the heading away.
+fn footsteps_on(night: Night, leg: Leg, square: Square) -> Clue {
+  near = nearer_end(night.village, leg, square)
+  is_in_earshot = square.distance(night.village.square(near)) <= Sound.footsteps.range
+  if is_in_earshot or night.edition is :first { return :heard(:footsteps, near) }
+  if leg.from < leg.to {
+    :heard_between(leg.from, leg.to)
+  } else {
+    :heard_between(leg.to, leg.from)
+  }
+}
+
+// The sound that a walker makes in one minute, and what it tells whoever hears it.
+fn noise(night: Night, who: Size, minute: Minute) -> (Sound, Clue)? {
   outing = try night.walkers[who].outing
   pose = try outing.pose(minute)
   match pose.activity {
-    :walking(leg) => (:footsteps, nearer_end(night.village, leg, pose.square))
-    :working(:knock, house) => (:knocking, house)
+    :walking(leg) => (:footsteps, footsteps_on(night, leg, pose.square))
+    :working(:knock, house) => (:knocking, :heard(:knocking, house))
     :working(:steal_bell, belfry)
-      if minute == outing.finish() - 1 and night.loot(who) is not none => (:clang, belfry)
+      if minute == outing.finish() - 1 and night.loot(who) is not none =>
+        (:clang, :heard(:clang, belfry))
     :working(_, _) | :standing(_) => none
   }
 }
@@ -50,14 +65,14 @@ fn noise(night: Night, who: Size, minute: Minute) -> (Sound, PlaceId)? {
 fn sound_of(night: Night, witness: Size, other: Size, minute: Minute) -> Clue? {
   claim if result is some(clue) { is_true(night, witness, other, minute, clue) }
 
-  (sound, near) = try noise(night, other, minute)
+  (sound, heard) = try noise(night, other, minute)
   distance = square_of(night, witness, minute).distance(square_of(night, other, minute))
   if distance > sound.range + night.walkers[witness].extra_range() { return none }
   if sound is :footsteps and sight.glimpse(night, witness, other, minute) is not none {
     return none
   }
 
-  :heard(sound, near)
+  heard
 }
 
 // Prints last all night, but only show by the light of the witness's own lantern.
@@ -151,8 +166,14 @@ spec fn is_true(night: Night, witness: Size, other: Size, minute: Minute, clue: 
   subject = night.walkers.get(other) else return false
   match clue {
     :saw(seen) => sight.is_true_glimpse(night, witness, other, minute, seen)
-    :heard(sound, near) => is_true_sound(night.village, viewer, subject, minute, sound, near)
-      and (sound is not :clang or night.loot(other) == near)
+    :heard(sound, near) => is_within_earshot(night.village, viewer, subject, minute, sound)
+      and is_made_at(night, other, minute, sound, near)
+    :heard_between(one, another) => is_within_earshot(
+      night.village, viewer, subject, minute, :footsteps,
+    )
+      and one <= another
+      and subject.pose(minute)?.activity is some(:walking(leg))
+      and ((leg.from, leg.to) == (one, another) or (leg.to, leg.from) == (one, another))
     :found_prints(boots, leg) => boots == subject.outfit.boots
       and viewer.outing?.walk.lantern == true
       and viewer.pose(minute) is some(here)
@@ -165,25 +186,33 @@ spec fn is_true(night: Night, witness: Size, other: Size, minute: Minute, clue: 
   }
 }
 
-spec fn is_true_sound(
+spec fn is_within_earshot(
   village: Village,
   viewer: Walker,
   subject: Walker,
   minute: Minute,
   sound: Sound,
-  near: PlaceId,
 ) -> Bool {
   there = subject.pose(minute) else return false
   here = (viewer.pose(minute)?.square else place_at(village, viewer.home)?.square) else return false
-  distance = squares_apart(here, there.square)
   extra = if viewer.is_lookout { 2 } else { 0 }
+  squares_apart(here, there.square)
+    <= extra + match sound {
+      :footsteps => 3
+      :knocking => 6
+      :clang => 16
+    }
+}
+
+// The first edition put footsteps near an end of their lane, however far off that was.
+spec fn is_made_at(night: Night, who: Size, minute: Minute, sound: Sound, near: PlaceId) -> Bool {
+  there = night.walkers.get(who)?.pose(minute) else return false
   match sound {
     :footsteps => there.activity is :walking(leg)
       and (near == leg.from or near == leg.to)
-      and place_at(village, near) is some(named)
-      and squares_apart(named.square, there.square) <= 3
-      and distance <= 3 + extra
-    :knocking => there.activity == :working(:knock, near) and distance <= 6 + extra
-    :clang => there.activity == :working(:steal_bell, near) and distance <= 16 + extra
+      and place_at(night.village, near) is some(named)
+      and (squares_apart(named.square, there.square) <= 3 or night.edition is :first)
+    :knocking => there.activity == :working(:knock, near)
+    :clang => there.activity == :working(:steal_bell, near) and night.loot(who) == near
   }
 }

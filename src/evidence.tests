@@ -82,3 +82,12 @@ test "a report has each of a minute's clues once" (rambles: [Ramble?; 6], minute
   expect current.size == expected.size
   expect expected.all(clue => current.any(sighting => sighting.clue == clue))
 }
+
+test "a night of the first edition still has footsteps near a lane's end, however far off it is" {
+  // In minute 8, Ann is 4 squares from each end of the lane from B to belfry 1, and 3 from Di's
+  // house.
+  run = night_of([walk_along("AB1", :stroll, lantern: true), none, none, none])
+  expect sightings(run, 3)[0]
+    == Sighting { first: 8, last: 8, clue: :heard_between(place("B"), place("1")) }
+  expect sightings(Night { ..run, edition: :first }, 3)[0] == heard(8, 8, :footsteps, "B")
+}

@@ -240,16 +240,17 @@ fn Game.end_night(edit self, now: Moment) {
     Deed { seat, walk: if @players[seat].plan is some(:walk(planned)) { planned } else { none } }
   })
 
-  stolen_bells = @stage(deeds, none).stolen_bells()
-  @nights.push(PastNight { stolen_bells, deeds, edition: editions.current })
+  edition = editions.current
+  stolen_bells = @stage(deeds, edition, none).stolen_bells()
+  @nights.push(PastNight { stolen_bells, deeds, edition })
   for edit player in @players { player.plan = none }
   @phase = :day(now + @options.phase_length())
 }
 
 // The night in which these deeds are done, with a walker for each. Only the witness's role goes
 // into it, so that their report can't give another's away.
-fn Game.stage(self, deeds: [Deed], witness: Seat?) -> Night {
-  claim is_replay(self, deeds, witness, result)
+fn Game.stage(self, deeds: [Deed], edition: Edition, witness: Seat?) -> Night {
+  claim is_replay(self, deeds, witness, result) and result.edition == edition
 
   walkers = deeds.map(deed => Walker {
     home: @home(deed.seat),
@@ -258,7 +259,7 @@ fn Game.stage(self, deeds: [Deed], witness: Seat?) -> Night {
     outing: deed.walk.map(planned => @outing(planned)),
   })
 
-  Night { village: @village, dawn: @options.minutes_to_dawn, walkers }
+  Night { village: @village, dawn: @options.minutes_to_dawn, walkers, edition }
 }
 
 // One player's side of a night. `names` has the name of each of its walkers.
@@ -297,7 +298,7 @@ fn Game.report(self, seat: Seat, number: Int) -> Report {
 
   PastNight { deeds, edition, .. } = @past_night(number)
   witness = deeds.find_where(deed => deed.seat == seat) else fail Refusal.missed_night
-  staged = @stage(deeds, seat)
+  staged = @stage(deeds, edition, seat)
   Report {
     edition,
     outing: staged.walkers[witness].outing,

@@ -94,10 +94,10 @@ spec fn is_replay(game: Game, deeds: [Deed], witness: Seat?, night: Night) -> Bo
 
 // Whether a report tells this seat's side of the saved night, and nothing that didn't happen in it.
 spec fn is_report(game: Game, seat: Seat, number: Int, report: Report) -> Bool {
-  deeds = game.nights.get(number - 1)?.deeds else return false
-  staged = game.stage(deeds, seat)
+  PastNight { deeds, edition, .. } = game.nights.get(number - 1) else return false
+  staged = game.stage(deeds, edition, seat)
   is_replay(game, deeds, seat, staged)
-    and report.edition == game.nights[number - 1].edition
+    and report.edition == edition
     and report.names.size == deeds.size
     and (every i, deed in deeds { game.players.get(deed.seat)?.name == report.names[i] })
     and any witness, deed in deeds {

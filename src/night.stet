@@ -1,4 +1,5 @@
 // All of one night's walks run together, and what comes of their errands.
+import ./editions { Edition }
 import ./roles { Outfit }
 import ./village { PlaceId, Village }
 import ./walk { Errand, Minute, Outing, Pose, errand_begins, errand_ends }
@@ -20,7 +21,7 @@ pub fn Walker.extra_range(self) -> Int {
 }
 
 // `walkers` has the living players, and each is known by their position in it.
-pub data Night { village: Village, dawn: Minute, walkers: List<Walker> }
+pub data Night { village: Village, dawn: Minute, walkers: List<Walker>, edition: Edition }
 
 pub table Outcome | is_success: Bool {
   done            | true

@@ -24,6 +24,7 @@ pub data Clue {
   to: Text? = none,
   sound: Text? = none,
   near: Text? = none,
+  between: List<Text>? = none,
   boots: Text? = none,
 }
 
@@ -230,9 +231,14 @@ fn Night.sound(self, witness: Person, extra: Int, other: Person, minute: Int) ->
   distance = apart(ear, there.spot) - extra
   if there.from is some(from) and there.to is some(to) {
     if distance > 3 or @glimpse(witness, extra, other, minute) is not none { return none }
-    is_past_halfway =
-      apart(there.spot, @shown.spot_of(to)) < apart(there.spot, @shown.spot_of(from))
-    return Clue { kind: "sound", sound: "footsteps", near: if is_past_halfway { to } else { from } }
+    (behind, ahead) =
+      (apart(there.spot, @shown.spot_of(from)), apart(there.spot, @shown.spot_of(to)))
+    if behind > 3 and ahead > 3 {
+      ends = @shown.places.map(place => place.mark).filter(mark => mark == from or mark == to)
+      return Clue { kind: "sound", sound: "footsteps", between: ends }
+    }
+
+    return Clue { kind: "sound", sound: "footsteps", near: if ahead < behind { to } else { from } }
   }
 
   near = try there.at

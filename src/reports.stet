@@ -22,7 +22,9 @@ data GlimpseView {
   to: Text? = none,
 }
 
-data SoundView { sound: Sound, near: Text }
+// Footsteps that aren't `near` a place are `between` the two ends of their lane.
+data SoundView { sound: Sound, near: Text? = none, between: List<Text>? = none }
+
 data PrintsView { boots: Boots, from: Text, to: Text }
 type ClueView = glimpse(GlimpseView) | sound(SoundView) | footprints(PrintsView)
 ClueView is Json { tag = :member("kind") }
@@ -65,6 +67,8 @@ fn Narrator.view_clue(self, clue: Clue) -> ClueView {
   match clue {
     :saw(seen) => :glimpse(@view_glimpse(seen))
     :heard(sound, near) => :sound(SoundView { sound, near: @mark(near) })
+    :heard_between(one, other) =>
+      :sound(SoundView { sound: :footsteps, between: [@mark(one), @mark(other)] })
     :found_prints(boots, leg) =>
       :footprints(PrintsView { boots, from: @mark(leg.from), to: @mark(leg.to) })
   }
@@ -136,6 +140,7 @@ fn Narrator.tell_sighting(self, sighting: Sighting) -> Text {
   what = match sighting.clue {
     :saw(seen) => "saw {@tell_figure(seen)} {@tell_activity(seen.activity)}"
     :heard(:footsteps, place) => "heard footsteps near {@name(place)}"
+    :heard_between(one, other) => "heard footsteps between {@name(one)} and {@name(other)}"
     :heard(:knocking, house) => "heard knocking at {@name(house)}"
     :heard(:clang, belfry) => "heard the bell at {@name(belfry)} come down with a clang"
     :found_prints(boots, leg) => "found prints of {boots} leading {@tell_leg(leg)}"

@@ -1,5 +1,6 @@
 // The village and the games that the tests share.
 import random
+import ./editions
 import ./game { Game }
 import ./night { Night, Walker }
 import ./roles { Deck, Role }
@@ -105,7 +106,7 @@ pub fn night_of(walks: [Walk?], lookout: Size? = none) -> Night {
     outing: walks[who].map(planned => Outing(drawn, planned, 60)),
   })
 
-  Night { village: drawn, dawn: 60, walkers }
+  Night { village: drawn, dawn: 60, walkers, edition: editions.current }
 }
 
 pub fn rambling_night(rambles: [Ramble?], lookout: Size? = none) -> Night {

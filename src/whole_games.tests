@@ -134,7 +134,9 @@ fn compare_game(seed: Int) -> Set<Text> {
         current = report.sightings.filter(it => it.first_minute <= minute <= it.last_minute)
         expected = plain.clues(player.name, is_lookout, minute)
         expect current.map(it => "{it.clue}").sorted() == expected.map(it => "{it}").sorted()
-        for clue in expected { met.add(clue.sound else clue.kind) }
+        for clue in expected {
+          met.add(if clue.between is none { clue.sound else clue.kind } else { "between" })
+        }
       }
     }
 
@@ -154,7 +156,7 @@ test "the plain version agrees in games that have every outcome and kind of clue
   var met = Set<Text>()
   for seed in 0..300 { met.add_all(compare_game(seed)) }
   expect met.keys().sorted().join(" ")
-    == "answered asleep beaten_to_it bell_guarded clang done footprints footsteps glimpse knocking too_late unanswered"
+    == "answered asleep beaten_to_it bell_guarded between clang done footprints footsteps glimpse knocking too_late unanswered"
 }
 
 // Each place is named by its mark, so a sentence's words show which belfries it's about.
