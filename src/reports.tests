@@ -1,7 +1,7 @@
 import random
 import ./game { Game }
 import ./roles { Deck }
-import ./samples { dealt, now, walk_along }
+import ./samples { dealt, lobby_of, now, walk_along }
 import ./walk { Walk }
 
 // Ann steals a bell in the dark. Bo watches her door, Cy follows her with a lantern, and Di sleeps.
@@ -114,4 +114,17 @@ test "footsteps halfway down a long lane aren't said to be near its end" {
     "From 00:19 to 00:21 you heard footsteps between House A and the Chapel.",
     "At 00:59 you heard footsteps between House A and the Chapel.",
   ]
+}
+
+test "a player's name can't pass for a description of someone else" {
+  // Bo wears green, and has signed up under a name that points at Cy.
+  var played = lobby_of(1), rng = random.new(1)
+  played.join("bo", "someone in a red cloak")
+  for name in ["cy", "di"] { played.join(name, name) }
+  played.deal("host", Deck { mischief_makers: 1 }, edit rng, now)
+  played.plan("ann", 1, :walk(walk_along("A", :watch_door)), now)
+  played.plan("bo", 1, :walk(walk_along("BA", :stroll)), now)
+  played.time_out(now)
+  expect sentences(played, "ann")
+    .has(`At 00:08 you saw "someone in a red cloak" taking the air at House A.`)
 }
