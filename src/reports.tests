@@ -1,7 +1,9 @@
 import random
+import ./editions
 import ./game { Game }
 import ./roles { Deck }
 import ./samples { dealt, lobby_of, now, walk_along }
+import ./sight
 import ./walk { Walk }
 
 // Ann steals a bell in the dark. Bo watches her door, Cy follows her with a lantern, and Di sleeps.
@@ -127,4 +129,32 @@ test "a player's name can't pass for a description of someone else" {
   played.time_out(now)
   expect sentences(played, "ann")
     .has(`At 00:08 you saw "someone in a red cloak" taking the air at House A.`)
+}
+
+// A sentence for each way that two players with these names could be glimpsed at one place.
+fn every_glimpse_of(names: [Text]) -> List<Text> {
+  drawn = samples.hamlet()
+  narrator = Narrator { village: drawn, names, edition: editions.current }
+  var figures: List<sight.Figure> = [:face(0), :face(1), :shadow], told = List<Text>()
+  figures.extend(Cloak.all.map(color => sight.Figure.cloak(color)))
+  for figure in figures {
+    for has_lantern in [false, true] {
+      seen = Glimpse { figure, has_lantern, activity: :standing(samples.place("A")) }
+      told.push(narrator.tell_sighting(Sighting { first: 0, last: 0, clue: :saw(seen) }))
+    }
+  }
+
+  told
+}
+
+test "two different glimpses never read alike, whatever part of a report a player is named after" {
+  for sentence in every_glimpse_of(["ann", "bo"]) {
+    for from in 0..sentence.size {
+      for to in from + 1..=sentence.size {
+        if sentence[from..to] == "ann" { continue }  // That name is taken.
+        told = every_glimpse_of(["ann", sentence[from..to]])
+        expect Set.of(told).size == told.size
+      }
+    }
+  }
 }
