@@ -35,6 +35,7 @@ SPEC.md is a short brief, so these are decisions that the owner may want to chan
 - A knock is answered if the house's player is living, and indoors in the knock's last minute.
 - Footsteps aren't reported while the witness can see who makes them. They're `near` the nearer end
   of their lane if that's within 3 squares, and otherwise `between` its ends, in reading order.
+- A report's sentences put a player's name in quotes, so that it can't pass for a description.
 - Clues that are just alike, at the same time or with no gap between, make one sighting, even if
   two walkers caused them.
 - A banished player can't walk, vote or tell stories, and keeps the reports that they had.
@@ -43,8 +44,8 @@ SPEC.md is a short brief, so these are decisions that the owner may want to chan
 - Reports are worked out from the saved walks whenever they're read. So under rule 6, a release that
   changes their words, a range, a pace or an errand's minutes has to keep the old ones for nights
   that are saved, by adding an edition to src/editions.stet.
-- Nights that the first release saved still say "the bell" for the belfry, and have footsteps near
-  a lane's end however far off it is.
+- Nights that the first release saved still say "the bell" for the belfry, have footsteps near a
+  lane's end however far off it is, and don't quote names.
 - A drawing has at most 80 rows of 80 squares. Its lanes are straight, meet only at places and lead
   to every place, and no two places touch or share a name. It needs a belfry.
 - A route has at most 121 places, a title 200 bytes, a place's name 80 and a story 8,000.

@@ -151,12 +151,17 @@ fn Narrator.tell_sighting(self, sighting: Sighting) -> Text {
 
 fn Narrator.tell_figure(self, seen: Glimpse) -> Text {
   figure = match seen.figure {
-    :face(who) => @names[who]
+    :face(who) => @tell_name(who)
     :cloak(color) => "someone in a {color} cloak"
     :shadow => "a shadow"
   }
 
   if seen.has_lantern { "{figure} with a lantern" } else { figure }
+}
+
+// Players choose their names, so without the quotes one could pass for a cloak or a shadow.
+fn Narrator.tell_name(self, who: Size) -> Text {
+  if @edition is :first { @names[who] } else { json.quote(@names[who]) }
 }
 
 fn Narrator.tell_activity(self, activity: Activity) -> Text {

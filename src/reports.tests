@@ -38,14 +38,14 @@ test "a thief is told whom they passed" {
     "From 00:14 to 00:15 you saw a shadow watching the door of House A.",
     "From 00:40 to 00:41 you saw a shadow with a lantern going from House B toward Belfry 1.",
     "From 00:42 to 00:43 you saw someone in a red cloak with a lantern going from House B toward Belfry 1.",
-    "From 00:44 to 00:47 you saw cy with a lantern going from House B toward Belfry 1.",
+    `From 00:44 to 00:47 you saw "cy" with a lantern going from House B toward Belfry 1.`,
     "From 00:48 to 00:51 you saw someone in a red cloak with a lantern standing at Belfry 1.",
     "From 00:52 to 00:57 you saw a shadow with a lantern standing at Belfry 1.",
   ]
 }
 
 test "the others each get a different piece of the theft" {
-  expect told_to("bo")[1] == "From 00:10 to 00:13 you saw ann going from House A toward House B."
+  expect told_to("bo")[1] == `From 00:10 to 00:13 you saw "ann" going from House A toward House B.`
   expect told_to("cy")[0]
     == "You reached Belfry 1 at 00:48, and too little of the night was left for your errand."
 
