@@ -231,6 +231,16 @@ test "a player who sends several votes at once still has one" with scenarios {
   })
 }
 
+test "a vote finds a player by a spelling that they could log in with" with scenarios {
+  with_server(() => {
+    party = start_party()
+    party.sleep_through(1)
+    expect anonymous().post("/login", "name=Bo+&password=bo+password", :form).status() == 200
+    expect party.vote(0, 1, "Bo ").status() == 204
+    expect party.host.get(party.path).json_at("votes_today") == `[{"by":"ann","banish":"bo"}]`
+  })
+}
+
 test "the village catches a thief, and can then read what they did" with scenarios {
   with_server(() => {
     party = start_party()

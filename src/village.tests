@@ -49,6 +49,13 @@ test "a village that can't be played in is refused" {
   expect complaint(["A-B-C-D-1"], twins) == "each place needs a name of its own"
 }
 
+test "two places can't have names that differ only in how they were typed" {
+  var twins = legend_of("ABCD1")
+  twins[0].name = "the Café"
+  twins[1].name = each("the Café ", "The Café", "the Cafe\u{301}")
+  expect complaint(["A-B-C-D-1"], twins) == "each place needs a name of its own"
+}
+
 test "no drawing causes a panic" (rows: Rows, legend: List<Label>) { _ = complaint(rows, legend) }
 
 test "a line of sight follows a lane, and doesn't cross to one that runs beside it" {
