@@ -24,6 +24,8 @@ SPEC.md is a short brief, so these are decisions that the owner may want to chan
 ## Other rules that a user would notice
 - Any member who has a game's id can watch it, read its stories, and take a free seat before the deal.
 - Seats get the houses in the drawing's reading order, in the order that the players joined.
+- Names of players and places are compared without regard to case, spaces at their ends, or how an
+  accent was typed. If that leaves two players, as with Strauss and Strauß, it takes the exact name.
 - Nobody can leave a game after the deal, and an account can't be deleted.
 - The plan or vote of the last player to act ends the night or day, so they can't change it.
 - A plan, a vote or a story gets 409 from its deadline on, even if the next phase hasn't begun yet.

@@ -6,6 +6,7 @@
 part game_specs
 
 import random
+import unicode
 import server/store
 import ./ballot { Ballot }
 import ./editions { Edition }
@@ -111,8 +112,15 @@ fn Game.living_seat(self, member: Str) -> Seat {
 
 pub fn Game.seats(self) -> List<Seat> { List.filled_by(@players.size, seat => seat) }
 
+// Two accounts may have one `name_key`, as Strauss and Strauß do. Those have to be spelled exactly.
 pub fn Game.seat_named(self, name: Str) -> Seat {
-  @players.find_where(player => player.name == name) else fail Refusal.no_such_player
+  seat_among(@players.map(player => player.name), name) else fail Refusal.no_such_player
+}
+
+fn seat_among(names: [Text], typed: Str) -> Seat? {
+  if names.find_where(name => name == typed) is some(seat) { return seat }
+  (keys, key) = (names.map(name => unicode.name_key(name)), unicode.name_key(typed))
+  if keys.count(other => other == key) == 1 { keys.find(key) } else { none }
 }
 
 pub fn Game.join(edit self, member: Str, name: Str) {

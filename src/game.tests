@@ -19,6 +19,14 @@ test "a seat is given up by its player or the host, and by nobody else" {
   expect seated(game) == ["ann", "di"]
 }
 
+test "a name is found however it's typed, unless that could mean two players" {
+  var game = lobby_of(0)
+  for name in ["Zoë", "Strauss", "Strauß"] { game.join(name, name) }
+  expect game.seat_named(each("Zoë", "zoë ", "Zoe\u{308}")) == 0
+  expect game.seat_named("Strauss") == 1 and game.seat_named("Strauß") == 2
+  expect game.seat_named(each("STRAUSS", "Zoe", "")) fails :no_such_player
+}
+
 test "only the host deals, and the seats are fixed from then on" {
   var game = lobby_of(5), rng = random.new(1)
   deck = Deck { mischief_makers: 1 }

@@ -4,6 +4,7 @@
 // and a run of `-` or `|` between two marks is a lane.
 import error
 import json { Json }
+import unicode
 import server/store
 import ./roles { max_players, min_players }
 
@@ -96,7 +97,7 @@ fn Village.check_playable(self, legend: [Label]) {
     fail bad_village("the legend has to list each mark in the drawing once, and no others")
   }
 
-  if Set.of(legend.map(label => label.name)).size != legend.size {
+  if Set.of(legend.map(label => unicode.name_key(label.name))).size != legend.size {
     fail bad_village("each place needs a name of its own")
   }
 

@@ -40,7 +40,7 @@ data Label is Json { mark: Text, name: Text, kind: Text, lamp: Bool }
 fn new_game() -> Text {
   legend = List.filled_by(marks.size, place => Label {
     mark: mark(place),
-    name: mark(place).repeat(80),
+    name: place.zero_pad(80),
     kind: if place < player_count { "house" } else { "belfry" },
     lamp: true,
   })
