@@ -3,7 +3,7 @@ import ./night { Night, Walker }
 import ./roles { Boots }
 import ./sight { Glimpse }
 import ./village { PlaceId, Square, Village, is_in_line, place_at, squares_apart }
-import ./walk { Leg, Minute }
+import ./walk { Leg, Minute, errand_ends }
 
 // A sound carries through walls, for this many squares.
 pub table Sound | range: Int {
@@ -213,6 +213,9 @@ spec fn is_made_at(night: Night, who: Size, minute: Minute, sound: Sound, near: 
       and place_at(night.village, near) is some(named)
       and (squares_apart(named.square, there.square) <= 3 or night.edition is :first)
     :knocking => there.activity == :working(:knock, near)
-    :clang => there.activity == :working(:steal_bell, near) and night.loot(who) == near
+    :clang => there.activity == :working(:steal_bell, near)
+      and night.loot(who) == near
+      and night.walkers[who].outing is some(theft)
+      and minute == errand_ends(theft) - 1
   }
 }
