@@ -6,10 +6,25 @@ SPEC.md is a short brief, so these are decisions that the owner may want to chan
   bells, or half of the living players, and the village needs to banish them all or to outlast them.
 - **Does the host know the roles?** No. The host says how many there are of each, and the service
   shuffles them, so that no human referees and the host can play too.
-- **Is a walk that can't be in time refused?** No. It's accepted with a warning, the walker goes out,
-  and the errand fails.
-- **Does a banishment need a majority?** No, only more votes than anyone else has.
+- **Is a walk that can't be in time refused?** No. It's accepted with a warning, and the errand
+  fails. The walker still goes out, unless `leave_at` is dawn or later.
+- **Does a banishment need a majority?** No, only more votes than anyone else has. So if an outage
+  takes up the rest of a day, a single early vote banishes someone. It could take a quorum.
 - **Who is "living"?** Whoever hasn't been banished. Nobody is killed at night.
+- **Who may sign up, and how much may they store?** Anyone, and the limits are for each game, not for
+  each member. Four accounts can fill the server's memory with stories, at about 50 MB a game, and
+  nothing removes them. Nobody can then sign up, host or tell a story. A quota alone wouldn't stop
+  someone who makes more accounts, so it would take invitations too, or removing old games.
+- **Should a guard be told that the bell has already gone?** They aren't. They guard the empty belfry,
+  and their outcome is `done`. Telling them would give the village the time of more thefts.
+- **Should a report count walkers who look or sound alike?** It doesn't, so two knocks in a row read
+  as one long one, and two shadows side by side as one.
+- **Can a host keep someone out?** No. Whoever is unseated can take a seat again at once, and a deal
+  includes whoever sat down just before it. The host could approve each seat.
+- **May names look alike?** Yes, as ann does with a Cyrillic a. So a player can pass for another in
+  stories and reports, and one place for another. Names could be kept to one alphabet.
+- **Does it matter how long a reply takes?** Nothing evens that out. From the same machine, thousands
+  of reads of one's own report can show whether others were out. Reports could be saved at dawn.
 
 ## What must always hold
 1. Whatever my report says really happened, at that time and within my range.
@@ -41,8 +56,7 @@ SPEC.md is a short brief, so these are decisions that the owner may want to chan
 - Clues that are just alike, at the same time or with no gap between, make one sighting, even if
   two walkers caused them.
 - A banished player can't walk, vote or tell stories, and keeps the reports that they had.
-- A guard who comes after tonight's theft guards an empty belfry, and isn't told so. Reports speak of
-  guards and thieves as being at "the belfry", whether or not its bell is there.
+- Reports speak of guards and thieves as being at "the belfry", whether or not its bell is there.
 - Reports are worked out from the saved walks whenever they're read. So under rule 6, a release that
   changes their words, a range, a pace or an errand's minutes has to keep the old ones for nights
   that are saved, by adding an edition to src/editions.stet.
@@ -51,4 +65,4 @@ SPEC.md is a short brief, so these are decisions that the owner may want to chan
 - A drawing has at most 80 rows of 80 squares. Its lanes are straight, meet only at places and lead
   to every place, and no two places touch or share a name. It needs a belfry.
 - A route has at most 121 places, a title 200 bytes, a place's name 80 and a story 8,000.
-- A member may host 1,000 games, and a player may tell 50 stories on each day of a game.
+- A member may host 1,000 games in all, and a player may tell 50 stories on each day of a game.

@@ -120,10 +120,13 @@ request panics is only tested. The proofs take the store, the accounts and the r
 Stet's library on trust.
 
 **Sightings (1)**
-- *Proved:* each sighting matches another walker's whereabouts, doings and clothes in every minute
-  that it covers, within the ranges above. That includes where a route puts a walker, and which
-  squares are lit or in line. A night saves the plans that were made, and a report replays them with
-  the houses and outfits that players are shown.
+- *Proved:* in every minute that it covers, a sighting matches some other walker's whereabouts,
+  doings and clothes, within the ranges above. That includes where a route puts a walker, and which
+  squares are lit or in line. Footsteps "near" a place were within 3 squares of it, except in nights
+  that the first release saved. A night saves the plans that were made, and a report replays them
+  with the houses and outfits that players are shown.
+- *Where that stops:* one sighting may be of two walkers who look or sound alike, together or one
+  after the other.
 - *Only tested:* that nothing is left out, that a route keeps to the drawn lanes, and turning a
   report into JSON and sentences. Whole games are compared with a plain version of the night, in
   src/plain_night.tests, which shares no code with the program.
@@ -151,7 +154,8 @@ Stet's library on trust.
   know. Their report doesn't depend on those plans and roles either. The deal's seed is a fresh
   random number of full size.
 - *Where that stops:* src/secrets.stet proves this of the functions that today's routes call, and
-  not of the routes' own code. It says nothing of how long a reply takes.
+  not of the routes' own code. It says nothing of how long a reply takes, and a report does take
+  a little longer when more players were out.
 - *Only tested:* that the shuffle is fair, that a report gives away no more of a walk than was
   witnessed, and that the routes give away nothing more. Two tests compare all that outsiders are
   sent in two worlds, which differ in a walk or in the deal.
@@ -160,9 +164,9 @@ Stet's library on trust.
 - *Proved of every route and job, and checked again on every save:* a game that's been dealt is
   never removed, and keeps its village, options, players, roles and past nights and days. Nobody
   sets, changes or drops another's plan or vote, even as a night or a day ends. No story is changed.
-- *Only tested:* that a report stays as it was first told, both later in the game and in a game that
-  the first release saved (src/first_release), and that crashes, disk faults and racing requests lose
-  nothing that was acknowledged.
+- *Only tested:* that a story is told in its own teller's name, that a report stays as it was first
+  told, both later in the game and in a game that the first release saved (src/first_release), and
+  that crashes, disk faults and racing requests lose nothing that was acknowledged.
 
 **Ending (7)**
 - *Proved:* no move puts a deadline off, and deadlines alone end a game, after at most two for each
