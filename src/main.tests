@@ -472,6 +472,11 @@ test "no sequence of requests breaks a rule or gets a 500" (seed: request_search
   request_search.run(with_server, seed, set_up_game)
 }
 
+fn with_saved_data(saved: [(Str, [u8])], scenario: fn()) {
+  paths = saved.map(((name, _)) => "data/{name}")
+  scenarios.run(main, files: List.filled_by(paths.size, i => (paths[i][..], saved[i].1)), scenario)
+}
+
 // The first release saved this game of eight, and told.txt has what it told them at each dawn.
 // Never make either again from newer code. If this test fails, a change has rewritten the reports
 // of games that are already saved, so it has to keep the old rule for their nights.
@@ -479,9 +484,7 @@ const first_release_data = embed "first_release/data/"
 const first_release_told: [u8] = embed "first_release/told.txt"
 
 test "a game that the first release saved still has the reports that it gave" with scenarios {
-  paths = first_release_data.map(((name, _)) => "data/{name}")
-  files = List.filled_by(paths.size, i => (paths[i][..], first_release_data[i].1[..]))
-  scenarios.run(main, files: files, () => {
+  with_saved_data(first_release_data, () => {
     reader = sign_up("reader")
     var told = List<Text>()
     for night in 1..=2 {
@@ -496,5 +499,40 @@ test "a game that the first release saved still has the reports that it gave" wi
     }
 
     expect told == first_release_told.utf8_lossy().lines().map(line => "{line}")
+  })
+}
+
+// The second release saved these two games, so never make them again from newer code either. In the
+// first, Bo's vote alone banished Ann, and the server stopped on the next day with only his vote
+// cast, against Cy. The other has lookalike names for its host and for two places.
+const second_release_data = embed "second_release/data/"
+const one_vote_game = "/games/066467c0ee90489a74c7f59c3be68665"
+const lookalike_game = "/games/066467c0eeb370ef7efaab5a283cf973"
+
+test "a game that the second release saved keeps its verdict, stories and reports" with scenarios {
+  with_saved_data(second_release_data, () => {
+    reader = sign_up("reader")
+    shown = reader.get(one_vote_game)
+    expect shown.json_at("players.0.banished") == "true"
+    expect shown.json_at("days.0")
+      == `{"number":1,"votes":[{"by":"bo","banish":"ann"}],"banished":"ann"}`
+    expect reader.get("{one_vote_game}/days/1/stories").text_at("stories.0.text")
+      == "Ann knocked at my door."
+
+    wait(10m)  // The game plays itself out, and its reports are revealed.
+    expect reader.get("{one_vote_game}/nights/1/reports/bo").text_at("sightings.2.text")
+      == "From 00:08 to 00:09 you heard knocking at the Forge."
+  })
+}
+
+test "a saved village with lookalike names keeps them, and still takes players" with scenarios {
+  with_saved_data(second_release_data, () => {
+    flo = sign_up("flo")
+    expect flo.post("{lookalike_game}/players", "").status() == 204
+
+    start([])
+    shown = flo.get(lookalike_game)
+    expect shown.text_at("places.2.name") == "the Bakery\u{200b}"
+    expect shown.text_at("places.4.name") == "the B\u{430}kery"
   })
 }

@@ -1,0 +1,1 @@
+Òνοt¶μ;–δηZδ!:βχ°AΡ&Σ&QeφΫλ

@@ -1,0 +1,29 @@
+// Logs in to accounts that the second release saved, one of which has a Cyrillic a in its name. A
+// scene can't test this, since it doesn't use real password hashes.
+import exec
+import io
+import json
+import settings
+import web
+
+const second_release_data = embed "../src/second_release/data/"
+
+fn main() {
+  io.make_folders("data")
+  for (name, contents) in second_release_data { io.save("data/{name}", contents) }
+
+  program = settings.program("PROGRAM") else panic("PROGRAM isn't set")
+  options = exec.Start { output: :pipe, overrides: exec.any_environment() }
+  :started(server) = exec.start(program, options) else panic("the server didn't start")
+  if Exec.stream(server, :output)?.next() is none { panic("the server didn't start") }
+
+  client = web.Client { site: web.site(settings.url("URL") else panic("URL isn't set")) }
+  for name in ["ann", "\u{430}nn"] {
+    login = json.object().put("name", name).put("password", "{name} password").finish()
+    if client.post_json<json.Tree>("/login", login).at("name").text() != name {
+      panic("a member was logged in as another")
+    }
+  }
+
+  if exec.stop(server, :term, 10s) is not :exited(0) { panic("the server didn't stop cleanly") }
+}
