@@ -6,6 +6,7 @@ import server/access_test { Customer }
 import server/request_search
 import server/scenarios { Reply, TestClient, anonymous, as_user, day, kill, start, wait }
 import server/two_worlds
+import ./options { Options }
 import ./roles { Deck, Role }
 import ./samples
 
@@ -87,9 +88,10 @@ test "when two members race for the last house, only one gets it" with scenarios
   })
 }
 
-// A game of five on its first night. `all` has the players in seat order.
+// `all` has the players in seat order.
 data Party { path: Text, host: TestClient, all: List<TestClient> }
 
+// A game of five on its first night.
 fn start_party() -> Party {
   host = sign_up("host")
   path = host_game(host)
@@ -200,7 +202,7 @@ test "a report is there after dawn, for those who played" with scenarios {
 }
 
 fn Party.sleep_through(self, night: Int) {
-  for seat in 0..5 { expect @sleep(seat, night).status() == 204 }
+  for seat in 0..@all.size { expect @sleep(seat, night).status() == 204 }
 }
 
 fn Party.vote(self, seat: Size, number: Int, name: Str) -> Reply {
@@ -326,6 +328,127 @@ test "the host can call a game off, but only before the deal" with scenarios {
     expect party.all[0].delete(spare).status() == 403
     expect party.host.delete(spare).status() == 204
     expect party.host.get(spare).status() == 404
+  })
+}
+
+const bellwick: [u8] = embed "../examples/bellwick.json"
+
+fn host_bellwick(host: TestClient, options: Options = Options {}) -> Reply {
+  with_options = "\"options\": {json.encode(options)}, \"title\""
+  host.post("/games", bellwick.utf8_lossy().replace(`"title"`, with_options))
+}
+
+fn sign_up_first(count: Size) -> List<TestClient> {
+  samples.names[..count].map(name => sign_up(name))
+}
+
+// A game that the first player hosts, on its first day.
+fn morning_in_bellwick(all: List<TestClient>, options: Options = Options {}) -> Party {
+  party = Party { path: "/games/{host_bellwick(all[0], options).text_at("id")}", host: all[0], all }
+  for player in all {
+    expect player.post("{party.path}/players", "").status() == 204
+  }
+
+  expect party.host.post("{party.path}/deal", `{"mischief_makers":1}`).status() == 204
+  party.sleep_through(1)
+  party
+}
+
+fn Party.tell(self, seat: Size, number: Int, bytes: Size) -> Reply {
+  story = json.object().put("text", "s".repeat(bytes)).finish()
+  @all[seat].post("{@path}/days/{number}/stories", story)
+}
+
+fn Party.abstain(self, seat: Size, number: Int) -> Reply {
+  @all[seat].put("{@path}/days/{number}/abstain", "")
+}
+
+// A reply's status, with its code if it's a refusal.
+fn answer(reply: Reply) -> Text {
+  if reply.status() < 400 {
+    "{reply.status()}"
+  } else {
+    "{reply.status()} {reply.text_at("error")}"
+  }
+}
+
+fn until_midnight() -> Duration { Clock.now().round_up(day) - Clock.now() }
+
+test "the daily limit on a member's stories is 100,000 bytes, across games and restarts"
+    with scenarios {
+  with_server(() => {
+    all = sign_up_first(4)
+    (first, second) = (morning_in_bellwick(all), morning_in_bellwick(all))
+    for _ in 0..12 { expect answer(first.tell(1, 1, 8_000)) == "201" }
+    refused = second.tell(1, 1, 4_001)
+    expect answer(refused) == "409 daily_limit" and refused.contains("100000 bytes")
+    expect all[1].get("{second.path}/days/1/stories").int_at("stories.size") == 0
+    expect answer(second.tell(1, 1, 4_000)) == "201"
+    expect answer(second.tell(1, 1, 1)) == "409 daily_limit"
+
+    kill()
+    start([])
+    expect answer(second.tell(1, 1, 1)) == "409 daily_limit"
+    expect answer(second.vote(1, 1, "ann")) == "204" and answer(second.tell(2, 1, 1)) == "201"
+    for seat in 0..4 { expect answer(first.abstain(seat, 1)) == "204" }
+    expect answer(first.walk(1, 2, "BA", "knock")) == "200"
+
+    wait(until_midnight() - 1s)
+    expect answer(second.tell(1, 1, 1)) == "409 daily_limit"
+    wait(1s)
+    expect answer(second.tell(1, 1, 8_000)) == "201"
+  })
+}
+
+test "the daily limit of 200 stories goes by the calendar, and not by a game's days"
+    with scenarios {
+  with_server(() => {
+    party = morning_in_bellwick(sign_up_first(4))
+    for number in 1..=4 {
+      for _ in 0..50 { expect answer(party.tell(1, number, 1)) == "201" }
+      expect party.tell(1, number, 1).status() == 409  // It's refused, so it mustn't count.
+      for seat in 0..4 { expect answer(party.abstain(seat, number)) == "204" }
+      party.sleep_through(number + 1)
+    }
+
+    refused = party.tell(1, 5, 1)
+    expect answer(refused) == "409 daily_limit" and refused.contains("200 stories")
+  })
+}
+
+test "the daily limit of 10 games leaves out those that were called off" with scenarios {
+  with_server(() => {
+    (ann, bo) = (sign_up("ann"), sign_up("bo"))
+    ids = List.filled_by(10, _ => host_bellwick(ann).text_at("id"))
+    refused = host_bellwick(ann)
+    expect answer(refused) == "409 daily_limit" and refused.contains("10 games")
+    expect ann.get("/games").int_at("games.size") == 10 and answer(host_bellwick(bo)) == "201"
+
+    expect answer(ann.delete("/games/{ids[0]}")) == "204" and answer(host_bellwick(ann)) == "201"
+    kill()
+    start([])
+    expect answer(host_bellwick(ann)) == "409 daily_limit"
+
+    // Calling off one of yesterday's games makes no room today.
+    wait(until_midnight())
+    for _ in 0..10 { expect answer(host_bellwick(ann)) == "201" }
+    expect answer(ann.delete("/games/{ids[1]}")) == "204"
+    expect answer(host_bellwick(ann)) == "409 daily_limit"
+  })
+}
+
+test "requests that race can't get past a daily limit" with scenarios {
+  set_time_limit(5m)
+  with_server(() => {
+    all = sign_up_first(4)
+    parties = [morning_in_bellwick(all), morning_in_bellwick(all)]
+    for _ in 0..7 { expect answer(host_bellwick(all[0])) == "201" }
+    for _ in 0..12 { expect answer(parties[0].tell(0, 1, 8_000)) == "201" }
+    answers = simulate(only: [], () => tasks.map_index(4, i => {
+      answer(if i < 2 { parties[i].tell(0, 1, 4_000) } else { host_bellwick(all[0]) })
+    }))
+
+    for rivals in answers.chunks(2) { expect rivals.sorted() == ["201", "409 daily_limit"] }
   })
 }
 
