@@ -6,6 +6,7 @@
 part game_specs
 
 import random
+import time { Date }
 import unicode
 import server/store
 import ./ballot { Ballot }
@@ -54,7 +55,8 @@ pub type Player {
 pub Player is store.Row
 
 pub type Game {
-  pub readonly host: Text,  // a member's id
+  pub readonly host: Text,               // a member's id
+  pub readonly hosted_on: Date? = none,  // The first two releases didn't save this.
   pub readonly title: Title,
   pub readonly village: Village,
   pub readonly options: Options,
@@ -96,8 +98,14 @@ pub type Game {
 
 pub Game is store.Row
 
-pub fn Game.new(host: Str, title: Title, village: Village, options: Options = Options {}) -> Game {
-  Game { host, title, village, options }
+pub fn Game.new(
+  host: Str,
+  title: Title,
+  village: Village,
+  now: Moment,
+  options: Options = Options {},
+) -> Game {
+  Game { host, hosted_on: time.date(now), title, village, options }
 }
 
 pub fn Game.seat_of(self, member: Str) -> Seat? {

@@ -245,7 +245,7 @@ fn Game.try_move(edit self, move: Move) -> Text? {
 }
 
 test "a host's options set how long the night, the deadlines and the game are" {
-  var game = Game("host", "Bells", samples.hamlet(), Options {
+  var game = Game("host", "Bells", samples.hamlet(), now, Options {
     minutes_to_dawn: 20,
     nights: 1,
     phase_minutes: 5,

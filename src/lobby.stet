@@ -34,7 +34,7 @@ fn create(caller: SignedIn<Text>, request: Request, new: NewGame) -> Response {
   village = Village.draw(new.drawing, new.legend)
   database.write(request, caller, (state, tx) => {
     id = tx.new_id()
-    game = Game(tx.user_id, new.title, village, new.options)
+    game = Game(tx.user_id, new.title, village, tx.now, new.options)
     state.games.insert(id, game)
     Created(views.of_game(id, game, tx.user_id)).respond()
   })

@@ -100,7 +100,7 @@ test "footsteps halfway down a long lane aren't said to be near its end" {
   drawn =
     Village.draw(rows, houses + [village.Label { mark: "1", name: "the Chapel", kind: :belfry }])
 
-  var played = Game("host", "Bells", drawn), rng = random.new(1)
+  var played = Game("host", "Bells", drawn, now), rng = random.new(1)
   for name in samples.names[..4] { played.join(name, name) }
   played.deal("host", Deck { mischief_makers: 1 }, edit rng, now)
   route = ["A", "1"].map(mark => drawn.find(mark) else panic("it's drawn"))

@@ -43,7 +43,7 @@ pub const now = Moment.epoch()
 pub const names: List<Text> = ["ann", "bo", "cy", "di", "ed", "flo"]
 
 pub fn lobby_of(player_count: Size) -> Game {
-  var game = Game("host", "Bells", hamlet())
+  var game = Game("host", "Bells", hamlet(), now)
   for name in names[..player_count] { game.join(name, name) }
   game
 }

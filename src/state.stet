@@ -1,14 +1,21 @@
 // The stored data, and the rules that every change to it has to pass.
+import time { Date }
 import server/saved_state { Tx }
 import server/store
 import ./game { Game }
 
-pub data GameIndexes { host: store.Index<Text>, member: store.Index<Text>, deadline: store.Due }
+pub data GameIndexes {
+  host: store.Index<Text>,
+  daily: store.Index<(Text, Date)>,
+  member: store.Index<Text>,
+  deadline: store.Due,
+}
 
 pub GameIndexes is store.Indexes<Text, Game> {
   fn add_keys(edit self, _id: Text, game: Game) {
     @deadline.add(game.deadline())
     @host.add(game.host)
+    if game.hosted_on is some(date) { @daily.add((game.host, date)) }
     @member.add(game.host)
     for player in game.players {
       if player.member != game.host { @member.add(player.member) }
@@ -17,15 +24,20 @@ pub GameIndexes is store.Indexes<Text, Game> {
 }
 
 pub type StoryText = Text where 1 <= it.size <= 8_000
+
+// `teller` is an account's name, which is the same in every game and never changes.
 pub data Story { teller: Text, at: Moment, text: StoryText }
 
 // A game's id, a day's number and the story's own id.
 pub type StoryKey = (Text, Int, Text)
 
-pub data StoryIndexes { teller: store.Index<(Text, Int, Text)> }
+pub data StoryIndexes { teller: store.Index<(Text, Int, Text)>, daily: store.Index<(Text, Date)> }
 
 pub StoryIndexes is store.Indexes<StoryKey, Story> {
-  fn add_keys(edit self, key: StoryKey, story: Story) { @teller.add((key.0, key.1, story.teller)) }
+  fn add_keys(edit self, key: StoryKey, story: Story) {
+    @teller.add((key.0, key.1, story.teller))
+    @daily.add_amount((story.teller, time.date(story.at)), story.text.size)
+  }
 }
 
 pub type State {
@@ -38,7 +50,12 @@ pub State is store.Tables
 pub const database = saved_state.Database<State>.new()
 
 const max_hosted_games = 1_000
-const max_daily_stories = 50
+const max_stories_per_game_day = 50
+
+// What one member may add on a calendar day in UTC, across all games.
+pub const max_daily_games = 10
+pub const max_daily_stories = 200
+pub const max_daily_story_bytes = 100_000
 
 pub State is saved_state.Stored {
   keeps_members = true
@@ -67,6 +84,34 @@ pub State is saved_state.Stored {
     kept_stories = tx.keeps_rule("a story is never changed", stories_are_fixed)
     proved require kept_stories
 
+    // Whatever is added has to count against the member who adds it, and against today.
+    today = time.date(tx.now)
+    games_fit = games.all_changes(before.games, (_, was, now) => {
+      game = now else return true
+      if was is some(earlier) {
+        return game.host == earlier.host and game.hosted_on == earlier.hosted_on
+      }
+
+      game.host == tx.user_id
+        and game.hosted_on == today
+        and games.count_by(it => it.daily, (game.host, today)) <= max_daily_games
+    })
+
+    kept_game_limit = tx.keeps_rule("a new game fits its host's daily limit", games_fit)
+    proved require kept_game_limit
+
+    stories_fit = stories.all_changes(before.stories, ((id, _, _), _, told) => {
+      story = told else return true
+      game = games.get(id) else return false
+      game.players.any(player => player.member == tx.user_id and player.name == story.teller)
+        and story.at == tx.now
+        and stories.count_by(it => it.daily, (story.teller, today)) <= max_daily_stories
+        and stories.sum_by(it => it.daily, (story.teller, today)) <= max_daily_story_bytes
+    })
+
+    kept_story_limits = tx.keeps_rule("a new story fits its teller's daily limits", stories_fit)
+    proved require kept_story_limits
+
     // A request may break these last two, so they have messages.
     within_quota = games.all_new_values(
       before.games,
@@ -78,7 +123,7 @@ pub State is saved_state.Stored {
 
     not_too_talkative = stories.all_changes(before.stories, ((id, day, _), _, told) => {
       story = told else return true
-      stories.count_by(it => it.teller, (id, day, story.teller)) <= max_daily_stories
+      stories.count_by(it => it.teller, (id, day, story.teller)) <= max_stories_per_game_day
     })
 
     tx.guard_rule(

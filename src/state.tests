@@ -13,15 +13,24 @@ fn is_allowed(before: State, member: Str, make_edit: fn(edit State)) -> Bool {
   tx.broken_rule is none
 }
 
-fn host_games(edit state: State, count: Int) {
+// Returns whether Ann may host a game now, having hosted `count` of them at the time `earlier`.
+fn may_host_after(count: Int, earlier: Moment) -> Bool {
+  var before = State {}
+  village = samples.hamlet()
   for i in 0..count {
-    state.games.insert("{i}", Game("ann", "Bells", samples.hamlet()))
+    before.games.insert("{i}", Game("ann", "Bells", village, earlier))
   }
+
+  is_allowed(before, "ann", state => state.games.insert("new", Game("ann", "Bells", village, now)))
 }
 
 test "a member hosts at most 1,000 games" {
-  expect is_allowed(State {}, "ann", state => host_games(edit state, 1_000))
-  expect not is_allowed(State {}, "ann", state => host_games(edit state, 1_001))
+  expect may_host_after(999, now - 24h) and not may_host_after(1_000, now - 24h)
+}
+
+test "a member hosts at most 10 games on one date" {
+  expect may_host_after(9, now) and not may_host_after(10, now)
+  expect may_host_after(10, now - 1ms)
 }
 
 // Returns whether the rules let `member` save `later` in place of `earlier`.
@@ -51,7 +60,7 @@ test "a game that's been dealt can't be removed, dealt again or wound back" {
 
 // Only the names differ from one of these games to another.
 fn dealt_to(host: Str, title: game.Title, last_name: Str) -> Game {
-  var named = Game(host, title, samples.hamlet()), rng = random.new(1)
+  var named = Game(host, title, samples.hamlet(), now), rng = random.new(1)
   for name in samples.names[..4] { named.join(name, name) }
   named.join("ed", last_name)
   named.deal(host, Deck { mischief_makers: 1 }, edit rng, now)
@@ -124,4 +133,36 @@ test "not even its teller can take a story back" {
   var before = State {}
   before.stories.insert(("g", 1, "s"), Story { teller: "ann", at: now, text: "I slept." })
   expect not is_allowed(before, "ann", state => state.stories.remove(("g", 1, "s")))
+}
+
+test "a game can't be counted against another member or another date" {
+  (host, at) = each(("bo", now), ("host", now - 1ms))
+  game = Game(host, "Bells", samples.hamlet(), at)
+  expect not is_allowed(State {}, "host", state => state.games.insert("g", game))
+  expect not may_replace(lobby_of(0), "host", game)
+}
+
+fn story_of(bytes: Size, at: Moment = now) -> Story {
+  Story { teller: "ann", at, text: "s".repeat(bytes) }
+}
+
+// Returns whether `member` may add a story, after the `earlier` ones were told in other games.
+fn may_tell(earlier: [Story], member: Str, story: Story) -> Bool {
+  var before = State {}
+  before.games.insert("g", timed_out(dealt(5, [:mischief_maker])))
+  for i, told in earlier { before.stories.insert(("{i}", 1, "s"), told) }
+  is_allowed(before, member, state => state.stories.insert(("g", 1, "s"), story))
+}
+
+test "a member tells at most 200 stories on one date, of 100,000 bytes in all" {
+  expect may_tell(List.filled(199, story_of(1)), "ann", story_of(1))
+  expect not may_tell(List.filled(200, story_of(1)), "ann", story_of(1))
+  expect may_tell(List.filled(12, story_of(8_000)), "ann", story_of(4_000))
+  expect not may_tell(List.filled(12, story_of(8_000)), "ann", story_of(4_001))
+  expect may_tell(List.filled(200, story_of(500, now - 1ms)), "ann", story_of(1))
+}
+
+test "a story can't be counted against another member or another date" {
+  expect not may_tell([], each("bo", "host", ""), story_of(1))
+  expect not may_tell([], "ann", story_of(1, now - 1ms))
 }

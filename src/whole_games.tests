@@ -51,7 +51,7 @@ fn random_village(edit rng: random.Rng) -> Village {
 // up.
 pub fn random_game(edit rng: random.Rng) -> Game {
   options = Options { minutes_to_dawn: rng.between(20, 50), nights: 3 }
-  var played = Game("host", "Bells", random_village(edit rng), options)
+  var played = Game("host", "Bells", random_village(edit rng), now, options)
   player_count = rng.between(5, played.village.all_of(:house).size)
   for seat in 0..player_count { played.join("member {seat}", "name {seat}") }
   deck = Deck { mischief_makers: rng.between(2, (player_count - 1) / 2), lookouts: rng.below(3) }
