@@ -35,6 +35,8 @@ SPEC.md is a short brief, so these are decisions that the owner may want to chan
    includes the host.
 6. Nobody else can walk or vote for me, and what has happened is never rewritten or lost.
 7. Once it's dealt, a game comes to an end by itself, even if the host and every player walk away.
+8. On one calendar day (UTC), no member hosts more than 10 games, or tells more than 200 stories or
+   100,000 bytes of them, even by racing requests. Reaching a limit never stops a walk or a vote.
 
 ## Other rules that a user would notice
 - Any member who has a game's id can watch it, read its stories, and take a free seat before the deal.
@@ -66,3 +68,6 @@ SPEC.md is a short brief, so these are decisions that the owner may want to chan
   to every place, and no two places touch or share a name. It needs a belfry.
 - A route has at most 121 places, a title 200 bytes, a place's name 80 and a story 8,000.
 - A member may host 1,000 games in all, and a player may tell 50 stories on each day of a game.
+  A request that's over a daily limit too gets `daily_limit`.
+- Calling a game off only makes room on the date that it was hosted. Stories that earlier releases
+  saved count toward their date's limits, and games don't.

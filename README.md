@@ -113,6 +113,10 @@ A list takes `limit`, and `from`, which is the `next` of the page before.
 | `PUT /games/:id/days/:n/vote` | `banish` | Votes against the player of that name |
 | `PUT /games/:id/days/:n/abstain` | | Votes against nobody |
 
+On each calendar day (UTC), across all games, a member may host 10 games, and tell 200 stories of
+100,000 bytes together. A request that would go over gets 409 `daily_limit`, and saves nothing.
+Refused requests and games that were called off don't count.
+
 ## What's proved, and what's only tested
 
 The numbers are those of the rules in NOTES.md. A proof covers the calls that return, so that no

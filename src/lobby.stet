@@ -2,6 +2,7 @@
 import error
 import json { Json }
 import random
+import time
 import server/http { Created, Reply, Request, Response, SignedIn }
 import server/verbs { Verbs }
 import ./game { Game, Title }
@@ -36,6 +37,7 @@ fn create(caller: SignedIn<Text>, request: Request, new: NewGame) -> Response {
     id = tx.new_id()
     game = Game(tx.user_id, new.title, village, tx.now, new.options)
     state.games.insert(id, game)
+    state.check_daily_games(tx.user_id, time.date(tx.now))
     Created(views.of_game(id, game, tx.user_id)).respond()
   })
 }

@@ -4,7 +4,9 @@ import random
 import tasks
 import server/access_test { Customer }
 import server/request_search
-import server/scenarios { Reply, TestClient, anonymous, as_user, day, kill, start, wait }
+import server/scenarios {
+  Reply, TestClient, anonymous, as_user, day, kill, move_clock, start, wait,
+}
 import server/two_worlds
 import ./options { Options }
 import ./roles { Deck, Role }
@@ -123,8 +125,9 @@ test "the same four players can be dealt their roles in every way, and none much
   with_server(() => {
     all = samples.names[..4].map(name => sign_up(name))
     var times = Map<List<Text>, Int>()
-    for _ in 0..240 {
-      party = Party { path: host_game(all[0]), host: all[0], all }
+    for i in 0..240 {
+      if i % 40 == 0 { move_clock(day) }  // Each of them may host ten games a day.
+      party = Party { path: host_game(all[i % 4]), host: all[i % 4], all }
       for player in all {
         expect player.post("{party.path}/players", "").status() == 204
       }

@@ -1,4 +1,5 @@
 // The stored data, and the rules that every change to it has to pass.
+import error
 import time { Date }
 import server/saved_state { Tx }
 import server/store
@@ -53,9 +54,31 @@ const max_hosted_games = 1_000
 const max_stories_per_game_day = 50
 
 // What one member may add on a calendar day in UTC, across all games.
-pub const max_daily_games = 10
-pub const max_daily_stories = 200
-pub const max_daily_story_bytes = 100_000
+const max_daily_games = 10
+const max_daily_stories = 200
+const max_daily_story_bytes = 100_000
+
+// A route calls this once it has added a game, so that failing undoes that.
+pub fn State.check_daily_games(self, host: Str, today: Date) {
+  if @games.count_by(it => it.daily, (host, today)) > max_daily_games {
+    fail daily_limit("you may host at most {max_daily_games} games a day (UTC)")
+  }
+}
+
+// The same, for a story.
+pub fn State.check_daily_stories(self, teller: Str, today: Date) {
+  if @stories.count_by(it => it.daily, (teller, today)) > max_daily_stories {
+    fail daily_limit("you may tell at most {max_daily_stories} stories a day (UTC)")
+  }
+
+  if @stories.sum_by(it => it.daily, (teller, today)) > max_daily_story_bytes {
+    fail daily_limit("your stories may have at most {max_daily_story_bytes} bytes a day (UTC)")
+  }
+}
+
+fn daily_limit(reason: error.Sentence) -> error.Error {
+  error.conflict(reason, code: "daily_limit")
+}
 
 pub State is saved_state.Stored {
   keeps_members = true

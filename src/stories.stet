@@ -1,6 +1,7 @@
 // The village square, where the living tell their stories by day. Nothing checks that they're true.
 import error
 import json { Json }
+import time
 import server/http { Created, Reply, Request, Response, SignedIn }
 import server/verbs { Verbs }
 import ./paging { Wanted }
@@ -25,6 +26,7 @@ fn tell(caller: SignedIn<Text>, request: Request, id: Str, number: Int, new: New
     teller = game.speaker(tx.user_id, number, tx.now) catch refusal { fail refusal.to_error() }
     story = Story { teller, at: tx.now, text: new.text }
     state.stories.insert((id, number, tx.new_id()), story)
+    state.check_daily_stories(teller, time.date(tx.now))
     Created(view(story)).respond()
   })
 }

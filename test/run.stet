@@ -121,7 +121,7 @@ fn main() {
     }
 
     story = json.object().put("text", "s".repeat(8_000)).finish()
-    send(host, "POST", "/games/{id}/days/{night}/stories", story)
+    send(players[night % player_count], "POST", "/games/{id}/days/{night}/stories", story)
     for player in players { send(player, "PUT", "/games/{id}/days/{night}/abstain") }
   }
 
