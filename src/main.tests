@@ -455,6 +455,30 @@ test "requests that race can't get past a daily limit" with scenarios {
   })
 }
 
+// `more` has any other fields of the form.
+fn try_sign_up(name: Str, more: Str = "") -> Reply {
+  anonymous().post("/join", "name={name.percent_encode()}&password=a+long+password{more}", :form)
+}
+
+test "once INVITE is set, signing up needs it, and logging in doesn't" with scenarios {
+  with_server(() => {
+    _ = sign_up("ann")
+    start(["INVITE=owl-light"])
+    expect answer(try_sign_up("flo")) == "403 not_invited"
+    expect answer(try_sign_up("flo", "&invite=Owl-light")) == "403 not_invited"
+    expect try_sign_up("ann").body == try_sign_up("flo").body
+
+    flo = as_user("flo").with_login(try_sign_up("flo", "&invite=owl-light"))
+    expect answer(flo.get("/games")) == "200"
+    expect answer(try_sign_up("ann", "&invite=owl-light")) == "409 taken"
+    expect answer(anonymous().post("/login", "name=ann&password=ann+password", :form)) == "200"
+
+    start(["INVITE="])
+    expect answer(try_sign_up("gus")) == "200"
+    expect answer(try_sign_up("hal", "&invite=anything")) == "200"
+  })
+}
+
 // Ed is out of range of both of Ann's walks, so neither he nor the host may learn which she chose.
 test "nobody else can tell where Ann walks, before dawn or after" with scenarios {
   set_time_limit(5m)
