@@ -4,6 +4,7 @@
 import cores
 import settings
 import system
+import server/account
 import server/auth
 import server/config
 import server/http
@@ -12,11 +13,15 @@ import server/saved_state
 import ./accounts
 import ./days
 import ./games
+import ./invites { Door }
 import ./lobby
 import ./nights
 import ./secrets  // Nothing calls it, but this has its proofs checked.
 import ./state { database }
 import ./stories
+
+// Accounts are only made by the route whose claims say who may have one.
+claim never uses account.sign_up_with_rules except [accounts.join]
 
 fn add_routes(edit router: http.Router<Text>) {
   accounts.add_routes(edit router)

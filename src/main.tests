@@ -5,7 +5,8 @@ import tasks
 import server/access_test { Customer }
 import server/request_search
 import server/scenarios {
-  Reply, TestClient, anonymous, as_user, day, kill, move_clock, start, wait,
+  Reply, TestClient, anonymous, as_user, checkpoint, count_writes_containing, day, kill, move_clock,
+  start, wait,
 }
 import server/two_worlds
 import ./options { Options }
@@ -476,6 +477,38 @@ test "once INVITE is set, signing up needs it, and logging in doesn't" with scen
     start(["INVITE="])
     expect answer(try_sign_up("gus")) == "200"
     expect answer(try_sign_up("hal", "&invite=anything")) == "200"
+  })
+}
+
+// The phrase cut short, put in capitals or given another character, at each place in turn.
+fn near_misses(phrase: Str) -> List<Text> {
+  var misses = List<Text>()
+  for at in 0..=phrase.size {
+    (head, tail) = (phrase[..at], phrase[at..])
+    misses.push(head)
+    misses.push(tail)
+    misses.push(head + tail.upper_ascii())
+    for extra in [" ", "\n", "\u{0}", "\u{200b}"] { misses.push("{head}{extra}{tail}") }
+  }
+
+  misses.filter(miss => miss != phrase)
+}
+
+test "nothing but INVITE's exact phrase will do, and it's never shown or saved" with scenarios {
+  with_server(() => {
+    since = checkpoint()
+    start(["INVITE=owl-light"])
+    wrong = near_misses("owl-light").map(miss => json.quote(miss))
+    for invite in wrong + ["null", "true", "0", `["owl-light"]`, `"owl-light"`] {
+      body = `{"name":"flo","password":"a long password","invite":` + invite + "}"
+      reply = anonymous().post("/join", body)
+      expect answer(reply) == if invite == `"owl-light"` { "200" } else { "403 not_invited" }
+      expect not reply.contains("owl-light")
+    }
+
+    expect answer(anonymous().post("/join?invite=owl-light", "")) == "403 not_invited"
+    expect since.places_reached("owl-light").is_empty()
+      and count_writes_containing("owl-light") == 0
   })
 }
 
