@@ -11,10 +11,6 @@ SPEC.md is a short brief, so these are decisions that the owner may want to chan
 - **Does a banishment need a majority?** No, only more votes than anyone else has. So if an outage
   takes up the rest of a day, a single early vote banishes someone. It could take a quorum.
 - **Who is "living"?** Whoever hasn't been banished. Nobody is killed at night.
-- **Who may sign up, and how much may they store?** Anyone, and the limits are for each game, not for
-  each member. Four accounts can fill the server's memory with stories, at about 50 MB a game, and
-  nothing removes them. Nobody can then sign up, host or tell a story. A quota alone wouldn't stop
-  someone who makes more accounts, so it would take invitations too, or removing old games.
 - **Should a guard be told that the bell has already gone?** They aren't. They guard the empty belfry,
   and their outcome is `done`. Telling them would give the village the time of more thefts.
 - **Should a report count walkers who look or sound alike?** It doesn't, so two knocks in a row read
@@ -37,8 +33,10 @@ SPEC.md is a short brief, so these are decisions that the owner may want to chan
 7. Once it's dealt, a game comes to an end by itself, even if the host and every player walk away.
 8. On one calendar day (UTC), no member hosts more than 10 games, or tells more than 200 stories or
    100,000 bytes of them, even by racing requests. Reaching a limit never stops a walk or a vote.
+9. While `INVITE` is set, nobody signs up without its phrase, which appears in no reply or log.
 
 ## Other rules that a user would notice
+- A sign-up without the right `invite` gets `not_invited`, whatever else is wrong with its fields.
 - Any member who has a game's id can watch it, read its stories, and take a free seat before the deal.
 - Seats get the houses in the drawing's reading order, in the order that the players joined.
 - Names of players and places are compared without regard to case, spaces at their ends, or how an

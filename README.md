@@ -12,6 +12,11 @@ and found. By day they compare stories, and vote to banish someone.
 Build it with `stet build`, and run `tmp/main`. It listens at `HOST` and `PORT` (127.0.0.1:8080), and
 keeps its data in the folder `DATA` (data/). Before other machines call it, set `HOSTS` to its names.
 
+**On a public server, set `INVITE`** to a phrase that you give the forum's members. Signing up then
+needs it, and without the setting anyone may sign up. Choose a long one, since nothing slows down
+guesses at it. Whoever knows it can still make many accounts, each with its own daily limits, until
+you change it and restart the server. Accounts that were already made go on working.
+
 This plays a short game, from the project's folder:
 
 ```sh
@@ -92,7 +97,10 @@ acted stays in bed, or casts no vote. A new game's `options` can change `minutes
 ## Routes
 
 `POST /join` and `POST /login` take a `name` and a `password`, and return the bearer `token` that the
-routes below need, until `POST /logout`. A refusal looks like `{"error": "wrong_time", "message": "…"}`.
+routes below need, until `POST /logout`. If `INVITE` is set and not empty, `POST /join` also needs an
+`invite` that's exactly the same, or it gets 403 `not_invited`. Logging in never needs it.
+
+A refusal looks like `{"error": "wrong_time", "message": "…"}`.
 A list takes `limit`, and `from`, which is the `next` of the page before.
 
 | Route | Body | What it does |

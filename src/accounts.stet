@@ -1,4 +1,7 @@
 // Signing up, logging in and logging out.
+import error
+import settings
+import server/account
 import server/http { Anyone, NoLimit, Request, Response, SignedIn }
 import server/members
 import server/verbs { Verbs }
@@ -15,11 +18,21 @@ pub fn add_routes(edit router: http.Router<Text>) {
   })
 }
 
-// server/members limits the rate of these two itself.
+// server/members limits the rate of sign-ups and logins itself.
 fn join(_: Anyone<NoLimit>, request: Request) -> Response {
   claim before members.sign_up_by_name { Door.admits returned true }
 
+  // This comes first, so that a stranger can't learn which names are taken.
+  if not settings.Given<Door>.get().admits(invite_in(request)) {
+    fail error.forbidden("signing up needs the right `invite`", code: "not_invited")
+  }
+
   members.sign_up_by_name(request, database)
+}
+
+// One that can't be read as text counts as none.
+fn invite_in(request: Request) -> Text? {
+  account.text_if_sent(request, "invite") catch error.Error { status: 400, .. } { none }
 }
 
 fn log_in(_: Anyone<NoLimit>, request: Request) -> Response {
