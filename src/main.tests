@@ -512,6 +512,43 @@ test "nothing but INVITE's exact phrase will do, and it's never shown or saved" 
   })
 }
 
+test "too few votes among five living banish nobody, even if an outage kept the rest away"
+    with scenarios {
+  with_server(() => {
+    all = sign_up_first(5)
+    (short, enough) = (morning_in_bellwick(all), morning_in_bellwick(all))
+    for seat in [1, 2] { expect answer(short.vote(seat, 1, "ann")) == "204" }
+    expect answer(enough.vote(1, 1, "ann")) == "204"
+    for seat in [2, 3] { expect answer(enough.abstain(seat, 1)) == "204" }
+
+    kill()
+    wait(day)
+    start([])
+    wait(1m)
+    evening = all[0].get(short.path)
+    expect evening.json_at("days")
+      == `[{"number":1,"votes":[{"by":"bo","banish":"ann"},{"by":"cy","banish":"ann"}]}]`
+    expect evening.text_at("phase") == "night" and evening.int_at("round") == 2
+    expect all[0].get(enough.path).text_at("days.0.banished") == "ann"
+  })
+}
+
+test "too few votes still end the last day, and two of four living are enough" with scenarios {
+  with_server(() => {
+    (all, one_night) = (sign_up_first(4), Options { nights: 1 })
+    (short, enough) = (morning_in_bellwick(all, one_night), morning_in_bellwick(all, one_night))
+    for party in [short, enough] {
+      for name in ["cy", "di", "ann"] { expect answer(party.vote(1, 1, name)) == "204" }
+    }
+
+    expect answer(enough.abstain(2, 1)) == "204"
+    wait(day + 1m)
+    ending = all[0].get(short.path)
+    expect ending.text_at("winner") == "village" and not ending.contains(`"banished":true`)
+    expect all[0].get(enough.path).text_at("days.0.banished") == "ann"
+  })
+}
+
 // Ed is out of range of both of Ann's walks, so neither he nor the host may learn which she chose.
 test "nobody else can tell where Ann walks, before dawn or after" with scenarios {
   set_time_limit(5m)
@@ -705,6 +742,14 @@ test "a game that the second release saved keeps its verdict, stories and report
     wait(10m)  // The game plays itself out, and its reports are revealed.
     expect reader.get("{one_vote_game}/nights/1/reports/bo").text_at("sightings.2.text")
       == "From 00:08 to 00:09 you heard knocking at the Forge."
+  })
+}
+
+test "too few votes banish nobody on a day that began under the second release" with scenarios {
+  with_saved_data(second_release_data, () => {
+    wait(5s)
+    expect sign_up("reader").get(one_vote_game).json_at("days.1")
+      == `{"number":2,"votes":[{"by":"bo","banish":"cy"}]}`
   })
 }
 
