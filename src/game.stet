@@ -96,6 +96,12 @@ pub type Game {
   // Nothing puts a deadline off, or adds to the number that are left.
   claim every method { moves_toward_its_end(old self, self) }
 
+  // However a day ends, it's counted by today's rule.
+  claim every method {
+    @days == old @days
+      or (@days.last() is some(ended) and has_counted(old self, ended.ballots, self))
+  }
+
 pub Game is store.Row
 
 pub fn Game.new(

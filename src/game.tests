@@ -211,8 +211,9 @@ test "any play keeps the past, counts one vote each, and can be waited out" (mov
     if game.days.size == earlier.days.size { continue }
 
     votes = List.filled_by(6, seat => latest.count((_, accused) => accused == seat))
+    is_enough = latest.size >= (6 - gone.size).ceil_div(2)
     for seat, count in votes {
-      if votes.count(other => other >= count) == 1 { gone.add(seat) }
+      if is_enough and votes.count(other => other >= count) == 1 { gone.add(seat) }
     }
 
     latest.clear()

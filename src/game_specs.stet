@@ -16,15 +16,23 @@ spec fn ballots_after(game: Game, member: Str, choice: Ballot) -> [Ballot?] {
   game.players.map(player => if player.member == member { some(choice) } else { player.ballot })
 }
 
-// Whether a day has ended with these ballots. Their count alone decides who is banished, and no
-// vote is carried over to the next day.
+// Whether as many of the living have voted or abstained as have stayed silent.
+spec fn half_took_part(game: Game, ballots: [Ballot?]) -> Bool {
+  took_part = ballots.count(cast => cast is not none)
+  took_part >= game.players.count(player => not player.is_banished) - took_part
+}
+
+// Whether a day has ended with these ballots. A player is banished exactly if half took part and
+// that player leads, and no vote is carried over to the next day.
 spec fn has_counted(before: Game, ballots: [Ballot?], after: Game) -> Bool {
   after.days.size == before.days.size + 1
     and after.days[before.days.size].ballots == ballots
     and after.players.size == before.players.size
     and every seat, player in after.players {
       player.ballot is none
-        and player.is_banished == (before.players[seat].is_banished or ballot.leads(ballots, seat))
+        and player.is_banished
+          == (before.players[seat].is_banished
+            or (half_took_part(before, ballots) and ballot.leads(ballots, seat)))
     }
 }
 
