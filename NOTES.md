@@ -8,8 +8,6 @@ SPEC.md is a short brief, so these are decisions that the owner may want to chan
   shuffles them, so that no human referees and the host can play too.
 - **Is a walk that can't be in time refused?** No. It's accepted with a warning, and the errand
   fails. The walker still goes out, unless `leave_at` is dawn or later.
-- **Does a banishment need a majority?** No, only more votes than anyone else has. So if an outage
-  takes up the rest of a day, a single early vote banishes someone. It could take a quorum.
 - **Who is "living"?** Whoever hasn't been banished. Nobody is killed at night.
 - **Should a guard be told that the bell has already gone?** They aren't. They guard the empty belfry,
   and their outcome is `done`. Telling them would give the village the time of more thefts.
@@ -26,7 +24,9 @@ SPEC.md is a short brief, so these are decisions that the owner may want to chan
 1. Whatever my report says really happened, at that time and within my range.
 2. An errand succeeds only if the walker arrives with enough time left to do it.
 3. While I'm living I have exactly one vote, and once I'm banished I have none.
-4. A tie banishes nobody.
+4. A player is banished exactly when at least half of the living voted or abstained, and that player
+   has more votes than anyone else. So a tie banishes nobody. Days that ended under the first two
+   releases keep their verdicts, however few took part.
 5. Until the game is over, nobody learns my role or my walk except by the rules of the game. That
    includes the host.
 6. Nobody else can walk or vote for me, and what has happened is never rewritten or lost.

@@ -84,7 +84,8 @@ across and then down. A lookout sees and hears two squares farther than this tab
 
 **The day.** Everyone learns which bells are gone. Each living player has one vote, which is public
 and can be changed until the day ends. Whoever has the most votes is banished, and their role is
-shown. A tie banishes nobody.
+shown. A tie banishes nobody, and nor does a day on which fewer than half of the living voted or
+abstained. Such a day still shows its votes, and counts toward the game's end.
 
 **The end.** After each vote, the village wins if no mischief maker is left. Otherwise the mischief
 makers win if they have more than half of the bells, or are at least half of the living. If neither

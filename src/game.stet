@@ -39,8 +39,9 @@ pub type PastNight {
 
 pub PastNight is store.Row
 
-// `ballots` has an entry for each seat.
-pub data PastDay { ballots: List<Ballot?>, banished: Seat? }
+// `ballots` has an entry for each seat. A day `fell_short` if too few took part for them to be
+// counted. The first two releases counted every day, and those keep their verdicts.
+pub data PastDay { ballots: List<Ballot?>, banished: Seat?, fell_short: Bool = false }
 
 pub type Player {
   pub readonly member: Text,  // the id of their account
@@ -72,13 +73,15 @@ pub type Game {
     every earlier in 0..seat { @players[earlier].member != player.member }
   }
 
-  // A player is banished exactly if, on some day, they had more votes than anyone else.
+  // A player is banished exactly if, on a day that was counted, they had the most votes.
   // allow(slow-guard): a game has at most 25 players and 30 days
   claim every seat, player in @players {
     player.is_banished == any day in @days { day.banished == seat }
   }
 
-  claim every day in @days { ballot.is_fair(day.ballots, day.banished) }
+  claim every day in @days {
+    if day.fell_short { day.banished is none } else { ballot.is_fair(day.ballots, day.banished) }
+  }
 
   // Nights and days take turns, and a game that has had all of its days is over.
   claim match @phase {
@@ -383,7 +386,9 @@ fn Game.end_day(edit self, now: Moment) {
   claim has_counted(old self, old @ballots(), self)
 
   ballots = @ballots()
-  banished = ballot.verdict(ballots)
+  living = @players.count(player => not player.is_banished)
+  fell_short = 2 * ballots.count(cast => cast is not none) < living
+  banished = if fell_short { none } else { ballot.verdict(ballots) }
   players = List.filled_by(@players.size, seat => {
     player = @players[seat]
     Player { ..player, ballot: none, is_banished: player.is_banished or banished == seat }
@@ -391,7 +396,7 @@ fn Game.end_day(edit self, now: Moment) {
 
   winner = @standing_tonight(players).winner()
   @players = players
-  @days.push(PastDay { ballots, banished })
+  @days.push(PastDay { ballots, banished, fell_short })
   @phase = if winner is some(team) { :over(team) } else { :night(now + @options.phase_length()) }
 }
 

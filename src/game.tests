@@ -185,9 +185,20 @@ test "a plan or a vote is refused from its deadline on, and those that came befo
   expect game.stolen_bells() == [place("1")] and game.report_for("bo", 1).outing is none
 
   game.vote("ann", 1, :against(1), now + 48h - 1ms)
+  for name in ["cy", "di"] { game.vote(name, 1, :abstain, now + 48h - 1ms) }
   expect game.vote("bo", 1, :against(0), now + 48h) fails :wrong_time
   game.time_out(now + 48h)
   expect game.days[0].banished == 1 and game.deadline() == now + 72h
+}
+
+test "the half that has to take part is of the living, and not of the seats" {
+  var game = dealt(5, [:mischief_maker])
+  game.sleep_through()
+  game.vote_together(:against(4))
+  game.sleep_through()
+  for name in ["bo", "cy"] { game.vote(name, 2, :against(0), now) }
+  game.time_out(now)
+  expect game.days[1].banished == 0
 }
 
 type Who = Int where 0 <= it < 6

@@ -87,11 +87,15 @@ pub fn play_night(edit played: Game, edit rng: random.Rng) -> Map<Text, Walk> {
   walks
 }
 
-// One living player votes against another, and the rest let the day run out.
+// One living player votes against another, who lets the day run out. The rest abstain.
 pub fn play_day(edit played: Game, edit rng: random.Rng) {
   living = played.seats().filter(seat => not played.players[seat].is_banished)
   pair = rng.sample(living, 2)
   played.vote(played.players[pair[0]].member, played.round(), :against(pair[1]), now)
+  for seat in living.filter(seat => not pair.has(seat)) {
+    played.vote(played.players[seat].member, played.round(), :abstain, now)
+  }
+
   played.time_out(now)
 }
 
