@@ -549,6 +549,31 @@ test "too few votes still end the last day, and two of four living are enough" w
   })
 }
 
+test "a member whom the host unseats is turned away from that lobby alone" with scenarios {
+  with_server(() => {
+    (ann, bo, ed) = (sign_up("ann"), sign_up("bo"), sign_up("ed"))
+    paths = List.filled_by(2, _ => "/games/" + host_bellwick(ann).text_at("id"))
+    seats = "{paths[0]}/players"
+    for player in [ann, bo, ed] { expect answer(player.post(seats, "")) == "204" }
+    expect answer(ann.delete("{seats}/ed")) == "204"
+    expect answer(bo.delete("{seats}/bo")) == "204" and answer(ann.delete("{seats}/ann")) == "204"
+    expect answer(ed.post(seats, "")) == "403 turned_away"
+
+    kill()
+    start([])
+    expect answer(ed.post(seats, "")) == "403 turned_away"
+    expect answer(ed.get(paths[0])) == "200" and answer(ed.post("{paths[1]}/players", "")) == "204"
+    for player in [ann, bo] { expect answer(player.post(seats, "")) == "204" }
+
+    for i in 0..6 { expect answer(sign_up("guest{i}").post(seats, "")) == "204" }
+    expect answer(sign_up("flo").post(seats, "")) == "409 village_full"
+    expect answer(ed.post(seats, "")) == "403 turned_away"
+
+    expect answer(ann.post("{paths[0]}/deal", `{"mischief_makers":1}`)) == "204"
+    expect answer(ed.post(seats, "")) == "409 already_dealt"
+  })
+}
+
 // Ed is out of range of both of Ann's walks, so neither he nor the host may learn which she chose.
 test "nobody else can tell where Ann walks, before dawn or after" with scenarios {
   set_time_limit(5m)
