@@ -62,6 +62,7 @@ pub type Game {
   pub readonly village: Village,
   pub readonly options: Options,
   pub readonly players: List<Player> = [],
+  turned_away: List<Text> = [],  // the members whom the host has unseated
   pub readonly deck: Deck? = none,
   pub readonly phase: Phase = :lobby,
   pub readonly nights: List<PastNight> = [],
@@ -71,6 +72,13 @@ pub type Game {
   // allow(slow-guard): a game has at most 25 players
   claim every seat, player in @players {
     every earlier in 0..seat { @players[earlier].member != player.member }
+  }
+
+  // Whoever has been turned away has no seat, and stays turned away.
+  // allow(slow-guard): a game has at most 25 players
+  claim every player in @players { not @turned_away.has(player.member) }
+  claim every method {
+    every kept_out in old @turned_away { @turned_away.has(kept_out) }
   }
 
   // A player is banished exactly if, on a day that was counted, they had the most votes.
@@ -141,6 +149,9 @@ fn seat_among(names: [Text], typed: Str) -> Seat? {
 }
 
 pub fn Game.join(edit self, member: Str, name: Str) {
+  // Anyone who hasn't been turned away can take a free seat.
+  claim succeeds == may_sit_down(old self, member)
+
   if @phase is not :lobby { fail Refusal.already_dealt }
   if @seat_of(member) is not none { fail Refusal.already_seated }
   if @players.size == @village.all_of(:house).size { fail Refusal.village_full }
@@ -149,6 +160,13 @@ pub fn Game.join(edit self, member: Str, name: Str) {
 
 // A player may leave, and the host may turn anyone away.
 pub fn Game.unseat(edit self, member: Str, name: Str) {
+  // It turns away whoever loses their seat at another's hand, and nobody else.
+  claim every other: Text {
+    has_lost_seat = is_seated(old self, other) and not is_seated(self, other)
+    @turned_away.has(other)
+      == ((old @turned_away).has(other) or (has_lost_seat and other != member))
+  }
+
   seat = @seat_named(name)
   if member != @host and member != @players[seat].member { fail Refusal.not_host }
   if @phase is not :lobby { fail Refusal.already_dealt }

@@ -1,6 +1,17 @@
 // The terms that game.stet's claims are written in. None of this is built into the program.
 part of game
 
+spec fn is_seated(game: Game, member: Str) -> Bool {
+  any player in game.players { player.member == member }
+}
+
+spec fn may_sit_down(game: Game, member: Str) -> Bool {
+  game.phase is :lobby
+    and game.players.size != game.village.all_of(:house).size
+    and not is_seated(game, member)
+    and every kept_out in game.turned_away { kept_out != member }
+}
+
 spec fn may_vote(game: Game, member: Str, number: Int, choice: Ballot, now: Moment) -> Bool {
   game.phase is :day(deadline)
     and now < deadline
@@ -142,6 +153,7 @@ pub spec fn differ_in_secrets(one: Game, other: Game, member: Str) -> Bool {
         other.phase,
         other.days,
       )
+    and one.turned_away == other.turned_away
     and one.nights.size == other.nights.size
     and (every i, past in one.nights { past.stolen_bells == other.nights[i].stolen_bells })
     and one.players.size == other.players.size
