@@ -13,8 +13,7 @@ SPEC.md is a short brief, so these are decisions that the owner may want to chan
   and their outcome is `done`. Telling them would give the village the time of more thefts.
 - **Should a report count walkers who look or sound alike?** It doesn't, so two knocks in a row read
   as one long one, and two shadows side by side as one.
-- **Can a host keep someone out?** No. Whoever is unseated can take a seat again at once, and a deal
-  includes whoever sat down just before it. The host could approve each seat.
+- **Does the host approve each seat?** No, so a deal includes whoever sat down just before it.
 - **May names look alike?** Yes, as ann does with a Cyrillic a. So a player can pass for another in
   stories and reports, and one place for another. Names could be kept to one alphabet.
 - **Does it matter how long a reply takes?** Nothing evens that out. From the same machine, thousands
@@ -34,10 +33,13 @@ SPEC.md is a short brief, so these are decisions that the owner may want to chan
 8. On one calendar day (UTC), no member hosts more than 10 games, or tells more than 200 stories or
    100,000 bytes of them, even by racing requests. Reaching a limit never stops a walk or a vote.
 9. While `INVITE` is set, nobody signs up without its phrase, which appears in no reply or log.
+10. Whoever the host has unseated never gets another seat in that game.
 
 ## Other rules that a user would notice
 - A sign-up without the right `invite` gets `not_invited`, whatever else is wrong with its fields.
-- Any member who has a game's id can watch it, read its stories, and take a free seat before the deal.
+- Any member who has a game's id can watch it and read its stories. Unless they've been turned away,
+  they can take a free seat before the deal.
+- After the deal, a member who was turned away gets `already_dealt`, as anyone else does.
 - Seats get the houses in the drawing's reading order, in the order that the players joined.
 - Names of players and places are compared without regard to case, spaces at their ends, or how an
   accent was typed. If that leaves two players, as with Strauss and Strauß, it takes the exact name.

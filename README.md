@@ -53,6 +53,9 @@ which may have a `lamp`), and `-` and `|` are lanes. There's a seat for each hou
 C---x---y---D
 ```
 
+**The lobby.** A member whom the host has unseated gets 403 `turned_away` on asking for a seat there
+again, though they can still watch. Whoever frees their own seat, including the host, may come back.
+
 **The deal.** The host says how many `mischief_makers` and `lookouts` there are, and the service
 shuffles them among the villagers. Mischief makers know each other. Everyone can see each player's
 house, cloak and boots, but every cloak and every kind of boot is worn by at least two players.

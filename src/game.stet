@@ -153,12 +153,13 @@ pub fn Game.join(edit self, member: Str, name: Str) {
   claim succeeds == may_sit_down(old self, member)
 
   if @phase is not :lobby { fail Refusal.already_dealt }
+  if @turned_away.has(member) { fail Refusal.turned_away }
   if @seat_of(member) is not none { fail Refusal.already_seated }
   if @players.size == @village.all_of(:house).size { fail Refusal.village_full }
   @players.push(Player { member, name })
 }
 
-// A player may leave, and the host may turn anyone away.
+// A player may leave and come back, and the host may turn anyone else away for good.
 pub fn Game.unseat(edit self, member: Str, name: Str) {
   // It turns away whoever loses their seat at another's hand, and nobody else.
   claim every other: Text {
@@ -170,7 +171,8 @@ pub fn Game.unseat(edit self, member: Str, name: Str) {
   seat = @seat_named(name)
   if member != @host and member != @players[seat].member { fail Refusal.not_host }
   if @phase is not :lobby { fail Refusal.already_dealt }
-  _ = @players.remove(seat)
+  leaver = @players.remove(seat).member
+  if leaver != member { @turned_away.push(leaver) }
 }
 
 // The host's powers end with the deal.

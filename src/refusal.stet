@@ -5,6 +5,7 @@ pub table Refusal  | status: u16 | message: Literal {
   not_host         | 403         | "only the host may do that"
   no_such_player   | 404         | "nobody of that name plays in this game"
   already_seated   | 409         | "you've joined this game already"
+  turned_away      | 403         | "the host has turned you away from this game"
   village_full     | 409         | "every house is taken"
   already_dealt    | 409         | "the roles have been dealt"
   too_few_players  | 409         | "a game needs at least four players"
