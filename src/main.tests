@@ -574,6 +574,42 @@ test "a member whom the host unseats is turned away from that lobby alone" with 
   })
 }
 
+test "a member can't take a lookalike name, but can use any one alphabet" with scenarios {
+  with_server(() => {
+    _ = sign_up("ann")
+    for name in ["\u{430}nn", "b\u{3bf}", "ann\u{200b}", "\u{633}\u{627}\u{200c}\u{631}\u{627}"] {
+      expect answer(try_sign_up(name)) == "400 bad_name"
+    }
+
+    for name in ["Åsa", "Анна"] { expect answer(try_sign_up(name)) == "200" }
+  })
+}
+
+fn host_with_place(host: TestClient, name: Str) -> Reply {
+  host.post("/games", bellwick.utf8_lossy().replace(`"the Forge"`, json.quote(name)))
+}
+
+test "a place can't have a lookalike name, but can have an accent" with scenarios {
+  with_server(() => {
+    ann = sign_up("ann")
+    for name in [
+      "the Bakery\u{200b}",
+      "the B\u{430}kery",
+      "the Bakery\u{200e}",
+      "the Bakery\n",
+      "\u{a0}",
+    ] {
+      expect answer(host_with_place(ann, name)) == "400 bad_village"
+    }
+
+    for name in ["", " "] {
+      expect answer(host_with_place(ann, name)) == "400 bad_request"
+    }
+
+    expect answer(host_with_place(ann, "the Café")) == "201"
+  })
+}
+
 // Ed is out of range of both of Ann's walks, so neither he nor the host may learn which she chose.
 test "nobody else can tell where Ann walks, before dawn or after" with scenarios {
   set_time_limit(5m)
