@@ -6,6 +6,7 @@ import server/http { Anyone, NoLimit, Request, Response, SignedIn }
 import server/members
 import server/verbs { Verbs }
 import ./invites { Door }
+import ./lookalikes
 import ./state { database }
 
 pub fn add_routes(edit router: http.Router<Text>) {
@@ -20,14 +21,20 @@ pub fn add_routes(edit router: http.Router<Text>) {
 
 // server/members limits the rate of sign-ups and logins itself.
 fn join(_: Anyone<NoLimit>, request: Request) -> Response {
-  claim before members.sign_up_by_name { Door.admits returned true }
+  claim before members.sign_up_and_log_in { Door.admits returned true }
+  claim before members.sign_up_and_log_in(_, applicant, _, _) {
+    not lookalikes.is_disguised(applicant.name)
+  }
+
+  claim never uses account.sign_up_with_rules except [members.sign_up_and_log_in]
 
   // This comes first, so that a stranger can't learn which names are taken.
   if not settings.Given<Door>.get().admits(invite_in(request)) {
     fail error.forbidden("signing up needs the right `invite`", code: "not_invited")
   }
 
-  members.sign_up_by_name(request, database)
+  login = members.login_in(request, "name")
+  members.sign_up_and_log_in(request, login, database, (_, new) => new.to_member().to_response())
 }
 
 // One that can't be read as text counts as none.

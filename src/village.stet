@@ -6,6 +6,7 @@ import error
 import json { Json }
 import unicode
 import server/store
+import ./lookalikes
 import ./roles { max_players, min_players }
 
 pub type Coordinate = Int where 0 <= it < 80
@@ -46,6 +47,10 @@ pub fn Square.toward(self, other: Square, steps: Int) -> Square {
 
 // Fails with a 400 that says what the host has to mend.
 pub fn Village.draw(rows: Rows, legend: [Label]) -> Village {
+  claim if succeeds {
+    every place in result.places { not lookalikes.is_disguised(place.label.name) }
+  }
+
   var places = List<Place>()
   for y, row in rows {
     for x, character in row.bytes {

@@ -1,0 +1,18 @@
+// Names that could pass for others. Only new names are held to this, so it mustn't go in a saved
+// type, or accounts and villages from earlier releases would no longer open.
+import unicode
+import server/account
+
+pub fn is_disguised(name: Str) -> Bool { has_invisible_character(name) or mixes_alphabets(name) }
+
+// `is_visible_name` lets a joiner through in some scripts, and refuses a space at either end, which
+// a place's name may have.
+fn has_invisible_character(name: Str) -> Bool {
+  not account.is_visible_name(name.trim_chars(" "))
+    or name.chars.any(it => unicode.is_default_ignorable(it) or it.is_unsafe_to_print())
+}
+
+fn mixes_alphabets(name: Str) -> Bool {
+  scripts = name.chars.filter(unicode.is_letter).map(unicode.script)
+  scripts.has(:latin) and (scripts.has(:cyrillic) or scripts.has(:greek))
+}
