@@ -14,8 +14,6 @@ SPEC.md is a short brief, so these are decisions that the owner may want to chan
 - **Should a report count walkers who look or sound alike?** It doesn't, so two knocks in a row read
   as one long one, and two shadows side by side as one.
 - **Does the host approve each seat?** No, so a deal includes whoever sat down just before it.
-- **May names look alike?** Yes, as ann does with a Cyrillic a. So a player can pass for another in
-  stories and reports, and one place for another. Names could be kept to one alphabet.
 - **Does it matter how long a reply takes?** Nothing evens that out. From the same machine, thousands
   of reads of one's own report can show whether others were out. Reports could be saved at dawn.
 
@@ -34,6 +32,8 @@ SPEC.md is a short brief, so these are decisions that the owner may want to chan
    100,000 bytes of them, even by racing requests. Reaching a limit never stops a walk or a vote.
 9. While `INVITE` is set, nobody signs up without its phrase, which appears in no reply or log.
 10. Whoever the host has unseated never gets another seat in that game.
+11. No new name of a member or a place has an invisible character, or both Latin letters and
+    Cyrillic or Greek ones. Saved accounts and villages work as before.
 
 ## Other rules that a user would notice
 - A sign-up without the right `invite` gets `not_invited`, whatever else is wrong with its fields.
@@ -43,6 +43,8 @@ SPEC.md is a short brief, so these are decisions that the owner may want to chan
 - Seats get the houses in the drawing's reading order, in the order that the players joined.
 - Names of players and places are compared without regard to case, spaces at their ends, or how an
   accent was typed. If that leaves two players, as with Strauss and Strauß, it takes the exact name.
+- Invisible characters include controls, direction marks, joiners, variation selectors, the blank
+  Braille pattern, and every space but the ordinary one.
 - Nobody can leave a game after the deal, and an account can't be deleted.
 - The plan or vote of the last player to act ends the night or day, so they can't change it.
 - A plan, a vote or a story gets 409 from its deadline on, even if the next phase hasn't begun yet.

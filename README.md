@@ -125,6 +125,10 @@ A list takes `limit`, and `from`, which is the `next` of the page before.
 | `PUT /games/:id/days/:n/vote` | `banish` | Votes against the player of that name |
 | `PUT /games/:id/days/:n/abstain` | | Votes against nobody |
 
+A new name can't have an invisible character, or both Latin letters and Cyrillic or Greek ones. That
+gets 400 `bad_name` for a member, and 400 `bad_village` for a place. Saved names work as before.
+Other lookalikes remain possible, such as l and I, or a name that's wholly in Cyrillic.
+
 On each calendar day (UTC), across all games, a member may host 10 games, and tell 200 stories of
 100,000 bytes together. A request that would go over gets 409 `daily_limit`, and saves nothing.
 Refused requests and games that were called off don't count.

@@ -34,6 +34,10 @@ fn join(_: Anyone<NoLimit>, request: Request) -> Response {
   }
 
   login = members.login_in(request, "name")
+  if lookalikes.is_disguised(login.name) {
+    fail error.bad_request("{lookalikes.rule}", code: "bad_name")
+  }
+
   members.sign_up_and_log_in(request, login, database, (_, new) => new.to_member().to_response())
 }
 

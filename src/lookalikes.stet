@@ -3,6 +3,9 @@
 import unicode
 import server/account
 
+pub const rule: Literal =
+  "a name can't have invisible characters, or mix Latin letters with Cyrillic or Greek"
+
 pub fn is_disguised(name: Str) -> Bool { has_invisible_character(name) or mixes_alphabets(name) }
 
 // `is_visible_name` lets a joiner through in some scripts, and refuses a space at either end, which

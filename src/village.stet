@@ -14,8 +14,10 @@ pub type Row = Text where it.size <= 80
 pub type Rows = List<Row> where it.size <= 80
 pub type Mark = Text where it.size == 1 and is_mark(it[0]), "must be one letter or digit"
 
+// `Village.draw` checks its characters, since a bad one has to get `bad_village`.
 pub type PlaceName = Text
-  where 1 <= it.size <= 80 and is_one_line(it), "must be one line of 1 to 80 bytes"
+  where 1 <= it.size <= 80 and it.chars.any(character => character != ' '),
+    "must be one line of 1 to 80 bytes"
 
 pub type Kind = house | belfry | corner
 
@@ -32,10 +34,6 @@ pub type Village { pub readonly rows: Rows, pub readonly places: List<Place> }
 pub Village is store.Row
 
 fn is_mark(character: u8) -> Bool { character.is_letter() or character.is_digit() }
-
-fn is_one_line(text: Str) -> Bool {
-  not text.is_blank() and text.chars.all(character => not character.is_unsafe_to_print())
-}
 
 // The number of squares between two others, going across and then down, through any walls.
 pub fn Square.distance(self, other: Square) -> Int { (@x - other.x).abs() + (@y - other.y).abs() }
@@ -100,6 +98,10 @@ fn flaw_at(rows: [Row], x: Size, y: Size) -> Literal? {
 fn Village.check_playable(self, legend: [Label]) {
   if legend.size != @places.size {
     fail bad_village("the legend has to list each mark in the drawing once, and no others")
+  }
+
+  if @places.first_where(place => lookalikes.is_disguised(place.label.name)) is some(disguised) {
+    fail bad_drawing(disguised.square.x, disguised.square.y, lookalikes.rule)
   }
 
   if Set.of(legend.map(label => unicode.name_key(label.name))).size != legend.size {
