@@ -1,21 +1,13 @@
 # Notes
 
 ## Open questions about the spec
-SPEC.md is a short brief, so these are decisions that the owner may want to change.
-- **How is a game won?** The brief doesn't say. Here the mischief makers need more than half of the
-  bells, or half of the living players, and the village needs to banish them all or to outlast them.
-- **Does the host know the roles?** No. The host says how many there are of each, and the service
-  shuffles them, so that no human referees and the host can play too.
-- **Is a walk that can't be in time refused?** No. It's accepted with a warning, and the errand
-  fails. The walker still goes out, unless `leave_at` is dawn or later.
-- **Who is "living"?** Whoever hasn't been banished. Nobody is killed at night.
-- **Should a guard be told that the bell has already gone?** They aren't. They guard the empty belfry,
-  and their outcome is `done`. Telling them would give the village the time of more thefts.
-- **Should a report count walkers who look or sound alike?** It doesn't, so two knocks in a row read
-  as one long one, and two shadows side by side as one.
-- **Does the host approve each seat?** No, so a deal includes whoever sat down just before it.
-- **Does it matter how long a reply takes?** Nothing evens that out. From the same machine, thousands
-  of reads of one's own report can show whether others were out. Reports could be saved at dawn.
+- **Should replies that are kept for retries count toward a daily limit?** They don't. A write with
+  an `idempotency-key` has its reply kept for a day, even if its game is called off, so a few members
+  can take 70% of the memory until then. Under a 256 MB limit the others can still do everything, but
+  under 96 MB a sign-up gets 503. A lower limit on keys would also refuse walks and votes that have one.
+- **Should guesses at `INVITE` be slowed down?** They aren't, so a short phrase can be guessed.
+- **Should a joiner be allowed in a name whose spelling needs it?** It's invisible, so it's refused.
+  That rules out some Persian and Indic spellings, and some emoji.
 
 ## What must always hold
 1. Whatever my report says really happened, at that time and within my range.
@@ -36,6 +28,20 @@ SPEC.md is a short brief, so these are decisions that the owner may want to chan
     Cyrillic or Greek ones. Saved accounts and villages work as before.
 
 ## Other rules that a user would notice
+The owner has settled these:
+- A game is won as README.md says.
+- The host doesn't know the roles, and so can play too.
+- A walk that can't be in time is accepted with a warning, and its errand fails. The walker still
+  goes out, unless `leave_at` is dawn or later.
+- The living are whoever hasn't been banished. Nobody is killed at night.
+- A guard isn't told that the bell has already gone, and their outcome is `done`.
+- A report doesn't count walkers who look or sound alike. Clues that are just alike, at the same time
+  or with no gap between, make one sighting.
+- A deal includes whoever sat down just before it.
+- Nothing evens out how long a reply takes, though thousands of reads of one's own report can show
+  whether others were out.
+
+The rest are the program's own:
 - A sign-up without the right `invite` gets `not_invited`, whatever else is wrong with its fields.
 - Any member who has a game's id can watch it and read its stories. Unless they've been turned away,
   they can take a free seat before the deal.
@@ -57,8 +63,6 @@ SPEC.md is a short brief, so these are decisions that the owner may want to chan
 - Footsteps aren't reported while the witness can see who makes them. They're `near` the nearer end
   of their lane if that's within 3 squares, and otherwise `between` its ends, in reading order.
 - A report's sentences put a player's name in quotes, so that it can't pass for a description.
-- Clues that are just alike, at the same time or with no gap between, make one sighting, even if
-  two walkers caused them.
 - A banished player can't walk, vote or tell stories, and keeps the reports that they had.
 - Reports speak of guards and thieves as being at "the belfry", whether or not its bell is there.
 - Reports are worked out from the saved walks whenever they're read. So under rule 6, a release that
@@ -70,6 +74,6 @@ SPEC.md is a short brief, so these are decisions that the owner may want to chan
   to every place, and no two places touch or share a name. It needs a belfry.
 - A route has at most 121 places, a title 200 bytes, a place's name 80 and a story 8,000.
 - A member may host 1,000 games in all, and a player may tell 50 stories on each day of a game.
-  A request that's over a daily limit too gets `daily_limit`.
+  A request that breaks one of those and a daily limit as well gets `daily_limit`.
 - Calling a game off only makes room on the date that it was hosted. Stories that earlier releases
   saved count toward their date's limits, and games don't.

@@ -163,7 +163,8 @@ Stet's library on trust.
 - *Proved:* a member has at most one seat. A vote is accepted exactly when it's for today, before
   the deadline, from a living player, and against a living one or nobody. It replaces their last one
   and changes nobody else's. The votes are counted when the last living player has voted or the day
-  times out, and a player is banished exactly when they have more than anyone else.
+  times out. A player is then banished exactly when at least half of the living took part and that
+  player has more votes than anyone else.
 - *Only tested:* that the route finds the right player for a name, and shows the votes as they were
   cast.
 
@@ -183,9 +184,10 @@ Stet's library on trust.
 **The past, and acting for others (6)**
 - *Proved of every route and job, and checked again on every save:* a game that's been dealt is
   never removed, and keeps its village, options, players, roles and past nights and days. Nobody
-  sets, changes or drops another's plan or vote, even as a night or a day ends. No story is changed.
-- *Only tested:* that a story is told in its own teller's name, that a report stays as it was first
-  told, both later in the game and in a game that the first release saved (src/first_release), and
+  sets, changes or drops another's plan or vote, even as a night or a day ends. No story is changed,
+  or told in another player's name.
+- *Only tested:* that a report stays as it was first told, that what earlier releases saved still
+  opens with the same verdicts, reports and names (src/first_release and src/second_release), and
   that crashes, disk faults and racing requests lose nothing that was acknowledged.
 
 **Ending (7)**
@@ -193,4 +195,29 @@ Stet's library on trust.
   of its nights.
 - *Only tested:* that deadlines fire, and on time, and who wins.
 
-The limits on a member's games and a player's stories are checked on every save, and aren't proved.
+**Daily limits (8)**
+- *Proved of every route and job, and checked again on every save:* a new game counts against its
+  host, and a new story against its teller's name, on that day's date, and neither is saved if it
+  goes over a limit.
+- *Where that stops:* it counts games and stories, and not the replies that are kept for a day to
+  answer retries.
+- *Only tested:* that a member has their account's name in every game, that what fits is accepted,
+  and that a member at a limit can still walk and vote. The limits of 1,000 games in all, and of 50
+  stories on a game's day, are checked on every save, and aren't proved.
+
+**Invitations (9)**
+- *Proved:* only `POST /join` signs anyone up, and only after a check that passes exactly when
+  there's no phrase or it's given the same one.
+- *Only tested:* reading the phrase from `INVITE` and from the request, and that it appears in no
+  reply, log or file.
+
+**Turning away (10)**
+- *Proved:* unseating turns a member away exactly when it takes their seat and someone else asked
+  for it. They never have a seat in that game again, and anyone else who has none can take a free
+  one before the deal.
+- *Only tested:* who may unseat whom, that it frees the right seat, and which refusal is sent.
+
+**Names (11)**
+- *Proved:* every name in a sign-up or a new village has passed the check in src/lookalikes.stet.
+- *Only tested:* that the check is right. It's tried on each of Unicode's ignorable, space and
+  control characters, and on each Latin, Cyrillic and Greek letter.

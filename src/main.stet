@@ -20,7 +20,7 @@ import ./secrets  // Nothing calls it, but this has its proofs checked.
 import ./state { database }
 import ./stories
 
-// Accounts are only made by the route whose claims say who may have one.
+// Nobody signs up except by the route whose claims say who may.
 claim never uses account.sign_up_with_rules except [accounts.join]
 
 fn add_routes(edit router: http.Router<Text>) {
