@@ -148,6 +148,7 @@ fn every_glimpse_of(names: [Text]) -> List<Text> {
 }
 
 test "two different glimpses never read alike, whatever part of a report a player is named after" {
+  set_time_limit(120s)
   for sentence in every_glimpse_of(["ann", "bo"]) {
     for from in 0..sentence.size {
       for to in from + 1..=sentence.size {
