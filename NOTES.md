@@ -1,13 +1,7 @@
 # Notes
 
 ## Open questions about the spec
-- **Should replies that are kept for retries count toward a daily limit?** They don't. A write with
-  an `idempotency-key` has its reply kept for a day, even if its game is called off, so a few members
-  can take 70% of the memory until then. Under a 256 MB limit the others can still do everything, but
-  under 96 MB a sign-up gets 503. A lower limit on keys would also refuse walks and votes that have one.
-- **Should guesses at `INVITE` be slowed down?** They aren't, so a short phrase can be guessed.
-- **Should a joiner be allowed in a name whose spelling needs it?** It's invisible, so it's refused.
-  That rules out some Persian and Indic spellings, and some emoji.
+None.
 
 ## What must always hold
 1. Whatever my report says really happened, at that time and within my range.
@@ -26,6 +20,11 @@
 10. Whoever the host has unseated never gets another seat in that game.
 11. No new name of a member or a place has an invisible character, or both Latin letters and
     Cyrillic or Greek ones. Saved accounts and villages work as before.
+12. A true alibi is never contradicted in anyone's notebook, whatever the others claim. If all the
+    others give true alibis, nothing is unexplained.
+13. A notebook tells me nothing that I couldn't work out from my own role and report and what's
+    public. Whether an alibi is accepted never depends on anyone's role or real walk.
+14. Nobody gives an alibi for another, and none is ever changed or lost, even by racing requests.
 
 ## Other rules that a user would notice
 The owner has settled these:
@@ -40,6 +39,11 @@ The owner has settled these:
 - A deal includes whoever sat down just before it.
 - Nothing evens out how long a reply takes, though thousands of reads of one's own report can show
   whether others were out.
+- Replies that are kept for retries don't count toward a daily limit. A write with an
+  `idempotency-key` has its reply kept for a day, even if its game is called off.
+- Guesses at `INVITE` aren't slowed down.
+- A joiner is refused even in a name whose spelling needs it. That rules out some Persian and Indic
+  spellings, and some emoji.
 
 The rest are the program's own:
 - A sign-up without the right `invite` gets `not_invited`, whatever else is wrong with its fields.
@@ -53,7 +57,8 @@ The rest are the program's own:
   Braille pattern, and every space but the ordinary one.
 - Nobody can leave a game after the deal, and an account can't be deleted.
 - The plan or vote of the last player to act ends the night or day, so they can't change it.
-- A plan, a vote or a story gets 409 from its deadline on, even if the next phase hasn't begun yet.
+- A plan, a vote, a story or an alibi gets 409 from its deadline on, even if the next phase hasn't
+  begun yet.
 - After an outage, only the night or day that was running ends, and the next gets its full time.
 - A walker who arrives too late doesn't begin the errand, and stands there until dawn. So a late
   guard foils nothing, and a late watcher sees no more than anyone else.
@@ -63,7 +68,14 @@ The rest are the program's own:
 - Footsteps aren't reported while the witness can see who makes them. They're `near` the nearer end
   of their lane if that's within 3 squares, and otherwise `between` its ends, in reading order.
 - A report's sentences put a player's name in quotes, so that it can't pass for a description.
-- A banished player can't walk, vote or tell stories, and keeps the reports that they had.
+- A banished player can't walk, vote, tell stories or give alibis, and keeps the reports and
+  notebooks that they had.
+- An alibi with a mark that isn't in the village gets `no_such_place` first, as a real walk does. A
+  second alibi gets `already_sworn`, whatever else is wrong with its route or errand.
+- An alibi's walk may be too late for its errand, as a real one may. Its sentence then says so.
+- Sentences about alibis and conflicts quote names, even for a night that the first release saved.
+- A thief's report has no clang for their own theft, so that theft gives nobody a `bell` conflict in
+  their notebook.
 - Reports speak of guards and thieves as being at "the belfry", whether or not its bell is there.
 - Reports are worked out from the saved walks whenever they're read. So under rule 6, a release that
   changes their words, a range, a pace or an errand's minutes has to keep the old ones for nights

@@ -12,6 +12,9 @@ and found. By day they compare stories, and vote to banish someone.
 Build it with `stet build`, and run `tmp/main`. It listens at `HOST` and `PORT` (127.0.0.1:8080), and
 keeps its data in the folder `DATA` (data/). Before other machines call it, set `HOSTS` to its names.
 
+**Give it at least 256 MB of memory.** Replies are kept for a day to answer retries, outside the
+daily limits, and with less memory a few members could fill enough of it to stop others signing up.
+
 **On a public server, set `INVITE`** to a phrase that you give the forum's members. Signing up then
 needs it, and without the setting anyone may sign up. Choose a long one, since nothing slows down
 guesses at it. Whoever knows it can still make many accounts, each with its own daily limits, until
