@@ -753,9 +753,10 @@ test "no sequence of requests breaks a rule or gets a 500" (seed: request_search
   request_search.run(with_server, seed, set_up_game)
 }
 
-fn with_saved_data(saved: [(Str, [u8])], scenario: fn()) {
+fn with_saved_data(saved: [(Str, [u8])], autostart: Bool = true, scenario: fn()) {
   paths = saved.map(((name, _)) => "data/{name}")
-  scenarios.run(main, files: List.filled_by(paths.size, i => (paths[i][..], saved[i].1)), scenario)
+  contents = List.filled_by(paths.size, i => (paths[i][..], saved[i].1))
+  scenarios.run(main, autostart, files: contents, scenario)
 }
 
 // The first release saved this game of eight, and told.txt has what it told them at each dawn.
@@ -823,5 +824,36 @@ test "a saved village with lookalike names keeps them, and still takes players" 
     shown = flo.get(lookalike_game)
     expect shown.text_at("places.2.name") == "the Bakery\u{200b}"
     expect shown.text_at("places.4.name") == "the B\u{430}kery"
+  })
+}
+
+// The third release saved this game of five on its first day, so never make it again either. Bo
+// stole the School's bell while Ann watched his door. told.json has each player's report, and the
+// token of their made-up account, since a scene can't log in with a real password hash.
+const third_release_data = embed "third_release/data/"
+const third_release_told: [u8] = embed "third_release/told.json"
+
+data SavedPlayer { name: Text, token: Text, report: json.RawJson }
+data SavedDay is json.Json { path: Text, deadline: Moment, players: List<SavedPlayer> }
+
+// Starts the server an hour before that day ends.
+fn with_saved_day(scenario: fn(Party)) {
+  saved = json.decode<SavedDay>(third_release_told)
+  with_saved_data(third_release_data, autostart: false, () => {
+    move_clock(saved.deadline - 1h - Clock.now())
+    start([])
+    all = saved.players.map(
+      it => as_user(it.name).with_header("authorization", "Bearer {it.token}")
+    )
+    scenario(Party { path: saved.path, host: all[0], all })
+  })
+}
+
+test "a game that the third release saved still has the reports that it gave" with scenarios {
+  with_saved_day(party => {
+    expect party.host.get(party.path).text_at("phase") == "day"
+    for seat, saved in json.decode<SavedDay>(third_release_told).players {
+      expect party.all[seat].get("{party.path}/nights/1/report").body == saved.report.text()
+    }
   })
 }

@@ -1,0 +1,2 @@
+
+3277159358 20956 22 2 4639

@@ -1,0 +1,1 @@
+&I4\\|¥ð¾j§á–ÉkRg€¦$†iF7Ö}) @ƒÂ
