@@ -28,6 +28,10 @@ pub type Seat = Size
 pub type Phase = lobby | night(ends: Moment) | day(ends: Moment) | over(winner: Team)
 pub type Plan = sleep | walk(Walk)
 
+pub fn Plan.as_walk(self) -> Walk? {
+  if self is :walk(planned) { planned } else { none }
+}
+
 // What a living player did on a night that's over. They have no walk if they stayed in bed.
 data Deed { seat: Seat, walk: Walk? }
 
@@ -217,7 +221,13 @@ pub fn Game.round(self) -> Int {
   if @phase is :night(_) { @nights.size + 1 } else { @nights.size }
 }
 
+pub fn Game.has_begun_day(self, number: Int) -> Bool { 1 <= number <= @nights.size }
+
 pub fn Game.stolen_bells(self) -> List<PlaceId> { @nights.flat_map(past => past.stolen_bells) }
+
+fn Game.stolen_before(self, number: Int) -> List<PlaceId> {
+  @nights[..number - 1].flat_map(past => past.stolen_bells)
+}
 
 pub fn Game.outing(self, planned: Walk) -> Outing {
   Outing(@village, planned, @options.minutes_to_dawn)
@@ -260,7 +270,11 @@ fn Game.check_walk(self, seat: Seat, planned: Walk) {
     fail Refusal.not_your_errand
   }
 
-  if planned.errand is :steal_bell | :guard_bell and @stolen_bells().has(planned.destination()) {
+  check_bell(planned, @stolen_bells())
+}
+
+fn check_bell(planned: Walk, stolen_earlier: [PlaceId]) {
+  if planned.errand is :steal_bell | :guard_bell and stolen_earlier.has(planned.destination()) {
     fail Refusal.bell_gone
   }
 }
@@ -391,6 +405,27 @@ pub fn Game.speaker(self, member: Str, number: Int, now: Moment) -> Text {
   seat = @living_seat(member)
   @check_day(number, now)
   @players[seat].name
+}
+
+// Returns the member's seat, if they may give this alibi. `sworn` has the day's alibis so far, by
+// seat. Anyone may claim any errand, since refusing one would give a role away.
+pub fn Game.check_alibi(
+  self,
+  member: Str,
+  number: Int,
+  claimed: Plan,
+  sworn: [Plan?],
+  now: Moment,
+) -> Seat {
+  seat = @living_seat(member)
+  @check_day(number, now)
+  if sworn[seat] is not none { fail Refusal.already_sworn }
+  if claimed is :walk(planned) {
+    planned.check_route(@village, @home(seat))
+    check_bell(planned, @stolen_before(number))
+  }
+
+  seat
 }
 
 fn Game.check_day(self, number: Int, now: Moment) {

@@ -275,3 +275,39 @@ test "a host's options set how long the night, the deadlines and the game are" {
   game.vote_together(:abstain)
   expect game.phase == :over(:village)
 }
+
+const nobody_sworn: List<Plan?> = [none, none, none, none]
+
+test "an alibi is a player's first, and is for today and before its deadline" {
+  var game = dealt(4, [:mischief_maker])
+  expect lobby_of(4).check_alibi("bo", each(0, 1), :sleep, nobody_sworn, now) fails :wrong_time
+  expect game.check_alibi("bo", 1, :sleep, nobody_sworn, now) fails :wrong_time
+
+  game.sleep_through()
+  expect game.check_alibi("bo", 1, :sleep, [:sleep, none, none, none], now + 24h - 1ms) == 1
+  expect game.check_alibi("ann", 1, :sleep, [:sleep, none, none, none], now) fails :already_sworn
+  expect game.check_alibi("bo", 1, :sleep, nobody_sworn, now + 24h) fails :wrong_time
+  expect game.check_alibi("bo", each(0, 2), :sleep, nobody_sworn, now) fails :wrong_time
+  expect game.check_alibi("host", 1, :sleep, nobody_sworn, now) fails :not_playing
+}
+
+fn Game.check_bos_claim(self, marks: Str, errand: walk.Errand) -> Seat {
+  @check_alibi("bo", @round(), :walk(walk_along(marks, errand)), nobody_sworn, now)
+}
+
+test "an alibi's walk is refused as it would have been that night, but not for its errand" {
+  var game = dealt(4, [:mischief_maker])
+  game.plan("ann", 1, :walk(walk_along("AB1", :steal_bell)), now)
+  game.sleep_through()
+  at_the_bell: walk.Errand = each(:steal_bell, :guard_bell)
+  expect game.check_bos_claim("B1", at_the_bell) == 1
+  expect game.check_bos_claim("Bx", :douse_lamp) == 1
+  expect game.check_bos_claim("AB", :stroll) fails :not_from_home
+  expect game.check_bos_claim("BD", :stroll) fails :no_such_lane
+  expect game.check_bos_claim("BA", :douse_lamp) fails :wrong_place
+
+  game.vote_together(:abstain)
+  game.sleep_through()
+  expect game.check_bos_claim("B1", at_the_bell) fails :bell_gone
+  expect game.check_bos_claim("B1", :stroll) == 1
+}

@@ -11,6 +11,7 @@ import server/http
 import server/members
 import server/saved_state
 import ./accounts
+import ./alibis
 import ./days
 import ./games
 import ./invites { Door }
@@ -29,6 +30,7 @@ fn add_routes(edit router: http.Router<Text>) {
   nights.add_routes(edit router)
   days.add_routes(edit router)
   stories.add_routes(edit router)
+  alibis.add_routes(edit router)
   router.background(games.keep_time)
   router.health("/healthz", () => true)
 }

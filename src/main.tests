@@ -148,9 +148,7 @@ fn Party.thief(self) -> Size {
 }
 
 fn Party.walk(self, seat: Size, night: Int, route: Str, errand: Str, leave_at: Int = 0) -> Reply {
-  marks = route.char_list().map(mark => "{mark}")
-  body = json.object().put("route", marks).put("errand", errand).put("leave_at", leave_at).finish()
-  @all[seat].put("{@path}/nights/{night}/walk", body)
+  @all[seat].put("{@path}/nights/{night}/walk", walk_body(route, errand, leave_at))
 }
 
 fn Party.sleep(self, seat: Size, night: Int) -> Reply {
@@ -688,14 +686,16 @@ test "nobody else can tell who was dealt which role" with scenarios {
   })
 }
 
-// A seed that deals these roles to the first of five seats.
-fn seed_for(first_roles: [Role]) -> Int {
+// A seed that deals these roles to the first seats.
+fn seed_for(
+  first_roles: [Role],
+  deck: Deck = Deck { mischief_makers: 1, lookouts: 1 },
+  seats: Size = 5,
+) -> Int {
   var seed = 0
   loop {
     var rng = random.new(seed)
-    dealt = Deck { mischief_makers: 1, lookouts: 1 }.shuffled(5, edit rng) catch _ {
-      panic("the deck is fair")
-    }
+    dealt = deck.shuffled(seats, edit rng) catch _ { panic("the deck is fair") }
 
     if dealt.first_items(first_roles.size) == first_roles { return seed }
     seed += 1
@@ -742,6 +742,9 @@ fn set_up_game(name: Str) -> Customer {
   for player in people[1..] { _ = player.put("{path}/nights/1/sleep", "") }
   _ = host.get("{path}/nights/1/report")
   _ = host.post("{path}/days/1/stories", `{"text":"I guarded the bell."}`)
+  _ = people[1].put("{path}/days/1/alibi/walk", `{"route":["B","1"],"errand":"steal_bell"}`)
+  _ = people[2].put("{path}/days/1/alibi/sleep", "")
+  _ = host.get("{path}/days/1/alibis")
   _ = host.put("{path}/days/1/vote", json.object().put("banish", "{name}1").finish())
   expect people[1].put("{path}/days/1/abstain", "").status() == 204
   Customer { people }
@@ -854,6 +857,149 @@ test "a game that the third release saved still has the reports that it gave" wi
     expect party.host.get(party.path).text_at("phase") == "day"
     for seat, saved in json.decode<SavedDay>(third_release_told).players {
       expect party.all[seat].get("{party.path}/nights/1/report").body == saved.report.text()
+    }
+  })
+}
+
+fn walk_body(route: Str, errand: Str, leave_at: Int = 0, lantern: Bool = false) -> Text {
+  json.object()
+    .put("route", route.char_list().map(mark => "{mark}"))
+    .put("errand", errand)
+    .put("leave_at", leave_at)
+    .put("lantern", lantern)
+    .finish()
+}
+
+// A game of four on its first day, in which Bo is the mischief maker. `walks` has each seat's.
+fn bellwick_after(all: List<TestClient>, walks: [Text?]) -> Party {
+  party = Party { path: "/games/{host_bellwick(all[0]).text_at("id")}", host: all[0], all }
+  for player in all {
+    expect answer(player.post("{party.path}/players", "")) == "204"
+  }
+
+  Random.below.answer_next(seed_for([:villager, :mischief_maker], Deck { mischief_makers: 1 }, 4))
+  expect answer(party.host.post("{party.path}/deal", `{"mischief_makers":1}`)) == "204"
+  expect party.role_of(1) == "mischief_maker"
+  for seat, planned in walks {
+    if planned is some(body) {
+      expect answer(all[seat].put("{party.path}/nights/1/walk", body)) == "200"
+    } else {
+      expect answer(party.sleep(seat, 1)) == "204"
+    }
+  }
+
+  party
+}
+
+// Ann watches Bo's door, and he steals the School's bell.
+fn watched_theft() -> List<Text?> {
+  [walk_body("AB", "watch_door"), walk_body("B2", "steal_bell", 10), none, none]
+}
+
+fn Party.claim_walk(self, seat: Size, number: Int, body: Str) -> Reply {
+  @all[seat].put("{@path}/days/{number}/alibi/walk", body)
+}
+
+fn Party.claim_bed(self, seat: Size, number: Int) -> Reply {
+  @all[seat].put("{@path}/days/{number}/alibi/sleep", "")
+}
+
+fn Party.alibis(self, number: Int) -> Reply { @host.get("{@path}/days/{number}/alibis") }
+
+test "an alibi may claim any errand, is final and public, and isn't a vote" with scenarios {
+  with_server(() => {
+    party = bellwick_after(sign_up_first(4), watched_theft())
+    expect answer(party.claim_walk(2, 1, walk_body("B2", "stroll"))) == "400 not_from_home"
+    expect answer(party.claim_walk(2, 1, walk_body("CZ", "stroll"))) == "400 no_such_place"
+    expect answer(party.claim_walk(2, 1, walk_body("C2", "stroll"))) == "400 no_such_lane"
+    claimed = party.claim_walk(2, 1, walk_body("C1", "steal_bell"))
+    expect answer(claimed) == "200" and claimed.int_at("arrives_at") == 4
+    expect answer(party.claim_bed(2, 1)) == "409 already_sworn"
+
+    kill()
+    start([])
+    expect answer(party.claim_bed(2, 1)) == "409 already_sworn"
+    expect answer(party.claim_walk(2, 1, walk_body("B2", "stroll"))) == "409 already_sworn"
+    expect answer(party.claim_bed(0, 1)) == "204"
+
+    onlooker = sign_up("flo")
+    shown = onlooker.get("{party.path}/days/1/alibis")
+    expect shown.int_at("alibis.size") == 2 and shown.is_time_near("alibis.0.at", 0s)
+    expect shown.text_at("alibis.0.by") == "ann" and not shown.json_at("alibis.0").contains("walk")
+    expect shown.text_at("alibis.0.text") == `"ann" claims to have stayed in bed.`
+    expect shown.text_at("alibis.1.by") == "cy" and shown.json_at("alibis.1.walk") == claimed.body
+    expect answer(onlooker.put("{party.path}/days/1/alibi/sleep", "")) == "403 not_playing"
+
+    for seat in [1, 3] { expect answer(party.claim_bed(seat, 1)) == "204" }
+    noon = onlooker.get(party.path)
+    expect noon.text_at("phase") == "day" and noon.int_at("round") == 1
+    expect noon.json_at("votes_today") == "[]"
+
+    for seat in 0..4 { expect answer(party.abstain(seat, 1)) == "204" }
+    expect party.alibis(2).status() == 404 and party.alibis(0).status() == 404
+    expect answer(party.claim_bed(1, 2)) == "409 wrong_time"
+
+    party.sleep_through(2)
+    expect answer(party.claim_walk(1, 2, walk_body("B2", "guard_bell"))) == "409 bell_gone"
+    expect party.alibis(2).body == `{"alibis":[]}` and party.alibis(1).int_at("alibis.size") == 4
+    expect answer(party.claim_bed(1, 2)) == "204"
+  })
+}
+
+test "an alibi is outside the limits on stories, and belongs to one game" with scenarios {
+  with_server(() => {
+    all = sign_up_first(4)
+    (first, second) = (morning_in_bellwick(all), morning_in_bellwick(all))
+    expect answer(first.claim_bed(1, 1)) == "204"
+    for _ in 0..50 { expect answer(first.tell(1, 1, 2_000)) == "201" }
+    expect answer(second.tell(1, 1, 1)) == "409 daily_limit"
+    expect answer(second.claim_bed(1, 1)) == "204"
+  })
+}
+
+test "a saved game takes alibis, and keeps those of a player who's banished" with scenarios {
+  with_saved_day(party => {
+    expect answer(party.claim_bed(4, 1)) == "204"
+    for seat in 0..5 { expect answer(party.vote(seat, 1, "ed")) == "204" }
+    for seat in 0..4 { expect answer(party.sleep(seat, 2)) == "204" }
+    expect answer(party.claim_bed(4, 2)) == "403 banished"
+    expect party.alibis(1).text_at("alibis.0.by") == "ed"
+  })
+}
+
+// This runs many times, with a crash, a power loss or a disk fault at each write in turn.
+test "whatever races or fails, a player has one alibi, and an acknowledged one is kept"
+    with scenarios {
+  set_time_limit(5m)
+  with_server(() => {
+    party = morning_in_bellwick(sign_up_first(4))
+    claims: List<(Size, Text)> = [(0, "AB"), (0, "Ax"), (1, "BA")]
+    replies = simulate(() => {
+      tasks.map_index(3, i => party.claim_walk(claims[i].0, 1, walk_body(claims[i].1, "stroll")))
+    })
+
+    saved = party.alibis(1).body
+    expect saved.count(`"by":"ann"`) <= 1
+    for reply in replies {
+      if reply.end is :status(200) { expect saved.contains(reply.body) }
+    }
+  })
+}
+
+test "alibis that race with the day's last vote are kept, or else refused" with scenarios {
+  set_time_limit(5m)
+  with_server(() => {
+    party = morning_in_bellwick(sign_up_first(4))
+    for seat in 0..3 { expect answer(party.abstain(seat, 1)) == "204" }
+    answers = simulate(only: [], () => tasks.map_index(3, i => {
+      answer(if i == 1 { party.abstain(3, 1) } else { party.claim_bed(i, 1) })
+    }))
+
+    expect answers[1] == "204" and party.host.get(party.path).text_at("phase") == "night"
+    saved = party.alibis(1).body
+    for seat in [0, 2] {
+      is_kept = saved.contains(`"by":"` + samples.names[seat])
+      expect answers[seat] == if is_kept { "204" } else { "409 wrong_time" }
     }
   })
 }

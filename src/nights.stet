@@ -18,10 +18,16 @@ pub fn add_routes(edit router: http.Router<Text>) {
   router.read("GET /games/:id/nights/:number/reports/:name", reveal_report)
 }
 
-type Marks = List<Mark> where 1 <= it.size <= walk.longest_route
-data NewWalk is Json { route: Marks, errand: Errand, leave_at: Minute = 0, lantern: Bool = false }
+pub type Marks = List<Mark> where 1 <= it.size <= walk.longest_route
 
-fn NewWalk.in_village(self, village: Village) -> Walk {
+pub data NewWalk is Json {
+  route: Marks,
+  errand: Errand,
+  leave_at: Minute = 0,
+  lantern: Bool = false,
+}
+
+pub fn NewWalk.in_village(self, village: Village) -> Walk {
   route = @route.map(mark => village.find(mark) else fail Refusal.no_such_place)
   Walk { route, errand: @errand, leave_at: @leave_at, lantern: @lantern }
 }

@@ -23,6 +23,7 @@ pub table Refusal  | status: u16 | message: Literal {
   already_banished | 409         | "that player has been banished already"
   missed_night     | 404         | "that player was banished before that night"
   not_over         | 403         | "reports are secret until the game is over"
+  already_sworn    | 409         | "you've given your alibi for that night already"
 }
 
 pub fn Refusal.to_error(self) -> error.Error { error.new(@status, "{@message}", code: "{self}") }

@@ -89,7 +89,7 @@ fn Narrator.view_glimpse(self, seen: Glimpse) -> GlimpseView {
 }
 
 // Curfew is at midnight.
-fn clock(minute: Int) -> Text { "{(minute / 60).zero_pad(2)}:{(minute % 60).zero_pad(2)}" }
+pub fn clock(minute: Int) -> Text { "{(minute / 60).zero_pad(2)}:{(minute % 60).zero_pad(2)}" }
 
 // What a guard or a thief is said to be at. Its bell may have gone earlier in the night.
 table target(edition: Edition) -> Str {

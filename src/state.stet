@@ -3,7 +3,7 @@ import error
 import time { Date }
 import server/saved_state { Tx }
 import server/store
-import ./game { Game }
+import ./game { Game, Plan, Seat }
 
 pub data GameIndexes {
   host: store.Index<Text>,
@@ -41,14 +41,26 @@ pub StoryIndexes is store.Indexes<StoryKey, Story> {
   }
 }
 
+// What a player says that they did on a night.
+pub data Alibi { at: Moment, claimed: Plan }
+
+// A game's id, a day's number and the player's seat.
+pub type AlibiKey = (Text, Int, Int)
+
 pub type State {
   pub games: store.Table<Text, Game, store.InMemory, GameIndexes> = store.Table(),
   pub stories: store.Table<StoryKey, Story, store.InMemory, StoryIndexes> = store.Table(),
+  pub alibis: store.Table<AlibiKey, Alibi> = store.Table(),
 }
 
 pub State is store.Tables
 
 pub const database = saved_state.Database<State>.new()
+
+// What each of these seats has claimed so far on one day of a game.
+pub fn State.sworn(self, id: Str, number: Int, seats: [Seat]) -> List<Plan?> {
+  seats.map(seat => @alibis.get((id, number, seat))?.claimed)
+}
 
 const max_hosted_games = 1_000
 const max_stories_per_game_day = 50
@@ -85,7 +97,7 @@ pub State is saved_state.Stored {
 
   fn rules(before: State, after: State, edit tx: Tx) {
     // A new table won't compile until it's listed here.
-    State { games, stories } = after
+    State { games, stories, alibis } = after
 
     past_is_kept = games.all_changes(before.games, (_, was, now) => {
       earlier = was else return true
@@ -106,6 +118,24 @@ pub State is saved_state.Stored {
     stories_are_fixed = stories.all_old_rows(before.stories, _ => false)
     kept_stories = tx.keeps_rule("a story is never changed", stories_are_fixed)
     proved require kept_stories
+
+    alibis_are_fixed = alibis.all_old_rows(before.alibis, _ => false)
+    kept_alibis = tx.keeps_rule("an alibi is never changed", alibis_are_fixed)
+    proved require kept_alibis
+
+    alibis_are_own = alibis.all_changes(before.alibis, ((id, day, seat), _, given) => {
+      alibi = given else return true
+      game = games.get(id) else return false
+      player = game.players.get(seat) else return false
+      player.member == tx.user_id
+        and not player.is_banished
+        and game.phase is :day(_)
+        and day == game.nights.size
+        and alibi.at == tx.now
+    })
+
+    kept_own_alibis = tx.keeps_rule("an alibi is a living player's own, for today", alibis_are_own)
+    proved require kept_own_alibis
 
     // Whatever is added has to count against the member who adds it, and against today.
     today = time.date(tx.now)

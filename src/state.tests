@@ -166,3 +166,34 @@ test "a story can't be counted against another member or another date" {
   expect not may_tell([], each("bo", "host", ""), story_of(1))
   expect not may_tell([], "ann", story_of(1, now - 1ms))
 }
+
+const in_bed = Alibi { at: now, claimed: :sleep }
+
+// A game on its second day, from which Cy has been banished.
+fn second_day() -> State {
+  var played = timed_out(dealt(5, [:mischief_maker])), state = State {}
+  for name in samples.names[..5] { played.vote(name, 1, :against(2), now) }
+  state.games.insert("g", timed_out(played))
+  state
+}
+
+fn may_swear(member: Str, key: AlibiKey, alibi: Alibi = in_bed) -> Bool {
+  is_allowed(second_day(), member, state => state.alibis.insert(key, alibi))
+}
+
+test "an alibi can only be given by its own living player, on its day" {
+  expect may_swear("bo", ("g", 2, 1))
+  expect not may_swear(each("ann", "host", ""), ("g", 2, 1))
+  expect not may_swear("bo", ("g", 1, 1)) and not may_swear("bo", ("g", 3, 1))
+  expect not may_swear("bo", ("g", 2, 5)) and not may_swear("bo", ("other", 2, 1))
+  expect not may_swear("cy", ("g", 2, 2))
+  expect not may_swear("bo", ("g", 2, 1), Alibi { ..in_bed, at: now - 1ms })
+}
+
+test "not even its own player can change an alibi, or take it back" {
+  var before = second_day()
+  before.alibis.insert(("g", 2, 1), in_bed)
+  knocking = Alibi { at: now, claimed: :walk(walk_along("BA", :knock)) }
+  expect not is_allowed(before, "bo", state => state.alibis.put(("g", 2, 1), knocking))
+  expect not is_allowed(before, "bo", state => state.alibis.remove(("g", 2, 1)))
+}

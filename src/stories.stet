@@ -35,7 +35,7 @@ fn tell(caller: SignedIn<Text>, request: Request, id: Str, number: Int, new: New
 fn list(_: SignedIn<Text>, request: Request, id: Str, number: Int, wanted: Wanted) -> Listing {
   database.read(request, state => {
     game = error.found(state.games.get(id))
-    if not 1 <= number <= game.nights.size { fail error.not_found("that day hasn't begun") }
+    if not game.has_begun_day(number) { fail error.not_found("that day hasn't begun") }
     told = state.stories.all().under((id, number))
     page = told.page(wanted.from, wanted.limit, (_, story) => view(story))
     Listing { stories: page.items, next: page.next }
