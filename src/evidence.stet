@@ -47,27 +47,34 @@ fn footsteps_on(night: Night, leg: Leg, square: Square) -> Clue {
   }
 }
 
-// The sound that a walker makes in one minute, and what it tells whoever hears it.
+// The sound that a walker makes in one minute, and what it tells whoever hears it. Any theft ends
+// in a clang here, and `sound_of` leaves out those that fail.
 fn noise(night: Night, who: Size, minute: Minute) -> (Sound, Clue)? {
   outing = try night.walkers[who].outing
   pose = try outing.pose(minute)
   match pose.activity {
     :walking(leg) => (:footsteps, footsteps_on(night, leg, pose.square))
     :working(:knock, house) => (:knocking, :heard(:knocking, house))
-    :working(:steal_bell, belfry)
-      if minute == outing.finish() - 1 and night.loot(who) is not none =>
-        (:clang, :heard(:clang, belfry))
+    :working(:steal_bell, belfry) if minute == outing.finish() - 1 =>
+      (:clang, :heard(:clang, belfry))
     :working(_, _) | :standing(_) => none
   }
 }
 
-// Even someone in bed hears. Footsteps are left out if the witness can see who makes them.
-fn sound_of(night: Night, witness: Size, other: Size, minute: Minute) -> Clue? {
-  claim if result is some(clue) { is_true(night, witness, other, minute, clue) }
-
+// Even someone in bed hears.
+fn noise_in_earshot(night: Night, witness: Size, other: Size, minute: Minute) -> (Sound, Clue)? {
   (sound, heard) = try noise(night, other, minute)
   distance = square_of(night, witness, minute).distance(square_of(night, other, minute))
   if distance > sound.range + night.walkers[witness].extra_range() { return none }
+  (sound, heard)
+}
+
+// Footsteps are left out if the witness can see who makes them.
+fn sound_of(night: Night, witness: Size, other: Size, minute: Minute) -> Clue? {
+  claim if result is some(clue) { is_true(night, witness, other, minute, clue) }
+
+  (sound, heard) = try noise_in_earshot(night, witness, other, minute)
+  if sound is :clang and night.loot(other) is none { return none }
   if sound is :footsteps and sight.glimpse(night, witness, other, minute) is not none {
     return none
   }
@@ -110,6 +117,27 @@ fn clues_at(night: Night, witness: Size, minute: Minute) -> List<Clue> {
   }
 
   clues
+}
+
+// What the witness would notice of one walker, supposing that their lane is lit or that it's dark,
+// and that any theft of theirs succeeds. So no third walker makes a difference to it.
+pub fn supposed_clues(
+  night: Night,
+  witness: Size,
+  other: Size,
+  minute: Minute,
+  is_lit: Bool,
+) -> List<Clue> {
+  is_bright = is_lit or night.walkers[other].has_lantern()
+  glimpse = sight.glimpse_in_light(night, witness, other, minute, _ => is_bright)
+
+  var clues = List<Clue>()
+  if glimpse is some(seen) { clues.push(:saw(seen)) }
+  if noise_in_earshot(night, witness, other, minute) is some((sound, heard)) {
+    if sound is not :footsteps or glimpse is none { clues.push(heard) }
+  }
+
+  clues + prints_of(night, witness, other, minute)
 }
 
 // Returns the witness's sightings in order of time.

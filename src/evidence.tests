@@ -91,3 +91,22 @@ test "a night of the first edition still has footsteps near a lane's end, howeve
     == Sighting { first: 8, last: 8, clue: :heard_between(place("B"), place("1")) }
   expect sightings(Night { ..run, edition: :first }, 3)[0] == heard(8, 8, :footsteps, "B")
 }
+
+test "someone 3 squares off would be seen if their lane were lit, and otherwise heard" {
+  // In minute 2, Bo has gone one square toward Ann.
+  run = night_of([walk_along("A", :watch_door), walk_along("BA", :stroll)])
+  expect supposed_clues(run, 0, 1, 2, true) is [:saw(Glimpse { figure: :cloak(:green), .. })]
+  expect supposed_clues(run, 0, 1, 2, false) == [:heard(:footsteps, place("B"))]
+}
+
+test "a walker's own lantern lights them, however their lane is supposed to be lit" {
+  run = night_of([walk_along("A", :watch_door), walk_along("BA", :stroll, lantern: true)])
+  expect supposed_clues(run, 0, 1, 0, each(true, false))
+    is [:saw(Glimpse { figure: :cloak(:green), .. })]
+}
+
+test "a theft is supposed to succeed, even under a guard's nose" {
+  theft = walk_along("AB1", :steal_bell, lantern: true)
+  run = night_of([theft, walk_along("B1", :guard_bell), none, none, none, none])
+  expect supposed_clues(run, 5, 0, 19, each(true, false)) == [:heard(:clang, place("1"))]
+}

@@ -13,6 +13,7 @@ import ./ballot { Ballot }
 import ./editions { Edition }
 import ./evidence { Sighting }
 import ./night { Night, Outcome, Walker }
+import ./notebook { Inquiry, Notebook }
 import ./options { Options }
 import ./refusal { Refusal }
 import ./roles { Deck, Outfit, Role, Team }
@@ -365,6 +366,21 @@ fn Game.report(self, seat: Seat, number: Int) -> Report {
     sightings: evidence.sightings(staged, witness),
     names: deeds.map(deed => @players[deed.seat].name),
   }
+}
+
+// Sets the member's report beside the others' alibis for that night, which `sworn` has by seat. The
+// night is staged with the walks that the others claim, so that their real ones can't show.
+pub fn Game.notebook_for(self, member: Str, number: Int, sworn: [Plan?]) -> Notebook {
+  seat = @seat_of(member) else fail Refusal.not_playing
+  report = @report(seat, number)
+  deeds = @past_night(number).deeds
+  reader = deeds.find_where(deed => deed.seat == seat) else panic("whoever has a report was there")
+  claimed = deeds.map(deed => Deed {
+    seat: deed.seat,
+    walk: if deed.seat == seat { report.outing?.walk } else { sworn[deed.seat]?.as_walk() },
+  })
+
+  Notebook(Inquiry { report, reader, claimed: @stage(claimed, report.edition, seat) })
 }
 
 fn Game.past_night(self, number: Int) -> read PastNight {

@@ -17,6 +17,7 @@ import ./games
 import ./invites { Door }
 import ./lobby
 import ./nights
+import ./notebooks
 import ./secrets  // Nothing calls it, but this has its proofs checked.
 import ./state { database }
 import ./stories
@@ -31,6 +32,7 @@ fn add_routes(edit router: http.Router<Text>) {
   days.add_routes(edit router)
   stories.add_routes(edit router)
   alibis.add_routes(edit router)
+  notebooks.add_routes(edit router)
   router.background(games.keep_time)
   router.health("/healthz", () => true)
 }

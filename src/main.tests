@@ -745,6 +745,7 @@ fn set_up_game(name: Str) -> Customer {
   _ = people[1].put("{path}/days/1/alibi/walk", `{"route":["B","1"],"errand":"steal_bell"}`)
   _ = people[2].put("{path}/days/1/alibi/sleep", "")
   _ = host.get("{path}/days/1/alibis")
+  _ = host.get("{path}/nights/1/notebook")
   _ = host.put("{path}/days/1/vote", json.object().put("banish", "{name}1").finish())
   expect people[1].put("{path}/days/1/abstain", "").status() == 204
   Customer { people }
@@ -1000,6 +1001,62 @@ test "alibis that race with the day's last vote are kept, or else refused" with 
     for seat in [0, 2] {
       is_kept = saved.contains(`"by":"` + samples.names[seat])
       expect answers[seat] == if is_kept { "204" } else { "409 wrong_time" }
+    }
+  })
+}
+
+fn Party.notebook(self, seat: Size, night: Int = 1) -> Reply {
+  @all[seat].get("{@path}/nights/{night}/notebook")
+}
+
+data Noted is json.Json { fits: List<Text>, unexplained: Bool }
+
+// For each sighting of the first night, the names that fit it, and "?" if it's unexplained.
+fn Party.fits(self, seat: Size) -> List<Text> {
+  sightings = json.decode<List<Noted>>(@notebook(seat).json_at("sightings"))
+  sightings.map(noted => noted.fits.join(" ") + if noted.unexplained { "?" } else { "" })
+}
+
+test "a notebook has the report's sightings, and names whoever's alibi fits them" with scenarios {
+  with_server(() => {
+    party = bellwick_after(sign_up_first(4), watched_theft())
+    expect party.fits(0) == List.filled(7, "?")
+    expect party.notebook(0).json_at("sightings").replace(`,"fits":[],"unexplained":true`, "")
+      == party.host.get("{party.path}/nights/1/report").json_at("sightings")
+
+    expect answer(party.claim_walk(1, 1, walk_body("B2", "steal_bell", 10))) == "200"
+    expect party.fits(0) == List.filled(7, "bo")
+  })
+}
+
+test "a notebook needs both alibis to explain two walkers who sounded alike" with scenarios {
+  with_server(() => {
+    (bos, cys) = (walk_body("BA", "knock"), walk_body("C1A", "knock"))
+    party = bellwick_after(sign_up_first(4), [none, bos, cys, none])
+    told = List.filled_by(8, i => party.notebook(0).text_at("sightings.{i}.text"))
+    footsteps = told.find("From 00:10 to 00:17 you heard footsteps near the Bakery.")
+      else panic("Ann heard them")
+
+    expect answer(party.claim_walk(1, 1, bos)) == "200"
+    expect party.fits(0)[footsteps] == "bo?"
+
+    expect answer(party.claim_walk(2, 1, cys)) == "200"
+    fits = party.fits(0)
+    expect fits[footsteps] == "bo cy" and fits.size == 8 and not fits.join("").contains("?")
+  })
+}
+
+test "a notebook is refused just when the report is" with scenarios {
+  with_server(() => {
+    party = morning_in_bellwick(sign_up_first(4))
+    onlooker = sign_up("flo")
+    expect answer(onlooker.get("{party.path}/nights/1/notebook")) == "403 not_playing"
+    expect answer(party.notebook(0, 2)) == "404 no_such_night"
+    for reader in [party.host, onlooker] {
+      for night in [Int.min_value(), 0, 1, 2, Int.max_value()] {
+        path = "{party.path}/nights/{night}"
+        expect answer(reader.get("{path}/notebook")) == answer(reader.get("{path}/report"))
+      }
     }
   })
 }

@@ -27,9 +27,9 @@ data SoundView { sound: Sound, near: Text? = none, between: List<Text>? = none }
 
 data PrintsView { boots: Boots, from: Text, to: Text }
 type ClueView = glimpse(GlimpseView) | sound(SoundView) | footprints(PrintsView)
-ClueView is Json { tag = :member("kind") }
+pub ClueView is Json { tag = :member("kind") }
 
-data SightingView { first_minute: Int, last_minute: Int, text: Text, clue: ClueView }
+pub data SightingView { first_minute: Int, last_minute: Int, text: Text, clue: ClueView }
 
 pub data ReportView is Json {
   text: Text,

@@ -103,13 +103,24 @@ pub fn glimpse(night: Night, witness: Size, other: Size, minute: Minute) -> Glim
     }
   }
 
+  glimpse_in_light(night, witness, other, minute, square => is_lit(night, square, minute))
+}
+
+// The same, where `is_bright` says whether the other's square is lit.
+pub fn glimpse_in_light(
+  night: Night,
+  witness: Size,
+  other: Size,
+  minute: Minute,
+  is_bright: pure fn(Square) -> Bool,
+) -> Glimpse? {
   (viewer, subject) = (night.walkers[witness], night.walkers[other])
   (here, there) = (try viewer.pose(minute), try subject.pose(minute))
   if not night.village.has_clear_line(here.square, there.square) { return none }
 
   distance = here.square.distance(there.square)
   seems = distance - viewer.extra_range()
-  (cloak_range, shadow_range) = if is_lit(night, there.square, minute) { (5, 8) } else { (1, 2) }
+  (cloak_range, shadow_range) = if is_bright(there.square) { (5, 8) } else { (1, 2) }
 
   // A walker who has no lantern keeps their hood up, which only someone at a door can see under.
   is_at_watched_door = here.activity is :working(:watch_door, _) and distance <= 1
