@@ -380,7 +380,8 @@ pub fn Game.notebook_for(self, member: Str, number: Int, sworn: [Plan?]) -> Note
     walk: if deed.seat == seat { report.outing?.walk } else { sworn[deed.seat]?.as_walk() },
   })
 
-  Notebook(Inquiry { report, reader, claimed: @stage(claimed, report.edition, seat) })
+  has_alibi = deeds.map(deed => sworn[deed.seat] is not none)
+  Notebook(Inquiry { report, reader, claimed: @stage(claimed, report.edition, seat), has_alibi })
 }
 
 fn Game.past_night(self, number: Int) -> read PastNight {

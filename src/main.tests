@@ -965,6 +965,11 @@ test "a saved game takes alibis, and keeps those of a player who's banished" wit
     for seat in 0..4 { expect answer(party.sleep(seat, 2)) == "204" }
     expect answer(party.claim_bed(4, 2)) == "403 banished"
     expect party.alibis(1).text_at("alibis.0.by") == "ed"
+
+    expect answer(party.notebook(4, 1)) == "200"
+    expect answer(party.notebook(4, 2)) == "404 missed_night"
+    expect party.verdicts(0, 1) == ["bo no_alibi", "cy no_alibi", "di no_alibi", "ed possible"]
+    expect party.verdicts(0, 2) == ["bo no_alibi", "cy no_alibi", "di no_alibi"]
   })
 }
 
@@ -1025,7 +1030,7 @@ test "a notebook has the report's sightings, and names whoever's alibi fits them
       == party.host.get("{party.path}/nights/1/report").json_at("sightings")
 
     expect answer(party.claim_walk(1, 1, walk_body("B2", "steal_bell", 10))) == "200"
-    expect party.fits(0) == List.filled(7, "bo")
+    expect party.fits(0) == List.filled(7, "bo") and party.verdicts(0)[0] == "bo possible"
   })
 }
 
@@ -1058,5 +1063,118 @@ test "a notebook is refused just when the report is" with scenarios {
         expect answer(reader.get("{path}/notebook")) == answer(reader.get("{path}/report"))
       }
     }
+  })
+}
+
+data ShownConflict { kind: Text, minute: Int }
+data ShownFinding is json.Json { name: Text, verdict: Text, conflicts: List<ShownConflict> }
+
+// A line for each other player, such as "bo contradicted, face at 10".
+fn Party.verdicts(self, seat: Size, night: Int = 1) -> List<Text> {
+  json.decode<List<ShownFinding>>(@notebook(seat, night).json_at("players")).map(shown => {
+    "{shown.name} {shown.verdict}"
+      + shown.conflicts.map(it => ", {it.kind} at {it.minute}").join("")
+  })
+}
+
+// A new game with these walks, in which one seat has claimed a walk, or else bed.
+fn with_alibi(all: List<TestClient>, walks: [Text?], seat: Size, claimed: Text?) -> Party {
+  party = bellwick_after(all, walks)
+  if claimed is some(body) {
+    expect answer(party.claim_walk(seat, 1, body)) == "200"
+  } else {
+    expect answer(party.claim_bed(seat, 1)) == "204"
+  }
+
+  party
+}
+
+fn Party.first_conflict(self, seat: Size, row: Size) -> Text {
+  @notebook(seat).text_at("players.{row}.conflicts.0.text")
+}
+
+test "a notebook contradicts someone who claims bed, if the reader saw their face" with scenarios {
+  with_server(() => {
+    party = bellwick_after(sign_up_first(4), watched_theft())
+    expect party.verdicts(0) == ["bo no_alibi", "cy no_alibi", "di no_alibi"]
+
+    for seat in [1, 2] { expect answer(party.claim_bed(seat, 1)) == "204" }
+    expect party.verdicts(0) == ["bo contradicted, face at 10", "cy possible", "di no_alibi"]
+    expect party.first_conflict(0, 0)
+      == `At 00:10 you saw "bo" going from the Forge toward the School, which their alibi doesn't fit.`
+  })
+}
+
+test "a notebook contradicts a guard who was on duty as the bell came down" with scenarios {
+  with_server(() => {
+    all = sign_up_first(4)
+    party = bellwick_after(all, watched_theft())
+    expect party.claim_walk(1, 1, walk_body("B2", "guard_bell", 10)).int_at("arrives_at") == 18
+    expect party.verdicts(2)[1] == "bo contradicted, bell at 25" and party.fits(2) == ["?"]
+    expect party.first_conflict(2, 1)
+      == `At 00:25 you heard the bell at the School come down with a clang, though "bo" claims to have been guarding it.`
+
+    harmless: List<Text?> = [walk_body("B2", "guard_bell", 18), none]
+    for claimed in harmless {
+      instead = with_alibi(all, watched_theft(), 1, claimed)
+      expect instead.verdicts(2)[1] == "bo possible" and instead.fits(2) == ["?"]
+    }
+  })
+}
+
+test "a notebook contradicts an alibi that would have answered a knock differently" with scenarios {
+  with_server(() => {
+    all = sign_up_first(4)
+    (knocking, guarding) = (walk_body("AB", "knock", 10), walk_body("B2", "guard_bell"))
+    was_out = with_alibi(all, [knocking, guarding, none, none], 1, none)
+    was_in = with_alibi(all, [knocking, none, none, none], 1, guarding)
+    for party in [was_out, was_in] {
+      expect party.fits(0).is_empty() and party.verdicts(0)[0] == "bo contradicted, knock at 19"
+    }
+
+    expect was_out.first_conflict(0, 0)
+      == `At 00:19 nobody answered your knock, though "bo" claims to have been at home.`
+    expect was_in.first_conflict(0, 0)
+      == `At 00:19 someone answered your knock, though "bo" claims to have been out.`
+  })
+}
+
+test "a notebook contradicts a walk that went unheard, and ignores the reader's own alibi"
+    with scenarios {
+  with_server(() => {
+    party = with_alibi(sign_up_first(4), [none, none, none, none], 1, walk_body("BA", "knock"))
+    expect answer(party.claim_walk(2, 1, walk_body("C1", "stroll"))) == "200"
+    expect party.verdicts(0) == ["bo contradicted, unnoticed at 2", "cy possible", "di no_alibi"]
+    expect party.first_conflict(0, 0)
+      == `At 00:02 you would have heard footsteps near the Forge, if "bo" had done as they claim.`
+
+    earlier = party.notebook(0).body
+    expect answer(party.claim_walk(0, 1, walk_body("AB", "watch_door"))) == "200"
+    expect party.notebook(0).body == earlier
+  })
+}
+
+test "a notebook allows for a lane being lit or dark, unless the alibi has a lantern"
+    with scenarios {
+  with_server(() => {
+    all = sign_up_first(4)
+    (anns, dis) = (walk_body("Ax", "stroll", 10), walk_body("Dy", "stroll", 6))
+    lit = with_alibi(all, [anns, none, none, dis], 3, dis)
+    expect lit.notebook(0).contains("At 00:14 you saw someone in a green cloak")
+    expect lit.fits(0) == ["di"] and lit.verdicts(0)[2] == "di possible"
+
+    lied = with_alibi(all, [anns, none, none, dis], 3, walk_body("Dy", "stroll", 10, lantern: true))
+    expect lied.fits(0) == ["?"] and lied.verdicts(0)[2] == "di contradicted, unnoticed at 14"
+
+    dark = with_alibi(all, [anns, walk_body("By", "douse_lamp"), none, dis], 3, dis)
+    expect dark.fits(0).is_empty() and dark.verdicts(0)[2] == "di possible"
+  })
+}
+
+test "a notebook says what the reader would have noticed in each lighting" with scenarios {
+  with_server(() => {
+    walks: List<Text?> = [walk_body("A", "watch_door", 2), none, none, none]
+    expect with_alibi(sign_up_first(4), walks, 1, walk_body("BA", "stroll")).first_conflict(0, 0)
+      == `At 00:02 you would have seen someone in a green cloak going from the Forge toward the Bakery, or heard footsteps near the Forge, if "bo" had done as they claim.`
   })
 }

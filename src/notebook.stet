@@ -1,19 +1,30 @@
 // Checks the others' alibis against one player's report.
 import ./evidence { Clue, Sighting }
 import ./game { Report }
-import ./night { Night }
+import ./night { Night, Outcome, Walker }
 import ./walk { Minute }
 
 // All that a notebook is worked out from. In the `claimed` night, the reader does as they really
 // did, and the others follow their alibis. Whoever has none stays in bed, and so fits no clue.
 // Players are known by their positions among its walkers.
-pub data Inquiry { report: Report, reader: Size, claimed: Night }
+pub data Inquiry { report: Report, reader: Size, claimed: Night, has_alibi: List<Bool> }
 
 // Whose alibis fit a sighting, and whether it has a minute that none does.
 pub data Explanation { fits: List<Size>, is_unexplained: Bool }
 
-// It has an explanation for each of the report's sightings.
-pub data Notebook { report: Report, explanations: List<Explanation> }
+// How an alibi and the report disagree.
+pub type Reason =
+  | face(Clue)
+  | unnoticed(if_lit: Clue, if_dark: Clue)
+  | knock(was_answered: Bool)
+  | bell(Clue)
+
+pub data Conflict { minute: Minute, reason: Reason }
+pub type Verdict = no_alibi | contradicted | possible
+pub data Finding { who: Size, conflicts: List<Conflict>, verdict: Verdict }
+
+// It has an explanation for each of the report's sightings, and a finding for each other player.
+pub data Notebook { report: Report, explanations: List<Explanation>, findings: List<Finding> }
 
 // What an alibi would have given the reader in one minute. They can't know how its lane was lit.
 data Expected { if_lit: List<Clue>, if_dark: List<Clue> }
@@ -27,6 +38,11 @@ fn Inquiry.expected(self, who: Size, minute: Minute) -> Expected {
   }
 }
 
+fn Inquiry.noticed(self, minute: Minute) -> List<Clue> {
+  current = @report.sightings.filter(sighting => sighting.first <= minute <= sighting.last)
+  current.map(sighting => sighting.clue)
+}
+
 // Another player, with what's expected of them in each minute of the night.
 data Suspect { who: Size, minutes: List<Expected> }
 
@@ -37,9 +53,11 @@ fn Inquiry.suspect(self, who: Size) -> Suspect {
 pub fn Notebook.new(inquiry: Inquiry) -> Notebook {
   everyone = List.filled_by(inquiry.claimed.walkers.size, who => who)
   suspects = everyone.filter(who => who != inquiry.reader).map(who => inquiry.suspect(who))
+  noticed = List.filled_by(inquiry.claimed.dawn, minute => inquiry.noticed(minute))
   Notebook {
     report: inquiry.report,
     explanations: inquiry.report.sightings.map(sighting => explain(sighting, suspects)),
+    findings: suspects.map(suspect => inquiry.judge(suspect, noticed)),
   }
 }
 
@@ -56,4 +74,57 @@ fn explain(sighting: Sighting, suspects: [Suspect]) -> Explanation {
   }
 
   Explanation { fits, is_unexplained: not is_explained }
+}
+
+// `noticed` has the report's clues for each minute.
+fn Inquiry.judge(self, suspect: Suspect, noticed: [List<Clue>]) -> Finding {
+  Suspect { who, minutes } = suspect
+  if not @has_alibi[who] { return Finding { who, conflicts: [], verdict: :no_alibi } }
+
+  (walker, dawn) = (@claimed.walkers[who], @claimed.dawn)
+  conflicts = [
+    earliest(dawn, minute => face_conflict(who, minutes[minute], noticed[minute])),
+    earliest(dawn, minute => unnoticed_conflict(minutes[minute], noticed[minute])),
+    earliest(dawn, minute => knock_conflict(walker, minute, @report)),
+    earliest(dawn, minute => bell_conflict(walker, minute, noticed[minute])),
+  ].filter_map(conflict => conflict)
+
+  Finding { who, conflicts, verdict: if conflicts.is_empty() { :possible } else { :contradicted } }
+}
+
+fn earliest(dawn: Minute, conflict_at: pure fn(Minute) -> Reason?) -> Conflict? {
+  for minute in 0..dawn {
+    if conflict_at(minute) is some(reason) { return Conflict { minute, reason } }
+  }
+
+  none
+}
+
+fn face_conflict(who: Size, expected: Expected, noticed: [Clue]) -> Reason? {
+  :face(try noticed.first_where(clue => {
+    clue is :saw(seen) and seen.figure == :face(who) and not expected.fits(clue)
+  }))
+}
+
+fn unnoticed_conflict(expected: Expected, noticed: [Clue]) -> Reason? {
+  :unnoticed(try missed(expected.if_lit, noticed), try missed(expected.if_dark, noticed))
+}
+
+// A clang that wasn't heard doesn't count, since the theft may have failed.
+fn missed(supposed: [Clue], noticed: [Clue]) -> Clue? {
+  supposed.first_where(clue => clue is not :heard(:clang, _) and not noticed.has(clue))
+}
+
+fn knock_conflict(walker: Walker, minute: Minute, report: Report) -> Reason? {
+  own = try report.outing
+  if not own.completes(:knock, walker.home) or minute != own.finish() - 1 { return none }
+  was_answered = report.outcome == Outcome.answered
+  is_home = walker.pose(minute) is none
+  if was_answered == is_home { none } else { :knock(was_answered) }
+}
+
+fn bell_conflict(walker: Walker, minute: Minute, noticed: [Clue]) -> Reason? {
+  :working(:guard_bell, belfry) = (try walker.pose(minute)).activity else return none
+  clang = Clue.heard(:clang, belfry)
+  if noticed.has(clang) { :bell(clang) } else { none }
 }

@@ -39,7 +39,7 @@ pub data ReportView is Json {
 }
 
 // `names` has the name of each of the night's walkers.
-data Narrator { village: read Village, names: [Text], edition: Edition }
+pub data Narrator { village: read Village, names: [Text], edition: Edition }
 
 pub fn view(village: Village, report: Report) -> ReportView {
   narrator = Narrator { village, names: report.names, edition: report.edition }
@@ -137,16 +137,19 @@ fn Narrator.tell_sighting(self, sighting: Sighting) -> Text {
     "From {clock(sighting.first)} to {clock(sighting.last)}"
   }
 
-  what = match sighting.clue {
-    :saw(seen) => "saw {@tell_figure(seen)} {@tell_activity(seen.activity)}"
+  "{when} you {@tell_clue(sighting.clue)}."
+}
+
+// The words that follow "you". To have them follow "you would have", pass "seen" as `saw`.
+pub fn Narrator.tell_clue(self, clue: Clue, saw: Str = "saw") -> Text {
+  match clue {
+    :saw(seen) => "{saw} {@tell_figure(seen)} {@tell_activity(seen.activity)}"
     :heard(:footsteps, place) => "heard footsteps near {@name(place)}"
     :heard_between(one, other) => "heard footsteps between {@name(one)} and {@name(other)}"
     :heard(:knocking, house) => "heard knocking at {@name(house)}"
     :heard(:clang, belfry) => "heard the bell at {@name(belfry)} come down with a clang"
     :found_prints(boots, leg) => "found prints of {boots} leading {@tell_leg(leg)}"
   }
-
-  "{when} you {what}."
 }
 
 fn Narrator.tell_figure(self, seen: Glimpse) -> Text {
