@@ -628,13 +628,21 @@ test "nobody else can tell where Ann walks, before dawn or after" with scenarios
 
     expect party.walk(4, 1, "EF", "knock").status() == 200
     for seat in 1..4 { expect party.sleep(seat, 1).status() == 204 }
+
+    // Her alibi is true in only one of the worlds.
+    expect party.claim_walk(0, 1, walk_body("AB1", "guard_bell")).status() == 200
     for outsider in outsiders {
       _ = outsider.delete("{party.path}/players/ann")
       _ = outsider.post("{party.path}/days/1/stories", `{"text":"Where was Ann?"}`)
       _ = outsider.put("{party.path}/days/1/abstain", "")
     }
 
-    worlds.also_get([report, revealed])
+    worlds.also_get([
+      report,
+      revealed,
+      "{party.path}/days/1/alibis",
+      "{party.path}/nights/1/notebook",
+    ])
   })
 }
 
@@ -675,6 +683,8 @@ test "nobody else can tell who was dealt which role" with scenarios {
     expect party.walk(1, 1, "BxE", "stroll").status() == 200
     expect party.walk(4, 1, "E", "watch_door").status() == 200
     for seat in [0, 2, 3] { expect party.sleep(seat, 1).status() == 204 }
+    expect party.claim_walk(0, 1, walk_body("ACx", "douse_lamp")).status() == 200
+    expect party.claim_walk(1, 1, walk_body("BxE", "stroll")).status() == 200
     for outsider in outsiders {
       _ = outsider.delete("{party.path}/players/ann")
       for name in ["ann", "bo"] {
@@ -683,6 +693,7 @@ test "nobody else can tell who was dealt which role" with scenarios {
     }
 
     worlds.also_get(["{party.path}/nights/1/report", "{party.path}/nights/1/reports/ann"])
+    worlds.also_get(["{party.path}/days/1/alibis", "{party.path}/nights/1/notebook"])
   })
 }
 

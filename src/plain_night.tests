@@ -206,13 +206,20 @@ pub fn Night.outcome(self, name: Str) -> Text? {
   if @is_guarded(at, last) { "bell_guarded" } else { "beaten_to_it" }
 }
 
-fn Night.glimpse(self, witness: Person, extra: Int, other: Person, minute: Int) -> Clue? {
+fn Night.glimpse(
+  self,
+  witness: Person,
+  extra: Int,
+  other: Person,
+  minute: Int,
+  is_lit: Bool,
+) -> Clue? {
   (here, there) = (try witness.minutes[minute], try other.minutes[minute])
   if not @shown.is_in_line(here.spot, there.spot) { return none }
 
   Doing { spot, from, to, at, errand } = there
   shadow = Clue { kind: "glimpse", lantern: other.has_lantern(), errand, at, from, to }
-  (distance, is_lit) = (apart(here.spot, spot), @is_lit(spot, minute))
+  distance = apart(here.spot, spot)
   if (other.has_lantern() and distance <= 3 + extra)
       or (here.errand == "watch_door" and distance <= 1) {
     return Clue { ..shadow, name: other.player.name }
@@ -225,12 +232,18 @@ fn Night.glimpse(self, witness: Person, extra: Int, other: Person, minute: Int) 
   if distance <= 2 + extra or (is_lit and distance <= 8 + extra) { shadow } else { none }
 }
 
-fn Night.sound(self, witness: Person, extra: Int, other: Person, minute: Int) -> Clue? {
+// What the other walkers decide for one of them.
+data Luck { is_lit: Bool, gets_bell: Bool }
+
+fn Night.sound(self, witness: Person, extra: Int, other: Person, minute: Int, luck: Luck) -> Clue? {
   there = try other.minutes[minute]
   ear = witness.minutes[minute]?.spot else @shown.spot_of(witness.player.home)
   distance = apart(ear, there.spot) - extra
   if there.from is some(from) and there.to is some(to) {
-    if distance > 3 or @glimpse(witness, extra, other, minute) is not none { return none }
+    if distance > 3 or @glimpse(witness, extra, other, minute, luck.is_lit) is not none {
+      return none
+    }
+
     (behind, ahead) =
       (apart(there.spot, @shown.spot_of(from)), apart(there.spot, @shown.spot_of(to)))
     if behind > 3 and ahead > 3 {
@@ -246,7 +259,7 @@ fn Night.sound(self, witness: Person, extra: Int, other: Person, minute: Int) ->
     return Clue { kind: "sound", sound: "knocking", near }
   }
 
-  if other.ends("steal_bell", near) == minute and @thief_of(near) == other.player.name {
+  if other.ends("steal_bell", near) == minute and luck.gets_bell {
     if distance <= 16 { return Clue { kind: "sound", sound: "clang", near } }
   }
 
@@ -264,16 +277,122 @@ fn Night.prints(self, witness: Person, other: Person, minute: Int) -> List<Clue>
   })
 }
 
+fn Night.clues_from(
+  self,
+  name: Str,
+  is_lookout: Bool,
+  other: Person,
+  minute: Int,
+  luck: Luck,
+) -> List<Clue> {
+  (witness, extra) = (@person(name), if is_lookout { 2 } else { 0 })
+  var clues = @prints(witness, other, minute)
+  if @glimpse(witness, extra, other, minute, luck.is_lit) is some(seen) { clues.push(seen) }
+  if @sound(witness, extra, other, minute, luck) is some(heard) { clues.push(heard) }
+  clues
+}
+
 // All that a player notices in one minute, each clue once.
 pub fn Night.clues(self, name: Str, is_lookout: Bool, minute: Int) -> List<Clue> {
-  (witness, extra) = (@person(name), if is_lookout { 2 } else { 0 })
   var clues = List<Clue>()
   for other in @people {
     if other.player.name == name { continue }
-    if @glimpse(witness, extra, other, minute) is some(seen) { clues.push_unique(seen) }
-    if @sound(witness, extra, other, minute) is some(heard) { clues.push_unique(heard) }
-    for found in @prints(witness, other, minute) { clues.push_unique(found) }
+    there = other.minutes[minute]
+    luck = Luck {
+      is_lit: there is some(doing) and @is_lit(doing.spot, minute),
+      gets_bell: there?.errand == "steal_bell"
+        and there?.at is some(belfry)
+        and @thief_of(belfry) == other.player.name,
+    }
+
+    for clue in @clues_from(name, is_lookout, other, minute, luck) { clues.push_unique(clue) }
   }
 
   clues
+}
+
+pub data Explanation { fits: List<Text>, unexplained: Bool }
+pub data Conflict { kind: Text, minute: Int }
+pub data Finding { name: Text, conflicts: List<Conflict>, verdict: Text }
+pub data Notebook { sightings: List<Explanation>, players: List<Finding> }
+pub Notebook is Json
+
+// All that a reader knows, apart from what's public.
+pub data Reader { name: Text, is_lookout: Bool, report: Report }
+
+// This night has to have the reader's real walk and the others' claimed ones. `sworn` has the names
+// of those who gave alibis.
+pub fn Night.notebook(self, reader: Reader, sworn: [Text]) -> Notebook {
+  others = @people.filter(person => person.player.name != reader.name)
+  sightings = reader.report.sightings.map(sighting => {
+    var fits = List<Text>(), explained = Set<Int>()
+    for other in others {
+      if not sworn.has(other.player.name) { continue }
+      for minute in sighting.first_minute..=sighting.last_minute {
+        if not @tries(reader, other, minute).any(clues => clues.has(sighting.clue)) { continue }
+        fits.push_unique(other.player.name)
+        explained.add(minute)
+      }
+    }
+
+    Explanation {
+      fits,
+      unexplained: explained.size <= sighting.last_minute - sighting.first_minute,
+    }
+  })
+
+  players = others.map(other => {
+    name = other.player.name
+    if not sworn.has(name) { return Finding { name, conflicts: [], verdict: "no_alibi" } }
+    kinds = List.filled_by(other.minutes.size, minute => @conflicts(reader, other, minute))
+    conflicts = ["face", "unnoticed", "knock", "bell"].filter_map(kind => {
+      Conflict { kind, minute: try kinds.find_where(found => found.has(kind)) }
+    })
+
+    Finding {
+      name,
+      conflicts,
+      verdict: if conflicts.size > 0 { "contradicted" } else { "possible" },
+    }
+  })
+
+  Notebook { sightings, players }
+}
+
+// What an alibi would give the reader in one minute, in each way that it's tried.
+fn Night.tries(self, reader: Reader, other: Person, minute: Int) -> List<List<Clue>> {
+  var tries = List<List<Clue>>()
+  for is_lit in [true, false] {
+    if other.has_lantern() and not is_lit { continue }
+    for gets_bell in [true, false] {
+      luck = Luck { is_lit, gets_bell }
+      tries.push(@clues_from(reader.name, reader.is_lookout, other, minute, luck))
+    }
+  }
+
+  tries
+}
+
+// The kinds of conflict that an alibi has in one minute.
+fn Night.conflicts(self, reader: Reader, other: Person, minute: Int) -> List<Text> {
+  current = reader.report.sightings.filter(it => it.first_minute <= minute <= it.last_minute)
+  (noticed, tries) = (current.map(it => it.clue), @tries(reader, other, minute))
+  var kinds = List<Text>()
+  for clue in noticed {
+    if clue.name == other.player.name and not tries.any(clues => clues.has(clue)) {
+      kinds.push("face")
+    }
+
+    if clue.sound == "clang" and clue.near is some(belfry) {
+      if other.is_doing(minute, "guard_bell", belfry) { kinds.push("bell") }
+    }
+  }
+
+  if tries.all(clues => clues.any(clue => not noticed.has(clue))) { kinds.push("unnoticed") }
+  if @person(reader.name).ends("knock", other.player.home) == minute {
+    claimed = if other.minutes[minute] is none { "answered" } else { "unanswered" }
+    if reader.report.outcome != claimed { kinds.push("knock") }
+  }
+
+  kinds
 }

@@ -1,8 +1,9 @@
 // Plays whole games at random, and compares all that each player is told with plain_night.tests.
 import json
 import random
-import ./game { Game }
+import ./game { Game, Plan }
 import ./night { Outcome }
+import ./notebooks
 import ./options { Options }
 import ./plain_night
 import ./reports
@@ -59,6 +60,17 @@ pub fn random_game(edit rng: random.Rng) -> Game {
   played
 }
 
+fn random_walk(played: Game, seat: Size, edit rng: random.Rng) -> Walk {
+  ramble = Ramble {
+    turns: rng.bytes(rng.below(5)),
+    errand: u8.wrap(rng.next()),
+    leave_at: rng.below(15),
+    lantern: rng.chance(0.4),
+  }
+
+  ramble.walk_from(played.village, played.home(seat))
+}
+
 // Has most of the living plan a walk, and then brings dawn. Returns the walks that were accepted,
 // by name.
 pub fn play_night(edit played: Game, edit rng: random.Rng) -> Map<Text, Walk> {
@@ -69,14 +81,7 @@ pub fn play_night(edit played: Game, edit rng: random.Rng) -> Map<Text, Walk> {
 
     // Each walk replaces the one before, so that mischief and guards come up more often.
     for _ in 0..=rng.below(12) {
-      ramble = Ramble {
-        turns: rng.bytes(rng.below(5)),
-        errand: u8.wrap(rng.next()),
-        leave_at: rng.below(15),
-        lantern: rng.chance(0.4),
-      }
-
-      planned = ramble.walk_from(played.village, played.home(seat))
+      planned = random_walk(played, seat, edit rng)
       played.plan(player.member, number, :walk(planned), now) catch _ { continue }
       walks[player.name] = planned
       if planned.errand.is_mischief or planned.errand is :guard_bell { break }
@@ -225,4 +230,93 @@ test "a report stays as it was first told, whatever happens later" (seed: Int) {
     revealed = played.revealed_report(first.seat, first.number)
     expect reports.view(played.village, revealed) == first.report
   }
+}
+
+fn true_alibi(real: Walk?) -> Plan {
+  if real is some(walked) { :walk(walked) } else { :sleep }
+}
+
+// No alibi, a true one, an invented one, or one that's wrong in a single detail.
+fn random_alibi(played: Game, seat: Size, real: Walk?, edit rng: random.Rng) -> Plan? {
+  near = real else random_walk(played, seat, edit rng)
+  match rng.below(8) {
+    0 => none
+    1 => :sleep
+    2 => :walk(random_walk(played, seat, edit rng))
+    3 => :walk(Walk { ..near, leave_at: near.leave_at + 1 })
+    4 => :walk(Walk { ..near, lantern: not near.lantern })
+    5 if near.errand is :steal_bell => :walk(Walk { ..near, errand: :guard_bell })
+    5 if near.errand is :guard_bell => :walk(Walk { ..near, errand: :steal_bell })
+    else => true_alibi(real)
+  }
+}
+
+// The notebook that a player could work out by hand.
+fn plain_notebook(played: Game, seat: Size, real: Walk?, sworn: [Plan?]) -> plain_night.Notebook {
+  var claimed = Map<Text, Walk>(), names = List<Text>()
+  for other, player in played.players {
+    if sworn[other] is not none { names.push(player.name) }
+    plan = if other == seat { some(true_alibi(real)) } else { sworn[other] }
+    if plan is some(:walk(walked)) { claimed[player.name] = walked }
+  }
+
+  reader = plain_night.Reader {
+    name: played.players[seat].name,
+    is_lookout: played.role_known_to(played.players[seat].member, seat) == :lookout,
+    report: report_of(played, played.players[seat].member, played.round()),
+  }
+
+  plain_night_of(played, claimed).notebook(reader, names)
+}
+
+fn notebook_of(played: Game, seat: Size, sworn: [Plan?]) -> plain_night.Notebook {
+  written = played.notebook_for(played.players[seat].member, played.round(), sworn)
+  json.decode<plain_night.Notebook>(json.encode(notebooks.view(played.village, written)))
+}
+
+// Returns the verdicts and the kinds of conflict that came up.
+fn compare_notebooks(seed: Int) -> Set<Text> {
+  var rng = random.new(seed), met = Set<Text>()
+  var played = random_game(edit rng)
+  while played.phase is :night(_) {
+    walks = play_night(edit played, edit rng)
+    real: List<Walk?> = played.players.map(player => walks.get(player.name))
+    living = played.seats().filter(seat => not played.players[seat].is_banished)
+    var sworn: List<Plan?> = real.map(_ => none), honest = copy sworn
+    for seat in living {
+      truth = true_alibi(real[seat])
+      expect played.check_alibi(played.players[seat].member, played.round(), truth, honest, now)
+        == seat
+      honest[seat] = truth
+      sworn[seat] = random_alibi(played, seat, real[seat], edit rng)
+    }
+
+    for seat in living {
+      written = notebook_of(played, seat, sworn)
+      expect written == plain_notebook(played, seat, real[seat], sworn)
+      for finding in written.players {
+        other = played.seat_named(finding.name)
+        if sworn[other] == honest[other] { expect finding.verdict == "possible" }
+        met.add(finding.verdict)
+        for conflict in finding.conflicts { met.add(conflict.kind) }
+      }
+
+      expect not notebook_of(played, seat, honest).sightings.any(noted => noted.unexplained)
+    }
+
+    play_day(edit played, edit rng)
+  }
+
+  met
+}
+
+test "each notebook is what its reader could work out, and never doubts the truth" (seed: Int) {
+  _ = compare_notebooks(seed)
+}
+
+test "the plain notebook agrees in games that have every verdict and kind of conflict" {
+  set_time_limit(5m)
+  var met = Set<Text>()
+  for seed in 0..150 { met.add_all(compare_notebooks(seed)) }
+  expect met.keys().sorted().join(" ") == "bell contradicted face knock no_alibi possible unnoticed"
 }
