@@ -103,6 +103,22 @@ fn send(client: web.Client, method: Str, path: Url, body: Str = "\{}") {
   })
 }
 
+// Everyone has given a true alibi.
+fn check_notebook(reader: web.Client, id: Str, night: Int) {
+  began = Clock.monotonic()
+  notebook = reader.get_json<json.Tree>("/games/{id}/nights/{night}/notebook")
+  took = Clock.monotonic() - began
+  Console.print("night {night}: a notebook in {took}")
+  if took >= 1s { panic("a notebook is too slow") }
+  for noted in notebook.at("sightings").items() {
+    if noted.at("unexplained").bool() { panic("a sighting is unexplained") }
+  }
+
+  for player in notebook.at("players").items() {
+    if player.at("verdict").text() != "possible" { panic("a true alibi is doubted") }
+  }
+}
+
 fn main() {
   url = settings.url("URL") else panic("URL isn't set")
   var server = start(), rng = random.new(1)
@@ -114,10 +130,17 @@ fn main() {
   send(host, "POST", "/games/{id}/deal", `{"mischief_makers":1,"lookouts":24}`)
 
   for night in 1..=night_count {
-    for seat, player in players {
+    plans = List.filled_by(player_count, seat => {
       route = if night == 2 { farthest_route(seat) } else { crowded_route(places, seat, edit rng) }
-      plan = json.object().put("route", route).put("errand", "stroll").put("lantern", true)
-      send(player, "PUT", "/games/{id}/nights/{night}/walk", plan.finish())
+      json.object().put("route", route).put("errand", "stroll").put("lantern", true).finish()
+    })
+
+    for seat, plan in plans {
+      send(players[seat], "PUT", "/games/{id}/nights/{night}/walk", plan)
+    }
+
+    for seat, plan in plans {
+      send(players[seat], "PUT", "/games/{id}/days/{night}/alibi/walk", plan)
     }
 
     story = json.object().put("text", "s".repeat(8_000)).finish()
@@ -134,6 +157,10 @@ fn main() {
     report
   })
 
+  for night in [1, 2] { check_notebook(host, id, night) }
+  alibis = host.get_json<json.Tree>("/games/{id}/days/{night_count}/alibis")
+  if alibis.at("alibis").items().count() != player_count { panic("an alibi isn't listed") }
+
   // The game is really on the disk.
   _ = exec.stop(server, :kill, 0s)
   server = start()
@@ -143,6 +170,10 @@ fn main() {
 
   if host.get_json<json.Tree>("/games/{id}/nights/1/report") != reports[0] {
     panic("a report has changed")
+  }
+
+  if host.get_json<json.Tree>("/games/{id}/days/{night_count}/alibis") != alibis {
+    panic("an alibi has changed")
   }
 
   if exec.stop(server, :term, 10s) is not :exited(0) { panic("the server didn't stop cleanly") }
