@@ -368,21 +368,28 @@ fn Game.report(self, seat: Seat, number: Int) -> Report {
   }
 }
 
-// Sets the member's report beside the others' alibis for that night, which `sworn` has by seat. The
-// night is staged with the walks that the others claim, so that their real ones can't show.
+// Sets the member's report beside the others' alibis for that night, which `sworn` has by seat.
 pub fn Game.notebook_for(self, member: Str, number: Int, sworn: [Plan?]) -> Notebook {
   seat = @seat_of(member) else fail Refusal.not_playing
   report = @report(seat, number)
-  deeds = @past_night(number).deeds
-  reader = deeds.find_where(deed => deed.seat == seat) else panic("whoever has a report was there")
-  claimed = deeds.map(deed => Deed {
-    seat: deed.seat,
-    walk: if deed.seat == seat { report.outing?.walk } else { sworn[deed.seat]?.as_walk() },
+  Notebook(@inquiry(seat, report, @past_night(number).living(), sworn))
+}
+
+// The night is staged with the walks that the others claim, so that their real ones can't show.
+fn Game.inquiry(self, own: Seat, report: Report, living: [Seat], sworn: [Plan?]) -> Inquiry {
+  claimed = living.map(seat => {
+    Deed { seat, walk: if seat == own { report.outing?.walk } else { sworn[seat]?.as_walk() } }
   })
 
-  has_alibi = deeds.map(deed => sworn[deed.seat] is not none)
-  Notebook(Inquiry { report, reader, claimed: @stage(claimed, report.edition, seat), has_alibi })
+  Inquiry {
+    report,
+    reader: living.find(own) else panic("whoever has a report was living"),
+    claimed: @stage(claimed, report.edition, own),
+    has_alibi: living.map(seat => sworn[seat] is not none),
+  }
 }
+
+fn PastNight.living(self) -> List<Seat> { @deeds.map(deed => deed.seat) }
 
 fn Game.past_night(self, number: Int) -> read PastNight {
   if not 1 <= number <= @nights.size { fail Refusal.no_such_night }
@@ -434,6 +441,14 @@ pub fn Game.check_alibi(
   sworn: [Plan?],
   now: Moment,
 ) -> Seat {
+  // Only a living player can give one, for today, once, and in their own seat. They can always
+  // claim bed.
+  claim if succeeds {
+    may_swear(self, member, number, sworn, now) and @players[result].member == member
+  }
+
+  claim if claimed is :sleep and may_swear(self, member, number, sworn, now) { succeeds }
+
   seat = @living_seat(member)
   @check_day(number, now)
   if sworn[seat] is not none { fail Refusal.already_sworn }

@@ -23,6 +23,15 @@ spec fn may_vote(game: Game, member: Str, number: Int, choice: Ballot, now: Mome
     }
 }
 
+spec fn may_swear(game: Game, member: Str, number: Int, sworn: [Plan?], now: Moment) -> Bool {
+  game.phase is :day(deadline)
+    and now < deadline
+    and number == game.nights.size
+    and any seat, player in game.players {
+      player.member == member and not player.is_banished and sworn.get(seat) is some(none)
+    }
+}
+
 spec fn ballots_after(game: Game, member: Str, choice: Ballot) -> [Ballot?] {
   game.players.map(player => if player.member == member { some(choice) } else { player.ballot })
 }
@@ -168,6 +177,13 @@ pub spec fn differ_in_secrets(one: Game, other: Game, member: Str) -> Bool {
     }
 }
 
+// Whether the same players were living on one night of two games, which is public.
+pub spec fn have_same_living(one: Game, other: Game, number: Int) -> Bool {
+  past = one.nights.get(number - 1) else return true
+  twin = other.nights.get(number - 1) else return true
+  past.living() == twin.living()
+}
+
 // The fields that hold the secrets are private, so secrets.stet gets these facts from here.
 pub proof fn secrets_stay_in(one: Game, other: Game, member: Str) {
   require differ_in_secrets(one, other, member)
@@ -179,5 +195,36 @@ pub proof fn secrets_stay_in(one: Game, other: Game, member: Str) {
   claim one.stolen_bells() == other.stolen_bells()
   claim every seat in 0..one.players.size {
     one.role_known_to(member, seat) == other.role_known_to(member, seat)
+  }
+}
+
+proof fn inquiries_agree(
+  one: Game,
+  other: Game,
+  member: Str,
+  own: Seat,
+  report: Report,
+  living: [Seat],
+  sworn: [Plan?],
+) {
+  require differ_in_secrets(one, other, member) and one.seat_of(member) == own
+
+  claim if one.inquiry(own, report, living, sworn) returns asked
+      and other.inquiry(own, report, living, sworn) returns twin {
+    asked == twin
+  }
+}
+
+pub proof fn notebooks_agree(one: Game, other: Game, member: Str, number: Int, sworn: [Plan?]) {
+  require differ_in_secrets(one, other, member) and have_same_living(one, other, number)
+
+  claim if one.notebook_for(member, number, sworn) returns written
+      and other.notebook_for(member, number, sworn) returns twin {
+    if written.report == twin.report { written == twin }
+  }
+
+  secrets_stay_in(one, other, member)
+  if one.seat_of(member) is some(own) and one.report(own, number) returns report {
+    inquiries_agree(one, other, member, own, report, one.nights[number - 1].living(), sworn)
   }
 }
