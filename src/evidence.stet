@@ -72,6 +72,11 @@ fn noise_in_earshot(night: Night, witness: Size, other: Size, minute: Minute) ->
 // Footsteps are left out if the witness can see who makes them.
 fn sound_of(night: Night, witness: Size, other: Size, minute: Minute) -> Clue? {
   claim if result is some(clue) { is_true(night, witness, other, minute, clue) }
+  claim every clue: Clue {
+    (result == clue)
+      == (clue is :heard(_, _) | :heard_between(_, _)
+        and gives(night, witness, other, minute, clue))
+  }
 
   (sound, heard) = try noise_in_earshot(night, witness, other, minute)
   if sound is :clang and night.loot(other) is none { return none }
@@ -85,6 +90,10 @@ fn sound_of(night: Night, witness: Size, other: Size, minute: Minute) -> Clue? {
 // Prints last all night, but only show by the light of the witness's own lantern.
 fn prints_of(night: Night, witness: Size, other: Size, minute: Minute) -> List<Clue> {
   claim every clue in result { is_true(night, witness, other, minute, clue) }
+  claim every clue: Clue {
+    result.has(clue)
+      == (clue is :found_prints(_, _) and is_true(night, witness, other, minute, clue))
+  }
 
   (viewer, subject) = (night.walkers[witness], night.walkers[other])
   here = viewer.pose(minute) else return []
@@ -92,6 +101,15 @@ fn prints_of(night: Night, witness: Size, other: Size, minute: Minute) -> List<C
 
   var found = List<Clue>()
   for earlier in 0..minute {
+    invariant every done in 0..earlier {
+      if subject.pose(done) is some(there) and there.activity is :walking(leg) {
+        if squares_apart(here.square, there.square) <= 1
+            and is_in_line(night.village, here.square, there.square) {
+          found.has(:found_prints(subject.outfit.boots, leg))
+        }
+      }
+    }
+
     there = subject.pose(earlier) else continue
     :walking(leg) = there.activity else continue
     if night.village.is_in_view(here.square, there.square, sight.lantern_reach) {
@@ -105,15 +123,36 @@ fn prints_of(night: Night, witness: Size, other: Size, minute: Minute) -> List<C
 // Clues that are just alike count as one, even if they come from different walkers.
 fn clues_at(night: Night, witness: Size, minute: Minute) -> List<Clue> {
   claim every clue in result { really_happened(night, witness, minute, clue) }
+  claim every clue: Clue { result.has(clue) == is_given(night, witness, minute, clue) }
 
   var clues = List<Clue>()
   for other in 0..night.walkers.size {
     invariant every clue in clues { really_happened(night, witness, minute, clue) }
+    invariant every clue in clues { is_given(night, witness, minute, clue) }
+    invariant every done in 0..other {
+      every clue: Clue {
+        if done != witness and gives(night, witness, done, minute, clue) { clues.has(clue) }
+      }
+    }
 
     if other == witness { continue }
+    proof glimpse_is_given(night, witness, other, minute)
     if sight.glimpse(night, witness, other, minute) is some(seen) { clues.push_unique(:saw(seen)) }
     if sound_of(night, witness, other, minute) is some(sound) { clues.push_unique(sound) }
-    for prints in prints_of(night, witness, other, minute) { clues.push_unique(prints) }
+    spec so_far = clues
+    found = prints_of(night, witness, other, minute)
+    for at, prints in found {
+      invariant every clue in so_far { clues.has(clue) }
+      invariant every done in 0..at { clues.has(found[done]) }
+
+      clues.push_unique(prints)
+    }
+
+    prove every clue: Clue {
+      if gives(night, witness, other, minute, clue) { clues.has(clue) }
+    } by {
+      cases clue
+    }
   }
 
   clues
@@ -128,6 +167,10 @@ pub fn supposed_clues(
   minute: Minute,
   is_lit: Bool,
 ) -> List<Clue> {
+  claim every clue: Clue {
+    result.has(clue) == would_give(night, witness, other, minute, is_lit, clue)
+  }
+
   is_bright = is_lit or night.walkers[other].has_lantern()
   glimpse = sight.glimpse_in_light(night, witness, other, minute, _ => is_bright)
 
@@ -143,6 +186,7 @@ pub fn supposed_clues(
 // Returns the witness's sightings in order of time.
 pub fn sightings(night: Night, witness: Size) -> List<Sighting> {
   claim every sighting in result { is_truthful(night, witness, sighting) }
+  claim tells_all(night, witness, result)
 
   timeline = List.filled_by(night.dawn, minute => clues_at(night, witness, minute))
 
@@ -156,10 +200,25 @@ pub fn sightings(night: Night, witness: Size) -> List<Sighting> {
 // Makes one sighting of each clue that lasts for some minutes in a row.
 fn runs_of(timeline: [List<Clue>]) -> List<Sighting> {
   claim every run in result { holds_throughout(timeline, run) }
+  claim every minute, clues in timeline {
+    every clue in clues { is_noted(result, minute, clue) }
+  }
 
   var runs = List<Sighting>()
   for first, clues in timeline {
-    for clue in clues {
+    invariant every run in runs { ends_with_its_clue(timeline, run) }
+    invariant every minute in 0..first {
+      every clue in timeline[minute] { is_noted(runs, minute, clue) }
+    }
+
+    for at, clue in clues {
+      invariant every run in runs { ends_with_its_clue(timeline, run) }
+      invariant every minute in 0..first {
+        every earlier in timeline[minute] { is_noted(runs, minute, earlier) }
+      }
+
+      invariant every done in 0..at { is_noted(runs, first, clues[done]) }
+
       if first > 0 and timeline[first - 1].has(clue) { continue }
       var last = first
       while last + 1 < timeline.size and timeline[last + 1].has(clue) { last += 1 }
@@ -175,6 +234,10 @@ fn runs_of(timeline: [List<Clue>]) -> List<Sighting> {
 spec fn holds_throughout(timeline: [List<Clue>], run: Sighting) -> Bool {
   run.first <= run.last < timeline.size
     and every minute in run.first..=run.last { timeline[minute].has(run.clue) }
+}
+
+spec fn ends_with_its_clue(timeline: [List<Clue>], run: Sighting) -> Bool {
+  run.last + 1 >= timeline.size or not timeline[run.last + 1].has(run.clue)
 }
 
 pub spec fn is_truthful(night: Night, witness: Size, sighting: Sighting) -> Bool {
@@ -245,5 +308,102 @@ spec fn is_made_at(night: Night, who: Size, minute: Minute, sound: Sound, near: 
       and night.loot(who) == near
       and night.walkers[who].outing is some(theft)
       and minute == errand_ends(theft) - 1
+  }
+}
+
+// These say what a notebook may rely on. Unlike those above, they use the code's own rules for what
+// can be seen and heard.
+
+pub spec fn is_noted(told: [Sighting], minute: Int, clue: Clue) -> Bool {
+  any sighting in told {
+    sighting.clue == clue and sighting.first <= minute <= sighting.last
+  }
+}
+
+// Whether the sightings have each clue that some walker gave, and no others.
+pub spec fn tells_all(night: Night, witness: Size, told: [Sighting]) -> Bool {
+  every minute in 0..night.dawn {
+    every clue: Clue {
+      is_noted(told, minute, clue) == is_given(night, witness, minute, clue)
+    }
+  }
+}
+
+pub spec fn is_given(night: Night, witness: Size, minute: Minute, clue: Clue) -> Bool {
+  any other in 0..night.walkers.size {
+    other != witness and gives(night, witness, other, minute, clue)
+  }
+}
+
+pub spec fn gives(night: Night, witness: Size, other: Size, minute: Minute, clue: Clue) -> Bool {
+  subject = night.walkers.get(other) else return false
+  is_lit = subject.pose(minute) is some(there) and sight.is_in_light(night, there.square, minute)
+  would_give(night, witness, other, minute, is_lit, clue)
+    and (clue is not :heard(:clang, _) or night.loot(other) is not none)
+}
+
+pub spec fn would_give(
+  night: Night,
+  witness: Size,
+  other: Size,
+  minute: Minute,
+  is_lit: Bool,
+  clue: Clue,
+) -> Bool {
+  if witness >= night.walkers.size or other >= night.walkers.size { return false }
+  is_bright = is_lit or night.walkers[other].has_lantern()
+  glimpse = sight.glimpse_in_light(night, witness, other, minute, _ => is_bright)
+  match clue {
+    :saw(seen) => glimpse == seen
+    :found_prints(_, _) => is_true(night, witness, other, minute, clue)
+    :heard(_, _) | :heard_between(_, _) => noise_in_earshot(night, witness, other, minute)
+        is some((sound, heard))
+      and heard == clue
+      and (sound is not :footsteps or glimpse is none)
+  }
+}
+
+proof fn glimpse_is_given(night: Night, witness: Size, other: Size, minute: Minute) {
+  claim if sight.glimpse(night, witness, other, minute) returns glimpse {
+    every seen: Glimpse {
+      (glimpse == seen) == gives(night, witness, other, minute, :saw(seen))
+    }
+  }
+}
+
+pub proof fn bystanders_change_nothing(
+  one: Night,
+  another: Night,
+  witness: Size,
+  other: Size,
+  minute: Minute,
+  is_lit: Bool,
+) {
+  require one.village == another.village, one.edition == another.edition
+  require witness < one.walkers.size,
+    other < one.walkers.size,
+    one.walkers.size == another.walkers.size
+  require one.walkers[witness] == another.walkers[witness],
+    one.walkers[other] == another.walkers[other]
+
+  claim every clue: Clue {
+    would_give(one, witness, other, minute, is_lit, clue)
+      == would_give(another, witness, other, minute, is_lit, clue)
+  }
+}
+
+pub proof fn a_face_is_its_owners(night: Night, witness: Size, who: Size, minute: Minute) {
+  claim every clue: Clue {
+    if clue is :saw(seen) and seen.figure == :face(who) and is_given(night, witness, minute, clue) {
+      gives(night, witness, who, minute, clue)
+    }
+  }
+}
+
+pub proof fn no_clang_while_guarded(night: Night, witness: Size, guard: Size, minute: Minute) {
+  require guard < night.walkers.size
+
+  claim if night.walkers[guard].pose(minute)?.activity is some(:working(:guard_bell, belfry)) {
+    not is_given(night, witness, minute, :heard(:clang, belfry))
   }
 }

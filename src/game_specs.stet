@@ -80,13 +80,19 @@ spec fn has_run(before: Game, plans: [Plan?], after: Game) -> Bool {
     and (every seat, player in before.players {
       player.is_banished != any deed in deeds { deed.seat == seat }
     })
-    and (every i in 1..deeds.size { deeds[i - 1].seat < deeds[i].seat })
+    and is_in_seat_order(deeds)
     and every deed in deeds {
       deed.seat < plans.size and match plans[deed.seat] {
         some(:walk(planned)) => deed.walk == planned
         some(:sleep) | none => deed.walk is none
       }
     }
+}
+
+spec fn is_in_seat_order(deeds: [Deed]) -> Bool {
+  every i, deed in deeds {
+    every earlier in 0..i { deeds[earlier].seat < deed.seat }
+  }
 }
 
 // Whether each bell that's saved as stolen was the errand of a thief who had the time for it.
@@ -132,8 +138,17 @@ spec fn is_report(game: Game, seat: Seat, number: Int, report: Report) -> Bool {
       deed.seat == seat
         and report.outing == staged.walkers[witness].outing
         and report.outcome == staged.outcome(witness)
+        and evidence.tells_all(staged, witness, report.sightings)
         and every sighting in report.sightings { evidence.is_truthful(staged, witness, sighting) }
     }
+}
+
+spec fn is_true_alibi(deed: Deed, sworn: [Plan?]) -> Bool {
+  match sworn.get(deed.seat) {
+    some(some(:walk(claimed))) => deed.walk == claimed
+    some(some(:sleep)) => deed.walk is none
+    else => false
+  }
 }
 
 // The most nights and days that may be still to end.
@@ -227,4 +242,31 @@ pub proof fn notebooks_agree(one: Game, other: Game, member: Str, number: Int, s
   if one.seat_of(member) is some(own) and one.report(own, number) returns report {
     inquiries_agree(one, other, member, own, report, one.nights[number - 1].living(), sworn)
   }
+}
+
+// Ties the terms of a game to those of notebook.stet's claims.
+proof fn inquiry_is_about_its_night(
+  game: Game,
+  own: Seat,
+  number: Int,
+  report: Report,
+  sworn: [Plan?],
+  asked: Inquiry,
+  real: Night,
+) {
+  require 1 <= number <= game.nights.size, is_report(game, own, number, report)
+  require is_in_seat_order(game.nights[number - 1].deeds)
+  require real == game.stage(game.nights[number - 1].deeds, game.nights[number - 1].edition, own)
+  require asked == game.inquiry(own, report, game.nights[number - 1].living(), sworn)
+
+  claim notebook.is_about(asked, real)
+  claim every who, deed in game.nights[number - 1].deeds {
+    (who == asked.reader) == (deed.seat == own)
+  }
+
+  claim every who, deed in game.nights[number - 1].deeds {
+    if deed.seat != own and is_true_alibi(deed, sworn) { notebook.is_honest(asked, real, who) }
+  }
+
+  claim every who in 0..real.walkers.size { notebook.lives_alone(real, who) }
 }

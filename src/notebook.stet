@@ -1,4 +1,6 @@
 // Checks the others' alibis against one player's report.
+part notebook_specs
+
 import ./evidence { Clue, Sighting }
 import ./game { Report }
 import ./night { Night, Outcome, Walker }
@@ -32,6 +34,8 @@ data Expected { if_lit: List<Clue>, if_dark: List<Clue> }
 fn Expected.fits(self, clue: Clue) -> Bool { @if_lit.has(clue) or @if_dark.has(clue) }
 
 fn Inquiry.expected(self, who: Size, minute: Minute) -> Expected {
+  claim is_expected(self, who, minute, result)
+
   Expected {
     if_lit: evidence.supposed_clues(@claimed, @reader, who, minute, true),
     if_dark: evidence.supposed_clues(@claimed, @reader, who, minute, false),
@@ -39,6 +43,8 @@ fn Inquiry.expected(self, who: Size, minute: Minute) -> Expected {
 }
 
 fn Inquiry.noticed(self, minute: Minute) -> List<Clue> {
+  claim is_noticed(self, minute, result)
+
   current = @report.sightings.filter(sighting => sighting.first <= minute <= sighting.last)
   current.map(sighting => sighting.clue)
 }
@@ -47,12 +53,52 @@ fn Inquiry.noticed(self, minute: Minute) -> List<Clue> {
 data Suspect { who: Size, minutes: List<Expected> }
 
 fn Inquiry.suspect(self, who: Size) -> Suspect {
+  claim result.who == who and is_suspect(self, result)
+
   Suspect { who, minutes: List.filled_by(@claimed.dawn, minute => @expected(who, minute)) }
 }
 
+fn Inquiry.suspects(self) -> List<Suspect> {
+  claim has_everyone_else(self, result)
+  claim every suspect in result {
+    is_suspect(self, suspect) and suspect.who != @reader and suspect.who < @claimed.walkers.size
+  }
+
+  everyone = List.filled_by(@claimed.walkers.size, who => who)
+  prove every who in 0..@claimed.walkers.size { everyone[who] == who }
+  everyone.filter(who => who != @reader).map(who => @suspect(who))
+}
+
 pub fn Notebook.new(inquiry: Inquiry) -> Notebook {
-  everyone = List.filled_by(inquiry.claimed.walkers.size, who => who)
-  suspects = everyone.filter(who => who != inquiry.reader).map(who => inquiry.suspect(who))
+  claim every real: Night {
+    every finding in result.findings {
+      if is_about(inquiry, real)
+          and is_honest(inquiry, real, finding.who)
+          and lives_alone(real, finding.who) {
+        finding.verdict is :possible
+      }
+    }
+  }
+
+  claim every real: Night {
+    if is_about(inquiry, real) and all_are_honest(inquiry, real) {
+      every explanation in result.explanations { not explanation.is_unexplained }
+    }
+  }
+
+  claim every finding in result.findings {
+    finding.who != inquiry.reader and finding.who < inquiry.claimed.walkers.size
+  }
+
+  suspects = inquiry.suspects()
+  prove every real: Night {
+    if is_about(inquiry, real) and all_are_honest(inquiry, real) {
+      every sighting in inquiry.report.sightings { is_covered(suspects, sighting) }
+    }
+  } by {
+    truth_explains_all(inquiry, real, suspects)
+  }
+
   noticed = List.filled_by(inquiry.claimed.dawn, minute => inquiry.noticed(minute))
   Notebook {
     report: inquiry.report,
@@ -63,6 +109,8 @@ pub fn Notebook.new(inquiry: Inquiry) -> Notebook {
 
 // One sighting may be of several walkers in turn, so each minute may be explained by another.
 fn explain(sighting: Sighting, suspects: [Suspect]) -> Explanation {
+  claim result.is_unexplained != is_covered(suspects, sighting)
+
   Sighting { first, last, clue } = sighting
   fits = suspects.filter_map(suspect => {
     does_fit = any minute in first..=last { suspect.minutes[minute].fits(clue) }
@@ -78,6 +126,33 @@ fn explain(sighting: Sighting, suspects: [Suspect]) -> Explanation {
 
 // `noticed` has the report's clues for each minute.
 fn Inquiry.judge(self, suspect: Suspect, noticed: [List<Clue>]) -> Finding {
+  proved require is_suspect(self, suspect) and noticed.size == @claimed.dawn
+  proved require every minute in 0..@claimed.dawn { is_noticed(self, minute, noticed[minute]) }
+  claim result.who == suspect.who
+  claim every real: Night {
+    if is_about(self, real)
+        and is_honest(self, real, suspect.who)
+        and lives_alone(real, suspect.who) {
+      result.verdict is :possible
+    }
+  } by {
+    prove every minute in 0..@claimed.dawn {
+      face_conflict(suspect.who, suspect.minutes[minute], noticed[minute]) is none
+        and unnoticed_conflict(suspect.minutes[minute], noticed[minute]) is none
+        and knock_conflict(@claimed.walkers[suspect.who], minute, @report) is none
+        and bell_conflict(@claimed.walkers[suspect.who], minute, noticed[minute]) is none
+    } by {
+      truth_has_no_conflict(
+        self,
+        real,
+        suspect.who,
+        minute,
+        suspect.minutes[minute],
+        noticed[minute],
+      )
+    }
+  }
+
   Suspect { who, minutes } = suspect
   if not @has_alibi[who] { return Finding { who, conflicts: [], verdict: :no_alibi } }
 

@@ -37,7 +37,7 @@ pub fn is_lit(night: Night, square: Square, minute: Minute) -> Bool {
 }
 
 // README.md's rule: a lantern lights one square each way, and a lamp two until it's put out.
-spec fn is_in_light(night: Night, square: Square, minute: Minute) -> Bool {
+pub spec fn is_in_light(night: Night, square: Square, minute: Minute) -> Bool {
   by_lantern = any walker in night.walkers {
     walker.outing?.walk.lantern == true
       and walker.pose(minute) is some(held)

@@ -138,7 +138,19 @@ pub fn Village.find(self, mark: Str) -> PlaceId? {
 
 // The places of one kind, in reading order.
 pub fn Village.all_of(self, kind: Kind) -> List<PlaceId> {
-  @ids().filter(id => @label(id).kind == kind)
+  // So no two seats have the same house.
+  claim every i, id in result {
+    every earlier in 0..i { u8(result[earlier]) < u8(id) }
+  }
+
+  var found = List<PlaceId>()
+  for i, place in @places {
+    invariant every id in found { u8(id) < i }
+
+    if place.label.kind == kind { found.push(PlaceId(u8(i))) }
+  }
+
+  found
 }
 
 // The places that are one lane away.
