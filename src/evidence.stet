@@ -150,8 +150,6 @@ fn clues_at(night: Night, witness: Size, minute: Minute) -> List<Clue> {
 
     prove every clue: Clue {
       if gives(night, witness, other, minute, clue) { clues.has(clue) }
-    } by {
-      cases clue
     }
   }
 
@@ -207,18 +205,8 @@ fn runs_of(timeline: [List<Clue>]) -> List<Sighting> {
   var runs = List<Sighting>()
   for first, clues in timeline {
     invariant every run in runs { ends_with_its_clue(timeline, run) }
-    invariant every minute in 0..first {
-      every clue in timeline[minute] { is_noted(runs, minute, clue) }
-    }
 
-    for at, clue in clues {
-      invariant every run in runs { ends_with_its_clue(timeline, run) }
-      invariant every minute in 0..first {
-        every earlier in timeline[minute] { is_noted(runs, minute, earlier) }
-      }
-
-      invariant every done in 0..at { is_noted(runs, first, clues[done]) }
-
+    for clue in clues {
       if first > 0 and timeline[first - 1].has(clue) { continue }
       var last = first
       while last + 1 < timeline.size and timeline[last + 1].has(clue) { last += 1 }
@@ -335,6 +323,7 @@ pub spec fn is_given(night: Night, witness: Size, minute: Minute, clue: Clue) ->
   }
 }
 
+// Whether one walker really gives this clue, with the light and the luck that they had.
 pub spec fn gives(night: Night, witness: Size, other: Size, minute: Minute, clue: Clue) -> Bool {
   subject = night.walkers.get(other) else return false
   is_lit = subject.pose(minute) is some(there) and sight.is_in_light(night, there.square, minute)
@@ -342,6 +331,7 @@ pub spec fn gives(night: Night, witness: Size, other: Size, minute: Minute, clue
     and (clue is not :heard(:clang, _) or night.loot(other) is not none)
 }
 
+// Whether they would give it in this lighting, if any theft of theirs succeeded.
 pub spec fn would_give(
   night: Night,
   witness: Size,
@@ -389,14 +379,6 @@ pub proof fn bystanders_change_nothing(
   claim every clue: Clue {
     would_give(one, witness, other, minute, is_lit, clue)
       == would_give(another, witness, other, minute, is_lit, clue)
-  }
-}
-
-pub proof fn a_face_is_its_owners(night: Night, witness: Size, who: Size, minute: Minute) {
-  claim every clue: Clue {
-    if clue is :saw(seen) and seen.figure == :face(who) and is_given(night, witness, minute, clue) {
-      gives(night, witness, who, minute, clue)
-    }
   }
 }
 

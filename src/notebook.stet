@@ -65,7 +65,6 @@ fn Inquiry.suspects(self) -> List<Suspect> {
   }
 
   everyone = List.filled_by(@claimed.walkers.size, who => who)
-  prove every who in 0..@claimed.walkers.size { everyone[who] == who }
   everyone.filter(who => who != @reader).map(who => @suspect(who))
 }
 

@@ -99,7 +99,6 @@ proof fn truth_has_no_conflict(
     noticed.has(clue) == evidence.is_given(real, inquiry.reader, minute, clue)
   }
 
-  evidence.a_face_is_its_owners(real, inquiry.reader, who, minute)
   evidence.no_clang_while_guarded(real, inquiry.reader, who, minute)
 }
 
@@ -134,7 +133,6 @@ proof fn truth_explains(
 
   claim is_fitted(suspects, minute, sighting.clue)
 
-  prove evidence.is_noted(inquiry.report.sightings, minute, sighting.clue)
   prove evidence.is_given(real, inquiry.reader, minute, sighting.clue)
   prove every suspect in suspects {
     if is_honest(inquiry, real, suspect.who)
