@@ -311,3 +311,18 @@ test "an alibi's walk is refused as it would have been that night, but not for i
   expect game.check_bos_claim("B1", at_the_bell) fails :bell_gone
   expect game.check_bos_claim("B1", :stroll) == 1
 }
+
+test "a notebook checks a night by the edition that it was saved in, even once the game is over" {
+  // Di hears Ann halfway along a lane, which the first edition put near its end.
+  var game = dealt(4, [:mischief_maker])
+  stroll = Plan.walk(walk_along("AB1", :stroll, lantern: true))
+  game.plan("ann", 1, stroll, now)
+  game.sleep_through()
+  game.vote_together(:against(0))
+  expect game.phase is :over(_)
+
+  game.nights[0].edition = each(Edition.all)
+  written = game.notebook_for("di", 1, [stroll, none, none, none])
+  expect written.findings[0].verdict is :possible and written.explanations[0].fits == [0]
+  expect not written.explanations.any(explanation => explanation.is_unexplained)
+}
