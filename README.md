@@ -40,6 +40,9 @@ for name in cy di; do as $name PUT $game/nights/1/sleep; done
 as ann GET $game/nights/1/report
 
 as ann POST $game/days/1/stories --json '{"text": "Bo slipped out at a quarter past."}'
+as bo PUT $game/days/1/alibi/sleep
+as ann GET $game/days/1/alibis
+as ann GET $game/nights/1/notebook
 for name in ann bo cy di; do as $name PUT $game/days/1/vote --json '{"banish": "bo"}'; done
 as ann GET $game
 ```
@@ -93,6 +96,51 @@ and can be changed until the day ends. Whoever has the most votes is banished, a
 shown. A tie banishes nobody, and nor does a day on which fewer than half of the living voted or
 abstained. Such a day still shows its votes, and counts toward the game's end.
 
+**Alibis.** By day, a living player may say what they did that night, truly or not: a walk, or bed.
+An alibi is public and final, so a second one gets 409 `already_sworn`. Its walk is refused as a real
+one would have been that night, except that anyone may claim any errand. It's optional, and counts
+neither as a vote nor as a story.
+
+**The notebook** sets your real night beside the others' alibis so far. An alibi *fits* a clue in a
+minute if following it could have given you exactly that clue then. You can't know how lanes were
+lit, so someone without a lantern is tried both lit and dark, in each minute. A claimed theft may
+have succeeded or not.
+
+Each of your `sightings` lists whose alibi `fits` at least one of its minutes, even if it's
+contradicted, and is `unexplained` if it has a minute that none fits. `players` has everyone else who
+was living that night, with a `verdict`: `no_alibi`, `contradicted` if they have `conflicts`, or else
+`possible`. Each kind of conflict is given once, at its earliest minute.
+
+| Conflict | What it means |
+|-|-|
+| `face` | You saw their face in a minute when the alibi doesn't fit that clue |
+| `unnoticed` | In each lighting that's tried, it would have given you a glimpse, footsteps, knocking or prints that your report lacks then |
+| `knock` | You knocked at their house, and it would have given the other answer |
+| `bell` | You heard a bell come down while it has them on duty guarding it |
+
+In the game above, Bo went out and then claimed bed. This is part of Ann's notebook:
+
+```json
+{
+  "sightings": [{
+    "first_minute": 15, "last_minute": 18,
+    "text": "From 00:15 to 00:18 you saw \"bo\" with a lantern going from the Forge toward the School.",
+    "clue": {"kind": "glimpse", "name": "bo", "lantern": true, "from": "B", "to": "2"},
+    "fits": [], "unexplained": true
+  }],
+  "players": [
+    {"name": "bo", "verdict": "contradicted", "conflicts": [{
+      "kind": "face", "minute": 15,
+      "text": "At 00:15 you saw \"bo\" with a lantern going from the Forge toward the School, which their alibi doesn't fit."
+    }]},
+    {"name": "cy", "verdict": "no_alibi", "conflicts": []}
+  ]
+}
+```
+
+**`possible` doesn't mean true.** It only means that your own night gave none of those conflicts. Cy
+slept through Bo's walk, so her notebook calls the same lie `possible`.
+
 **The end.** After each vote, the village wins if no mischief maker is left. Otherwise the mischief
 makers win if they have more than half of the bells, or are at least half of the living. If neither
 has happened by the fifth vote, the village wins. Every role and report is then revealed.
@@ -108,7 +156,7 @@ routes below need, until `POST /logout`. If `INVITE` is set and not empty, `POST
 `invite` that's exactly the same, or it gets 403 `not_invited`. Logging in never needs it.
 
 A refusal looks like `{"error": "wrong_time", "message": "…"}`.
-A list takes `limit`, and `from`, which is the `next` of the page before.
+A list of games or stories takes `limit`, and `from`, which is the `next` of the page before.
 
 | Route | Body | What it does |
 |-|-|-|
@@ -123,6 +171,10 @@ A list takes `limit`, and `from`, which is the `next` of the page before.
 | `PUT /games/:id/nights/:n/sleep` | | Sets your plan to staying in bed |
 | `GET /games/:id/nights/:n/report` | | Shows your report, after dawn |
 | `GET /games/:id/nights/:n/reports/:name` | | Shows anyone's, once the game is over |
+| `GET /games/:id/nights/:n/notebook` | | Checks the others' alibis against your report |
+| `PUT /games/:id/days/:n/alibi/walk` | `route`, `errand`, `leave_at`, `lantern` | Claims a walk for night n, true or not |
+| `PUT /games/:id/days/:n/alibi/sleep` | | Claims that you stayed in bed |
+| `GET /games/:id/days/:n/alibis` | | Shows all of that day's alibis, in seat order, with a sentence for each |
 | `POST /games/:id/days/:n/stories` | `text` | Tells a story, true or not |
 | `GET /games/:id/days/:n/stories` | | Lists that day's stories |
 | `PUT /games/:id/days/:n/vote` | `banish` | Votes against the player of that name |
@@ -190,8 +242,9 @@ Stet's library on trust.
   sets, changes or drops another's plan or vote, even as a night or a day ends. No story is changed,
   or told in another player's name.
 - *Only tested:* that a report stays as it was first told, that what earlier releases saved still
-  opens with the same verdicts, reports and names (src/first_release and src/second_release), and
-  that crashes, disk faults and racing requests lose nothing that was acknowledged.
+  opens with the same verdicts, reports and names (src/first_release, src/second_release and
+  src/third_release), and that crashes, disk faults and racing requests lose nothing that was
+  acknowledged.
 
 **Ending (7)**
 - *Proved:* no move puts a deadline off, and deadlines alone end a game, after at most two for each
@@ -224,3 +277,28 @@ Stet's library on trust.
 - *Proved:* every name in a sign-up or a new village has passed the check in src/lookalikes.stet.
 - *Only tested:* that the check is right. It's tried on each of Unicode's ignorable, space and
   control characters, and on each Latin, Cyrillic and Greek letter.
+
+**True alibis (12)**
+- *Proved:* a true alibi is `possible` wherever a notebook judges it, whatever the others claim. If
+  all the others give true ones, no sighting is unexplained.
+- *Where that stops:* it needs a saved night to have each player once, in seat order. That's proved
+  as a night ends, and isn't checked again when one is read from the disk.
+- *Only tested:* that a true walk is accepted as an alibi, that a false alibi gets just the conflicts
+  above, who is listed in `fits` and `players`, fetching the right day's alibis, and turning it all
+  into JSON and sentences. Whole games with lies in them are compared with a plain version of the
+  notebook, in src/plain_night.tests.
+
+**Secrets in notebooks and alibis (13)**
+- *Proved:* until the game is over, two games give a member the same notebook if they agree on that
+  member's report, on the roles and the plan that the member knows, and on what's public. Whether
+  and why an alibi is refused depends on no living player's role, not even its own player's, and on
+  no real walk, apart from which bells are gone.
+- *Where that stops:* as for rule 5, it leaves out the routes' own code and how long a reply takes.
+- *Only tested:* that a mischief maker's notebook doesn't depend on who the others are. The plain
+  version is given only the reader's own role and report, and what's public.
+
+**Keeping alibis (14)**
+- *Proved of every route and job, and checked again on every save:* a new alibi is in the seat of the
+  living player who sent it, and for the day that's being played. None is ever changed or removed.
+- *Only tested:* that it's saved and listed as it was sent, and that crashes, disk faults and racing
+  requests lose none that was acknowledged.
