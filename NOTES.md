@@ -1,7 +1,12 @@
 # Notes
 
 ## Open questions about the spec
-None.
+- **How long should a quiet day wait?** The ticket on overtime repeats it without end. Then a game
+  that most players have left would never finish, which rule 7 forbids. So a day gets at most three
+  overtimes, and one more for each player who has voted or abstained. If too few have taken part
+  even then, it ends with nobody banished, and counts toward `nights`. Three covers a long weekend
+  at the default 24 hours, but not with a short `phase_minutes`. It's `base_overtimes` in
+  src/game.stet, and rule 7 holds with any number there.
 
 ## What must always hold
 1. Whatever my report says really happened, at that time and within my range.
@@ -25,6 +30,8 @@ None.
 13. A notebook tells me nothing that I couldn't work out from my own role and report and what's
     public. Whether an alibi is accepted never depends on anyone's role or real walk.
 14. Nobody gives an alibi for another, and none is ever changed or lost, even by racing requests.
+15. Overtime loses no vote, story or alibi, and uses up none of the game's `nights`.
+16. If at least half of the living have voted or abstained when a deadline comes, the day ends then.
 
 ## Other rules that a user would notice
 The owner has settled these:
@@ -57,9 +64,12 @@ The rest are the program's own:
   Braille pattern, and every space but the ordinary one.
 - Nobody can leave a game after the deal, and an account can't be deleted.
 - The plan or vote of the last player to act ends the night or day, so they can't change it.
-- A plan, a vote, a story or an alibi gets 409 from its deadline on, even if the next phase hasn't
-  begun yet.
-- After an outage, only the night or day that was running ends, and the next gets its full time.
+- A plan, a vote, a story or an alibi gets 409 from its deadline on, even if the next phase or
+  overtime hasn't begun yet.
+- After an outage, only the deadline that was running counts. The night, day or overtime that follows
+  it gets its full time.
+- A changed vote, a story or an alibi earns a day no more overtime, so nobody can hold a game up for
+  good.
 - A walker who arrives too late doesn't begin the errand, and stands there until dawn. So a late
   guard foils nothing, and a late watcher sees no more than anyone else.
 - Of two thieves at one bell, the first to finish gets it, and the earlier seat if they tie.
