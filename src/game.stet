@@ -70,6 +70,7 @@ pub type Game {
   turned_away: List<Text> = [],  // the members whom the host has unseated
   pub readonly deck: Deck? = none,
   pub readonly phase: Phase = :lobby,
+  pub readonly overtimes: Size = 0,  // that today has had, including the one that's running
   pub readonly nights: List<PastNight> = [],
   pub readonly days: List<PastDay> = [],
 }
@@ -490,13 +491,19 @@ fn Game.check_day(self, number: Int, now: Moment) {
 // Today's ballots so far, by seat.
 pub fn Game.ballots(self) -> List<Ballot?> { @players.map(player => player.ballot) }
 
+// How many have voted or abstained today.
+fn Game.turnout(self) -> Size { @ballots().count(cast => cast is not none) }
+
+fn Game.is_quiet(self) -> Bool {
+  2 * @turnout() < @players.count(player => not player.is_banished)
+}
+
 fn Game.end_day(edit self, now: Moment) {
   proved require @phase is :day(_)
   claim has_counted(old self, old @ballots(), self)
 
   ballots = @ballots()
-  living = @players.count(player => not player.is_banished)
-  fell_short = 2 * ballots.count(cast => cast is not none) < living
+  fell_short = @is_quiet()
   banished = if fell_short { none } else { ballot.verdict(ballots) }
   players = List.filled_by(@players.size, seat => {
     player = @players[seat]
@@ -505,6 +512,7 @@ fn Game.end_day(edit self, now: Moment) {
 
   winner = @standing_tonight(players).winner()
   @players = players
+  @overtimes = 0
   @days.push(PastDay { ballots, banished, fell_short })
   @phase = if winner is some(team) { :over(team) } else { :night(now + @options.phase_length()) }
 }
@@ -530,8 +538,13 @@ pub fn Game.deadline(self) -> Moment? {
   }
 }
 
-// Ends the night or day whose deadline has come. Whoever has no plan stays in bed. The next one
-// runs from `now` and not from that deadline, so that an outage doesn't play the game out unseen.
+// A quiet day may have this many overtimes, and one more for each player who has taken part.
+// Without a limit, a game that its players had left would never end.
+const base_overtimes = 3
+
+// Ends the night or day whose deadline has come, or gives a quiet day overtime. Whoever has no plan
+// stays in bed. The next deadline runs from `now` and not from this one, so that an outage doesn't
+// play the game out unseen.
 pub fn Game.time_out(edit self, now: Moment) {
   require @deadline() is not none
 
@@ -542,7 +555,14 @@ pub fn Game.time_out(edit self, now: Moment) {
   claim 0 <= phases_left(self) < phases_left(old self) <= 2 * @options.nights
   claim phases_left(self) > 0 or @phase is :over(_)
 
-  if @phase is :night(_) { @end_night(now) } else { @end_day(now) }
+  if @phase is :night(_) {
+    @end_night(now)
+  } else if @is_quiet() and @overtimes < base_overtimes + @turnout() {
+    @overtimes += 1
+    @phase = :day(now + @options.phase_length())
+  } else {
+    @end_day(now)
+  }
 }
 
 // Whether this game has all that had happened in an earlier version of it.

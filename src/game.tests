@@ -201,13 +201,50 @@ test "the half that has to take part is of the living, and not of the seats" {
   expect game.days[1].banished == 0
 }
 
+test "a quiet day keeps its votes in overtime, which runs from when it begins" {
+  var game = dealt(5, [:mischief_maker])
+  game.sleep_through()
+  for name in ["ann", "cy"] { game.vote(name, 1, :against(4), now) }
+  ballots = game.ballots()
+  game.time_out(now + 30h)
+  expect game.phase == :day(now + 54h) and game.round() == 1 and game.overtimes == 1
+  expect game.ballots() == ballots and game.days.is_empty()
+
+  expect game.vote("di", 1, :abstain, now + 54h) fails :wrong_time
+  game.vote("di", 1, :abstain, now + 54h - 1ms)
+  game.time_out(now + 54h)
+  expect game.days[0].banished == 4 and game.overtimes == 0
+}
+
+test "a day that stays quiet ends after three overtimes, and one more for each who took part" {
+  var game = dealt(5, [:mischief_maker])
+  game.sleep_through()
+  turnout = each(0..3)
+  for overtime in 1..=3 + turnout {
+    game.time_out(now)
+    expect game.overtimes == overtime
+
+    // They come as late as they can, and then keep changing their votes.
+    if overtime < 3 { continue }
+    for name in names[..min(overtime - 2, turnout)] {
+      game.vote(name, 1, :against(overtime % 2), now)
+    }
+  }
+
+  ballots = game.ballots()
+  game.time_out(now)
+  expect game.days == [PastDay { ballots, banished: none, fell_short: true }]
+  expect game.phase is :night(_) and game.overtimes == 0
+}
+
 type Who = Int where 0 <= it < 6
 type Move = walk(Who, Ramble) | vote(voter: Who, accused: Who) | abstain(Who) | time_out
 
-// The model keeps each voter's latest vote, and knows who has been banished.
+// The model keeps each voter's latest vote and the day's overtimes, and knows who has been
+// banished.
 test "any play keeps the past, counts one vote each, and can be waited out" (moves: List<Move>) {
   var game = dealt(6, [:mischief_maker, :lookout])
-  var latest = Map<Int, Int?>(), gone = Set<Int>()
+  var latest = Map<Int, Int?>(), gone = Set<Int>(), overtimes = 0
   for move in moves {
     earlier = copy game
     actor = game.try_move(move) else {
@@ -219,10 +256,16 @@ test "any play keeps the past, counts one vote each, and can be waited out" (mov
     if move is :vote(voter, accused) { latest[voter] = accused }
     if move is :abstain(voter) { latest[voter] = none }
     expect latest.all((voter, _) => not gone.has(voter))
-    if game.days.size == earlier.days.size { continue }
+
+    is_enough = latest.size >= (6 - gone.size).ceil_div(2)
+    is_due = move is :time_out and earlier.phase is :day(_)
+    goes_on = is_due and not is_enough and overtimes < 3 + latest.size
+    has_ended = latest.size == 6 - gone.size or (is_due and not goes_on)
+    if goes_on { overtimes += 1 } else if has_ended { overtimes = 0 }
+    expect game.overtimes == overtimes and (game.days.size > earlier.days.size) == has_ended
+    if not has_ended { continue }
 
     votes = List.filled_by(6, seat => latest.count((_, accused) => accused == seat))
-    is_enough = latest.size >= (6 - gone.size).ceil_div(2)
     for seat, count in votes {
       if is_enough and votes.count(other => other >= count) == 1 { gone.add(seat) }
     }
@@ -231,7 +274,8 @@ test "any play keeps the past, counts one vote each, and can be waited out" (mov
     expect every seat, player in game.players { player.is_banished == gone.has(seat) }
   }
 
-  for _ in 0..10 { _ = game.try_move(:time_out) }
+  // Each night has one deadline, and each silent day four. Today may have two more for its voters.
+  for _ in 0..25 + min(latest.size, 2) { _ = game.try_move(:time_out) }
   expect game.phase is :over(_) and game.nights.size <= 5
 }
 

@@ -270,7 +270,7 @@ test "a game that everyone walks away from plays itself out" with scenarios {
     party = start_party()
     wait(day + 1m)
     expect party.host.get(party.path).text_at("phase") == "day"
-    wait(day * 9)
+    wait(day * 24)  // Each of its five days has three overtimes.
     expect party.host.get(party.path).text_at("winner") == "village"
   })
 }
@@ -523,11 +523,13 @@ test "too few votes among five living banish nobody, even if an outage kept the 
     wait(day)
     start([])
     wait(1m)
+    expect all[0].get(enough.path).text_at("days.0.banished") == "ann"
+
+    wait(day * 5)  // Nobody else comes in any of its overtimes.
     evening = all[0].get(short.path)
     expect evening.json_at("days")
       == `[{"number":1,"votes":[{"by":"bo","banish":"ann"},{"by":"cy","banish":"ann"}]}]`
     expect evening.text_at("phase") == "night" and evening.int_at("round") == 2
-    expect all[0].get(enough.path).text_at("days.0.banished") == "ann"
   })
 }
 
@@ -541,9 +543,11 @@ test "too few votes still end the last day, and two of four living are enough" w
 
     expect answer(enough.abstain(2, 1)) == "204"
     wait(day + 1m)
+    expect all[0].get(enough.path).text_at("days.0.banished") == "ann"
+
+    wait(day * 4)  // Nobody else comes in any of its overtimes.
     ending = all[0].get(short.path)
     expect ending.text_at("winner") == "village" and not ending.contains(`"banished":true`)
-    expect all[0].get(enough.path).text_at("days.0.banished") == "ann"
   })
 }
 
@@ -816,7 +820,7 @@ test "a game that the second release saved keeps its verdict, stories and report
     expect reader.get("{one_vote_game}/days/1/stories").text_at("stories.0.text")
       == "Ann knocked at my door."
 
-    wait(10m)  // The game plays itself out, and its reports are revealed.
+    wait(20m)  // The game plays itself out, and its reports are revealed.
     expect reader.get("{one_vote_game}/nights/1/reports/bo").text_at("sightings.2.text")
       == "From 00:08 to 00:09 you heard knocking at the Forge."
   })
@@ -824,7 +828,7 @@ test "a game that the second release saved keeps its verdict, stories and report
 
 test "too few votes banish nobody on a day that began under the second release" with scenarios {
   with_saved_data(second_release_data, () => {
-    wait(5s)
+    wait(4m + 5s)  // It has four overtimes, of a minute each.
     expect sign_up("reader").get(one_vote_game).json_at("days.1")
       == `{"number":2,"votes":[{"by":"bo","banish":"cy"}]}`
   })

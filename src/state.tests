@@ -42,8 +42,10 @@ fn may_replace(earlier: Game, member: Str, later: Game?) -> Bool {
   })
 }
 
+// Lets the night or day end, after any overtime.
 fn timed_out(take game: Game) -> Game {
   game.time_out(now)
+  while game.overtimes > 0 { game.time_out(now) }
   game
 }
 

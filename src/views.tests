@@ -6,7 +6,7 @@ test "a game looks the same to a villager or the host, whoever has the other rol
     dealt(6, [:villager, :lookout, :villager, :villager, :mischief_maker, :mischief_maker])
   one.plan("bo", 1, :walk(walk_along("Bx", :douse_lamp)), now)
   viewer = each("ann", "host")
-  for _ in 0..9 {
+  for _ in 0..25 {
     expect of_game("g", one, viewer) == of_game("g", other, viewer)
     expect of_game("g", one, "bo") != of_game("g", other, "bo")
     one.time_out(now)
