@@ -886,16 +886,24 @@ fn walk_body(route: Str, errand: Str, leave_at: Int = 0, lantern: Bool = false) 
     .finish()
 }
 
-// A game of four on its first day, in which Bo is the mischief maker. `walks` has each seat's.
-fn bellwick_after(all: List<TestClient>, walks: [Text?]) -> Party {
-  party = Party { path: "/games/{host_bellwick(all[0]).text_at("id")}", host: all[0], all }
+// A game on its first night, in which Bo is the mischief maker.
+fn dusk_in_bellwick(all: List<TestClient>, options: Options = Options {}) -> Party {
+  party = Party { path: "/games/{host_bellwick(all[0], options).text_at("id")}", host: all[0], all }
   for player in all {
     expect answer(player.post("{party.path}/players", "")) == "204"
   }
 
-  Random.below.answer_next(seed_for([:villager, :mischief_maker], Deck { mischief_makers: 1 }, 4))
+  Random.below.answer_next(
+    seed_for([:villager, :mischief_maker], Deck { mischief_makers: 1 }, all.size)
+  )
   expect answer(party.host.post("{party.path}/deal", `{"mischief_makers":1}`)) == "204"
   expect party.role_of(1) == "mischief_maker"
+  party
+}
+
+// That game on its first day. `walks` has each seat's.
+fn bellwick_after(all: List<TestClient>, walks: [Text?]) -> Party {
+  party = dusk_in_bellwick(all)
   for seat, planned in walks {
     if planned is some(body) {
       expect answer(all[seat].put("{party.path}/nights/1/walk", body)) == "200"
@@ -1191,5 +1199,162 @@ test "a notebook says what the reader would have noticed in each lighting" with 
     walks: List<Text?> = [walk_body("A", "watch_door", 2), none, none, none]
     expect with_alibi(sign_up_first(4), walks, 1, walk_body("BA", "stroll")).first_conflict(0, 0)
       == `At 00:02 you would have seen someone in a green cloak going from the Forge toward the Bakery, or heard footsteps near the Forge, if "bo" had done as they claim.`
+  })
+}
+
+const hourly = Options { phase_minutes: 60 }
+
+// A game on its first day, after everyone has stayed in bed. Bo is the mischief maker.
+fn hourly_morning(all: List<TestClient>, options: Options = hourly) -> Party {
+  party = dusk_in_bellwick(all, options)
+  party.sleep_through(1)
+  party
+}
+
+fn Party.shown(self) -> Reply { @host.get(@path) }
+
+fn Party.deadline(self) -> Moment { json.decode<Moment>(@shown().json_at("deadline")) }
+
+fn Party.pass_deadline(self) { wait(@deadline() + 1s - Clock.now()) }
+
+// Such as "day 1, overtimes 2".
+fn Party.stage(self) -> Text {
+  shown = @shown()
+  "{shown.text_at("phase")} {shown.int_at("round")}, overtimes {shown.int_at("overtimes")}"
+}
+
+fn Party.has_banished_anyone(self) -> Bool { @shown().contains(`"banished":true`) }
+
+// Ann and Cy vote against one player on the first day, and its deadline passes.
+fn Party.go_into_overtime(self, accused: Str) {
+  for seat in [0, 2] { expect answer(@vote(seat, 1, accused)) == "204" }
+  @pass_deadline()
+  expect @stage() == "day 1, overtimes 1"
+}
+
+test "overtime keeps a day's votes, and reaching half doesn't end it early" with scenarios {
+  with_server(() => {
+    party = hourly_morning(sign_up_first(5))
+    first_deadline = party.deadline()
+    party.go_into_overtime("ed")
+    expect 60m <= party.deadline() - first_deadline < 60m + 1s
+    expect party.shown().json_at("votes_today")
+      == `[{"by":"ann","banish":"ed"},{"by":"cy","banish":"ed"}]`
+    expect party.shown().json_at("days") == "[]"
+
+    expect answer(party.abstain(3, 1)) == "204"
+    wait(59m)
+    expect party.stage() == "day 1, overtimes 1"
+    party.pass_deadline()
+    expect party.shown().text_at("days.0.banished") == "ed"
+    expect party.stage() == "night 2, overtimes 0"
+  })
+}
+
+test "a day has no overtime if half of the living took part, even in a tie" with scenarios {
+  with_server(() => {
+    all = sign_up_first(5)
+    for is_tied in [false, true] {
+      party = hourly_morning(all)
+      party.go_into_overtime("ed")
+      expect answer(party.abstain(3, 1)) == "204"
+      party.pass_deadline()
+      for seat in 0..4 { expect answer(party.sleep(seat, 2)) == "204" }
+
+      expect answer(party.vote(0, 2, "di")) == "204"
+      expect answer(if is_tied { party.vote(2, 2, "ann") } else { party.abstain(2, 2) }) == "204"
+      party.pass_deadline()
+      expect party.stage() == "night 3, overtimes 0"
+      if is_tied {
+        expect not party.shown().json_at("days.1").contains("banished")
+      } else {
+        expect party.shown().text_at("days.1.banished") == "di"
+      }
+    }
+  })
+}
+
+test "a vote can be changed in overtime, and the last player's vote ends it" with scenarios {
+  with_server(() => {
+    party = hourly_morning(sign_up_first(5))
+    party.go_into_overtime("ed")
+    expect answer(party.vote(2, 1, "di")) == "204"
+    for seat in [1, 3] { expect answer(party.abstain(seat, 1)) == "204" }
+    expect party.stage() == "day 1, overtimes 1"
+
+    expect answer(party.abstain(4, 1)) == "204"
+    expect party.stage() == "night 2, overtimes 0" and not party.has_banished_anyone()
+  })
+}
+
+test "a day that's still quiet gets another overtime" with scenarios {
+  with_server(() => {
+    party = hourly_morning((samples.names + ["gus", "hal"]).map(name => sign_up(name)))
+    expect answer(party.vote(0, 1, "hal")) == "204"
+    party.pass_deadline()
+    expect answer(party.vote(2, 1, "hal")) == "204"
+    party.pass_deadline()
+    expect party.stage() == "day 1, overtimes 2"
+
+    for seat in [3, 4] { expect answer(party.abstain(seat, 1)) == "204" }
+    party.pass_deadline()
+    expect party.shown().json_at("days")
+      == `[{"number":1,"votes":[{"by":"ann","banish":"hal"},{"by":"cy","banish":"hal"},{"by":"di"},{"by":"ed"}],"banished":"hal"}]`
+  })
+}
+
+test "overtime is the same day for stories and alibis" with scenarios {
+  with_server(() => {
+    party = hourly_morning(sign_up_first(5))
+    expect answer(party.claim_bed(0, 1)) == "204" and answer(party.tell(0, 1, 1)) == "201"
+    expect answer(party.abstain(0, 1)) == "204"
+    party.pass_deadline()
+    expect answer(party.claim_bed(0, 1)) == "409 already_sworn"
+    expect answer(party.sleep(0, 2)) == "409 wrong_time"
+    expect answer(party.claim_bed(2, 1)) == "204" and answer(party.tell(2, 1, 1)) == "201"
+
+    stories = party.host.get("{party.path}/days/1/stories")
+    expect stories.int_at("stories.size") == 2 and party.alibis(1).int_at("alibis.size") == 2
+    for i, name in ["ann", "cy"] {
+      expect stories.text_at("stories.{i}.by") == name
+      expect party.alibis(1).text_at("alibis.{i}.by") == name
+    }
+
+    for seat in 1..5 { expect answer(party.abstain(seat, 1)) == "204" }
+    expect party.stage() == "night 2, overtimes 0"
+  })
+}
+
+test "a day's limit of 50 stories doesn't start afresh in overtime" with scenarios {
+  with_server(() => {
+    party = hourly_morning(sign_up_first(5))
+    for _ in 0..49 { expect answer(party.tell(0, 1, 1)) == "201" }
+    party.go_into_overtime("ed")
+    expect answer(party.tell(0, 1, 1)) == "201"
+    expect party.tell(0, 1, 1).text_at("message") == "You've told enough stories for one day."
+  })
+}
+
+test "overtime on the last day doesn't end the game, or reveal anything" with scenarios {
+  with_server(() => {
+    party = hourly_morning(sign_up_first(5), Options { ..hourly, nights: 1 })
+    party.go_into_overtime("bo")
+    expect not party.shown().contains(`"winner"`)
+    expect answer(party.all[4].get("{party.path}/nights/1/reports/ann")) == "403 not_over"
+
+    expect answer(party.vote(3, 1, "bo")) == "204"
+    party.pass_deadline()
+    expect party.shown().text_at("days.0.banished") == "bo"
+    expect party.shown().text_at("winner") == "village" and party.stage() == "over 1, overtimes 0"
+  })
+}
+
+test "a quiet night has no overtime, and nor has a lobby" with scenarios {
+  with_server(() => {
+    party = dusk_in_bellwick(sign_up_first(5), hourly)
+    expect answer(party.sleep(0, 1)) == "204"
+    party.pass_deadline()
+    expect party.stage() == "day 1, overtimes 0"
+    expect host_bellwick(party.host).int_at("overtimes") == 0
   })
 }

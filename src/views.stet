@@ -43,6 +43,7 @@ pub data GameView is Json {
   winner: Team?,
   round: Int,
   deadline: Moment?,
+  overtimes: Size,
   options: Options,
   deck: Deck?,
   bells_to_win: Int,
@@ -74,6 +75,7 @@ pub fn of_game(id: Str, game: Game, member: Str) -> GameView {
     winner: if game.phase is :over(team) { team } else { none },
     round: game.round(),
     deadline: game.deadline(),
+    overtimes: game.overtimes,
     options: game.options,
     deck: game.deck,
     bells_to_win: victory.bells_to_win(game.village.all_of(:belfry).size),
