@@ -1215,7 +1215,12 @@ fn Party.shown(self) -> Reply { @host.get(@path) }
 
 fn Party.deadline(self) -> Moment { json.decode<Moment>(@shown().json_at("deadline")) }
 
-fn Party.pass_deadline(self) { wait(@deadline() + 1s - Clock.now()) }
+// One `wait` may fall short by part of a millisecond.
+fn wait_until(moment: Moment) {
+  while Clock.now() < moment { wait(max(moment - Clock.now(), 1ms)) }
+}
+
+fn Party.pass_deadline(self) { wait_until(@deadline() + 1s) }
 
 // Such as "day 1, overtimes 2".
 fn Party.stage(self) -> Text {
@@ -1356,5 +1361,46 @@ test "a quiet night has no overtime, and nor has a lobby" with scenarios {
     party.pass_deadline()
     expect party.stage() == "day 1, overtimes 0"
     expect host_bellwick(party.host).int_at("overtimes") == 0
+  })
+}
+
+test "votes that race with a deadline either end the day, or leave it to overtime" with scenarios {
+  set_time_limit(5m)
+  with_server(() => {
+    party = hourly_morning(sign_up_first(5))
+    for seat in [0, 2] { expect answer(party.vote(seat, 1, "ed")) == "204" }
+    lead = each(1s, 2ms, 0ms, -1s)
+    wait_until(party.deadline() - lead)
+    replies = simulate(only: [], () => tasks.map_index(2, i => party.abstain(3 + i, 1)))
+
+    wait(2s)
+    expect replies.all(reply => answer(reply) is "204" | "409 wrong_time")
+    turnout = 2 + replies.count(reply => reply.status() == 204)
+    if party.stage() == "night 2, overtimes 0" {
+      expect lead > 0s and party.shown().int_at("days.0.votes.size") == turnout
+      expect party.shown().text_at("days.0.banished") == "ed"
+    } else {
+      expect lead < 1s and party.shown().int_at("votes_today.size") == turnout
+      expect party.stage() == "day 1, overtimes 1"
+    }
+  })
+}
+
+// This runs many times, with a crash, a power loss or a disk fault at each write in turn.
+test "whatever fails, a deadline begins one overtime, which loses nothing" with scenarios {
+  set_time_limit(5m)
+  with_server(() => {
+    party = hourly_morning(sign_up_first(5))
+    expect answer(party.claim_bed(0, 1)) == "204" and answer(party.tell(0, 1, 1)) == "201"
+    expect answer(party.vote(0, 1, "ed")) == "204"
+    paths = ["alibis", "stories"].map(list => "{party.path}/days/1/{list}")
+    lists = paths.map(path => party.host.get(path).body)
+    wait_until(party.deadline() - 1s)
+    simulate(() => wait(2s))
+
+    wait(2m)  // A step that failed is tried again within a minute.
+    expect party.stage() == "day 1, overtimes 1"
+    expect party.shown().json_at("votes_today") == `[{"by":"ann","banish":"ed"}]`
+    expect paths.map(path => party.host.get(path).body) == lists
   })
 }

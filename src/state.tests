@@ -126,6 +126,23 @@ test "nobody can add, change or drop another's vote in the change that ends a da
   expect not may_replace(accusing, other, timed_out(quiet))
 }
 
+fn in_overtime(take game: Game) -> Game {
+  game.time_out(now)
+  expect game.overtimes == 1
+  game
+}
+
+test "nobody can add, change or drop another's vote in the change that begins an overtime" {
+  quiet = timed_out(dealt(5, [:mischief_maker]))
+  (accusing, abstaining) = (after_vote(quiet, "bo", :against(2)), after_vote(quiet, "bo", :abstain))
+  expect may_replace(accusing, "", in_overtime(accusing))
+
+  other = each("ann", "host", "")
+  expect not may_replace(quiet, other, in_overtime(accusing))
+  expect not may_replace(abstaining, other, in_overtime(accusing))
+  expect not may_replace(accusing, other, in_overtime(quiet))
+}
+
 test "nobody can skip a whole night or day, in which the others would have had their turn" {
   first_night = dealt(5, [:mischief_maker])
   expect not may_replace(first_night, each("ann", ""), timed_out(timed_out(first_night)))
