@@ -110,7 +110,10 @@ pub type Game {
     (player.plan is none or @phase is :night(_)) and (player.ballot is none or @phase is :day(_))
   }
 
-  // Nothing puts a deadline off, or adds to the number that are left.
+  // Overtime belongs to one day.
+  claim @overtimes == 0 or @phase is :day(_)
+
+  // Nothing sets a new deadline without using one up, or adds to the number that may be left.
   claim every method { moves_toward_its_end(old self, self) }
 
   // However a day ends, it's counted by today's rule.
@@ -432,7 +435,7 @@ pub fn Game.vote(edit self, member: Str, number: Int, choice: Ballot, now: Momen
     if every seat, player in old @players { player.is_banished or ballots[seat] is not none } {
       has_counted(old self, ballots, self)
     } else {
-      @ballots() == ballots and @days == old @days and @phase == old @phase
+      @ballots() == ballots and (@days, @phase, @overtimes) == old (@days, @phase, @overtimes)
     }
   }
 
@@ -549,11 +552,29 @@ pub fn Game.time_out(edit self, now: Moment) {
   require @deadline() is not none
 
   claim if old @phase is :night(_) { has_run(old self, plans_in(old self), self) }
-  claim if old @phase is :day(_) { has_counted(old self, old @ballots(), self) }
+  claim if old @phase is :day(_) {
+    if is_owed_overtime(old self) {
+      has_begun_overtime(old self, now, self)
+    } else {
+      has_counted(old self, old @ballots(), self)
+    }
+  }
 
-  // Deadlines alone end a game, after at most two for each of its nights.
-  claim 0 <= phases_left(self) < phases_left(old self) <= 2 * @options.nights
-  claim phases_left(self) > 0 or @phase is :over(_)
+  // Once half have taken part, nobody is kept waiting. Until then, no day ends at its first
+  // deadline, and none that ends costs anyone their place.
+  claim if old @phase is :day(_) {
+    if half_took_part(old self, old @ballots()) {
+      @days.size == old @days.size + 1
+    } else {
+      (old @overtimes > 0 or @days == old @days)
+        and every seat, was in old @players { @players[seat].is_banished == was.is_banished }
+    }
+  }
+
+  // Deadlines alone end a game, after at most two for each of its nights, and its days' overtimes.
+  claim 0 <= deadlines_left(self) < deadlines_left(old self)
+  claim deadlines_left(old self) <= (2 + most_overtimes(self)) * @options.nights
+  claim deadlines_left(self) > 0 or @phase is :over(_)
 
   if @phase is :night(_) {
     @end_night(now)

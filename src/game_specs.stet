@@ -56,6 +56,19 @@ spec fn has_counted(before: Game, ballots: [Ballot?], after: Game) -> Bool {
     }
 }
 
+// Whether fewer than half have taken part today, and the day may still wait for more.
+spec fn is_owed_overtime(game: Game) -> Bool {
+  ballots = game.ballots()
+  not half_took_part(game, ballots) and game.overtimes < 3 + ballots.count(cast => cast is not none)
+}
+
+// Whether the day has one more overtime, of full length from `now`, and nothing else has changed.
+spec fn has_begun_overtime(before: Game, now: Moment, after: Game) -> Bool {
+  after.phase == :day(now + 1m * before.options.phase_minutes)
+    and after.overtimes == before.overtimes + 1
+    and after == Game { ..before, phase: after.phase, overtimes: after.overtimes }
+}
+
 spec fn may_plan(game: Game, member: Str, number: Int, now: Moment) -> Bool {
   game.phase is :night(deadline)
     and now < deadline
@@ -74,6 +87,7 @@ spec fn plans_after(game: Game, member: Str, plan: Plan) -> [Plan?] {
 spec fn has_run(before: Game, plans: [Plan?], after: Game) -> Bool {
   deeds = after.nights.last()?.deeds else return false
   after.nights.size == before.nights.size + 1
+    and after.overtimes == 0
     and after.nights[before.nights.size].edition == editions.current
     and blames_timely_thieves(before, after.nights[before.nights.size])
     and (every player in after.players { player.plan is none })
@@ -156,10 +170,18 @@ spec fn phases_left(game: Game) -> Int {
   2 * game.options.nights - game.nights.size - game.days.size
 }
 
+spec fn most_overtimes(game: Game) -> Int { 3 + game.players.size / 2 }
+
+// The most deadlines that may be still to come, whatever the players do.
+spec fn deadlines_left(game: Game) -> Int {
+  most = most_overtimes(game)
+  phases_left(game) + (game.options.nights - game.days.size) * most - min(game.overtimes, most)
+}
+
 spec fn moves_toward_its_end(before: Game, after: Game) -> Bool {
   before.phase is :lobby
-    or (after.phase == before.phase and phases_left(after) == phases_left(before))
-    or (after.phase is not :lobby and phases_left(after) < phases_left(before))
+    or (after.phase == before.phase and deadlines_left(after) == deadlines_left(before))
+    or (after.phase is not :lobby and deadlines_left(after) < deadlines_left(before))
 }
 
 // Whether two games that aren't over differ only in what's kept from this member: the others' plans
@@ -178,6 +200,7 @@ pub spec fn differ_in_secrets(one: Game, other: Game, member: Str) -> Bool {
         other.days,
       )
     and one.turned_away == other.turned_away
+    and one.overtimes == other.overtimes
     and one.nights.size == other.nights.size
     and (every i, past in one.nights { past.stolen_bells == other.nights[i].stolen_bells })
     and one.players.size == other.players.size
