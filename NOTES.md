@@ -6,7 +6,7 @@
   overtimes, and one more for each player who has voted or abstained. If too few have taken part
   even then, it ends with nobody banished, and counts toward `nights`. Three covers a long weekend
   at the default 24 hours, but not with a short `phase_minutes`. It's `base_overtimes` in
-  src/game.stet, and rule 7 holds with any number there.
+  src/game.stet, which the claims and tests repeat. Rule 7 would hold with any other number.
 
 ## What must always hold
 1. Whatever my report says really happened, at that time and within my range.

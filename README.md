@@ -93,8 +93,17 @@ across and then down. A lookout sees and hears two squares farther than this tab
 
 **The day.** Everyone learns which bells are gone. Each living player has one vote, which is public
 and can be changed until the day ends. Whoever has the most votes is banished, and their role is
-shown. A tie banishes nobody, and nor does a day on which fewer than half of the living voted or
-abstained. Such a day still shows its votes, and counts toward the game's end.
+shown. A tie banishes nobody.
+
+**Overtime.** If fewer than half of the living have voted or abstained at a day's deadline, it gets a
+new `deadline`, a whole `phase_minutes` away, and the same test is made then. It's still the same
+day, so its votes stand and can be changed, and its limits on stories and alibis carry on. Reaching
+half doesn't end it early. A game's `overtimes` counts today's, including the one that's running,
+and is 0 when no day is being played. Nights and ties get none.
+
+So that an abandoned game still ends, a day gets at most three overtimes, and one more for each
+player who has voted or abstained. If too few have taken part even then, it banishes nobody. Such a
+day still shows its votes, and counts toward the game's end.
 
 **Alibis.** By day, a living player may say what they did that night, truly or not: a walk, or bed.
 An alibi is public and final, so a second one gets 409 `already_sworn`. Its walk is refused as a real
@@ -145,9 +154,10 @@ slept through Bo's walk, so her notebook calls the same lie `possible`.
 makers win if they have more than half of the bells, or are at least half of the living. If neither
 has happened by the fifth vote, the village wins. Every role and report is then revealed.
 
-A night or a day ends when every living player has acted, or after 24 real hours. Whoever hasn't
-acted stays in bed, or casts no vote. A new game's `options` can change `minutes_to_dawn` (20 to
-240), `nights` (1 to 30) and those 24 hours, as `phase_minutes` (1 to 43,200).
+A night or a day ends when every living player has acted, or after 24 real hours and any overtime.
+Whoever hasn't acted stays in bed, or casts no vote. A new game's `options` can change
+`minutes_to_dawn` (20 to 240), `nights` (1 to 30) and those 24 hours, as `phase_minutes` (1 to
+43,200).
 
 ## Routes
 
@@ -217,9 +227,9 @@ Stet's library on trust.
 **Votes (3, 4)**
 - *Proved:* a member has at most one seat. A vote is accepted exactly when it's for today, before
   the deadline, from a living player, and against a living one or nobody. It replaces their last one
-  and changes nobody else's. The votes are counted when the last living player has voted or the day
-  times out. A player is then banished exactly when at least half of the living took part and that
-  player has more votes than anyone else.
+  and changes nobody else's. The votes are counted when the last living player has voted or at a
+  deadline that brings no overtime. A player is then banished exactly when at least half of the
+  living took part and that player has more votes than anyone else.
 - *Only tested:* that the route finds the right player for a name, and shows the votes as they were
   cast.
 
@@ -247,8 +257,9 @@ Stet's library on trust.
   acknowledged.
 
 **Ending (7)**
-- *Proved:* no move puts a deadline off, and deadlines alone end a game, after at most two for each
-  of its nights.
+- *Proved:* no plan or vote moves a deadline without ending its night or day. Deadlines alone end a
+  game. Whatever they do, p players have at most 5 + p/2 deadlines for each of the game's `nights`,
+  overtimes included.
 - *Only tested:* that deadlines fire, and on time, and who wins.
 
 **Daily limits (8)**
@@ -302,3 +313,12 @@ Stet's library on trust.
   living player who sent it, and for the day that's being played. None is ever changed or removed.
 - *Only tested:* that it's saved and listed as it was sent, and that crashes, disk faults and racing
   requests lose none that was acknowledged.
+
+**Overtime (15, 16)**
+- *Proved:* at a deadline, a day goes into overtime exactly when fewer than half of the living have
+  taken part and it's under the limit above. Otherwise it ends then. An overtime has its full length,
+  and changes nothing in the game but its deadline and its count of overtimes, which is 0 as a day
+  begins and when none is being played. No story or alibi is ever removed, as under rules 6 and 14.
+- *Only tested:* showing `overtimes` and the new `deadline`, that the day's limit on stories carries
+  on, that a day which an earlier release saved gets overtime, and that crashes, disk faults and
+  votes that race with a deadline lose nothing.
