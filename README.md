@@ -252,9 +252,8 @@ Stet's library on trust.
   sets, changes or drops another's plan or vote, even as a night or a day ends. No story is changed,
   or told in another player's name.
 - *Only tested:* that a report stays as it was first told, that what earlier releases saved still
-  opens with the same verdicts, reports and names (src/first_release, src/second_release and
-  src/third_release), and that crashes, disk faults and racing requests lose nothing that was
-  acknowledged.
+  opens with the same verdicts, reports and names (src/first_release to src/fourth_release), and
+  that crashes, disk faults and racing requests lose nothing that was acknowledged.
 
 **Ending (7)**
 - *Proved:* no plan or vote moves a deadline without ending its night or day. Deadlines alone end a

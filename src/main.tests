@@ -855,16 +855,19 @@ const third_release_told: [u8] = embed "third_release/told.json"
 data SavedPlayer { name: Text, token: Text, report: json.RawJson }
 data SavedDay is json.Json { path: Text, deadline: Moment, players: List<SavedPlayer> }
 
+// Starts the server at this time, and returns the day's players.
+fn SavedDay.start_at(self, moment: Moment) -> Party {
+  move_clock(moment - Clock.now())
+  start([])
+  all = @players.map(it => as_user(it.name).with_header("authorization", "Bearer {it.token}"))
+  Party { path: @path, host: all[0], all }
+}
+
 // Starts the server an hour before that day ends.
 fn with_saved_day(scenario: fn(Party)) {
   saved = json.decode<SavedDay>(third_release_told)
   with_saved_data(third_release_data, autostart: false, () => {
-    move_clock(saved.deadline - 1h - Clock.now())
-    start([])
-    all = saved.players.map(
-      it => as_user(it.name).with_header("authorization", "Bearer {it.token}")
-    )
-    scenario(Party { path: saved.path, host: all[0], all })
+    scenario(saved.start_at(saved.deadline - 1h))
   })
 }
 
@@ -1402,5 +1405,36 @@ test "whatever fails, a deadline begins one overtime, which loses nothing" with 
     expect party.stage() == "day 1, overtimes 1"
     expect party.shown().json_at("votes_today") == `[{"by":"ann","banish":"ed"}]`
     expect paths.map(path => party.host.get(path).body) == lists
+  })
+}
+
+// The fourth release saved this hourly game of five, so never make it again either. Its first day
+// ran out with only Ann's vote, against Ed, and the server stopped with the same on the second.
+const fourth_release_data = embed "fourth_release/data/"
+const fourth_release_told: [u8] = embed "fourth_release/told.json"
+
+test "a quiet day that the fourth release saved gets a whole overtime after an outage"
+    with scenarios {
+  saved = json.decode<SavedDay>(fourth_release_told)
+  with_saved_data(fourth_release_data, autostart: false, () => {
+    party = saved.start_at(saved.deadline + 3h)
+    wait(1s)
+    expect party.stage() == "day 2, overtimes 1" and party.shown().is_time_near("deadline", 60m)
+    expect party.shown().json_at("days") == `[{"number":1,"votes":[{"by":"ann","banish":"ed"}]}]`
+
+    shown = party.shown().body
+    kill()
+    wait(10m)
+    start([])
+    wait(1s)
+    expect party.shown().body == shown
+
+    for seat in [2, 3] { expect answer(party.vote(seat, 2, "ed")) == "204" }
+    expect party.stage() == "day 2, overtimes 1"
+    party.pass_deadline()
+    expect party.shown().text_at("days.1.banished") == "ed"
+    for seat, player in saved.players {
+      expect party.all[seat].get("{party.path}/nights/1/report").body == player.report.text()
+    }
   })
 }

@@ -1,0 +1,2 @@
+
+688456198 17233 12 3 8299
