@@ -200,25 +200,26 @@ Refused requests and games that were called off don't count.
 
 ## What's proved, and what's only tested
 
-The numbers are those of the rules in NOTES.md. A proof covers the calls that return, so that no
-request panics is only tested. The proofs take the store, the accounts and the random numbers of
-Stet's library on trust.
+The numbers are those of the rules in NOTES.md. These limits apply to all of them:
+- Unless it says "of every route", a proof is about the functions that the routes call. It's only
+  tested that the routes call them rightly, and turn their answers into the right JSON and sentences.
+- It's only tested that no request panics, and that crashes, disk faults and racing requests lose
+  nothing that was acknowledged.
+- The proofs trust the store, the accounts and the random numbers of Stet's library.
 
 **Sightings (1)**
-- *Proved:* in every minute that it covers, a sighting matches some other walker's whereabouts,
-  doings and clothes, within the ranges above. That includes where a route puts a walker, and which
-  squares are lit or in line. Footsteps "near" a place were within 3 squares of it, except in nights
-  that the first release saved. A night saves the plans that were made, and a report replays them
-  with the houses and outfits that players are shown.
+- *Proved:* in every minute of a sighting, some other walker really was there, doing and wearing
+  what it says, and within the ranges above. Walkers follow the plans that they made, from the houses
+  and in the outfits that everyone is shown. Footsteps "near" a place were within 3 squares of it,
+  except in nights that the first release saved.
 - *Where that stops:* one sighting may be of two walkers who look or sound alike, together or one
   after the other.
-- *Only tested:* that nothing is left out, that a route keeps to the drawn lanes, and turning a
-  report into JSON and sentences. Whole games are compared with a plain version of the night, in
-  src/plain_night.tests, which shares no code with the program.
+- *Only tested:* that nothing is left out, and that a route keeps to the drawn lanes. Whole games are
+  compared with a separate, simple version of the night, in src/plain_night.tests.
 
 **Errands (2)**
-- *Proved:* an errand is too late exactly when its route, pace and minutes leave too little of the
-  night. A theft that's in time fails exactly when a guard is on duty or a rival is ahead, and no
+- *Proved:* an errand is too late exactly when the walk leaves too little of the night to do it. A
+  theft that's in time fails exactly when a guard is on duty or another thief gets the bell first. No
   other errand that's in time fails. A bell has at most one thief in a night, and is only saved as
   stolen if a thief had the time to take it.
 - *Only tested:* that each theft that succeeds is saved, whether a knock is answered, who may do
@@ -230,94 +231,85 @@ Stet's library on trust.
   and changes nobody else's. The votes are counted when the last living player has voted or at a
   deadline that brings no overtime. A player is then banished exactly when at least half of the
   living took part and that player has more votes than anyone else.
-- *Only tested:* that the route finds the right player for a name, and shows the votes as they were
-  cast.
+- *Only tested:* that a name finds the right player, and that votes are shown as they were cast.
 
-**Secrets (5)**
-- *Proved:* a member is only given their own plan, and until the game is over, their own report.
-  Until then, the game as they're shown it, and whether and why it refuses their move, don't depend
-  on the others' plans and walks, apart from which bells are gone, or on a role that they may not
-  know. Their report doesn't depend on those plans and roles either. The deal's seed is a fresh
-  random number of full size.
-- *Where that stops:* src/secrets.stet proves this of the functions that today's routes call, and
-  not of the routes' own code. It says nothing of how long a reply takes, and a report does take
-  a little longer when more players were out.
+**Secrets (5, 13)**
+- *Proved, until the game is over:*
+  - You're given no plan or report but your own.
+  - Your view of the game, and whether and why your move is refused, give away no hidden role, and
+    nobody else's plan or walk, apart from which bells are gone.
+  - Your report depends on that night's walks, but on no hidden role, and on nobody's plan for
+    tonight.
+  - Your notebook depends only on your own report and plan, the roles that you know, and what's
+    public.
+  - Whether and why an alibi is refused gives away no living player's role, not even its own
+    player's, and no real walk, apart from which bells are gone.
+- *Also proved:* each deal draws a fresh, full-size random number as its seed.
+- *Where that stops:* nothing is proved about how long a reply takes, and a report does take a little
+  longer when more players were out.
 - *Only tested:* that the shuffle is fair, that a report gives away no more of a walk than was
-  witnessed, and that the routes give away nothing more. Two tests compare all that outsiders are
-  sent in two worlds, which differ in a walk or in the deal.
+  witnessed, and that a mischief maker's notebook doesn't depend on who their accomplices are.
 
-**The past, and acting for others (6)**
+**The past, and acting for others (6, 14)**
 - *Proved of every route and job, and checked again on every save:* a game that's been dealt is
   never removed, and keeps its village, options, players, roles and past nights and days. Nobody
-  sets, changes or drops another's plan or vote, even as a night or a day ends. No story is changed,
-  or told in another player's name.
-- *Only tested:* that a report stays as it was first told, that what earlier releases saved still
-  opens with the same verdicts, reports and names (src/first_release to src/fourth_release), and
-  that crashes, disk faults and racing requests lose nothing that was acknowledged.
+  sets, changes or drops another's plan or vote, even as a night or a day ends. Nobody tells a story
+  in another player's name. An alibi is given only by a living player, for themselves and for today.
+  No story or alibi is ever changed or removed.
+- *Only tested:* that a report stays as it was first told, that an alibi is saved and listed as it
+  was sent, and that what earlier releases saved still opens with the same verdicts, reports and
+  names.
 
 **Ending (7)**
-- *Proved:* no plan or vote moves a deadline without ending its night or day. Deadlines alone end a
-  game. Whatever they do, p players have at most 5 + p/2 deadlines for each of the game's `nights`,
-  overtimes included.
-- *Only tested:* that deadlines fire, and on time, and who wins.
+- *Proved:* once it's dealt, a game ends as its deadlines pass, even if nobody acts. Players can't
+  drag it out for good: with p players, it has at most (5 + p/2) × `nights` deadlines, overtimes
+  included. No plan or vote moves a deadline without ending its night or day.
+- *Only tested:* that a night or a day gets its full time, that the server acts on a deadline when it
+  comes and not before, and who wins.
 
 **Daily limits (8)**
-- *Proved of every route and job, and checked again on every save:* a new game counts against its
-  host, and a new story against its teller's name, on that day's date, and neither is saved if it
-  goes over a limit.
-- *Where that stops:* it counts games and stories, and not the replies that are kept for a day to
-  answer retries.
-- *Only tested:* that a member has their account's name in every game, that what fits is accepted,
-  and that a member at a limit can still walk and vote. The limits of 1,000 games in all, and of 50
-  stories on a game's day, are checked on every save, and aren't proved.
+- *Proved of every route and job, and checked again on every save:* a new game or story is saved
+  under its sender and today's date, and only if their count for that date is within the limits.
+- *Where that stops:* the replies that are kept for a day to answer retries aren't counted.
+- *Only tested:* that the counting is right, and that the limits are 10 games, 200 stories and
+  100,000 bytes, since the proof takes both from the program. It's also only tested that a member's
+  stories count together across games, that what fits is accepted, and that a member at a limit can
+  still walk and vote. The limits of 1,000 games in all, and of 50 stories on a game's day, are
+  checked on every save, and aren't proved.
 
 **Invitations (9)**
-- *Proved:* only `POST /join` signs anyone up, and only after a check that passes exactly when
-  there's no phrase or it's given the same one.
+- *Proved:* only `POST /join` signs anyone up. If there's a phrase, it does so only when it's given
+  exactly that phrase.
 - *Only tested:* reading the phrase from `INVITE` and from the request, and that it appears in no
   reply, log or file.
 
 **Turning away (10)**
-- *Proved:* unseating turns a member away exactly when it takes their seat and someone else asked
-  for it. They never have a seat in that game again, and anyone else who has none can take a free
-  one before the deal.
-- *Only tested:* who may unseat whom, that it frees the right seat, and which refusal is sent.
+- *Proved:* a member is turned away exactly when someone else unseats them. That account never has a
+  seat in that game again. Anyone else who has no seat can take a free one before the deal.
+- *Only tested:* who may unseat whom, which refusal is sent, and that the right seat is freed.
+  REVIEWS.md has a case where it's the wrong one.
 
 **Names (11)**
-- *Proved:* every name in a sign-up or a new village has passed the check in src/lookalikes.stet.
+- *Proved:* every name in a sign-up or a new village has passed the check for invisible characters
+  and mixed alphabets.
 - *Only tested:* that the check is right. It's tried on each of Unicode's ignorable, space and
-  control characters, and on each Latin, Cyrillic and Greek letter.
+  control characters, and on each Latin, Cyrillic and Greek letter. REVIEWS.md has some other blank
+  characters that get through.
 
 **True alibis (12)**
-- *Proved:* a true alibi is `possible` wherever a notebook judges it, whatever the others claim. If
-  all the others give true ones, no sighting is unexplained.
-- *Where that stops:* it needs a saved night to have each player once, in seat order. That's proved
-  as a night ends, and isn't checked again when one is read from the disk.
+- *Proved:* whenever a notebook judges a true alibi, it says `possible`, whatever the others claim.
+  If all the others give true ones, no sighting is unexplained.
+- *Where that stops:* it relies on a saved night listing each player once, in seat order. That's
+  proved as a night ends, and isn't checked again when one is read from the disk.
 - *Only tested:* that a true walk is accepted as an alibi, that a false alibi gets just the conflicts
-  above, who is listed in `fits` and `players`, fetching the right day's alibis, and turning it all
-  into JSON and sentences. Whole games with lies in them are compared with a plain version of the
-  notebook, in src/plain_night.tests.
-
-**Secrets in notebooks and alibis (13)**
-- *Proved:* until the game is over, two games give a member the same notebook if they agree on that
-  member's report, on the roles and the plan that the member knows, and on what's public. Whether
-  and why an alibi is refused depends on no living player's role, not even its own player's, and on
-  no real walk, apart from which bells are gone.
-- *Where that stops:* as for rule 5, it leaves out the routes' own code and how long a reply takes.
-- *Only tested:* that a mischief maker's notebook doesn't depend on who the others are. The plain
-  version is given only the reader's own role and report, and what's public.
-
-**Keeping alibis (14)**
-- *Proved of every route and job, and checked again on every save:* a new alibi is in the seat of the
-  living player who sent it, and for the day that's being played. None is ever changed or removed.
-- *Only tested:* that it's saved and listed as it was sent, and that crashes, disk faults and racing
-  requests lose none that was acknowledged.
+  above, who is listed in `fits` and `players`, and that the right day's alibis are used. Whole games
+  with lies in them are compared with a simple version of the notebook, in src/plain_night.tests.
 
 **Overtime (15, 16)**
 - *Proved:* at a deadline, a day goes into overtime exactly when fewer than half of the living have
-  taken part and it's under the limit above. Otherwise it ends then. An overtime has its full length,
-  and changes nothing in the game but its deadline and its count of overtimes, which is 0 as a day
-  begins and when none is being played. No story or alibi is ever removed, as under rules 6 and 14.
-- *Only tested:* showing `overtimes` and the new `deadline`, that the day's limit on stories carries
-  on, that a day which an earlier release saved gets overtime, and that crashes, disk faults and
-  votes that race with a deadline lose nothing.
+  voted or abstained, and it hasn't used up its overtimes. Otherwise it ends then. An overtime has
+  its full length, and changes only the deadline and the count of overtimes, so it loses no vote and
+  uses up no night. That count is 0 as a day begins, and when none is being played. Stories and
+  alibis are kept, as under rules 6 and 14.
+- *Only tested:* that the day's limit on stories carries on, and that a day which an earlier release
+  saved gets overtime.
