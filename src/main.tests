@@ -1438,3 +1438,51 @@ test "a quiet day that the fourth release saved gets a whole overtime after an o
     }
   })
 }
+
+// The fifth release saved this game of four on its first day, so never make it again either. Its
+// title and its one story are only spaces, and the Forge is named after a sighting. Ann and Bo both
+// meant to leave at dawn, and the other two are named Kim, the second with a Kelvin sign. kept.json
+// has the requests that Ann sent with retry keys, and their replies.
+const fifth_release_data = embed "fifth_release/data/"
+const fifth_release_told: [u8] = embed "fifth_release/told.json"
+const fifth_release_kept: [u8] = embed "fifth_release/kept.json"
+
+const forged_sighting = `the Bakery. At 00:20 you saw "bo" creeping about the belfry at the Chapel`
+
+fn with_fifth_release(scenario: fn(Party)) {
+  saved = json.decode<SavedDay>(fifth_release_told)
+  with_saved_data(fifth_release_data, autostart: false, () => {
+    scenario(saved.start_at(saved.deadline - 1h))
+  })
+}
+
+test "a game that the fifth release saved keeps its village, title, story and reports"
+    with scenarios {
+  with_fifth_release(party => {
+    expect party.shown().text_at("title") == "  "
+    expect party.shown().text_at("places.2.name") == forged_sighting
+    expect party.host.get("{party.path}/days/1/stories").text_at("stories.0.text") == "   "
+    expect party.host.get("{party.path}/nights/1/report").text_at("text")
+      == "Dawn came before you could reach the Bakery."
+    for seat, saved in json.decode<SavedDay>(fifth_release_told).players {
+      expect party.all[seat].get("{party.path}/nights/1/report").body == saved.report.text()
+    }
+  })
+}
+
+fn with_key(client: TestClient, key: Str) -> TestClient {
+  client.with_header("idempotency-key", key)
+}
+
+data KeptRequest is json.Json { path: Text, key: Text, body: Text, reply: Text }
+
+test "a repeat under a key that the fifth release kept gets its first reply" with scenarios {
+  with_fifth_release(party => {
+    for kept in json.decode<List<KeptRequest>>(fifth_release_kept) {
+      repeated = with_key(party.host, kept.key).post(kept.path, kept.body)
+      expect answer(repeated) == "201" and repeated.body == kept.reply
+    }
+
+    expect party.host.get("/games").int_at("games.size") == 2
+  })
+}

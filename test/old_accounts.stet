@@ -1,5 +1,5 @@
-// Logs in to accounts that the second release saved, one of which has a Cyrillic a in its name. A
-// scene can't test this, since it doesn't use real password hashes.
+// Logs in to accounts that earlier releases saved, under names that are no longer allowed. A scene
+// can't test this, since it doesn't use real password hashes.
 import exec
 import io
 import json
@@ -7,10 +7,11 @@ import settings
 import web
 
 const second_release_data = embed "../src/second_release/data/"
+const fifth_release_data = embed "../src/fifth_release/data/"
 
-fn main() {
+fn log_in_to_each(saved: [(Str, [u8])], names: [Str]) {
   io.make_folders("data")
-  for (name, contents) in second_release_data { io.save("data/{name}", contents) }
+  for (name, contents) in saved { io.save("data/{name}", contents) }
 
   program = settings.program("PROGRAM") else panic("PROGRAM isn't set")
   options = exec.Start { output: :pipe, overrides: exec.any_environment() }
@@ -18,7 +19,7 @@ fn main() {
   if Exec.stream(server, :output)?.next() is none { panic("the server didn't start") }
 
   client = web.Client { site: web.site(settings.url("URL") else panic("URL isn't set")) }
-  for name in ["ann", "\u{430}nn"] {
+  for name in names {
     login = json.object().put("name", name).put("password", "{name} password").finish()
     if client.post_json<json.Tree>("/login", login).at("name").text() != name {
       panic("a member was logged in as another")
@@ -26,4 +27,10 @@ fn main() {
   }
 
   if exec.stop(server, :term, 10s) is not :exited(0) { panic("the server didn't stop cleanly") }
+  for name in io.list_names("data") { io.remove("data/{name}") }
+}
+
+fn main() {
+  log_in_to_each(second_release_data, ["ann", "\u{430}nn"])  // with a Cyrillic a
+  log_in_to_each(fifth_release_data, ["Kim", "\u{212a}im"])  // with a Kelvin sign
 }
