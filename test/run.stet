@@ -4,53 +4,8 @@ import json { Json }
 import random
 import settings
 import web
-
-const player_count = 25
-const night_count = 30
-const longest_route = 121
-const marks = "ABCDEFGHIJKLMNOPQRSTUVWXYZabcdefghijklmnopqrstuvwxyz0123456789"
-
-// Starts the server, and waits until it says that it's ready.
-fn start() -> exec.Child {
-  program = settings.program("PROGRAM") else panic("PROGRAM isn't set")
-  options = exec.Start { output: :pipe, overrides: exec.any_environment() }
-  :started(server) = exec.start(program, options) else panic("the server didn't start")
-  if Exec.stream(server, :output)?.next() is none { panic("the server didn't start") }
-  server
-}
-
-fn mark(place: Size) -> Text { marks[place..place + 1] }
-
-// Sixty places are packed six to a row, so that everyone sees and hears as much as they can. The
-// other two are at the ends of the longest lanes, which begin at A's row and column.
-fn drawing() -> List<Text> {
-  var rows = List<Text>()
-  for row in 0..10 {
-    if row > 0 { rows.push("| | | | | |") }
-    rows.push(List.filled_by(6, column => mark(row * 6 + column)).join("-"))
-  }
-
-  rows[0].add("-".repeat(68) + mark(60))
-  rows.grow_to(79, "|")
-  rows + [mark(61)]
-}
-
-data Label is Json { mark: Text, name: Text, kind: Text, lamp: Bool }
-
-fn new_game() -> Text {
-  legend = List.filled_by(marks.size, place => Label {
-    mark: mark(place),
-    name: place.zero_pad(80),
-    kind: if place < player_count { "house" } else { "belfry" },
-    lamp: true,
-  })
-
-  json.object()
-    .put("title", "t".repeat(200))
-    .put("drawing", drawing())
-    .put("legend", legend)
-    .object("options", json.object().put("minutes_to_dawn", 240).put("nights", night_count))
-    .finish()
+import ./served {
+  longest_route, mark, marks, new_game, night_count, player_count, send, sign_up, start,
 }
 
 data Place is Json { mark: Text, lanes_to: List<Text> }
@@ -86,21 +41,6 @@ fn farthest_route(seat: Size) -> List<Text> {
   }
 
   route
-}
-
-fn sign_up(url: Url, name: Str) -> web.Client {
-  var client = web.Client { site: web.site(url) }
-  login = json.object().put("name", name).put("password", "a long password").finish()
-  token = client.post_json<json.Tree>("/join", login).at("token").text()
-  client.auth = web.bearer_from_secret(copy token, url)
-  client
-}
-
-fn send(client: web.Client, method: Str, path: Url, body: Str = "\{}") {
-  _ = client.request(path, web.Request {
-    method,
-    body: :bytes("application/json", copy body.bytes),
-  })
 }
 
 // Everyone has given a true alibi.
