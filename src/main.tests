@@ -1486,3 +1486,62 @@ test "a repeat under a key that the fifth release kept gets its first reply" wit
     expect party.host.get("/games").int_at("games.size") == 2
   })
 }
+
+// Has this many new keys kept, by hosting games with them and calling those off without.
+fn use_keys(member: TestClient, count: Size) {
+  for i in 0..count {
+    hosted = host_bellwick(with_key(member, "game-{i}"))
+    expect answer(member.delete("/games/{hosted.text_at("id")}")) == "204"
+  }
+}
+
+test "a member has at most 500 retry keys, each for a day, across restarts" with scenarios {
+  set_time_limit(5m)
+  with_server(() => {
+    (bo, cy) = (sign_up("bo"), sign_up("cy"))
+    first = host_bellwick(with_key(bo, "first"))
+    expect answer(bo.delete("/games/{first.text_at("id")}")) == "204"
+    use_keys(bo, 499)
+    expect answer(host_bellwick(with_key(bo, "new"))) == "429 too_many"
+
+    kill()
+    start([])
+    expect answer(host_bellwick(with_key(bo, "new"))) == "429 too_many"
+    repeated = host_bellwick(with_key(bo, "first"))
+    expect answer(repeated) == "201" and repeated.body == first.body
+    expect repeated.header("x-already-done") == "1" and not first.contains("x-already-done")
+    expect bo.get("/games").int_at("games.size") == 0
+    expect answer(host_bellwick(bo)) == "201"
+      and answer(host_bellwick(with_key(cy, "new"))) == "201"
+
+    wait(day - 1m)
+    expect answer(host_bellwick(with_key(bo, "new"))) == "429 too_many"
+    wait(1m + 1s)
+    expect answer(host_bellwick(with_key(bo, "new"))) == "201"
+  })
+}
+
+test "a member with no retry keys left still walks, swears and votes, but tells stories without one"
+    with scenarios {
+  set_time_limit(5m)
+  with_server(() => {
+    party = dusk_in_bellwick(sign_up_first(4))
+    use_keys(party.all[1], 500)
+    (night, today) = ("{party.path}/nights/1", "{party.path}/days/1")
+    bo = party.all[1]
+    planned = with_key(bo, "walk").put("{night}/walk", walk_body("BA", "knock"))
+    expect answer(planned) == "200" and bo.get(party.path).json_at("your_plan.walk") == planned.body
+    for seat in [0, 2, 3] { expect answer(party.sleep(seat, 1)) == "204" }
+
+    expect answer(with_key(bo, "alibi").put("{today}/alibi/sleep", "")) == "204"
+    expect answer(with_key(bo, "alibi").put("{today}/alibi/sleep", "")) == "409 already_sworn"
+    expect party.alibis(1).text_at("alibis.0.by") == "bo"
+    expect answer(with_key(bo, "vote").put("{today}/vote", `{"banish":"cy"}`)) == "204"
+    expect party.shown().json_at("votes_today") == `[{"by":"bo","banish":"cy"}]`
+
+    story = `{"text":"I slept."}`
+    expect answer(with_key(bo, "story").post("{today}/stories", story)) == "429 too_many"
+    expect bo.get("{today}/stories").int_at("stories.size") == 0
+    expect answer(bo.post("{today}/stories", story)) == "201"
+  })
+}

@@ -9,10 +9,16 @@ pub const night_count = 30
 pub const longest_route = 121
 pub const marks = "ABCDEFGHIJKLMNOPQRSTUVWXYZabcdefghijklmnopqrstuvwxyz0123456789"
 
-// Starts the server, and waits until it says that it's ready.
+// Starts the server with the memory that README.md advises, and waits until it says that it's
+// ready.
 pub fn start() -> exec.Child {
   program = settings.program("PROGRAM") else panic("PROGRAM isn't set")
-  options = exec.Start { output: :pipe, overrides: exec.any_environment() }
+  options = exec.Start {
+    output: :pipe,
+    overrides: exec.any_environment(),
+    settings: [exec.EnvVar { name: "STET_MEMORY", value: "256M" }],
+  }
+
   :started(server) = exec.start(program, options) else panic("the server didn't start")
   if Exec.stream(server, :output)?.next() is none { panic("the server didn't start") }
   server
@@ -31,21 +37,22 @@ fn drawing() -> List<Text> {
 
   rows[0].add("-".repeat(68) + mark(60))
   rows.grow_to(79, "|")
-  rows + [mark(61)]
+  (rows + [mark(61)]).map(row => row.pad_end(80))
 }
 
-data Label is Json { mark: Text, name: Text, kind: Text, lamp: Bool }
+pub data Label is Json { mark: Text, name: Text, kind: Text, lamp: Bool }
 
+// Its names and title are of characters that JSON has to escape, which makes the longest reply.
 pub fn new_game() -> Text {
   legend = List.filled_by(marks.size, place => Label {
     mark: mark(place),
-    name: place.zero_pad(80),
+    name: "{place}".pad_start(80, '\\'),
     kind: if place < player_count { "house" } else { "belfry" },
     lamp: true,
   })
 
   json.object()
-    .put("title", "t".repeat(200))
+    .put("title", "\u{1}".repeat(200))
     .put("drawing", drawing())
     .put("legend", legend)
     .object("options", json.object().put("minutes_to_dawn", 240).put("nights", night_count))
