@@ -6,7 +6,7 @@ import server/access_test { Customer }
 import server/request_search
 import server/scenarios {
   Reply, TestClient, anonymous, as_user, checkpoint, count_writes_containing, day, kill, move_clock,
-  start, wait,
+  served_routes, start, stored_rows, wait,
 }
 import server/two_worlds
 import ./options { Options }
@@ -1543,5 +1543,117 @@ test "a member with no retry keys left still walks, swears and votes, but tells 
     expect answer(with_key(bo, "story").post("{today}/stories", story)) == "429 too_many"
     expect bo.get("{today}/stories").int_at("stories.size") == 0
     expect answer(bo.post("{today}/stories", story)) == "201"
+  })
+}
+
+// Bo sends each of these with a new key. A move is a plan, a vote, an abstention or an alibi.
+data Change { method: Text, route: Text, body: Text = "", is_move: Bool = false }
+
+// Every way to change a game, with bodies that make for long replies. Bo is the second player.
+fn every_change() -> List<Change> {
+  (night, today) = ("/games/:id/nights/:number", "/games/:id/days/:number")
+  pacing = walk_body("BA".repeat(60) + "B", "watch_door")
+  [
+    Change { method: "POST", route: "/games", body: bellwick.utf8_lossy() },
+    Change { method: "DELETE", route: "/games/:id" },
+    Change { method: "POST", route: "/games/:id/players" },
+    Change { method: "DELETE", route: "/games/:id/players/:name" },
+    Change { method: "POST", route: "/games/:id/deal", body: `{"mischief_makers":1}` },
+    Change { method: "PUT", route: "{night}/walk", body: pacing, is_move: true },
+    Change { method: "PUT", route: "{night}/sleep", is_move: true },
+    Change { method: "PUT", route: "{today}/vote", body: `{"banish":"cy"}`, is_move: true },
+    Change { method: "PUT", route: "{today}/abstain", is_move: true },
+    Change { method: "PUT", route: "{today}/alibi/walk", body: pacing, is_move: true },
+    Change { method: "PUT", route: "{today}/alibi/sleep", is_move: true },
+    Change { method: "POST", route: "{today}/stories", body: `{"text":"I slept."}` },
+  ]
+}
+
+// Sets up a game of four in which Bo may make this change, and returns the game's path.
+fn Change.set_up(self, all: List<TestClient>) -> Text {
+  if @route.contains("/nights/") { return dusk_in_bellwick(all).path }
+  if @route.contains("/days/") { return morning_in_bellwick(all).path }
+  path = "/games/{host_bellwick(all[1]).text_at("id")}"
+  if not @route.ends_with("/players") {
+    for player in all { expect answer(player.post("{path}/players", "")) == "204" }
+  }
+
+  path
+}
+
+fn Change.send(self, client: TestClient, game: Str) -> Reply {
+  path = @route.replace("/games/:id", game).replace(":number", "1").replace(":name", "cy")
+  client.call(@method, path, @body)
+}
+
+fn rows_of(name: Str) -> List<Text> { stored_rows(name).map(row => row.value) }
+
+fn saved_play() -> List<Text> { rows_of("games") + rows_of("stories") + rows_of("alibis") }
+
+test "at the limit on retry keys, every move is made, and every other change saves nothing"
+    with scenarios {
+  set_time_limit(5m)
+  with_server(() => {
+    all = sign_up_first(4)
+    bo = with_key(all[1], "new")
+    use_keys(all[1], 500)
+    for change in every_change() {
+      game = change.set_up(all)
+      earlier = saved_play()
+      reply = change.send(bo, game)
+      if change.is_move {
+        expect reply.status() < 300 and saved_play() != earlier
+      } else {
+        expect answer(reply) == "429 too_many" and saved_play() == earlier
+        expect change.send(all[1], game).status() < 300
+      }
+    }
+
+    expect stored_rows("kit_keys_used").size == 500
+    for (method, route) in served_routes() {
+      if method == "GET" or route is "/join" | "/login" | "/logout" { continue }
+      expect every_change().any(change => change.method == method and change.route == route)
+    }
+
+    login = "name=bo&password=bo+password"
+    expect answer(bo.post("/logout", "")) == "204"
+    expect answer(with_key(anonymous(), "new").post("/login", login, :form)) == "200"
+  })
+}
+
+// Twenty members have 10,000 keys, so at this size they can't take a tenth of the advised memory.
+// A story's reply is as long as the story, and the daily limits bound those.
+test "no change has more than 1,500 bytes kept for its retry, and each repeat gets its first reply"
+    with scenarios {
+  with_server(() => {
+    all = sign_up_first(4)
+    for i, change in every_change() {
+      (bo, game) = (with_key(all[1], "{i}".repeat(2_000)), change.set_up(all))
+      first = change.send(bo, game)
+      earlier = saved_play()
+      repeated = change.send(bo, game)
+      expect first.status() < 300 and repeated.status() == first.status()
+      expect repeated.body == first.body and saved_play() == earlier
+    }
+
+    sizes = stored_rows("kit_keys_used").map(row => row.key.size + row.value.size)
+    expect sizes.size == every_change().size and sizes.filter(size => size > 1_500) == []
+  })
+}
+
+test "requests that race can't get past the limit on retry keys, and no vote is lost to it"
+    with scenarios {
+  set_time_limit(5m)
+  with_server(() => {
+    party = morning_in_bellwick(sign_up_first(4))
+    use_keys(party.all[1], 499)
+    answers = simulate(only: [], () => tasks.map_index(3, i => {
+      bo = with_key(party.all[1], "race-{i}")
+      answer(if i == 0 { bo.put("{party.path}/days/1/abstain", "") } else { host_bellwick(bo) })
+    }))
+
+    expect answers[0] == "204" and party.shown().json_at("votes_today") == `[{"by":"bo"}]`
+    expect answers[1..].sorted()[1] == "429 too_many" and stored_rows("kit_keys_used").size == 500
+    expect party.all[1].get("/games").int_at("games.size") == 1 + answers.count(it => it == "201")
   })
 }

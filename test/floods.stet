@@ -68,10 +68,7 @@ pub fn check_that_others_can_play(url: Url, name: Str) {
   }
 
   // The store stops keeping long replies once half of its memory is used.
-  [first, repeat] = List.filled_by(
-    2,
-    _ => send_with_key(players[1], "k", "POST", "/games", served.new_game()),
-  ) else panic("two were sent")
-
+  first = send_with_key(players[1], "k", "POST", "/games", served.new_game())
+  repeat = send_with_key(players[1], "k", "POST", "/games", served.new_game())
   if first.status != 201 or repeat.body != first.body { panic("a repeat lost its first reply") }
 }
