@@ -32,6 +32,8 @@
 14. Nobody gives an alibi for another, and none is ever changed or lost, even by racing requests.
 15. Overtime loses no vote, story or alibi, and uses up none of the game's `nights`.
 16. If at least half of the living have voted or abstained when a deadline comes, the day ends then.
+17. With 256 MB, what twenty members have the server keep in a day never stops the others signing up,
+    hosting or playing. A member has at most 500 retry keys kept, and no limit stops a walk or a vote.
 
 ## Other rules that a user would notice
 The owner has settled these:
@@ -46,8 +48,6 @@ The owner has settled these:
 - A deal includes whoever sat down just before it.
 - Nothing evens out how long a reply takes, though thousands of reads of one's own report can show
   whether others were out.
-- Replies that are kept for retries don't count toward a daily limit. A write with an
-  `idempotency-key` has its reply kept for a day, even if its game is called off.
 - Guesses at `INVITE` aren't slowed down.
 - A joiner is refused even in a name whose spelling needs it. That rules out some Persian and Indic
   spellings, and some emoji.
@@ -97,5 +97,8 @@ The rest are the program's own:
 - A route has at most 121 places, a title 200 bytes, a place's name 80 and a story 8,000.
 - A member may host 1,000 games in all, and a player may tell 50 stories on each day of a game.
   A request that breaks one of those and a daily limit as well gets `daily_limit`.
+- A retry key is kept for a day even if its game is called off. A refused request uses none up, and
+  signing up, logging in and logging out ignore them.
+- At the limit on retry keys, 429 comes before any refusal that depends on the game, such as 404.
 - Calling a game off only makes room on the date that it was hosted. Stories that earlier releases
   saved count toward their date's limits, and games don't.

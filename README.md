@@ -12,8 +12,8 @@ and found. By day they compare stories, and vote to banish someone.
 Build it with `stet build`, and run `tmp/main`. It listens at `HOST` and `PORT` (127.0.0.1:8080), and
 keeps its data in the folder `DATA` (data/). Before other machines call it, set `HOSTS` to its names.
 
-**Give it at least 256 MB of memory.** Replies are kept for a day to answer retries, outside the
-daily limits, and with less memory a few members could fill enough of it to stop others signing up.
+**Give it at least 256 MB of memory.** That holds all that twenty members can have it keep in a day.
+Games are kept for good, and in memory, so give it more if its log warns that half is used.
 
 **On a public server, set `INVITE`** to a phrase that you give the forum's members. Signing up then
 needs it, and without the setting anyone may sign up. Choose a long one, since nothing slows down
@@ -198,6 +198,12 @@ On each calendar day (UTC), across all games, a member may host 10 games, and te
 100,000 bytes together. A request that would go over gets 409 `daily_limit`, and saves nothing.
 Refused requests and games that were called off don't count.
 
+To retry a change to a game safely, send it with an `idempotency-key` header. For a day, a repeat
+under that key gets the first reply, and isn't done again. A member may have 500 keys kept at once,
+and a restart resets nothing. At that limit, a plan, vote, abstention or alibi with a new key is
+carried out as if it had none. Hosting, or any other change to a game, with a new key gets 429
+`too_many`, and saves nothing. Requests without a key, and repeats under a kept one, still work.
+
 ## What's proved, and what's only tested
 
 The numbers are those of the rules in NOTES.md. These limits apply to all of them:
@@ -270,7 +276,6 @@ The numbers are those of the rules in NOTES.md. These limits apply to all of the
 **Daily limits (8)**
 - *Proved of every route and job, and checked again on every save:* a new game or story is saved
   under its sender and today's date, and only if their count for that date is within the limits.
-- *Where that stops:* the replies that are kept for a day to answer retries aren't counted.
 - *Only tested:* that the counting is right, and that the limits are 10 games, 200 stories and
   100,000 bytes, since the proof takes both from the program. It's also only tested that a member's
   stories count together across games, that what fits is accepted, and that a member at a limit can
@@ -313,3 +318,13 @@ The numbers are those of the rules in NOTES.md. These limits apply to all of the
   alibis are kept, as under rules 6 and 14.
 - *Only tested:* that the day's limit on stories carries on, and that a day which an earlier release
   saved gets overtime.
+
+**Memory and retry keys (17)**
+- *Only tested:* all of it. Each route that changes a game is tried at the limit of 500 keys, and
+  test/retry_keys.stet floods the built server with keys under 256 MB. In slow/busiest_day.stet,
+  twenty members also play 200 of the longest games. That takes minutes, so run it by hand:
+
+  ```sh
+  stet build && stet build slow/busiest_day.stet --dev -o tmp/busiest_day
+  DATA=$(mktemp -d) PROGRAM=$PWD/tmp/main URL=http://127.0.0.1:8080 tmp/busiest_day
+  ```

@@ -22,12 +22,18 @@ fn play_longest_game(host: web.Client, members: [web.Client]) {
   for member in members { send(member, "POST", "/games/{id}/players") }
   send(host, "POST", "/games/{id}/deal", `{"mischief_makers":1}`)
   for night in 1..=night_count {
-    for seat, walk in walks { send(members[seat], "PUT", "/games/{id}/nights/{night}/walk", walk) }
+    for seat, walk in walks {
+      send(members[seat], "PUT", "/games/{id}/nights/{night}/walk", walk)
+    }
+
     for seat, walk in walks {
       send(members[seat], "PUT", "/games/{id}/days/{night}/alibi/walk", walk)
     }
 
-    if night <= 20 { send(host, "POST", "/games/{id}/days/{night}/stories", story) }
+    if night <= 20 {
+      send(host, "POST", "/games/{id}/days/{night}/stories", story)
+    }
+
     for member in members { send(member, "PUT", "/games/{id}/days/{night}/abstain") }
   }
 }

@@ -5,6 +5,7 @@ import server/http { Request, Response, SignedIn }
 import server/saved_state { Tx }
 import server/verbs { Verbs }
 import ./game { Game, Plan, Seat }
+import ./games
 import ./nights { NewWalk }
 import ./reports
 import ./state { Alibi, State, database }
@@ -25,7 +26,7 @@ fn claim_walk(
   number: Int,
   new: NewWalk,
 ) -> Response {
-  database.write(request, caller, (state, tx) => {
+  games.write_move(request, caller, (state, tx) => {
     game = error.found(state.games.get(id))
     claimed = new.in_village(game.village) catch refusal { fail refusal.to_error() }
     swear(edit state, tx, id, number, :walk(claimed))
@@ -34,7 +35,7 @@ fn claim_walk(
 }
 
 fn claim_sleep(caller: SignedIn<Text>, request: Request, id: Str, number: Int) -> Response {
-  database.write(request, caller, (state, tx) => {
+  games.write_move(request, caller, (state, tx) => {
     swear(edit state, tx, id, number, :sleep)
     http.empty(204)
   })

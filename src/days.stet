@@ -13,14 +13,14 @@ pub fn add_routes(edit router: http.Router<Text>) {
 data NewVote is Json { banish: Text }
 
 fn vote(caller: SignedIn<Text>, request: Request, id: Str, number: Int, new: NewVote) -> Response {
-  games.change(request, caller, id, (game, tx) => {
+  games.make_move(request, caller, id, (game, tx) => {
     game.vote(tx.user_id, number, :against(game.seat_named(new.banish)), tx.now)
     http.empty(204)
   })
 }
 
 fn abstain(caller: SignedIn<Text>, request: Request, id: Str, number: Int) -> Response {
-  games.change(request, caller, id, (game, tx) => {
+  games.make_move(request, caller, id, (game, tx) => {
     game.vote(tx.user_id, number, :abstain, tx.now)
     http.empty(204)
   })

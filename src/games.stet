@@ -18,19 +18,35 @@ pub fn read<T: Copy + Owned>(
   })
 }
 
+type Act = pure fn(edit Game, Tx) -> Response fails Refusal
+
 // Checks and acts in one change, and saves nothing if `act` refuses.
-pub fn change(
+pub fn change(request: Request, caller: SignedIn<Text>, id: Str, act: Act) -> Response {
+  database.write(request, caller, (state, tx) => act_on(edit state, tx, id, act))
+}
+
+// The same, for a plan or a vote.
+pub fn make_move(request: Request, caller: SignedIn<Text>, id: Str, act: Act) -> Response {
+  write_move(request, caller, (state, tx) => act_on(edit state, tx, id, act))
+}
+
+fn act_on(edit state: State, tx: Tx, id: Str, act: Act) -> Response {
+  var game = error.found(state.games.get(id))
+  response = act(edit game, tx) catch refusal { fail refusal.to_error() }
+  state.games.put(id, game)
+  response
+}
+
+// A move is a plan, a vote or an alibi. It has a deadline, so it's made even if its player has no
+// retry keys left, as if it had come without one.
+pub fn write_move(
   request: Request,
   caller: SignedIn<Text>,
-  id: Str,
-  act: pure fn(edit Game, Tx) -> Response fails Refusal,
+  save: saved_state.Edit<State, Response>,
 ) -> Response {
-  database.write(request, caller, (state, tx) => {
-    var game = error.found(state.games.get(id))
-    response = act(edit game, tx) catch refusal { fail refusal.to_error() }
-    state.games.put(id, game)
-    response
-  })
+  database.write(request, caller, save) catch error.Error { status: 429, .. } {
+    database.change(caller, save)
+  }
 }
 
 // Runs for as long as the server does.

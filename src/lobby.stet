@@ -31,15 +31,25 @@ data NewGame is Json {
   options: Options = Options {},
 }
 
+// All that's kept of a new game's reply for a retry. The whole of it can be over 20 KB, and the
+// rest follows from the request, which a repeat has to match.
+data Hosted is Json { id: Text }
+
+fn Hosted.in_reply(kept: Response) -> Hosted? { json.try_decode<Hosted>(try kept.bytes()?.utf8()) }
+
 fn create(caller: SignedIn<Text>, request: Request, new: NewGame) -> Response {
   village = Village.draw(new.drawing, new.legend)
-  database.write(request, caller, (state, tx) => {
+  kept = database.write(request, caller, (state, tx) => {
     id = tx.new_id()
-    game = Game(tx.user_id, new.title, village, tx.now, new.options)
-    state.games.insert(id, game)
+    state.games.insert(id, Game(tx.user_id, new.title, village, tx.now, new.options))
     state.check_daily_games(tx.user_id, time.date(tx.now))
-    Created(views.of_game(id, game, tx.user_id)).respond()
+    Created(Hosted { id }).respond()
   })
+
+  hosted = Hosted.in_reply(kept) else panic("a kept reply has its game's id")
+  game = Game(caller.id, new.title, village, Clock.now(), new.options)
+  reply = Created(views.of_game(hosted.id, game, caller.id)).respond()
+  if kept.is_repeat { reply.as_repeat() } else { reply }
 }
 
 data Listed { id: Text, title: Text }

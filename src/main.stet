@@ -19,7 +19,7 @@ import ./lobby
 import ./nights
 import ./notebooks
 import ./secrets  // Nothing calls it, but this has its proofs checked.
-import ./state { database }
+import ./state { database, store_options }
 import ./stories
 
 // Nobody signs up except by the route whose claims say who may.
@@ -55,7 +55,8 @@ fn main() {
 
   // Check the settings first, since opening the data may upgrade it, and that can't be undone.
   http_config.validate(host)
-  with settings.Given = settings.give(Door.from_settings()), saved_state.Store = database.open() {
+  with settings.Given = settings.give(Door.from_settings()),
+      saved_state.Store = database.open(store_options) {
     // Up to four cores serve requests. They share what's provided above, and each has its own
     // copy of anything that's created inside this call.
     cores.each(config.core_count(port), _ => {

@@ -40,7 +40,7 @@ fn plan_walk(
   number: Int,
   new: NewWalk,
 ) -> Response {
-  games.change(request, caller, id, (game, tx) => {
+  games.make_move(request, caller, id, (game, tx) => {
     planned = new.in_village(game.village)
     game.plan(tx.user_id, number, :walk(planned), tx.now)
     http.json_of(200, views.of_walk(game.village, game.outing(planned)))
@@ -48,7 +48,7 @@ fn plan_walk(
 }
 
 fn plan_sleep(caller: SignedIn<Text>, request: Request, id: Str, number: Int) -> Response {
-  games.change(request, caller, id, (game, tx) => {
+  games.make_move(request, caller, id, (game, tx) => {
     game.plan(tx.user_id, number, :sleep, tx.now)
     http.empty(204)
   })

@@ -57,6 +57,9 @@ pub State is store.Tables
 
 pub const database = saved_state.Database<State>.new()
 
+// Each retry key is kept in memory for a day, with its reply.
+pub const store_options = saved_state.Options { max_idempotency_keys_per_caller: 500 }
+
 // What each of these seats has claimed so far on one day of a game.
 pub fn State.sworn(self, id: Str, number: Int, seats: [Seat]) -> List<Plan?> {
   seats.map(seat => @alibis.get((id, number, seat))?.claimed)
