@@ -1657,3 +1657,48 @@ test "requests that race can't get past the limit on retry keys, and no vote is 
     expect party.all[1].get("/games").int_at("games.size") == 1 + answers.count(it => it == "201")
   })
 }
+
+fn sign_up_as(name: Str) -> TestClient { as_user(name).with_login(try_sign_up(name)) }
+
+fn lobby_in_bellwick(host: TestClient, all: List<TestClient>) -> Party {
+  party = Party { path: "/games/{host_bellwick(host).text_at("id")}", host, all }
+  for player in all {
+    expect answer(player.post("{party.path}/players", "")) == "204"
+  }
+
+  party
+}
+
+fn Party.unseat(self, name: Str) -> Reply {
+  @host.delete("{@path}/players/{name.percent_encode()}")
+}
+
+fn Party.seated(self) -> List<Text> {
+  shown = @shown()
+  List.filled_by(shown.int_at("players.size"), seat => shown.text_at("players.{seat}.name"))
+}
+
+test "naming Strauss never unseats Strauß, or votes against them" with scenarios {
+  with_server(() => {
+    (all, strauss, namesake) = (sign_up_first(3), sign_up_as("Strauss"), sign_up_as("Strauß"))
+    lobby = lobby_in_bellwick(all[0], [strauss, namesake, all[1]])
+    expect answer(lobby.unseat("Strauss")) == "204"
+    for name in ["Strauss", "strauss"] { expect answer(lobby.unseat(name)) == "404 no_such_player" }
+    expect answer(lobby.unseat("BO")) == "204" and lobby.seated() == ["Strauß"]
+
+    party = morning_in_bellwick(all + [namesake])
+    expect answer(party.vote(0, 1, "Strauss")) == "404 no_such_player"
+    expect answer(party.vote(0, 1, "STRAUß")) == "204"
+    expect party.shown().json_at("votes_today") == `[{"by":"ann","banish":"Strauß"}]`
+  })
+}
+
+test "each of two saved Kims is voted against by the spellings that they log in with"
+    with scenarios {
+  with_fifth_release(party => {
+    for (typed, meant) in [("kim", "Kim"), ("\u{212a}IM", "\u{212a}im")] {
+      expect answer(party.vote(0, 1, typed)) == "204"
+      expect party.shown().text_at("votes_today.0.banish") == meant
+    }
+  })
+}
