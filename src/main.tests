@@ -2,6 +2,7 @@
 import json
 import random
 import tasks
+import unicode
 import server/access_test { Customer }
 import server/request_search
 import server/scenarios {
@@ -1699,6 +1700,67 @@ test "each of two saved Kims is voted against by the spellings that they log in 
     for (typed, meant) in [("kim", "Kim"), ("\u{212a}IM", "\u{212a}im")] {
       expect answer(party.vote(0, 1, typed)) == "204"
       expect party.shown().text_at("votes_today.0.banish") == meant
+    }
+  })
+}
+
+// Each pair is two accounts, with names that are the same if case is ignored in full.
+const namesakes: List<List<Text>> = [
+  ["Zoë Strauss", "Zoë Strauß"],
+  ["\u{fb01}nn", "Finn"],
+  ["Ro\u{17f}e", "Rose"],
+  ["\u{1fb3}", "\u{3b1}\u{3b9}"],
+]
+
+fn spellings_of(name: Str) -> List<Text> {
+  cases: List<Text> = [name, unicode.upper(name), unicode.lower(name), unicode.fold_full(name)]
+  Set.of(cases.flat_map(it => [it, " {it} ", unicode.nfd(it)].map(typed => typed))).keys()
+}
+
+fn logs_in_as(name: Str) -> Text? {
+  reply = anonymous().post("/login", "name={name.percent_encode()}&password=a+long+password", :form)
+  if reply.status() == 200 { reply.text_at("name") } else { none }
+}
+
+// Whether or not the other has an account, or plays too. Logging in says who a spelling means.
+test "in every route, a name means the member that it logs in as, or else the one player it fits"
+    with scenarios {
+  set_time_limit(5m)
+  pair = namesakes[each(0..namesakes.size)]
+  (own, other) = each((pair[0], pair[1]), (pair[1], pair[0]))
+  (is_member, is_playing) = each((false, false), (true, false), (true, true))
+  with_server(() => {
+    var all = sign_up_first(3) + [sign_up_as(own)], playing: List<Text> = [own]
+    if is_member {
+      namesake = sign_up_as(other)
+      if is_playing {
+        all.push(namesake)
+        playing.push(other)
+      }
+    }
+
+    // In the game that's over, only the first of the two went out.
+    (day_game, over) = (morning_in_bellwick(all), dusk_in_bellwick(all, Options { nights: 1 }))
+    expect answer(over.walk(3, 1, "D", "stroll")) == "200"
+    over.pass_deadline()
+    for seat in 0..all.size { expect answer(over.abstain(seat, 1)) == "204" }
+
+    for typed in spellings_of(own) + spellings_of(other) {
+      meant: Text? = logs_in_as(typed) else if is_playing { none } else { own }
+      for sent in [typed, "{typed}\u{a0}"] {
+        lobby = lobby_in_bellwick(all[0], all[3..])
+        (unseated, voted) = (lobby.unseat(sent), day_game.vote(0, 1, sent))
+        report = all[0].get("{over.path}/nights/1/reports/{sent.percent_encode()}")
+        expect lobby.seated() == playing.filter(name => name != meant)
+        if meant is some(name) and playing.has(name) {
+          expect answer(voted) == "204" and day_game.shown().text_at("votes_today.0.banish") == name
+          expect answer(report) == "200" and report.contains("in bed") == (name != own)
+        } else {
+          for reply in [unseated, voted, report] { expect answer(reply) == "404 no_such_player" }
+        }
+
+        expect answer(lobby.host.delete(lobby.path)) == "204"
+      }
     }
   })
 }
