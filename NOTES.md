@@ -34,6 +34,7 @@
 16. If at least half of the living have voted or abstained when a deadline comes, the day ends then.
 17. With 256 MB, what twenty members have the server keep in a day never stops the others signing up,
     hosting or playing. A member has at most 500 retry keys kept, and no limit stops a walk or a vote.
+18. Naming one member never unseats another, or casts a vote against them.
 
 ## Other rules that a user would notice
 The owner has settled these:
@@ -58,8 +59,10 @@ The rest are the program's own:
   they can take a free seat before the deal.
 - After the deal, a member who was turned away gets `already_dealt`, as anyone else does.
 - Seats get the houses in the drawing's reading order, in the order that the players joined.
-- Names of players and places are compared without regard to case, spaces at their ends, or how an
-  accent was typed. If that leaves two players, as with Strauss and Strauß, it takes the exact name.
+- Two places can't have names that differ only in case, spaces at their ends, or how an accent was
+  typed.
+- A member's name means them with any white space at its ends, even a kind that logging in refuses.
+  A name that's no member's, and fits two players, finds neither.
 - Invisible characters include controls, direction marks, joiners, variation selectors, the blank
   Braille pattern, and every space but the ordinary one.
 - Nobody can leave a game after the deal, and an account can't be deleted.

@@ -190,6 +190,10 @@ A list of games or stories takes `limit`, and `from`, which is the `next` of the
 | `PUT /games/:id/days/:n/vote` | `banish` | Votes against the player of that name |
 | `PUT /games/:id/days/:n/abstain` | | Votes against nobody |
 
+Wherever a player is named, a name that would log in as a member means that member and nobody else,
+and gets 404 `no_such_player` if they aren't in the game. Otherwise case, spaces at the ends and how
+an accent was typed don't matter.
+
 A new name can't have an invisible character, or both Latin letters and Cyrillic or Greek ones. That
 gets 400 `bad_name` for a member, and 400 `bad_village` for a place. Saved names work as before.
 Other lookalikes remain possible, such as l and I, or a name that's wholly in Cyrillic.
@@ -237,7 +241,7 @@ The numbers are those of the rules in NOTES.md. These limits apply to all of the
   and changes nobody else's. The votes are counted when the last living player has voted or at a
   deadline that brings no overtime. A player is then banished exactly when at least half of the
   living took part and that player has more votes than anyone else.
-- *Only tested:* that a name finds the right player, and that votes are shown as they were cast.
+- *Only tested:* that votes are shown as they were cast.
 
 **Secrets (5, 13)**
 - *Proved, until the game is over:*
@@ -291,8 +295,7 @@ The numbers are those of the rules in NOTES.md. These limits apply to all of the
 **Turning away (10)**
 - *Proved:* a member is turned away exactly when someone else unseats them. That account never has a
   seat in that game again. Anyone else who has no seat can take a free one before the deal.
-- *Only tested:* who may unseat whom, which refusal is sent, and that the right seat is freed.
-  REVIEWS.md has a case where it's the wrong one.
+- *Only tested:* who may unseat whom, and which refusal is sent.
 
 **Names (11)**
 - *Proved:* every name in a sign-up or a new village has passed the check for invisible characters
@@ -328,3 +331,10 @@ The numbers are those of the rules in NOTES.md. These limits apply to all of the
   stet build && stet build slow/busiest_day.stet --dev -o tmp/busiest_day
   DATA=$(mktemp -d) PROGRAM=$PWD/tmp/main URL=http://127.0.0.1:8080 tmp/busiest_day
   ```
+
+**Naming a player (18)**
+- *Proved:* once a name has been found to be a member's, it leads to that member's seat if they have
+  one, and otherwise to none. Unseating them frees that seat, and nobody else's.
+- *Only tested:* that a name is found to be a member's when it would log in as them, and how any
+  other name is matched. An unseating, a vote and a revealed report are each compared with logging
+  in, for many spellings of names that are nearly alike.

@@ -14,7 +14,8 @@ data NewVote is Json { banish: Text }
 
 fn vote(caller: SignedIn<Text>, request: Request, id: Str, number: Int, new: NewVote) -> Response {
   games.make_move(request, caller, id, (game, tx) => {
-    game.vote(tx.user_id, number, :against(game.seat_named(new.banish)), tx.now)
+    accused = game.seat_named(games.who_is(new.banish, tx.members))
+    game.vote(tx.user_id, number, :against(accused), tx.now)
     http.empty(204)
   })
 }

@@ -146,13 +146,25 @@ fn Game.living_seat(self, member: Str) -> Seat {
 
 pub fn Game.seats(self) -> List<Seat> { List.filled_by(@players.size, seat => seat) }
 
-// Two accounts may have one `name_key`, as Strauss and Strauß do. Those have to be spelled exactly.
-pub fn Game.seat_named(self, name: Str) -> Seat {
-  seat_among(@players.map(player => player.name), name) else fail Refusal.no_such_player
+// Whom a request names. It's only `typed` if the name wouldn't log in as any member.
+pub type Named = member(id: Text) | typed(name: Text)
+
+pub fn Game.seat_named(self, named: Named) -> Seat {
+  // A member is found if they play, and is never mistaken for anyone else.
+  claim if named is :member(id) {
+    if succeeds { @players.get(result)?.member == id } else { not is_seated(self, id) }
+  }
+
+  seat = match named {
+    :member(id) => @seat_of(id)
+    :typed(name) => seat_among(@players.map(player => player.name), name)
+  }
+
+  seat else fail Refusal.no_such_player
 }
 
+// Two players may have one `name_key`, as Strauss and Strauß do. It then finds neither.
 fn seat_among(names: [Text], typed: Str) -> Seat? {
-  if names.find_where(name => name == typed) is some(seat) { return seat }
   (keys, key) = (names.map(name => unicode.name_key(name)), unicode.name_key(typed))
   if keys.count(other => other == key) == 1 { keys.find(key) } else { none }
 }
@@ -169,7 +181,7 @@ pub fn Game.join(edit self, member: Str, name: Str) {
 }
 
 // A player may leave and come back, and the host may turn anyone else away for good.
-pub fn Game.unseat(edit self, member: Str, name: Str) {
+pub fn Game.unseat(edit self, member: Str, named: Named) {
   // It turns away whoever loses their seat at another's hand, and nobody else.
   claim every other: Text {
     has_lost_seat = is_seated(old self, other) and not is_seated(self, other)
@@ -177,7 +189,13 @@ pub fn Game.unseat(edit self, member: Str, name: Str) {
       == ((old @turned_away).has(other) or (has_lost_seat and other != member))
   }
 
-  seat = @seat_named(name)
+  // Naming a member frees their seat, and never another's.
+  claim if succeeds and named is :member(id) { not is_seated(self, id) }
+  claim if named is :member(id) {
+    every was in old @players { was.member == id or is_seated(self, was.member) }
+  }
+
+  seat = @seat_named(named)
   if member != @host and member != @players[seat].member { fail Refusal.not_host }
   if @phase is not :lobby { fail Refusal.already_dealt }
   leaver = @players.remove(seat).member

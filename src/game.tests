@@ -12,19 +12,20 @@ test "there's one seat for each house, and a member takes only one" {
 
 test "a seat is given up by its player or the host, and by nobody else" {
   var game = lobby_of(4)
-  expect game.unseat("bo", "cy") fails :not_host
-  expect game.unseat("host", "gus") fails :no_such_player
-  game.unseat("bo", "bo")
-  game.unseat("host", "cy")
+  expect game.unseat("bo", :member("cy")) fails :not_host
+  expect game.unseat("host", :member("gus")) fails :no_such_player
+  game.unseat("bo", :member("bo"))
+  game.unseat("host", :member("cy"))
   expect seated(game) == ["ann", "di"]
 }
 
 test "a name is found however it's typed, unless that could mean two players" {
   var game = lobby_of(0)
   for name in ["Zoë", "Strauss", "Strauß"] { game.join(name, name) }
-  expect game.seat_named(each("Zoë", "zoë ", "Zoe\u{308}")) == 0
-  expect game.seat_named("Strauss") == 1 and game.seat_named("Strauß") == 2
-  expect game.seat_named(each("STRAUSS", "Zoe", "")) fails :no_such_player
+  expect game.seat_named(:typed(each("Zoë", "zoë ", "Zoe\u{308}"))) == 0
+  expect game.seat_named(:member("Strauss")) == 1 and game.seat_named(:member("Strauß")) == 2
+  expect game.seat_named(:typed(each("STRAUSS", "Zoe", ""))) fails :no_such_player
+  expect game.seat_named(:member("zoë")) fails :no_such_player
 }
 
 test "only the host deals, and the seats are fixed from then on" {
@@ -34,7 +35,7 @@ test "only the host deals, and the seats are fixed from then on" {
   game.deal("host", deck, edit rng, now)
   expect game.deal("host", deck, edit rng, now) fails :already_dealt
   expect game.join("flo", "flo") fails :already_dealt
-  expect game.unseat(each("host", "bo"), "bo") fails :already_dealt
+  expect game.unseat(each("host", "bo"), :member("bo")) fails :already_dealt
 }
 
 // Lists the players whose roles a member knows.

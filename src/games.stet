@@ -1,11 +1,18 @@
 // How routes and deadlines reach a saved game.
 import error
+import unicode
 import server/http { Request, Response, SignedIn }
 import server/jobs
+import server/members { Members }
 import server/saved_state { Tx }
-import ./game { Game }
+import ./game { Game, Named }
 import ./refusal { Refusal }
 import ./state { State, database }
+
+// A name that would log in as a member means them, whether or not they play.
+pub fn who_is(name: Str, accounts: Members) -> Named {
+  if accounts.by_name(unicode.trim(name)) is some(found) { :member(found.id) } else { :typed(name) }
+}
 
 pub fn read<T: Copy + Owned>(
   request: Request,

@@ -90,7 +90,7 @@ fn join(caller: SignedIn<Text>, request: Request, id: Str) -> Response {
 
 fn unseat(caller: SignedIn<Text>, request: Request, id: Str, name: Str) -> Response {
   games.change(request, caller, id, (game, tx) => {
-    game.unseat(tx.user_id, name)
+    game.unseat(tx.user_id, games.who_is(name, tx.members))
     http.empty(204)
   })
 }

@@ -7,6 +7,7 @@ import ./game { Game }
 import ./games
 import ./refusal { Refusal }
 import ./reports { ReportView }
+import ./state { database }
 import ./views
 import ./village { Mark, Village }
 import ./walk { Errand, Minute, Walk }
@@ -67,7 +68,8 @@ fn reveal_report(
   number: Int,
   name: Str,
 ) -> ReportView {
+  named = games.who_is(name, database.members())
   games.read(request, id, game => {
-    reports.view(game.village, game.revealed_report(game.seat_named(name), number))
+    reports.view(game.village, game.revealed_report(game.seat_named(named), number))
   })
 }

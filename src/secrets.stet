@@ -1,7 +1,7 @@
 // Proves that what a member is sent doesn't depend on what's kept from them. Each proof asks the
 // same of two games that differ only in secrets. Nothing calls this code.
 import ./ballot { Ballot }
-import ./game { Game, Plan, Report, Seat, differ_in_secrets, have_same_living }
+import ./game { Game, Named, Plan, Report, Seat, differ_in_secrets, have_same_living }
 import ./notebook { Notebook }
 import ./refusal { Refusal }
 import ./views
@@ -64,7 +64,7 @@ pub type Move =
   | swear(number: Int, claimed: Plan, sworn: List<Plan?>)
   | read_report(of: Seat, number: Int)
   | join(name: Text)
-  | unseat(name: Text)
+  | unseat(named: Named)
   | act_as_host
 
 fn refusal_of(take game: Game, member: Str, move: Move, now: Moment) -> Refusal? {
@@ -76,7 +76,7 @@ fn refusal_of(take game: Game, member: Str, move: Move, now: Moment) -> Refusal?
       :swear(number, claimed, sworn) => _ = game.check_alibi(member, number, claimed, sworn, now)
       :read_report(seat, number) => _ = game.revealed_report(seat, number)
       :join(name) => game.join(member, name)
-      :unseat(name) => game.unseat(member, name)
+      :unseat(named) => game.unseat(member, named)
       :act_as_host => game.check_host_in_lobby(member)
     }
   } catch refusal {

@@ -295,7 +295,7 @@ fn compare_notebooks(seed: Int) -> Set<Text> {
       written = notebook_of(played, seat, sworn)
       expect written == plain_notebook(played, seat, real[seat], sworn)
       for finding in written.players {
-        other = played.seat_named(finding.name)
+        other = played.seat_named(:typed(finding.name))
         if sworn[other] == honest[other] { expect finding.verdict == "possible" }
         met.add(finding.verdict)
         for conflict in finding.conflicts { met.add(conflict.kind) }
