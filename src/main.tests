@@ -1764,3 +1764,19 @@ test "in every route, a name means the member that it logs in as, or else the on
     }
   })
 }
+
+test "a place's name can't have a colon or a double quotation mark" with scenarios {
+  with_server(() => {
+    ann = sign_up("ann")
+    for name in [forged_sighting, `the "Swan"`, "the “Swan”", "“Swan", "Swan”", "the Forge: east"] {
+      expect answer(host_with_place(ann, name)) == "400 bad_village"
+    }
+
+    expect ann.get("/games").int_at("games.size") == 0
+    for name in ["St. Mary's", "No. 10", "the Dog & Duck"] {
+      expect answer(host_with_place(ann, name)) == "201"
+    }
+
+    expect answer(try_sign_up(`flo: "the Swan"`)) == "200"  // Reports quote a member's name.
+  })
+}
