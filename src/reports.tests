@@ -1,4 +1,5 @@
 import random
+import unicode
 import ./editions
 import ./game { Game }
 import ./roles { Deck }
@@ -156,6 +157,29 @@ test "two different glimpses never read alike, whatever part of a report a playe
         told = every_glimpse_of(["ann", sentence[from..to]])
         expect Set.of(told).size == told.size
       }
+    }
+  }
+}
+
+// The times and the quotation marks in a sentence, which are how it says when and who.
+fn times_and_quotes(sentence: Str) -> List<Text> {
+  words = unicode.words(sentence).map(word => word.trim_chars(ascii_set(".,")))
+  times = words.filter(word => word.size >= 5 and word.last_bytes(3).starts_with(":"))
+  times.map(time => "{time}") + sentence.chars.filter(it => it is '"' | '“' | '”').map(it => "{it}")
+}
+
+test "no piece of a report, as a place's name, adds a time or a player to another report" {
+  set_time_limit(120s)
+  sighting = Sighting { first: 20, last: 20, clue: :heard(:knocking, samples.place("A")) }
+  sentence = each(`At 00:20 you saw "bo" at the Inn.`, "From 00:20 to 00:21 you saw “bo” going.")
+  letters = sentence.char_list().map(letter => "{letter}")
+  for from in 0..letters.size {
+    for to in from + 1..=letters.size {
+      var legend = samples.legend()
+      legend[0].name = "the Bakery.{letters[from..to].join("")}"
+      drawn = Village.draw(samples.rows, legend) catch _ { continue }
+      narrator = Narrator { village: drawn, names: [], edition: editions.current }
+      expect times_and_quotes(narrator.tell_sighting(sighting)) == ["00:20"]
     }
   }
 }
