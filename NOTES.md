@@ -35,6 +35,7 @@
 17. With 256 MB, what twenty members have the server keep in a day never stops the others signing up,
     hosting or playing. A member has at most 500 retry keys kept, and no limit stops a walk or a vote.
 18. Naming one member never unseats another, or casts a vote against them.
+19. No new place's name has a colon or a double quotation mark.
 
 ## Other rules that a user would notice
 The owner has settled these:
@@ -103,5 +104,7 @@ The rest are the program's own:
 - A retry key is kept for a day even if its game is called off. A refused request uses none up, and
   signing up, logging in and logging out ignore them.
 - At the limit on retry keys, 429 comes before any refusal that depends on the game, such as 404.
+- A repeat under a key that an earlier release kept gets its first reply, even if the same request
+  would now be refused.
 - Calling a game off only makes room on the date that it was hosted. Stories that earlier releases
   saved count toward their date's limits, and games don't.

@@ -198,6 +198,10 @@ A new name can't have an invisible character, or both Latin letters and Cyrillic
 gets 400 `bad_name` for a member, and 400 `bad_village` for a place. Saved names work as before.
 Other lookalikes remain possible, such as l and I, or a name that's wholly in Cyrillic.
 
+A new place's name also can't have a colon or a double quotation mark (`"`, `“` or `”`), which
+reports use for times and players. That gets 400 `bad_village`. A host's wording can still mislead,
+since sentences give places' names as they are. A sighting's `clue` is what counts.
+
 On each calendar day (UTC), across all games, a member may host 10 games, and tell 200 stories of
 100,000 bytes together. A request that would go over gets 409 `daily_limit`, and saves nothing.
 Refused requests and games that were called off don't count.
@@ -297,12 +301,13 @@ The numbers are those of the rules in NOTES.md. These limits apply to all of the
   seat in that game again. Anyone else who has no seat can take a free one before the deal.
 - *Only tested:* who may unseat whom, and which refusal is sent.
 
-**Names (11)**
+**Names (11, 19)**
 - *Proved:* every name in a sign-up or a new village has passed the check for invisible characters
   and mixed alphabets.
 - *Only tested:* that the check is right. It's tried on each of Unicode's ignorable, space and
   control characters, and on each Latin, Cyrillic and Greek letter. REVIEWS.md has some other blank
-  characters that get through.
+  characters that get through. It's also only tested that a place's name can't add a time or a
+  quoted player to a report.
 
 **True alibis (12)**
 - *Proved:* whenever a notebook judges a true alibi, it says `possible`, whatever the others claim.

@@ -56,6 +56,13 @@ pub fn write_move(
   }
 }
 
+// Refuses a request for what it says, unless it repeats one that an earlier release accepted.
+pub fn refuse_if_new(request: Request, caller: SignedIn<Text>, refusal: error.Error) -> Response {
+  database.write(request, caller, (_, _) => fail refusal) catch e {
+    fail if e.client_code() == "already_done" { e } else { refusal }
+  }
+}
+
 // Runs for as long as the server does.
 pub fn keep_time() {
   jobs.when_due(database, state => state.games.times(it => it.deadline), time_out)

@@ -38,7 +38,10 @@ data Hosted is Json { id: Text }
 fn Hosted.in_reply(kept: Response) -> Hosted? { json.try_decode<Hosted>(try kept.bytes()?.utf8()) }
 
 fn create(caller: SignedIn<Text>, request: Request, new: NewGame) -> Response {
-  village = Village.draw(new.drawing, new.legend)
+  village = Village.draw(new.drawing, new.legend) catch refusal {
+    return games.refuse_if_new(request, caller, refusal)
+  }
+
   kept = database.write(request, caller, (state, tx) => {
     id = tx.new_id()
     state.games.insert(id, Game(tx.user_id, new.title, village, tx.now, new.options))

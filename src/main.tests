@@ -1777,6 +1777,8 @@ test "a place's name can't have a colon or a double quotation mark" with scenari
       expect answer(host_with_place(ann, name)) == "201"
     }
 
+    expect answer(host_bellwick(with_key(ann, "k"))) == "201"
+    expect answer(host_with_place(with_key(ann, "k"), forged_sighting)) == "400 bad_village"
     expect answer(try_sign_up(`flo: "the Swan"`)) == "200"  // Reports quote a member's name.
   })
 }

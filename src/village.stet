@@ -104,6 +104,11 @@ fn Village.check_playable(self, legend: [Label]) {
     fail bad_drawing(disguised.square.x, disguised.square.y, lookalikes.rule)
   }
 
+  if @places.first_where(place => could_forge_sighting(place.label.name)) is some(forged) {
+    flaw: Literal = "a place's name can't have a colon or a double quotation mark"
+    fail bad_drawing(forged.square.x, forged.square.y, flaw)
+  }
+
   if Set.of(legend.map(label => unicode.name_key(label.name))).size != legend.size {
     fail bad_village("each place needs a name of its own")
   }
@@ -115,6 +120,9 @@ fn Village.check_playable(self, legend: [Label]) {
   if @all_of(:belfry).is_empty() { fail bad_village("a village needs a belfry") }
   if not @is_connected() { fail bad_village("lanes have to lead to every place") }
 }
+
+// A report gives a time with a colon, and a player's name in quotes.
+fn could_forge_sighting(name: Str) -> Bool { name.chars.any(it => it is ':' | '"' | '“' | '”') }
 
 fn Village.is_connected(self) -> Bool {
   var reached: List<PlaceId> = [PlaceId(0)], explored = 0
