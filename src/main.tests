@@ -1782,3 +1782,25 @@ test "a place's name can't have a colon or a double quotation mark" with scenari
     expect answer(try_sign_up(`flo: "the Swan"`)) == "200"  // Reports quote a member's name.
   })
 }
+
+test "a second ann, Kim or Bakery can't be told apart by a blank, a sign or a space"
+    with scenarios {
+  with_server(() => {
+    for name in ["Kim", "ann lee", "Åsa", "Анна"] { expect answer(try_sign_up(name)) == "200" }
+    ann = sign_up("ann")
+    for name in [
+      "ann\u{1d159}",
+      "ann\u{13441}",
+      "ann\u{13442}",
+      "\u{1d159}",
+      "\u{212a}im",
+      "ann  lee",
+    ] {
+      expect answer(try_sign_up(name)) == "400 bad_name"
+    }
+
+    for name in ["the Bakery\u{13441}", "the  Bakery", "the Bakery  ", "the Ba\u{212a}ery"] {
+      expect answer(host_with_place(ann, name)) == "400 bad_village"
+    }
+  })
+}
