@@ -23,8 +23,9 @@
    100,000 bytes of them, even by racing requests. Reaching a limit never stops a walk or a vote.
 9. While `INVITE` is set, nobody signs up without its phrase, which appears in no reply or log.
 10. Whoever the host has unseated never gets another seat in that game.
-11. No new name of a member or a place has an invisible character, or both Latin letters and
-    Cyrillic or Greek ones. Saved accounts and villages work as before.
+11. No new name of a member or a place has an invisible character, two spaces in a row, a character
+    that Unicode treats as the same text as a plain ASCII one, or both Latin letters and Cyrillic or
+    Greek ones. Saved accounts and villages work as before.
 12. A true alibi is never contradicted in anyone's notebook, whatever the others claim. If all the
     others give true alibis, nothing is unexplained.
 13. A notebook tells me nothing that I couldn't work out from my own role and report and what's
@@ -65,7 +66,7 @@ The rest are the program's own:
 - A member's name means them with any white space at its ends, even a kind that logging in refuses.
   A name that's no member's, and fits two players, finds neither.
 - Invisible characters include controls, direction marks, joiners, variation selectors, the blank
-  Braille pattern, and every space but the ordinary one.
+  Braille pattern, U+1D159, U+13441, U+13442, and every space but the ordinary one.
 - Nobody can leave a game after the deal, and an account can't be deleted.
 - The plan or vote of the last player to act ends the night or day, so they can't change it.
 - A plan, a vote, a story or an alibi gets 409 from its deadline on, even if the next phase or

@@ -194,9 +194,11 @@ Wherever a player is named, a name that would log in as a member means that memb
 and gets 404 `no_such_player` if they aren't in the game. Otherwise case, spaces at the ends and how
 an accent was typed don't matter.
 
-A new name can't have an invisible character, or both Latin letters and Cyrillic or Greek ones. That
-gets 400 `bad_name` for a member, and 400 `bad_village` for a place. Saved names work as before.
-Other lookalikes remain possible, such as l and I, or a name that's wholly in Cyrillic.
+A new name can't have an invisible character, two spaces in a row, a character that Unicode treats
+as the same text as a plain ASCII one (U+212A, U+037E and U+1FEF), or both Latin letters and
+Cyrillic or Greek ones. That gets 400 `bad_name` for a member, and 400 `bad_village` for a place.
+Saved names work as before. Other lookalikes remain possible, such as l and I, or a name that's
+wholly in Cyrillic.
 
 A new place's name also can't have a colon or a double quotation mark (`"`, `“` or `”`), which
 reports use for times and players. That gets 400 `bad_village`. A host's wording can still mislead,
@@ -302,12 +304,11 @@ The numbers are those of the rules in NOTES.md. These limits apply to all of the
 - *Only tested:* who may unseat whom, and which refusal is sent.
 
 **Names (11, 19)**
-- *Proved:* every name in a sign-up or a new village has passed the check for invisible characters
-  and mixed alphabets.
+- *Proved:* every name in a sign-up or a new village has passed the check for lookalikes.
 - *Only tested:* that the check is right. It's tried on each of Unicode's ignorable, space and
-  control characters, and on each Latin, Cyrillic and Greek letter. REVIEWS.md has some other blank
-  characters that get through. It's also only tested that a place's name can't add a time or a
-  quoted player to a report.
+  control characters, on each that's the same text as ASCII, on four that are drawn blank, and on
+  each Latin, Cyrillic and Greek letter. It's also only tested that a place's name can't add a time
+  or a quoted player to a report.
 
 **True alibis (12)**
 - *Proved:* whenever a notebook judges a true alibi, it says `possible`, whatever the others claim.
