@@ -1804,3 +1804,32 @@ test "a second ann, Kim or Bakery can't be told apart by a blank, a sign or a sp
     }
   })
 }
+
+fn Party.report(self, seat: Size) -> Reply { @all[seat].get("{@path}/nights/1/report") }
+
+test "a walker who meant to leave at dawn is told that they never set out" with scenarios {
+  with_server(() => {
+    all = sign_up_first(4)
+    anns = walk_body("A", "stroll", 60)
+    party = bellwick_after(all, [anns, walk_body("B2", "guard_bell", 60), none, none])
+    for seat in [0, 1] {
+      expect party.report(seat).text_at("text") == "Dawn came before you set out."
+      expect party.report(seat).text_at("outcome") == "too_late"
+    }
+
+    sooner = bellwick_after(all, [anns, walk_body("B2", "guard_bell", 59), none, none])
+    expect sooner.report(1).text_at("text") == "Dawn came before you could reach the School."
+  })
+}
+
+test "a saved game's next night tells who never set out, and its last reads as it did"
+    with scenarios {
+  with_fifth_release(party => {
+    for seat in 0..4 { expect answer(party.abstain(seat, 1)) == "204" }
+    expect answer(party.walk(0, 2, "A", "stroll", 60)) == "200"
+    party.pass_deadline()
+    expect party.host.get("{party.path}/nights/2/report").text_at("text")
+      == "Dawn came before you set out."
+    expect party.report(0).text_at("text") == "Dawn came before you could reach the Bakery."
+  })
+}
