@@ -3,7 +3,7 @@ import unicode
 import ./editions
 import ./game { Game }
 import ./roles { Deck }
-import ./samples { dealt, lobby_of, now, walk_along }
+import ./samples { Ramble, dealt, lobby_of, now, walk_along }
 import ./sight
 import ./walk { Walk }
 
@@ -180,6 +180,24 @@ test "no piece of a report, as a place's name, adds a time or a player to anothe
       drawn = Village.draw(samples.rows, legend) catch _ { continue }
       narrator = Narrator { village: drawn, names: [], edition: editions.current }
       expect times_and_quotes(narrator.tell_sighting(sighting)) == ["00:20"]
+    }
+  }
+}
+
+test "a report's first sentence agrees with where its walker was in each minute" (ramble: Ramble) {
+  drawn = samples.hamlet()
+  narrator = Narrator { village: drawn, names: [], edition: editions.current }
+  planned = ramble.walk_from(drawn, samples.place("A"))
+  for leave_at in 0..=walk.longest_night {
+    outing = Outing(drawn, Walk { ..planned, leave_at }, 60)
+    poses = List.filled_by(60, minute => outing.pose(minute)).filter_map(pose => pose)
+    told = narrator.tell_outing(outing, :too_late)
+    if poses.is_empty() {
+      expect told == "Dawn came before you set out."
+    } else if poses.all(pose => pose.activity is :walking(_)) {
+      expect told.starts_with("Dawn came before you could reach ")
+    } else {
+      expect told.starts_with("You reached ")
     }
   }
 }
