@@ -97,6 +97,8 @@ The rest are the program's own:
   that are saved, by adding an edition to src/editions.stet.
 - Nights that the first release saved still say "the bell" for the belfry, have footsteps near a
   lane's end however far off it is, and don't quote names.
+- A walker whose `leave_at` is dawn or later is told "Dawn came before you set out." Nights that the
+  first five releases saved still say "Dawn came before you could reach" their errand's place.
 - A drawing has at most 80 rows of 80 squares. Its lanes are straight, meet only at places and lead
   to every place, and no two places touch or share a name. It needs a belfry.
 - A route has at most 121 places, a title 200 bytes, a place's name 80 and a story 8,000.

@@ -4,6 +4,6 @@
 //
 // To change what reports say, add an edition, and leave the others as they are.
 
-pub type Edition = first | second
+pub type Edition = first | second | third
 
-pub const current = Edition.second
+pub const current = Edition.third

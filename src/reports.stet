@@ -125,6 +125,10 @@ fn Narrator.ending(self, errand: Errand, outcome: Outcome) -> Text {
 }
 
 fn Narrator.tell_outing(self, outing: Outing, outcome: Outcome) -> Text {
+  if outing.walk.leave_at >= outing.dawn and @edition is not :first | :second {
+    return "Dawn came before you set out."
+  }
+
   place = @name(outing.walk.destination())
   if outing.arrival() >= outing.dawn { return "Dawn came before you could reach {place}." }
   "You reached {place} at {clock(outing.arrival())}, and {@ending(outing.walk.errand, outcome)}."
