@@ -1833,3 +1833,24 @@ test "a saved game's next night tells who never set out, and its last reads as i
     expect party.report(0).text_at("text") == "Dawn came before you could reach the Bakery."
   })
 }
+
+fn host_with_title(host: TestClient, title: Str) -> Reply {
+  host.post("/games", bellwick.utf8_lossy().replace(`"The Bells of Bellwick"`, json.quote(title)))
+}
+
+fn Party.say(self, text: Str) -> Reply {
+  @host.post("{@path}/days/1/stories", json.object().put("text", text).finish())
+}
+
+test "a title or a story of only spaces is refused, and any other keeps its spaces" with scenarios {
+  with_server(() => {
+    party = morning_in_bellwick(sign_up_first(4))
+    expect answer(host_with_title(party.host, "  ")) == "400 bad_request"
+    expect answer(party.say(" \n")) == "400 bad_request"
+    expect party.host.get("/games").int_at("games.size") == 1
+
+    expect answer(party.say(" hi ")) == "201"
+    stories = party.host.get("{party.path}/days/1/stories")
+    expect stories.int_at("stories.size") == 1 and stories.text_at("stories.0.text") == " hi "
+  })
+}
