@@ -1854,3 +1854,31 @@ test "a title or a story of only spaces is refused, and any other keeps its spac
     expect stories.int_at("stories.size") == 1 and stories.text_at("stories.0.text") == " hi "
   })
 }
+
+test "a title or a story is refused like an empty one just if it's all white space, of any kind"
+    with scenarios {
+  bounds = unicode.property_ranges("White_Space") else panic("Unicode has this property")
+  with_server(() => {
+    party = morning_in_bellwick(sign_up_first(4))
+    empty = [host_with_title(party.host, ""), party.say("")]
+    for range in bounds.chunks(2) {
+      for code in range[0]..=range[1] {
+        space = Char.of(u32(code)) else panic("it's a character")
+        earlier = saved_play()
+        for blank in ["{space}", " {space}\n{space}"] {
+          for i, reply in [host_with_title(party.host, blank), party.say(blank)] {
+            expect answer(reply) == "400 bad_request"
+            expect reply.text_at("field") == empty[i].text_at("field")
+          }
+        }
+
+        expect saved_play() == earlier
+        padded = "{space}.{space}"
+        game = "/games/{host_with_title(party.host, padded).text_at("id")}"
+        expect party.host.get(game).text_at("title") == padded
+        expect party.say(padded).text_at("text") == padded
+        expect answer(party.host.delete(game)) == "204"
+      }
+    }
+  })
+}
