@@ -102,6 +102,8 @@ The rest are the program's own:
 - A drawing has at most 80 rows of 80 squares. Its lanes are straight, meet only at places and lead
   to every place, and no two places touch or share a name. It needs a belfry.
 - A route has at most 121 places, a title 200 bytes, a place's name 80 and a story 8,000.
+- A new title or story that's all white space, as Unicode defines it, gets 400 `bad_request`. Any
+  other is saved as it was sent, even if nothing in it can be seen.
 - A member may host 1,000 games in all, and a player may tell 50 stories on each day of a game.
   A request that breaks one of those and a daily limit as well gets `daily_limit`.
 - A retry key is kept for a day even if its game is called off. A refused request uses none up, and

@@ -5,6 +5,7 @@ import random
 import time
 import server/http { Created, Reply, Request, Response, SignedIn }
 import server/verbs { Verbs }
+import ./blanks
 import ./game { Game, Title }
 import ./games
 import ./options { Options }
@@ -38,7 +39,10 @@ data Hosted is Json { id: Text }
 fn Hosted.in_reply(kept: Response) -> Hosted? { json.try_decode<Hosted>(try kept.bytes()?.utf8()) }
 
 fn create(caller: SignedIn<Text>, request: Request, new: NewGame) -> Response {
-  village = Village.draw(new.drawing, new.legend) catch refusal {
+  village = {
+    blanks.check("title", new.title)
+    Village.draw(new.drawing, new.legend)
+  } catch refusal {
     return games.refuse_if_new(request, caller, refusal)
   }
 

@@ -4,6 +4,8 @@ import json { Json }
 import time
 import server/http { Created, Reply, Request, Response, SignedIn }
 import server/verbs { Verbs }
+import ./blanks
+import ./games
 import ./paging { Wanted }
 import ./state { Story, StoryText, database }
 
@@ -21,6 +23,10 @@ fn view(story: Story) -> StoryView {
 }
 
 fn tell(caller: SignedIn<Text>, request: Request, id: Str, number: Int, new: NewStory) -> Response {
+  blanks.check("text", new.text) catch refusal {
+    return games.refuse_if_new(request, caller, refusal)
+  }
+
   database.write(request, caller, (state, tx) => {
     game = error.found(state.games.get(id))
     teller = game.speaker(tx.user_id, number, tx.now) catch refusal { fail refusal.to_error() }
