@@ -5,5 +5,7 @@ import unicode
 
 // Fails as an empty field does.
 pub fn check(field: Str, text: Str) {
-  _ = error.check_field(field, unicode.trim(text).get(0), "can't be only white space")
+  if unicode.trim(text).is_empty() {
+    fail error.with_field(error.bad_request("can't be only white space"), field)
+  }
 }
