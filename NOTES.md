@@ -1,12 +1,9 @@
 # Notes
 
 ## Open questions about the spec
-- **How long should a quiet day wait?** The ticket on overtime repeats it without end. Then a game
-  that most players have left would never finish, which rule 7 forbids. So a day gets at most three
-  overtimes, and one more for each player who has voted or abstained. If too few have taken part
-  even then, it ends with nobody banished, and counts toward `nights`. Three covers a long weekend
-  at the default 24 hours, but not with a short `phase_minutes`. It's `base_overtimes` in
-  src/game.stet, which the claims and tests repeat. Rule 7 would hold with any other number.
+- **Should old games ever be removed?** Rule 17 covers one day, and rule 6 keeps every dealt game, in
+  memory. Twenty members who play all that the daily limits allow add about 50 MB a day, so they
+  could fill 256 MB in about four days. For now the operator has to add memory.
 
 ## What must always hold
 1. Whatever my report says really happened, at that time and within my range.
@@ -54,6 +51,10 @@ The owner has settled these:
 - Guesses at `INVITE` aren't slowed down.
 - A joiner is refused even in a name whose spelling needs it. That rules out some Persian and Indic
   spellings, and some emoji.
+- A quiet day gets at most three overtimes, and one more for each player who has voted or abstained,
+  so that rule 7 holds. If too few have taken part even then, it ends with nobody banished.
+- If the data is cut short after a crash, as by a bad copy, the server starts with what's left, and
+  gives no warning.
 
 The rest are the program's own:
 - A sign-up without the right `invite` gets `not_invited`, whatever else is wrong with its fields.

@@ -1,5 +1,7 @@
 # Reviews
 
+Bugs 1 to 3 have since been fixed. NOTES.md has what the owner decided.
+
 ## 2027-01-07, at 664d4fb
 
 Tried over HTTP, on the built program:
