@@ -13,7 +13,9 @@ Build it with `stet build`, and run `tmp/main`. It listens at `HOST` and `PORT` 
 keeps its data in the folder `DATA` (data/). Before other machines call it, set `HOSTS` to its names.
 
 **Give it at least 256 MB of memory.** That holds all that twenty members can have it keep in a day.
-Games are kept for good, and in memory, so give it more if its log warns that half is used.
+Games that have been dealt are kept for good, and in memory, so add more when its log warns that half
+is used. Twenty members who play all that the daily limits allow add about 50 MB a day, so they could
+fill 256 MB in about four days.
 
 **On a public server, set `INVITE`** to a phrase that you give the forum's members. Signing up then
 needs it, and without the setting anyone may sign up. Choose a long one, since nothing slows down
@@ -249,7 +251,7 @@ The numbers are those of the rules in NOTES.md. These limits apply to all of the
   living took part and that player has more votes than anyone else.
 - *Only tested:* that votes are shown as they were cast.
 
-**Secrets (5, 13)**
+**Secrets (5)**
 - *Proved, until the game is over:*
   - You're given no plan or report but your own.
   - Your view of the game, and whether and why your move is refused, give away no hidden role, and
@@ -261,12 +263,12 @@ The numbers are those of the rules in NOTES.md. These limits apply to all of the
   - Whether and why an alibi is refused gives away no living player's role, not even its own
     player's, and no real walk, apart from which bells are gone.
 - *Also proved:* each deal draws a fresh, full-size random number as its seed.
-- *Where that stops:* nothing is proved about how long a reply takes, and a report does take a little
-  longer when more players were out.
+- *Where that stops:* nothing is proved about how long a reply takes, and nothing evens it out. A
+  report takes a little longer when more players were out, which thousands of reads of it can show.
 - *Only tested:* that the shuffle is fair, that a report gives away no more of a walk than was
   witnessed, and that a mischief maker's notebook doesn't depend on who their accomplices are.
 
-**The past, and acting for others (6, 14)**
+**The past, and acting for others (6)**
 - *Proved of every route and job, and checked again on every save:* a game that's been dealt is
   never removed, and keeps its village, options, players, roles and past nights and days. Nobody
   sets, changes or drops another's plan or vote, even as a night or a day ends. Nobody tells a story
@@ -303,7 +305,7 @@ The numbers are those of the rules in NOTES.md. These limits apply to all of the
   seat in that game again. Anyone else who has no seat can take a free one before the deal.
 - *Only tested:* who may unseat whom, and which refusal is sent.
 
-**Names (11, 19)**
+**Names (11)**
 - *Proved:* every name in a sign-up or a new village has passed the check for lookalikes.
 - *Only tested:* that the check is right. It's tried on each of Unicode's ignorable, space and
   control characters, on each that's the same text as ASCII, on four that are drawn blank, and on
@@ -319,16 +321,16 @@ The numbers are those of the rules in NOTES.md. These limits apply to all of the
   above, who is listed in `fits` and `players`, and that the right day's alibis are used. Whole games
   with lies in them are compared with a simple version of the notebook, in src/plain_night.tests.
 
-**Overtime (15, 16)**
+**Overtime (13)**
 - *Proved:* at a deadline, a day goes into overtime exactly when fewer than half of the living have
   voted or abstained, and it hasn't used up its overtimes. Otherwise it ends then. An overtime has
   its full length, and changes only the deadline and the count of overtimes, so it loses no vote and
   uses up no night. That count is 0 as a day begins, and when none is being played. Stories and
-  alibis are kept, as under rules 6 and 14.
+  alibis are kept, as under rule 6.
 - *Only tested:* that the day's limit on stories carries on, and that a day which an earlier release
   saved gets overtime.
 
-**Memory and retry keys (17)**
+**Memory and retry keys (8, 14)**
 - *Only tested:* all of it. Each route that changes a game is tried at the limit of 500 keys, and
   test/retry_keys.stet floods the built server with keys under 256 MB. In slow/busiest_day.stet,
   twenty members also play 200 of the longest games. That takes minutes, so run it by hand:
@@ -338,7 +340,7 @@ The numbers are those of the rules in NOTES.md. These limits apply to all of the
   DATA=$(mktemp -d) PROGRAM=$PWD/tmp/main URL=http://127.0.0.1:8080 tmp/busiest_day
   ```
 
-**Naming a player (18)**
+**Naming a player (15)**
 - *Proved:* once a name has been found to be a member's, it leads to that member's seat if they have
   one, and otherwise to none. Unseating them frees that seat, and nobody else's.
 - *Only tested:* that a name is found to be a member's when it would log in as them, and how any
