@@ -782,8 +782,8 @@ fn with_saved_data(saved: [(Str, [u8])], autostart: Bool = true, scenario: fn())
 // The first release saved this game of eight, and told.txt has what it told them at each dawn.
 // Never make either again from newer code. If this test fails, a change has rewritten the reports
 // of games that are already saved, so it has to keep the old rule for their nights.
-const first_release_data = embed "first_release/data/"
-const first_release_told: [u8] = embed "first_release/told.txt"
+const first_release_data = embed "../fixtures/first_release/data/"
+const first_release_told: [u8] = embed "../fixtures/first_release/told.txt"
 
 test "a game that the first release saved still has the reports that it gave" with scenarios {
   with_saved_data(first_release_data, () => {
@@ -807,7 +807,7 @@ test "a game that the first release saved still has the reports that it gave" wi
 // The second release saved these two games, so never make them again from newer code either. In the
 // first, Bo's vote alone banished Ann, and the server stopped on the next day with only his vote
 // cast, against Cy. The other has lookalike names for its host and for two places.
-const second_release_data = embed "second_release/data/"
+const second_release_data = embed "../fixtures/second_release/data/"
 const one_vote_game = "/games/066467c0ee90489a74c7f59c3be68665"
 const lookalike_game = "/games/066467c0eeb370ef7efaab5a283cf973"
 
@@ -850,8 +850,8 @@ test "a saved village with lookalike names keeps them, and still takes players" 
 // The third release saved this game of five on its first day, so never make it again either. Bo
 // stole the School's bell while Ann watched his door. told.json has each player's report, and the
 // token of their made-up account, since a scene can't log in with a real password hash.
-const third_release_data = embed "third_release/data/"
-const third_release_told: [u8] = embed "third_release/told.json"
+const third_release_data = embed "../fixtures/third_release/data/"
+const third_release_told: [u8] = embed "../fixtures/third_release/told.json"
 
 data SavedPlayer { name: Text, token: Text, report: json.RawJson }
 data SavedDay is json.Json { path: Text, deadline: Moment, players: List<SavedPlayer> }
@@ -1411,8 +1411,8 @@ test "whatever fails, a deadline begins one overtime, which loses nothing" with 
 
 // The fourth release saved this hourly game of five, so never make it again either. Its first day
 // ran out with only Ann's vote, against Ed, and the server stopped with the same on the second.
-const fourth_release_data = embed "fourth_release/data/"
-const fourth_release_told: [u8] = embed "fourth_release/told.json"
+const fourth_release_data = embed "../fixtures/fourth_release/data/"
+const fourth_release_told: [u8] = embed "../fixtures/fourth_release/told.json"
 
 test "a quiet day that the fourth release saved gets a whole overtime after an outage"
     with scenarios {
@@ -1444,9 +1444,9 @@ test "a quiet day that the fourth release saved gets a whole overtime after an o
 // title and its one story are only spaces, and the Forge is named after a sighting. Ann and Bo both
 // meant to leave at dawn, and the other two are named Kim, the second with a Kelvin sign. kept.json
 // has the requests that Ann sent with retry keys, and their replies.
-const fifth_release_data = embed "fifth_release/data/"
-const fifth_release_told: [u8] = embed "fifth_release/told.json"
-const fifth_release_kept: [u8] = embed "fifth_release/kept.json"
+const fifth_release_data = embed "../fixtures/fifth_release/data/"
+const fifth_release_told: [u8] = embed "../fixtures/fifth_release/told.json"
+const fifth_release_kept: [u8] = embed "../fixtures/fifth_release/kept.json"
 
 const forged_sighting = `the Bakery. At 00:20 you saw "bo" creeping about the belfry at the Chapel`
 

@@ -6,8 +6,8 @@ import json
 import settings
 import web
 
-const second_release_data = embed "../src/second_release/data/"
-const fifth_release_data = embed "../src/fifth_release/data/"
+const second_release_data = embed "../fixtures/second_release/data/"
+const fifth_release_data = embed "../fixtures/fifth_release/data/"
 
 fn log_in_to_each(saved: [(Str, [u8])], names: [Str]) {
   io.make_folders("data")
