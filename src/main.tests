@@ -16,11 +16,20 @@ import ./samples
 
 fn with_server(scenario: fn()) { scenarios.run(main, scenario) }
 
-fn sign_up(name: Str) -> TestClient {
-  as_user(name).with_login(anonymous().post("/join", "name={name}&password={name}+password", :form))
+// Every member has the same password, so that a name alone says who logs in.
+fn login_form(name: Str) -> Text { "name={name.percent_encode()}&password=a+long+password" }
+
+// `more` has any other fields of the form.
+fn try_sign_up(name: Str, more: Str = "") -> Reply {
+  anonymous().post("/join", login_form(name) + more, :form)
 }
 
-fn new_game() -> Text {
+fn sign_up(name: Str) -> TestClient { as_user(name).with_login(try_sign_up(name)) }
+
+fn try_log_in(name: Str) -> Reply { anonymous().post("/login", login_form(name), :form) }
+
+// The body that hosts the village of samples.tests, which has six houses.
+fn hamlet() -> Text {
   json.object()
     .put("title", "Bells")
     .put("drawing", samples.rows)
@@ -30,37 +39,38 @@ fn new_game() -> Text {
 
 test "only a member can host a game, and a retry doesn't make a second one" with scenarios {
   with_server(() => {
-    body = new_game()
-    expect anonymous().post("/games", body).status() == 401
+    body = hamlet()
+    expect host_game(anonymous(), body).status() == 401
 
-    ann = sign_up("ann").with_header("idempotency-key", "k")
-    created = ann.post("/games", body)
+    ann = with_key(sign_up("ann"), "k")
+    created = host_game(ann, body)
     expect created.status() == 201
-    expect ann.post("/games", body).text_at("id") == created.text_at("id")
+    expect host_game(ann, body).text_at("id") == created.text_at("id")
   })
 }
 
 test "any member can see the village that a host drew" with scenarios {
   with_server(() => {
     (ann, bo) = (sign_up("ann"), sign_up("bo"))
-    shown = bo.get("/games/{ann.post("/games", new_game()).text_at("id")}")
+    shown = bo.get(path_of(host_game(ann, hamlet())))
     expect shown.text_at("drawing.0") == "A---B-------1"
     expect shown.json_at("places.0.lanes_to") == `["B","C"]`
     expect bo.get("/games/unknown").status() == 404
 
-    refused = ann.post("/games", new_game().replace("A---B", "A-- B"))
+    refused = host_game(ann, hamlet().replace("A---B", "A-- B"))
     expect refused.status() == 400 and refused.text_at("error") == "bad_village"
     expect refused.text_at("message").starts_with("row 1, column 3")
   })
 }
 
-// Returns the path of a new game.
-fn host_game(host: TestClient) -> Text { "/games/{host.post("/games", new_game()).text_at("id")}" }
+fn host_game(host: TestClient, body: Str = bellwick()) -> Reply { host.post("/games", body) }
+
+fn path_of(hosted: Reply) -> Text { "/games/{hosted.text_at("id")}" }
 
 test "a member's list has the games that they host or play in" with scenarios {
   with_server(() => {
     (ann, bo) = (sign_up("ann"), sign_up("bo"))
-    (first, second) = (host_game(ann), host_game(ann))
+    (first, second) = (path_of(host_game(ann, hamlet())), path_of(host_game(ann, hamlet())))
     expect bo.get("/games").int_at("games.size") == 0
 
     for player in [ann, bo] { expect player.post("{first}/players", "").status() == 204 }
@@ -81,7 +91,7 @@ test "a member's list has the games that they host or play in" with scenarios {
 test "when two members race for the last house, only one gets it" with scenarios {
   with_server(() => {
     clients = (samples.names + ["gus"]).map(name => sign_up(name))
-    path = host_game(clients[0])
+    path = path_of(host_game(clients[0], hamlet()))
     for client in clients[..5] { expect client.post("{path}/players", "").status() == 204 }
     statuses = simulate(only: [], () => {
       tasks.map_index(2, i => clients[5 + i].post("{path}/players", "").status())
@@ -98,7 +108,7 @@ data Party { path: Text, host: TestClient, all: List<TestClient> }
 // A game of five on its first night.
 fn start_party() -> Party {
   host = sign_up("host")
-  path = host_game(host)
+  path = path_of(host_game(host, hamlet()))
   all = samples.names[..5].map(name => sign_up(name))
   for player in all { expect player.post("{path}/players", "").status() == 204 }
   expect host.post("{path}/deal", `{"mischief_makers":1}`).status() == 204
@@ -129,7 +139,7 @@ test "the same four players can be dealt their roles in every way, and none much
     var times = Map<List<Text>, Int>()
     for i in 0..240 {
       if i % 40 == 0 { move_clock(day) }  // Each of them may host ten games a day.
-      party = Party { path: host_game(all[i % 4]), host: all[i % 4], all }
+      party = Party { path: path_of(host_game(all[i % 4], hamlet())), host: all[i % 4], all }
       for player in all {
         expect player.post("{party.path}/players", "").status() == 204
       }
@@ -240,7 +250,7 @@ test "a vote finds a player by a spelling that they could log in with" with scen
   with_server(() => {
     party = start_party()
     party.sleep_through(1)
-    expect anonymous().post("/login", "name=Bo+&password=bo+password", :form).status() == 200
+    expect logs_in_as("Bo ") == "bo"
     expect party.vote(0, 1, "Bo ").status() == 204
     expect party.host.get(party.path).json_at("votes_today") == `[{"by":"ann","banish":"bo"}]`
   })
@@ -327,18 +337,20 @@ test "the host can call a game off, but only before the deal" with scenarios {
     party = start_party()
     expect party.host.delete(party.path).text_at("error") == "already_dealt"
 
-    spare = host_game(party.host)
+    spare = path_of(host_game(party.host, hamlet()))
     expect party.all[0].delete(spare).status() == 403
     expect party.host.delete(spare).status() == 204
     expect party.host.get(spare).status() == 404
   })
 }
 
-const bellwick: [u8] = embed "../examples/bellwick.json"
+const bellwick_json: [u8] = embed "../examples/bellwick.json"
 
-fn host_bellwick(host: TestClient, options: Options = Options {}) -> Reply {
-  with_options = "\"options\": {json.encode(options)}, \"title\""
-  host.post("/games", bellwick.utf8_lossy().replace(`"title"`, with_options))
+// The body that hosts README.md's village, which has eight houses. `forge` renames the second.
+fn bellwick(options: Options = Options {}, title: Str = "Bells", forge: Str = "the Forge") -> Text {
+  bellwick_json.utf8_lossy()
+    .replace(`"The Bells of Bellwick"`, "{json.quote(title)}, \"options\": {json.encode(options)}")
+    .replace(`"the Forge"`, json.quote(forge))
 }
 
 fn sign_up_first(count: Size) -> List<TestClient> {
@@ -347,7 +359,7 @@ fn sign_up_first(count: Size) -> List<TestClient> {
 
 // A game that the first player hosts, on its first day.
 fn morning_in_bellwick(all: List<TestClient>, options: Options = Options {}) -> Party {
-  party = Party { path: "/games/{host_bellwick(all[0], options).text_at("id")}", host: all[0], all }
+  party = Party { path: path_of(host_game(all[0], bellwick(options))), host: all[0], all }
   for player in all {
     expect player.post("{party.path}/players", "").status() == 204
   }
@@ -357,9 +369,8 @@ fn morning_in_bellwick(all: List<TestClient>, options: Options = Options {}) -> 
   party
 }
 
-fn Party.tell(self, seat: Size, number: Int, bytes: Size) -> Reply {
-  story = json.object().put("text", "s".repeat(bytes)).finish()
-  @all[seat].post("{@path}/days/{number}/stories", story)
+fn Party.tell(self, seat: Size, number: Int, text: Str) -> Reply {
+  @all[seat].post("{@path}/days/{number}/stories", json.object().put("text", text).finish())
 }
 
 fn Party.abstain(self, seat: Size, number: Int) -> Reply {
@@ -382,24 +393,24 @@ test "the daily limit on a member's stories is 100,000 bytes, across games and r
   with_server(() => {
     all = sign_up_first(4)
     (first, second) = (morning_in_bellwick(all), morning_in_bellwick(all))
-    for _ in 0..12 { expect answer(first.tell(1, 1, 8_000)) == "201" }
-    refused = second.tell(1, 1, 4_001)
+    for _ in 0..12 { expect answer(first.tell(1, 1, "s".repeat(8_000))) == "201" }
+    refused = second.tell(1, 1, "s".repeat(4_001))
     expect answer(refused) == "409 daily_limit" and refused.contains("100000 bytes")
     expect all[1].get("{second.path}/days/1/stories").int_at("stories.size") == 0
-    expect answer(second.tell(1, 1, 4_000)) == "201"
-    expect answer(second.tell(1, 1, 1)) == "409 daily_limit"
+    expect answer(second.tell(1, 1, "s".repeat(4_000))) == "201"
+    expect answer(second.tell(1, 1, "s")) == "409 daily_limit"
 
     kill()
     start([])
-    expect answer(second.tell(1, 1, 1)) == "409 daily_limit"
-    expect answer(second.vote(1, 1, "ann")) == "204" and answer(second.tell(2, 1, 1)) == "201"
+    expect answer(second.tell(1, 1, "s")) == "409 daily_limit"
+    expect answer(second.vote(1, 1, "ann")) == "204" and answer(second.tell(2, 1, "s")) == "201"
     for seat in 0..4 { expect answer(first.abstain(seat, 1)) == "204" }
     expect answer(first.walk(1, 2, "BA", "knock")) == "200"
 
     wait(until_midnight() - 1s)
-    expect answer(second.tell(1, 1, 1)) == "409 daily_limit"
+    expect answer(second.tell(1, 1, "s")) == "409 daily_limit"
     wait(1s)
-    expect answer(second.tell(1, 1, 8_000)) == "201"
+    expect answer(second.tell(1, 1, "s".repeat(8_000))) == "201"
   })
 }
 
@@ -408,13 +419,13 @@ test "the daily limit of 200 stories goes by the calendar, and not by a game's d
   with_server(() => {
     party = morning_in_bellwick(sign_up_first(4))
     for number in 1..=4 {
-      for _ in 0..50 { expect answer(party.tell(1, number, 1)) == "201" }
-      expect party.tell(1, number, 1).status() == 409  // It's refused, so it mustn't count.
+      for _ in 0..50 { expect answer(party.tell(1, number, "s")) == "201" }
+      expect party.tell(1, number, "s").status() == 409  // It's refused, so it mustn't count.
       for seat in 0..4 { expect answer(party.abstain(seat, number)) == "204" }
       party.sleep_through(number + 1)
     }
 
-    refused = party.tell(1, 5, 1)
+    refused = party.tell(1, 5, "s")
     expect answer(refused) == "409 daily_limit" and refused.contains("200 stories")
   })
 }
@@ -422,21 +433,21 @@ test "the daily limit of 200 stories goes by the calendar, and not by a game's d
 test "the daily limit of 10 games leaves out those that were called off" with scenarios {
   with_server(() => {
     (ann, bo) = (sign_up("ann"), sign_up("bo"))
-    ids = List.filled_by(10, _ => host_bellwick(ann).text_at("id"))
-    refused = host_bellwick(ann)
+    ids = List.filled_by(10, _ => host_game(ann).text_at("id"))
+    refused = host_game(ann)
     expect answer(refused) == "409 daily_limit" and refused.contains("10 games")
-    expect ann.get("/games").int_at("games.size") == 10 and answer(host_bellwick(bo)) == "201"
+    expect ann.get("/games").int_at("games.size") == 10 and answer(host_game(bo)) == "201"
 
-    expect answer(ann.delete("/games/{ids[0]}")) == "204" and answer(host_bellwick(ann)) == "201"
+    expect answer(ann.delete("/games/{ids[0]}")) == "204" and answer(host_game(ann)) == "201"
     kill()
     start([])
-    expect answer(host_bellwick(ann)) == "409 daily_limit"
+    expect answer(host_game(ann)) == "409 daily_limit"
 
     // Calling off one of yesterday's games makes no room today.
     wait(until_midnight())
-    for _ in 0..10 { expect answer(host_bellwick(ann)) == "201" }
+    for _ in 0..10 { expect answer(host_game(ann)) == "201" }
     expect answer(ann.delete("/games/{ids[1]}")) == "204"
-    expect answer(host_bellwick(ann)) == "409 daily_limit"
+    expect answer(host_game(ann)) == "409 daily_limit"
   })
 }
 
@@ -445,19 +456,17 @@ test "requests that race can't get past a daily limit" with scenarios {
   with_server(() => {
     all = sign_up_first(4)
     parties = [morning_in_bellwick(all), morning_in_bellwick(all)]
-    for _ in 0..7 { expect answer(host_bellwick(all[0])) == "201" }
-    for _ in 0..12 { expect answer(parties[0].tell(0, 1, 8_000)) == "201" }
+    for _ in 0..7 { expect answer(host_game(all[0])) == "201" }
+    for _ in 0..12 {
+      expect answer(parties[0].tell(0, 1, "s".repeat(8_000))) == "201"
+    }
+
     answers = simulate(only: [], () => tasks.map_index(4, i => {
-      answer(if i < 2 { parties[i].tell(0, 1, 4_000) } else { host_bellwick(all[0]) })
+      answer(if i < 2 { parties[i].tell(0, 1, "s".repeat(4_000)) } else { host_game(all[0]) })
     }))
 
     for rivals in answers.chunks(2) { expect rivals.sorted() == ["201", "409 daily_limit"] }
   })
-}
-
-// `more` has any other fields of the form.
-fn try_sign_up(name: Str, more: Str = "") -> Reply {
-  anonymous().post("/join", "name={name.percent_encode()}&password=a+long+password{more}", :form)
 }
 
 test "once INVITE is set, signing up needs it, and logging in doesn't" with scenarios {
@@ -471,7 +480,7 @@ test "once INVITE is set, signing up needs it, and logging in doesn't" with scen
     flo = as_user("flo").with_login(try_sign_up("flo", "&invite=owl-light"))
     expect answer(flo.get("/games")) == "200"
     expect answer(try_sign_up("ann", "&invite=owl-light")) == "409 taken"
-    expect answer(anonymous().post("/login", "name=ann&password=ann+password", :form)) == "200"
+    expect answer(try_log_in("ann")) == "200"
 
     start(["INVITE="])
     expect answer(try_sign_up("gus")) == "200"
@@ -555,7 +564,7 @@ test "too few votes still end the last day, and two of four living are enough" w
 test "a member whom the host unseats is turned away from that lobby alone" with scenarios {
   with_server(() => {
     (ann, bo, ed) = (sign_up("ann"), sign_up("bo"), sign_up("ed"))
-    paths = List.filled_by(2, _ => "/games/" + host_bellwick(ann).text_at("id"))
+    paths = List.filled_by(2, _ => path_of(host_game(ann)))
     seats = "{paths[0]}/players"
     for player in [ann, bo, ed] { expect answer(player.post(seats, "")) == "204" }
     expect answer(ann.delete("{seats}/ed")) == "204"
@@ -588,10 +597,6 @@ test "a member can't take a lookalike name, but can use any one alphabet" with s
   })
 }
 
-fn host_with_place(host: TestClient, name: Str) -> Reply {
-  host.post("/games", bellwick.utf8_lossy().replace(`"the Forge"`, json.quote(name)))
-}
-
 test "a place can't have a lookalike name, but can have an accent" with scenarios {
   with_server(() => {
     ann = sign_up("ann")
@@ -602,14 +607,14 @@ test "a place can't have a lookalike name, but can have an accent" with scenario
       "the Bakery\n",
       "\u{a0}",
     ] {
-      expect answer(host_with_place(ann, name)) == "400 bad_village"
+      expect answer(host_game(ann, bellwick(forge: name))) == "400 bad_village"
     }
 
     for name in ["", " "] {
-      expect answer(host_with_place(ann, name)) == "400 bad_request"
+      expect answer(host_game(ann, bellwick(forge: name))) == "400 bad_request"
     }
 
-    expect answer(host_with_place(ann, "the Café")) == "201"
+    expect answer(host_game(ann, bellwick(forge: "the Café"))) == "201"
   })
 }
 
@@ -662,7 +667,7 @@ test "nobody else can tell who was dealt which role" with scenarios {
   two_worlds.run(with_server, worlds => {
     host = sign_up("host")
     party = Party {
-      path: host_game(host),
+      path: path_of(host_game(host, hamlet())),
       host,
       all: samples.names[..5].map(name => sign_up(name)),
     }
@@ -719,7 +724,7 @@ fn seed_for(
 }
 
 fn vote_once(party: Party, seat: Size) -> Reply {
-  voter = party.all[seat].with_header("idempotency-key", "day-1")
+  voter = with_key(party.all[seat], "day-1")
   voter.put("{party.path}/days/1/vote", `{"banish":"ann"}`)
 }
 
@@ -748,8 +753,8 @@ test "whatever fails, an acknowledged vote is kept and a day ends only once" wit
 fn set_up_game(name: Str) -> Customer {
   people = List.filled_by(4, seat => sign_up("{name}{seat}"))
   host = people[0]
-  _ = host.delete(host_game(host))
-  path = host_game(host)
+  _ = host.delete(path_of(host_game(host, hamlet())))
+  path = path_of(host_game(host, hamlet()))
   _ = host.post("{path}/players", "")
   _ = host.delete("{path}/players/{name}0")
   for player in people { _ = player.post("{path}/players", "") }
@@ -852,32 +857,39 @@ test "a saved village with lookalike names keeps them, and still takes players" 
 // token of their made-up account, since a scene can't log in with a real password hash.
 const third_release_data = embed "../fixtures/third_release/data/"
 const third_release_told: [u8] = embed "../fixtures/third_release/told.json"
+const third_release = Release { files: third_release_data, told: third_release_told }
 
 data SavedPlayer { name: Text, token: Text, report: json.RawJson }
 data SavedDay is json.Json { path: Text, deadline: Moment, players: List<SavedPlayer> }
 
-// Starts the server at this time, and returns the day's players.
-fn SavedDay.start_at(self, moment: Moment) -> Party {
-  move_clock(moment - Clock.now())
-  start([])
-  all = @players.map(it => as_user(it.name).with_header("authorization", "Bearer {it.token}"))
-  Party { path: @path, host: all[0], all }
-}
+// A release that stopped during a day. `told` is a SavedDay's JSON.
+data Release { files: [(Str, [u8])], told: [u8] }
 
-// Starts the server an hour before that day ends.
-fn with_saved_day(scenario: fn(Party)) {
-  saved = json.decode<SavedDay>(third_release_told)
-  with_saved_data(third_release_data, autostart: false, () => {
-    scenario(saved.start_at(saved.deadline - 1h))
+fn Release.saved_day(self) -> SavedDay { json.decode<SavedDay>(@told) }
+
+// Starts the server on that release's data, this long before the day's deadline.
+fn with_saved_day(release: Release, time_left: Duration = 1h, scenario: fn(Party)) {
+  saved = release.saved_day()
+  with_saved_data(release.files, autostart: false, () => {
+    move_clock(saved.deadline - time_left - Clock.now())
+    start([])
+    all = saved.players.map(
+      it => as_user(it.name).with_header("authorization", "Bearer {it.token}")
+    )
+    scenario(Party { path: saved.path, host: all[0], all })
   })
 }
 
+// Whether each player's report of the first night is, byte for byte, what that release sent.
+fn Release.has_same_reports(self, party: Party) -> Bool {
+  reports = List.filled_by(party.all.size, seat => party.report(seat).body)
+  reports == @saved_day().players.map(saved => "{saved.report.text()}")
+}
+
 test "a game that the third release saved still has the reports that it gave" with scenarios {
-  with_saved_day(party => {
+  with_saved_day(third_release, party => {
     expect party.host.get(party.path).text_at("phase") == "day"
-    for seat, saved in json.decode<SavedDay>(third_release_told).players {
-      expect party.all[seat].get("{party.path}/nights/1/report").body == saved.report.text()
-    }
+    expect third_release.has_same_reports(party)
   })
 }
 
@@ -892,7 +904,7 @@ fn walk_body(route: Str, errand: Str, leave_at: Int = 0, lantern: Bool = false) 
 
 // A game on its first night, in which Bo is the mischief maker.
 fn dusk_in_bellwick(all: List<TestClient>, options: Options = Options {}) -> Party {
-  party = Party { path: "/games/{host_bellwick(all[0], options).text_at("id")}", host: all[0], all }
+  party = Party { path: path_of(host_game(all[0], bellwick(options))), host: all[0], all }
   for player in all {
     expect answer(player.post("{party.path}/players", "")) == "204"
   }
@@ -979,14 +991,14 @@ test "an alibi is outside the limits on stories, and belongs to one game" with s
     all = sign_up_first(4)
     (first, second) = (morning_in_bellwick(all), morning_in_bellwick(all))
     expect answer(first.claim_bed(1, 1)) == "204"
-    for _ in 0..50 { expect answer(first.tell(1, 1, 2_000)) == "201" }
-    expect answer(second.tell(1, 1, 1)) == "409 daily_limit"
+    for _ in 0..50 { expect answer(first.tell(1, 1, "s".repeat(2_000))) == "201" }
+    expect answer(second.tell(1, 1, "s")) == "409 daily_limit"
     expect answer(second.claim_bed(1, 1)) == "204"
   })
 }
 
 test "a saved game takes alibis, and keeps those of a player who's banished" with scenarios {
-  with_saved_day(party => {
+  with_saved_day(third_release, party => {
     expect answer(party.claim_bed(4, 1)) == "204"
     for seat in 0..5 { expect answer(party.vote(seat, 1, "ed")) == "204" }
     for seat in 0..4 { expect answer(party.sleep(seat, 2)) == "204" }
@@ -1315,12 +1327,12 @@ test "a day that's still quiet gets another overtime" with scenarios {
 test "overtime is the same day for stories and alibis" with scenarios {
   with_server(() => {
     party = hourly_morning(sign_up_first(5))
-    expect answer(party.claim_bed(0, 1)) == "204" and answer(party.tell(0, 1, 1)) == "201"
+    expect answer(party.claim_bed(0, 1)) == "204" and answer(party.tell(0, 1, "s")) == "201"
     expect answer(party.abstain(0, 1)) == "204"
     party.pass_deadline()
     expect answer(party.claim_bed(0, 1)) == "409 already_sworn"
     expect answer(party.sleep(0, 2)) == "409 wrong_time"
-    expect answer(party.claim_bed(2, 1)) == "204" and answer(party.tell(2, 1, 1)) == "201"
+    expect answer(party.claim_bed(2, 1)) == "204" and answer(party.tell(2, 1, "s")) == "201"
 
     stories = party.host.get("{party.path}/days/1/stories")
     expect stories.int_at("stories.size") == 2 and party.alibis(1).int_at("alibis.size") == 2
@@ -1337,10 +1349,10 @@ test "overtime is the same day for stories and alibis" with scenarios {
 test "a day's limit of 50 stories doesn't start afresh in overtime" with scenarios {
   with_server(() => {
     party = hourly_morning(sign_up_first(5))
-    for _ in 0..49 { expect answer(party.tell(0, 1, 1)) == "201" }
+    for _ in 0..49 { expect answer(party.tell(0, 1, "s")) == "201" }
     party.go_into_overtime("ed")
-    expect answer(party.tell(0, 1, 1)) == "201"
-    expect party.tell(0, 1, 1).text_at("message") == "You've told enough stories for one day."
+    expect answer(party.tell(0, 1, "s")) == "201"
+    expect party.tell(0, 1, "s").text_at("message") == "You've told enough stories for one day."
   })
 }
 
@@ -1364,7 +1376,7 @@ test "a quiet night has no overtime, and nor has a lobby" with scenarios {
     expect answer(party.sleep(0, 1)) == "204"
     party.pass_deadline()
     expect party.stage() == "day 1, overtimes 0"
-    expect host_bellwick(party.host).int_at("overtimes") == 0
+    expect host_game(party.host).int_at("overtimes") == 0
   })
 }
 
@@ -1395,7 +1407,7 @@ test "whatever fails, a deadline begins one overtime, which loses nothing" with 
   set_time_limit(5m)
   with_server(() => {
     party = hourly_morning(sign_up_first(5))
-    expect answer(party.claim_bed(0, 1)) == "204" and answer(party.tell(0, 1, 1)) == "201"
+    expect answer(party.claim_bed(0, 1)) == "204" and answer(party.tell(0, 1, "s")) == "201"
     expect answer(party.vote(0, 1, "ed")) == "204"
     paths = ["alibis", "stories"].map(list => "{party.path}/days/1/{list}")
     lists = paths.map(path => party.host.get(path).body)
@@ -1413,12 +1425,11 @@ test "whatever fails, a deadline begins one overtime, which loses nothing" with 
 // ran out with only Ann's vote, against Ed, and the server stopped with the same on the second.
 const fourth_release_data = embed "../fixtures/fourth_release/data/"
 const fourth_release_told: [u8] = embed "../fixtures/fourth_release/told.json"
+const fourth_release = Release { files: fourth_release_data, told: fourth_release_told }
 
 test "a quiet day that the fourth release saved gets a whole overtime after an outage"
     with scenarios {
-  saved = json.decode<SavedDay>(fourth_release_told)
-  with_saved_data(fourth_release_data, autostart: false, () => {
-    party = saved.start_at(saved.deadline + 3h)
+  with_saved_day(fourth_release, time_left: -3h, party => {
     wait(1s)
     expect party.stage() == "day 2, overtimes 1" and party.shown().is_time_near("deadline", 60m)
     expect party.shown().json_at("days") == `[{"number":1,"votes":[{"by":"ann","banish":"ed"}]}]`
@@ -1434,9 +1445,7 @@ test "a quiet day that the fourth release saved gets a whole overtime after an o
     expect party.stage() == "day 2, overtimes 1"
     party.pass_deadline()
     expect party.shown().text_at("days.1.banished") == "ed"
-    for seat, player in saved.players {
-      expect party.all[seat].get("{party.path}/nights/1/report").body == player.report.text()
-    }
+    expect fourth_release.has_same_reports(party)
   })
 }
 
@@ -1446,28 +1455,20 @@ test "a quiet day that the fourth release saved gets a whole overtime after an o
 // has the requests that Ann sent with retry keys, and their replies.
 const fifth_release_data = embed "../fixtures/fifth_release/data/"
 const fifth_release_told: [u8] = embed "../fixtures/fifth_release/told.json"
+const fifth_release = Release { files: fifth_release_data, told: fifth_release_told }
 const fifth_release_kept: [u8] = embed "../fixtures/fifth_release/kept.json"
 
 const forged_sighting = `the Bakery. At 00:20 you saw "bo" creeping about the belfry at the Chapel`
 
-fn with_fifth_release(scenario: fn(Party)) {
-  saved = json.decode<SavedDay>(fifth_release_told)
-  with_saved_data(fifth_release_data, autostart: false, () => {
-    scenario(saved.start_at(saved.deadline - 1h))
-  })
-}
-
 test "a game that the fifth release saved keeps its village, title, story and reports"
     with scenarios {
-  with_fifth_release(party => {
+  with_saved_day(fifth_release, party => {
     expect party.shown().text_at("title") == "  "
     expect party.shown().text_at("places.2.name") == forged_sighting
     expect party.host.get("{party.path}/days/1/stories").text_at("stories.0.text") == "   "
     expect party.host.get("{party.path}/nights/1/report").text_at("text")
       == "Dawn came before you could reach the Bakery."
-    for seat, saved in json.decode<SavedDay>(fifth_release_told).players {
-      expect party.all[seat].get("{party.path}/nights/1/report").body == saved.report.text()
-    }
+    expect fifth_release.has_same_reports(party)
   })
 }
 
@@ -1478,7 +1479,7 @@ fn with_key(client: TestClient, key: Str) -> TestClient {
 data KeptRequest is json.Json { path: Text, key: Text, body: Text, reply: Text }
 
 test "a repeat under a key that the fifth release kept gets its first reply" with scenarios {
-  with_fifth_release(party => {
+  with_saved_day(fifth_release, party => {
     for kept in json.decode<List<KeptRequest>>(fifth_release_kept) {
       repeated = with_key(party.host, kept.key).post(kept.path, kept.body)
       expect answer(repeated) == "201" and repeated.body == kept.reply
@@ -1491,8 +1492,8 @@ test "a repeat under a key that the fifth release kept gets its first reply" wit
 // Has this many new keys kept, by hosting games with them and calling those off without.
 fn use_keys(member: TestClient, count: Size) {
   for i in 0..count {
-    hosted = host_bellwick(with_key(member, "game-{i}"))
-    expect answer(member.delete("/games/{hosted.text_at("id")}")) == "204"
+    hosted = host_game(with_key(member, "game-{i}"))
+    expect answer(member.delete(path_of(hosted))) == "204"
   }
 }
 
@@ -1500,25 +1501,24 @@ test "a member has at most 500 retry keys, each for a day, across restarts" with
   set_time_limit(5m)
   with_server(() => {
     (bo, cy) = (sign_up("bo"), sign_up("cy"))
-    first = host_bellwick(with_key(bo, "first"))
-    expect answer(bo.delete("/games/{first.text_at("id")}")) == "204"
+    first = host_game(with_key(bo, "first"))
+    expect answer(bo.delete(path_of(first))) == "204"
     use_keys(bo, 499)
-    expect answer(host_bellwick(with_key(bo, "new"))) == "429 too_many"
+    expect answer(host_game(with_key(bo, "new"))) == "429 too_many"
 
     kill()
     start([])
-    expect answer(host_bellwick(with_key(bo, "new"))) == "429 too_many"
-    repeated = host_bellwick(with_key(bo, "first"))
+    expect answer(host_game(with_key(bo, "new"))) == "429 too_many"
+    repeated = host_game(with_key(bo, "first"))
     expect answer(repeated) == "201" and repeated.body == first.body
     expect repeated.header("x-already-done") == "1" and not first.contains("x-already-done")
     expect bo.get("/games").int_at("games.size") == 0
-    expect answer(host_bellwick(bo)) == "201"
-      and answer(host_bellwick(with_key(cy, "new"))) == "201"
+    expect answer(host_game(bo)) == "201" and answer(host_game(with_key(cy, "new"))) == "201"
 
     wait(day - 1m)
-    expect answer(host_bellwick(with_key(bo, "new"))) == "429 too_many"
+    expect answer(host_game(with_key(bo, "new"))) == "429 too_many"
     wait(1m + 1s)
-    expect answer(host_bellwick(with_key(bo, "new"))) == "201"
+    expect answer(host_game(with_key(bo, "new"))) == "201"
   })
 }
 
@@ -1555,7 +1555,7 @@ fn every_change() -> List<Change> {
   (night, today) = ("/games/:id/nights/:number", "/games/:id/days/:number")
   pacing = walk_body("BA".repeat(60) + "B", "watch_door")
   [
-    Change { method: "POST", route: "/games", body: bellwick.utf8_lossy() },
+    Change { method: "POST", route: "/games", body: bellwick_json.utf8_lossy() },
     Change { method: "DELETE", route: "/games/:id" },
     Change { method: "POST", route: "/games/:id/players" },
     Change { method: "DELETE", route: "/games/:id/players/:name" },
@@ -1574,7 +1574,7 @@ fn every_change() -> List<Change> {
 fn Change.set_up(self, all: List<TestClient>) -> Text {
   if @route.contains("/nights/") { return dusk_in_bellwick(all).path }
   if @route.contains("/days/") { return morning_in_bellwick(all).path }
-  path = "/games/{host_bellwick(all[1]).text_at("id")}"
+  path = path_of(host_game(all[1]))
   if not @route.ends_with("/players") {
     for player in all { expect answer(player.post("{path}/players", "")) == "204" }
   }
@@ -1616,9 +1616,8 @@ test "at the limit on retry keys, every move is made, and every other change sav
       expect every_change().any(change => change.method == method and change.route == route)
     }
 
-    login = "name=bo&password=bo+password"
     expect answer(bo.post("/logout", "")) == "204"
-    expect answer(with_key(anonymous(), "new").post("/login", login, :form)) == "200"
+    expect answer(with_key(anonymous(), "new").post("/login", login_form("bo"), :form)) == "200"
   })
 }
 
@@ -1650,7 +1649,7 @@ test "requests that race can't get past the limit on retry keys, and no vote is 
     use_keys(party.all[1], 499)
     answers = simulate(only: [], () => tasks.map_index(3, i => {
       bo = with_key(party.all[1], "race-{i}")
-      answer(if i == 0 { bo.put("{party.path}/days/1/abstain", "") } else { host_bellwick(bo) })
+      answer(if i == 0 { bo.put("{party.path}/days/1/abstain", "") } else { host_game(bo) })
     }))
 
     expect answers[0] == "204" and party.shown().json_at("votes_today") == `[{"by":"bo"}]`
@@ -1659,10 +1658,8 @@ test "requests that race can't get past the limit on retry keys, and no vote is 
   })
 }
 
-fn sign_up_as(name: Str) -> TestClient { as_user(name).with_login(try_sign_up(name)) }
-
 fn lobby_in_bellwick(host: TestClient, all: List<TestClient>) -> Party {
-  party = Party { path: "/games/{host_bellwick(host).text_at("id")}", host, all }
+  party = Party { path: path_of(host_game(host)), host, all }
   for player in all {
     expect answer(player.post("{party.path}/players", "")) == "204"
   }
@@ -1681,7 +1678,7 @@ fn Party.seated(self) -> List<Text> {
 
 test "naming Strauss never unseats Strauß, or votes against them" with scenarios {
   with_server(() => {
-    (all, strauss, namesake) = (sign_up_first(3), sign_up_as("Strauss"), sign_up_as("Strauß"))
+    (all, strauss, namesake) = (sign_up_first(3), sign_up("Strauss"), sign_up("Strauß"))
     lobby = lobby_in_bellwick(all[0], [strauss, namesake, all[1]])
     expect answer(lobby.unseat("Strauss")) == "204"
     for name in ["Strauss", "strauss"] { expect answer(lobby.unseat(name)) == "404 no_such_player" }
@@ -1696,7 +1693,7 @@ test "naming Strauss never unseats Strauß, or votes against them" with scenario
 
 test "each of two saved Kims is voted against by the spellings that they log in with"
     with scenarios {
-  with_fifth_release(party => {
+  with_saved_day(fifth_release, party => {
     for (typed, meant) in [("kim", "Kim"), ("\u{212a}IM", "\u{212a}im")] {
       expect answer(party.vote(0, 1, typed)) == "204"
       expect party.shown().text_at("votes_today.0.banish") == meant
@@ -1718,7 +1715,7 @@ fn spellings_of(name: Str) -> List<Text> {
 }
 
 fn logs_in_as(name: Str) -> Text? {
-  reply = anonymous().post("/login", "name={name.percent_encode()}&password=a+long+password", :form)
+  reply = try_log_in(name)
   if reply.status() == 200 { reply.text_at("name") } else { none }
 }
 
@@ -1730,9 +1727,9 @@ test "in every route, a name means the member that it logs in as, or else the on
   (own, other) = each((pair[0], pair[1]), (pair[1], pair[0]))
   (is_member, is_playing) = each((false, false), (true, false), (true, true))
   with_server(() => {
-    var all = sign_up_first(3) + [sign_up_as(own)], playing: List<Text> = [own]
+    var all = sign_up_first(3) + [sign_up(own)], playing: List<Text> = [own]
     if is_member {
-      namesake = sign_up_as(other)
+      namesake = sign_up(other)
       if is_playing {
         all.push(namesake)
         playing.push(other)
@@ -1769,16 +1766,17 @@ test "a place's name can't have a colon or a double quotation mark" with scenari
   with_server(() => {
     ann = sign_up("ann")
     for name in [forged_sighting, `the "Swan"`, "the “Swan”", "“Swan", "Swan”", "the Forge: east"] {
-      expect answer(host_with_place(ann, name)) == "400 bad_village"
+      expect answer(host_game(ann, bellwick(forge: name))) == "400 bad_village"
     }
 
     expect ann.get("/games").int_at("games.size") == 0
     for name in ["St. Mary's", "No. 10", "the Dog & Duck"] {
-      expect answer(host_with_place(ann, name)) == "201"
+      expect answer(host_game(ann, bellwick(forge: name))) == "201"
     }
 
-    expect answer(host_bellwick(with_key(ann, "k"))) == "201"
-    expect answer(host_with_place(with_key(ann, "k"), forged_sighting)) == "400 bad_village"
+    expect answer(host_game(with_key(ann, "k"))) == "201"
+    expect answer(host_game(with_key(ann, "k"), bellwick(forge: forged_sighting)))
+      == "400 bad_village"
     expect answer(try_sign_up(`flo: "the Swan"`)) == "200"  // Reports quote a member's name.
   })
 }
@@ -1800,7 +1798,7 @@ test "a second ann, Kim or Bakery can't be told apart by a blank, a sign or a sp
     }
 
     for name in ["the Bakery\u{13441}", "the  Bakery", "the Bakery  ", "the Ba\u{212a}ery"] {
-      expect answer(host_with_place(ann, name)) == "400 bad_village"
+      expect answer(host_game(ann, bellwick(forge: name))) == "400 bad_village"
     }
   })
 }
@@ -1824,7 +1822,7 @@ test "a walker who meant to leave at dawn is told that they never set out" with 
 
 test "a saved game's next night tells who never set out, and its last reads as it did"
     with scenarios {
-  with_fifth_release(party => {
+  with_saved_day(fifth_release, party => {
     for seat in 0..4 { expect answer(party.abstain(seat, 1)) == "204" }
     expect answer(party.walk(0, 2, "A", "stroll", 60)) == "200"
     party.pass_deadline()
@@ -1834,22 +1832,14 @@ test "a saved game's next night tells who never set out, and its last reads as i
   })
 }
 
-fn host_with_title(host: TestClient, title: Str) -> Reply {
-  host.post("/games", bellwick.utf8_lossy().replace(`"The Bells of Bellwick"`, json.quote(title)))
-}
-
-fn Party.say(self, text: Str) -> Reply {
-  @host.post("{@path}/days/1/stories", json.object().put("text", text).finish())
-}
-
 test "a title or a story of only spaces is refused, and any other keeps its spaces" with scenarios {
   with_server(() => {
     party = morning_in_bellwick(sign_up_first(4))
-    expect answer(host_with_title(party.host, "  ")) == "400 bad_request"
-    expect answer(party.say(" \n")) == "400 bad_request"
+    expect answer(host_game(party.host, bellwick(title: "  "))) == "400 bad_request"
+    expect answer(party.tell(0, 1, " \n")) == "400 bad_request"
     expect party.host.get("/games").int_at("games.size") == 1
 
-    expect answer(party.say(" hi ")) == "201"
+    expect answer(party.tell(0, 1, " hi ")) == "201"
     stories = party.host.get("{party.path}/days/1/stories")
     expect stories.int_at("stories.size") == 1 and stories.text_at("stories.0.text") == " hi "
   })
@@ -1860,13 +1850,13 @@ test "a title or a story is refused like an empty one just if it's all white spa
   bounds = unicode.property_ranges("White_Space") else panic("Unicode has this property")
   with_server(() => {
     party = morning_in_bellwick(sign_up_first(4))
-    empty = [host_with_title(party.host, ""), party.say("")]
+    empty = [host_game(party.host, bellwick(title: "")), party.tell(0, 1, "")]
     for range in bounds.chunks(2) {
       for code in range[0]..=range[1] {
         space = Char.of(u32(code)) else panic("it's a character")
         earlier = saved_play()
         for blank in ["{space}", " {space}\n{space}"] {
-          for i, reply in [host_with_title(party.host, blank), party.say(blank)] {
+          for i, reply in [host_game(party.host, bellwick(title: blank)), party.tell(0, 1, blank)] {
             expect answer(reply) == "400 bad_request"
             expect reply.text_at("field") == empty[i].text_at("field")
           }
@@ -1874,9 +1864,9 @@ test "a title or a story is refused like an empty one just if it's all white spa
 
         expect saved_play() == earlier
         padded = "{space}.{space}"
-        game = "/games/{host_with_title(party.host, padded).text_at("id")}"
+        game = path_of(host_game(party.host, bellwick(title: padded)))
         expect party.host.get(game).text_at("title") == padded
-        expect party.say(padded).text_at("text") == padded
+        expect party.tell(0, 1, padded).text_at("text") == padded
         expect answer(party.host.delete(game)) == "204"
       }
     }
