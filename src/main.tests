@@ -90,9 +90,8 @@ test "a member's list has the games that they host or play in" with scenarios {
 
 test "when two members race for the last house, only one gets it" with scenarios {
   with_server(() => {
-    clients = (samples.names + ["gus"]).map(name => sign_up(name))
-    path = path_of(host_game(clients[0], hamlet()))
-    for client in clients[..5] { expect client.post("{path}/players", "").status() == 204 }
+    clients = sign_up_first(7)
+    path = open_lobby(clients[0], clients[..5], hamlet()).path
     statuses = simulate(only: [], () => {
       tasks.map_index(2, i => clients[5 + i].post("{path}/players", "").status())
     })
@@ -105,25 +104,73 @@ test "when two members race for the last house, only one gets it" with scenarios
 // `all` has the players in seat order.
 data Party { path: Text, host: TestClient, all: List<TestClient> }
 
-// A game of five on its first night.
-fn start_party() -> Party {
-  host = sign_up("host")
-  path = path_of(host_game(host, hamlet()))
-  all = samples.names[..5].map(name => sign_up(name))
-  for player in all { expect player.post("{path}/players", "").status() == 204 }
-  expect host.post("{path}/deal", `{"mischief_makers":1}`).status() == 204
-  Party { path, host, all }
+// Hosts a game, and seats these players in it.
+fn open_lobby(host: TestClient, all: [TestClient], body: Str = bellwick()) -> Party {
+  party = Party { path: path_of(host_game(host, body)), host, all }
+  for player in all {
+    expect answer(player.post("{party.path}/players", "")) == "204"
+  }
+
+  party
+}
+
+// A seed that deals these roles to the first seats.
+fn seed_for(first_roles: [Role], deck: Deck, seats: Size) -> Int {
+  var seed = 0
+  loop {
+    var rng = random.new(seed)
+    dealt = deck.shuffled(seats, edit rng) catch _ { panic("the deck is fair") }
+
+    if dealt.first_items(first_roles.size) == first_roles { return seed }
+    seed += 1
+  }
+}
+
+// Deals one mischief maker. The shuffle is left to chance, unless the first seats' roles are given.
+fn Party.deal(self, first_roles: [Role] = [], with_lookout: Bool = false) -> Reply {
+  deck = Deck { mischief_makers: 1, lookouts: if with_lookout { 1 } else { 0 } }
+  if not first_roles.is_empty() {
+    Random.below.answer_next(seed_for(first_roles, deck, @all.size))
+  }
+
+  @host.post("{@path}/deal", json.encode(deck))
+}
+
+// A game of five on its first night. Its host doesn't play, and anyone may be the mischief maker.
+fn dusk_in_hamlet() -> Party {
+  party = open_lobby(sign_up("host"), sign_up_first(5), hamlet())
+  expect answer(party.deal()) == "204"
+  party
+}
+
+// A game on its first night. The first player hosts it, and the second is the mischief maker.
+fn dusk_in_bellwick(all: [TestClient], options: Options = Options {}) -> Party {
+  party = open_lobby(all[0], all, bellwick(options))
+  expect answer(party.deal([:villager, :mischief_maker])) == "204"
+  expect party.role_of(1) == "mischief_maker"
+  party
+}
+
+// That game on its first day. `walks` has the first seats', and the rest stayed in bed.
+fn morning_in_bellwick(
+  all: [TestClient],
+  options: Options = Options {},
+  walks: [Text?] = [],
+) -> Party {
+  party = dusk_in_bellwick(all, options)
+  party.play_night(1, walks)
+  party
 }
 
 fn Party.role_of(self, seat: Size) -> Text { @all[seat].get(@path).text_at("players.{seat}.role") }
 
 test "the deal shows each player their role, and the host none" with scenarios {
   with_server(() => {
-    party = start_party()
+    party = dusk_in_hamlet()
     expect List.filled_by(5, seat => party.role_of(seat)).count(role => role == "villager") == 4
     for player in party.all { expect player.get(party.path).body.count(`"role"`) == 1 }
 
-    public = party.host.get(party.path)
+    public = party.shown()
     expect public.text_at("phase") == "night" and public.int_at("deck.mischief_makers") == 1
     expect public.json_at("players.1")
       == `{"name":"bo","home":"B","cloak":"green","boots":"clogs","banished":false}`
@@ -135,17 +182,12 @@ test "the same four players can be dealt their roles in every way, and none much
     with scenarios {
   set_time_limit(120s)
   with_server(() => {
-    all = samples.names[..4].map(name => sign_up(name))
+    all = sign_up_first(4)
     var times = Map<List<Text>, Int>()
     for i in 0..240 {
       if i % 40 == 0 { move_clock(day) }  // Each of them may host ten games a day.
-      party = Party { path: path_of(host_game(all[i % 4], hamlet())), host: all[i % 4], all }
-      for player in all {
-        expect player.post("{party.path}/players", "").status() == 204
-      }
-
-      expect party.host.post("{party.path}/deal", `{"mischief_makers":1,"lookouts":1}`).status()
-        == 204
+      party = open_lobby(all[i % 4], all, hamlet())
+      expect answer(party.deal(with_lookout: true)) == "204"
       times.increment(List.filled_by(4, seat => party.role_of(seat)))
     }
 
@@ -158,8 +200,8 @@ fn Party.thief(self) -> Size {
   List.filled_by(5, seat => @role_of(seat)).find("mischief_maker") else panic("one was dealt")
 }
 
-fn Party.walk(self, seat: Size, night: Int, route: Str, errand: Str, leave_at: Int = 0) -> Reply {
-  @all[seat].put("{@path}/nights/{night}/walk", walk_body(route, errand, leave_at))
+fn Party.walk(self, seat: Size, night: Int, body: Str) -> Reply {
+  @all[seat].put("{@path}/nights/{night}/walk", body)
 }
 
 fn Party.sleep(self, seat: Size, night: Int) -> Reply {
@@ -171,29 +213,29 @@ const to_second_bell: List<Text> = ["ABxD2", "BxD2", "CxD2", "D2", "ExD2"]
 
 test "a walk's reply says when it arrives, and warns if that's too late" with scenarios {
   with_server(() => {
-    party = start_party()
-    expect party.walk(0, 1, "AB1", "guard_bell", 21).json_at("in_time") == "true"
+    party = dusk_in_hamlet()
+    expect party.walk(0, 1, walk_body("AB1", "guard_bell", 21)).json_at("in_time") == "true"
 
-    late = party.walk(0, 1, "AB1", "guard_bell", 22)
+    late = party.walk(0, 1, walk_body("AB1", "guard_bell", 22))
     expect late.int_at("arrives_at") == 46 and late.json_at("in_time") == "false"
-    expect party.walk(0, 1, "AZ", "stroll").text_at("error") == "no_such_place"
-    expect party.walk(0, 1, "", "stroll").status() == 400
-    expect party.walk(0, 1, "A", "stroll", -1).status() == 400
+    expect party.walk(0, 1, walk_body("AZ", "stroll")).text_at("error") == "no_such_place"
+    expect party.walk(0, 1, walk_body("", "stroll")).status() == 400
+    expect party.walk(0, 1, walk_body("A", "stroll", -1)).status() == 400
     expect party.all[0].get(party.path).json_at("your_plan.walk") == late.body
   })
 }
 
 test "a night runs once when everyone's plans come at the same time" with scenarios {
   with_server(() => {
-    party = start_party()
+    party = dusk_in_hamlet()
     thief = party.thief()
     statuses = simulate(only: [], () => tasks.map_index(5, seat => {
       if seat != thief { return party.sleep(seat, 1).status() }
-      party.walk(seat, 1, to_second_bell[seat], "steal_bell").status()
+      party.walk(seat, 1, walk_body(to_second_bell[seat], "steal_bell")).status()
     }))
 
     expect statuses.sorted() == [200, 204, 204, 204, 204]
-    morning = party.host.get(party.path)
+    morning = party.shown()
     expect morning.text_at("phase") == "day"
     expect morning.json_at("nights") == `[{"number":1,"stolen_bells":["2"]}]`
   })
@@ -201,9 +243,9 @@ test "a night runs once when everyone's plans come at the same time" with scenar
 
 test "a report is there after dawn, for those who played" with scenarios {
   with_server(() => {
-    party = start_party()
+    party = dusk_in_hamlet()
     report = "{party.path}/nights/1/report"
-    expect party.walk(0, 1, "AB", "knock").status() == 200
+    expect party.walk(0, 1, walk_body("AB", "knock")).status() == 200
     expect party.all[0].get(report).status() == 404
 
     for seat in 1..5 { expect party.sleep(seat, 1).status() == 204 }
@@ -214,8 +256,15 @@ test "a report is there after dawn, for those who played" with scenarios {
   })
 }
 
-fn Party.sleep_through(self, night: Int) {
-  for seat in 0..@all.size { expect @sleep(seat, night).status() == 204 }
+// `walks` has the first seats', and the rest stay in bed.
+fn Party.play_night(self, night: Int, walks: [Text?] = []) {
+  for seat in 0..@all.size {
+    if walks.get(seat) is some(some(body)) {
+      expect answer(@walk(seat, night, body)) == "200"
+    } else {
+      expect answer(@sleep(seat, night)) == "204"
+    }
+  }
 }
 
 fn Party.vote(self, seat: Size, number: Int, name: Str) -> Reply {
@@ -224,8 +273,8 @@ fn Party.vote(self, seat: Size, number: Int, name: Str) -> Reply {
 
 test "a player who sends several votes at once still has one" with scenarios {
   with_server(() => {
-    party = start_party()
-    party.sleep_through(1)
+    party = dusk_in_hamlet()
+    party.play_night(1)
     voters: List<Size> = [0, 0, 0, 1]
     replies = simulate(only: [], () => {
       tasks.map_index(4, i => party.vote(voters[i], 1, if i < 3 { "cy" } else { "di" }))
@@ -233,14 +282,12 @@ test "a player who sends several votes at once still has one" with scenarios {
 
     expect replies.all(reply => reply.status() == 204)
     expect party.vote(2, 1, "nobody").status() == 404
-    expect party.host.get(party.path).json_at("votes_today")
+    expect party.shown().json_at("votes_today")
       == `[{"by":"ann","banish":"cy"},{"by":"bo","banish":"di"}]`
 
-    for player in party.all[2..] {
-      expect player.put("{party.path}/days/1/abstain", "").status() == 204
-    }
+    for seat in 2..5 { expect party.abstain(seat, 1).status() == 204 }
 
-    evening = party.host.get(party.path)
+    evening = party.shown()
     expect evening.int_at("days.0.votes.size") == 5 and evening.int_at("round") == 2
     expect not evening.contains(`"banished":true`)
   })
@@ -248,19 +295,19 @@ test "a player who sends several votes at once still has one" with scenarios {
 
 test "a vote finds a player by a spelling that they could log in with" with scenarios {
   with_server(() => {
-    party = start_party()
-    party.sleep_through(1)
+    party = dusk_in_hamlet()
+    party.play_night(1)
     expect logs_in_as("Bo ") == "bo"
     expect party.vote(0, 1, "Bo ").status() == 204
-    expect party.host.get(party.path).json_at("votes_today") == `[{"by":"ann","banish":"bo"}]`
+    expect party.shown().json_at("votes_today") == `[{"by":"ann","banish":"bo"}]`
   })
 }
 
 test "the village catches a thief, and can then read what they did" with scenarios {
   with_server(() => {
-    party = start_party()
+    party = dusk_in_hamlet()
     thief = party.thief()
-    expect party.walk(thief, 1, to_second_bell[thief], "steal_bell").status() == 200
+    expect party.walk(thief, 1, walk_body(to_second_bell[thief], "steal_bell")).status() == 200
     for seat in 0..5 {
       if seat != thief { expect party.sleep(seat, 1).status() == 204 }
     }
@@ -271,29 +318,29 @@ test "the village catches a thief, and can then read what they did" with scenari
       expect party.vote(seat, 1, samples.names[thief]).status() == 204
     }
 
-    expect party.host.get(party.path).text_at("winner") == "village"
+    expect party.shown().text_at("winner") == "village"
     expect party.host.get(confession).text_at("walk.errand") == "steal_bell"
   })
 }
 
 test "a game that everyone walks away from plays itself out" with scenarios {
   with_server(() => {
-    party = start_party()
+    party = dusk_in_hamlet()
     wait(day + 1m)
-    expect party.host.get(party.path).text_at("phase") == "day"
+    expect party.shown().text_at("phase") == "day"
     wait(day * 24)  // Each of its five days has three overtimes.
-    expect party.host.get(party.path).text_at("winner") == "village"
+    expect party.shown().text_at("winner") == "village"
   })
 }
 
 test "a long outage ends only the night that it interrupted" with scenarios {
   with_server(() => {
-    party = start_party()
+    party = dusk_in_hamlet()
     kill()
     wait(day * 7)
     start([])
     wait(23h)
-    shown = party.host.get(party.path)
+    shown = party.shown()
     expect shown.text_at("phase") == "day" and shown.int_at("round") == 1
     expect party.vote(0, 1, "bo").status() == 204
   })
@@ -301,13 +348,13 @@ test "a long outage ends only the night that it interrupted" with scenarios {
 
 test "the living tell stories by day, and anyone can read them in order" with scenarios {
   with_server(() => {
-    party = start_party()
+    party = dusk_in_hamlet()
     square = "{party.path}/days/1/stories"
     story = `{"text":"I saw a red cloak."}`
     expect party.all[0].post(square, story).status() == 409
     expect party.host.get(square).status() == 404
 
-    party.sleep_through(1)
+    party.play_night(1)
     for _ in 0..50 { expect party.all[0].post(square, story).status() == 201 }
     expect party.all[0].post(square, story).text_at("message")
       == "You've told enough stories for one day."
@@ -334,7 +381,7 @@ test "the living tell stories by day, and anyone can read them in order" with sc
 
 test "the host can call a game off, but only before the deal" with scenarios {
   with_server(() => {
-    party = start_party()
+    party = dusk_in_hamlet()
     expect party.host.delete(party.path).text_at("error") == "already_dealt"
 
     spare = path_of(host_game(party.host, hamlet()))
@@ -354,19 +401,7 @@ fn bellwick(options: Options = Options {}, title: Str = "Bells", forge: Str = "t
 }
 
 fn sign_up_first(count: Size) -> List<TestClient> {
-  samples.names[..count].map(name => sign_up(name))
-}
-
-// A game that the first player hosts, on its first day.
-fn morning_in_bellwick(all: List<TestClient>, options: Options = Options {}) -> Party {
-  party = Party { path: path_of(host_game(all[0], bellwick(options))), host: all[0], all }
-  for player in all {
-    expect player.post("{party.path}/players", "").status() == 204
-  }
-
-  expect party.host.post("{party.path}/deal", `{"mischief_makers":1}`).status() == 204
-  party.sleep_through(1)
-  party
+  (samples.names + ["gus", "hal"])[..count].map(name => sign_up(name))
 }
 
 fn Party.tell(self, seat: Size, number: Int, text: Str) -> Reply {
@@ -405,7 +440,7 @@ test "the daily limit on a member's stories is 100,000 bytes, across games and r
     expect answer(second.tell(1, 1, "s")) == "409 daily_limit"
     expect answer(second.vote(1, 1, "ann")) == "204" and answer(second.tell(2, 1, "s")) == "201"
     for seat in 0..4 { expect answer(first.abstain(seat, 1)) == "204" }
-    expect answer(first.walk(1, 2, "BA", "knock")) == "200"
+    expect answer(first.walk(1, 2, walk_body("BA", "knock"))) == "200"
 
     wait(until_midnight() - 1s)
     expect answer(second.tell(1, 1, "s")) == "409 daily_limit"
@@ -422,7 +457,7 @@ test "the daily limit of 200 stories goes by the calendar, and not by a game's d
       for _ in 0..50 { expect answer(party.tell(1, number, "s")) == "201" }
       expect party.tell(1, number, "s").status() == 409  // It's refused, so it mustn't count.
       for seat in 0..4 { expect answer(party.abstain(seat, number)) == "204" }
-      party.sleep_through(number + 1)
+      party.play_night(number + 1)
     }
 
     refused = party.tell(1, 5, "s")
@@ -533,10 +568,10 @@ test "too few votes among five living banish nobody, even if an outage kept the 
     wait(day)
     start([])
     wait(1m)
-    expect all[0].get(enough.path).text_at("days.0.banished") == "ann"
+    expect enough.shown().text_at("days.0.banished") == "ann"
 
     wait(day * 5)  // Nobody else comes in any of its overtimes.
-    evening = all[0].get(short.path)
+    evening = short.shown()
     expect evening.json_at("days")
       == `[{"number":1,"votes":[{"by":"bo","banish":"ann"},{"by":"cy","banish":"ann"}]}]`
     expect evening.text_at("phase") == "night" and evening.int_at("round") == 2
@@ -553,10 +588,10 @@ test "too few votes still end the last day, and two of four living are enough" w
 
     expect answer(enough.abstain(2, 1)) == "204"
     wait(day + 1m)
-    expect all[0].get(enough.path).text_at("days.0.banished") == "ann"
+    expect enough.shown().text_at("days.0.banished") == "ann"
 
     wait(day * 4)  // Nobody else comes in any of its overtimes.
-    ending = all[0].get(short.path)
+    ending = short.shown()
     expect ending.text_at("winner") == "village" and not ending.contains(`"banished":true`)
   })
 }
@@ -622,21 +657,21 @@ test "a place can't have a lookalike name, but can have an accent" with scenario
 test "nobody else can tell where Ann walks, before dawn or after" with scenarios {
   set_time_limit(5m)
   two_worlds.run(with_server, worlds => {
-    party = start_party()
+    party = dusk_in_hamlet()
     (report, revealed) = ("{party.path}/nights/1/report", "{party.path}/nights/1/reports/ann")
     outsiders = [party.host, party.all[4]]
     _ = worlds.secretly_either(
       owner: party.all[0],
       outsiders: outsiders,
-      () => party.walk(0, 1, "AB1", "guard_bell"),
-      () => party.walk(0, 1, "A", "watch_door"),
+      () => party.walk(0, 1, walk_body("AB1", "guard_bell")),
+      () => party.walk(0, 1, walk_body("A", "watch_door")),
     )
 
     for outsider in outsiders {
       for path in [party.path, report, revealed] { _ = outsider.get(path) }
     }
 
-    expect party.walk(4, 1, "EF", "knock").status() == 200
+    expect party.walk(4, 1, walk_body("EF", "knock")).status() == 200
     for seat in 1..4 { expect party.sleep(seat, 1).status() == 204 }
 
     // Her alibi is true in only one of the worlds.
@@ -656,42 +691,21 @@ test "nobody else can tell where Ann walks, before dawn or after" with scenarios
   })
 }
 
-// Deals from a seed of the test's choosing.
-fn deal_from(host: TestClient, path: Text, seed: Int) -> Reply {
-  Random.below.answer_next(seed)
-  host.post("{path}/deal", `{"mischief_makers":1,"lookouts":1}`)
-}
-
 test "nobody else can tell who was dealt which role" with scenarios {
   set_time_limit(5m)
   two_worlds.run(with_server, worlds => {
-    host = sign_up("host")
-    party = Party {
-      path: path_of(host_game(host, hamlet())),
-      host,
-      all: samples.names[..5].map(name => sign_up(name)),
-    }
-
-    for player in party.all {
-      expect player.post("{party.path}/players", "").status() == 204
-    }
-
-    outsiders = [host, party.all[4]]
+    party = open_lobby(sign_up("host"), sign_up_first(5), hamlet())
+    outsiders = [party.host, party.all[4]]
     _ = worlds.secretly_either(
       owner: party.all[0],
       outsiders: outsiders,
-      () => deal_from(host, party.path, seed_for([:mischief_maker, :lookout])),
-      () => deal_from(host, party.path, seed_for([
-        :villager,
-        :villager,
-        :mischief_maker,
-        :lookout,
-      ])),
+      () => party.deal([:mischief_maker, :lookout], with_lookout: true),
+      () => party.deal([:villager, :villager, :mischief_maker, :lookout], with_lookout: true),
     )
 
     // Bo is the lookout in only one of the worlds, and Ed sees him come by in both.
-    expect party.walk(1, 1, "BxE", "stroll").status() == 200
-    expect party.walk(4, 1, "E", "watch_door").status() == 200
+    expect party.walk(1, 1, walk_body("BxE", "stroll")).status() == 200
+    expect party.walk(4, 1, walk_body("E", "watch_door")).status() == 200
     for seat in [0, 2, 3] { expect party.sleep(seat, 1).status() == 204 }
     expect party.claim_walk(0, 1, walk_body("ACx", "douse_lamp")).status() == 200
     expect party.claim_walk(1, 1, walk_body("BxE", "stroll")).status() == 200
@@ -707,22 +721,6 @@ test "nobody else can tell who was dealt which role" with scenarios {
   })
 }
 
-// A seed that deals these roles to the first seats.
-fn seed_for(
-  first_roles: [Role],
-  deck: Deck = Deck { mischief_makers: 1, lookouts: 1 },
-  seats: Size = 5,
-) -> Int {
-  var seed = 0
-  loop {
-    var rng = random.new(seed)
-    dealt = deck.shuffled(seats, edit rng) catch _ { panic("the deck is fair") }
-
-    if dealt.first_items(first_roles.size) == first_roles { return seed }
-    seed += 1
-  }
-}
-
 fn vote_once(party: Party, seat: Size) -> Reply {
   voter = with_key(party.all[seat], "day-1")
   voter.put("{party.path}/days/1/vote", `{"banish":"ann"}`)
@@ -732,18 +730,18 @@ fn vote_once(party: Party, seat: Size) -> Reply {
 test "whatever fails, an acknowledged vote is kept and a day ends only once" with scenarios {
   set_time_limit(5m)
   with_server(() => {
-    party = start_party()
-    party.sleep_through(1)
+    party = dusk_in_hamlet()
+    party.play_night(1)
     for seat in 2..5 { expect vote_once(party, seat).status() == 204 }
     replies = simulate(() => tasks.map_index(2, seat => vote_once(party, seat)))
 
-    saved = party.host.get(party.path).body
+    saved = party.shown().body
     for seat, reply in replies {
       if reply.end is :status(204) { expect saved.contains(`"by":"` + samples.names[seat]) }
     }
 
     for seat in 0..2 { expect vote_once(party, seat).status() == 204 }
-    evening = party.host.get(party.path)
+    evening = party.shown()
     expect evening.int_at("days.size") == 1 and evening.int_at("days.0.votes.size") == 5
     expect evening.text_at("days.0.banished") == "ann"
   })
@@ -888,7 +886,7 @@ fn Release.has_same_reports(self, party: Party) -> Bool {
 
 test "a game that the third release saved still has the reports that it gave" with scenarios {
   with_saved_day(third_release, party => {
-    expect party.host.get(party.path).text_at("phase") == "day"
+    expect party.shown().text_at("phase") == "day"
     expect third_release.has_same_reports(party)
   })
 }
@@ -900,35 +898,6 @@ fn walk_body(route: Str, errand: Str, leave_at: Int = 0, lantern: Bool = false) 
     .put("leave_at", leave_at)
     .put("lantern", lantern)
     .finish()
-}
-
-// A game on its first night, in which Bo is the mischief maker.
-fn dusk_in_bellwick(all: List<TestClient>, options: Options = Options {}) -> Party {
-  party = Party { path: path_of(host_game(all[0], bellwick(options))), host: all[0], all }
-  for player in all {
-    expect answer(player.post("{party.path}/players", "")) == "204"
-  }
-
-  Random.below.answer_next(
-    seed_for([:villager, :mischief_maker], Deck { mischief_makers: 1 }, all.size)
-  )
-  expect answer(party.host.post("{party.path}/deal", `{"mischief_makers":1}`)) == "204"
-  expect party.role_of(1) == "mischief_maker"
-  party
-}
-
-// That game on its first day. `walks` has each seat's.
-fn bellwick_after(all: List<TestClient>, walks: [Text?]) -> Party {
-  party = dusk_in_bellwick(all)
-  for seat, planned in walks {
-    if planned is some(body) {
-      expect answer(all[seat].put("{party.path}/nights/1/walk", body)) == "200"
-    } else {
-      expect answer(party.sleep(seat, 1)) == "204"
-    }
-  }
-
-  party
 }
 
 // Ann watches Bo's door, and he steals the School's bell.
@@ -948,7 +917,7 @@ fn Party.alibis(self, number: Int) -> Reply { @host.get("{@path}/days/{number}/a
 
 test "an alibi may claim any errand, is final and public, and isn't a vote" with scenarios {
   with_server(() => {
-    party = bellwick_after(sign_up_first(4), watched_theft())
+    party = morning_in_bellwick(sign_up_first(4), walks: watched_theft())
     expect answer(party.claim_walk(2, 1, walk_body("B2", "stroll"))) == "400 not_from_home"
     expect answer(party.claim_walk(2, 1, walk_body("CZ", "stroll"))) == "400 no_such_place"
     expect answer(party.claim_walk(2, 1, walk_body("C2", "stroll"))) == "400 no_such_lane"
@@ -979,7 +948,7 @@ test "an alibi may claim any errand, is final and public, and isn't a vote" with
     expect party.alibis(2).status() == 404 and party.alibis(0).status() == 404
     expect answer(party.claim_bed(1, 2)) == "409 wrong_time"
 
-    party.sleep_through(2)
+    party.play_night(2)
     expect answer(party.claim_walk(1, 2, walk_body("B2", "guard_bell"))) == "409 bell_gone"
     expect party.alibis(2).body == `{"alibis":[]}` and party.alibis(1).int_at("alibis.size") == 4
     expect answer(party.claim_bed(1, 2)) == "204"
@@ -1040,7 +1009,7 @@ test "alibis that race with the day's last vote are kept, or else refused" with 
       answer(if i == 1 { party.abstain(3, 1) } else { party.claim_bed(i, 1) })
     }))
 
-    expect answers[1] == "204" and party.host.get(party.path).text_at("phase") == "night"
+    expect answers[1] == "204" and party.shown().text_at("phase") == "night"
     saved = party.alibis(1).body
     for seat in [0, 2] {
       is_kept = saved.contains(`"by":"` + samples.names[seat])
@@ -1063,10 +1032,10 @@ fn Party.fits(self, seat: Size) -> List<Text> {
 
 test "a notebook has the report's sightings, and names whoever's alibi fits them" with scenarios {
   with_server(() => {
-    party = bellwick_after(sign_up_first(4), watched_theft())
+    party = morning_in_bellwick(sign_up_first(4), walks: watched_theft())
     expect party.fits(0) == List.filled(7, "?")
     expect party.notebook(0).json_at("sightings").replace(`,"fits":[],"unexplained":true`, "")
-      == party.host.get("{party.path}/nights/1/report").json_at("sightings")
+      == party.report(0).json_at("sightings")
 
     expect answer(party.claim_walk(1, 1, walk_body("B2", "steal_bell", 10))) == "200"
     expect party.fits(0) == List.filled(7, "bo") and party.verdicts(0)[0] == "bo possible"
@@ -1076,7 +1045,7 @@ test "a notebook has the report's sightings, and names whoever's alibi fits them
 test "a notebook needs both alibis to explain two walkers who sounded alike" with scenarios {
   with_server(() => {
     (bos, cys) = (walk_body("BA", "knock"), walk_body("C1A", "knock"))
-    party = bellwick_after(sign_up_first(4), [none, bos, cys, none])
+    party = morning_in_bellwick(sign_up_first(4), walks: [none, bos, cys, none])
     told = List.filled_by(8, i => party.notebook(0).text_at("sightings.{i}.text"))
     footsteps = told.find("From 00:10 to 00:17 you heard footsteps near the Bakery.")
       else panic("Ann heard them")
@@ -1118,7 +1087,7 @@ fn Party.verdicts(self, seat: Size, night: Int = 1) -> List<Text> {
 
 // A new game with these walks, in which one seat has claimed a walk, or else bed.
 fn with_alibi(all: List<TestClient>, walks: [Text?], seat: Size, claimed: Text?) -> Party {
-  party = bellwick_after(all, walks)
+  party = morning_in_bellwick(all, walks: walks)
   if claimed is some(body) {
     expect answer(party.claim_walk(seat, 1, body)) == "200"
   } else {
@@ -1134,7 +1103,7 @@ fn Party.first_conflict(self, seat: Size, row: Size) -> Text {
 
 test "a notebook contradicts someone who claims bed, if the reader saw their face" with scenarios {
   with_server(() => {
-    party = bellwick_after(sign_up_first(4), watched_theft())
+    party = morning_in_bellwick(sign_up_first(4), walks: watched_theft())
     expect party.verdicts(0) == ["bo no_alibi", "cy no_alibi", "di no_alibi"]
 
     for seat in [1, 2] { expect answer(party.claim_bed(seat, 1)) == "204" }
@@ -1147,7 +1116,7 @@ test "a notebook contradicts someone who claims bed, if the reader saw their fac
 test "a notebook contradicts a guard who was on duty as the bell came down" with scenarios {
   with_server(() => {
     all = sign_up_first(4)
-    party = bellwick_after(all, watched_theft())
+    party = morning_in_bellwick(all, walks: watched_theft())
     expect party.claim_walk(1, 1, walk_body("B2", "guard_bell", 10)).int_at("arrives_at") == 18
     expect party.verdicts(2)[1] == "bo contradicted, bell at 25" and party.fits(2) == ["?"]
     expect party.first_conflict(2, 1)
@@ -1220,13 +1189,6 @@ test "a notebook says what the reader would have noticed in each lighting" with 
 
 const hourly = Options { phase_minutes: 60 }
 
-// A game on its first day, after everyone has stayed in bed. Bo is the mischief maker.
-fn hourly_morning(all: List<TestClient>, options: Options = hourly) -> Party {
-  party = dusk_in_bellwick(all, options)
-  party.sleep_through(1)
-  party
-}
-
 fn Party.shown(self) -> Reply { @host.get(@path) }
 
 fn Party.deadline(self) -> Moment { json.decode<Moment>(@shown().json_at("deadline")) }
@@ -1255,7 +1217,7 @@ fn Party.go_into_overtime(self, accused: Str) {
 
 test "overtime keeps a day's votes, and reaching half doesn't end it early" with scenarios {
   with_server(() => {
-    party = hourly_morning(sign_up_first(5))
+    party = morning_in_bellwick(sign_up_first(5), hourly)
     first_deadline = party.deadline()
     party.go_into_overtime("ed")
     expect 60m <= party.deadline() - first_deadline < 60m + 1s
@@ -1276,7 +1238,7 @@ test "a day has no overtime if half of the living took part, even in a tie" with
   with_server(() => {
     all = sign_up_first(5)
     for is_tied in [false, true] {
-      party = hourly_morning(all)
+      party = morning_in_bellwick(all, hourly)
       party.go_into_overtime("ed")
       expect answer(party.abstain(3, 1)) == "204"
       party.pass_deadline()
@@ -1297,7 +1259,7 @@ test "a day has no overtime if half of the living took part, even in a tie" with
 
 test "a vote can be changed in overtime, and the last player's vote ends it" with scenarios {
   with_server(() => {
-    party = hourly_morning(sign_up_first(5))
+    party = morning_in_bellwick(sign_up_first(5), hourly)
     party.go_into_overtime("ed")
     expect answer(party.vote(2, 1, "di")) == "204"
     for seat in [1, 3] { expect answer(party.abstain(seat, 1)) == "204" }
@@ -1310,7 +1272,7 @@ test "a vote can be changed in overtime, and the last player's vote ends it" wit
 
 test "a day that's still quiet gets another overtime" with scenarios {
   with_server(() => {
-    party = hourly_morning((samples.names + ["gus", "hal"]).map(name => sign_up(name)))
+    party = morning_in_bellwick(sign_up_first(8), hourly)
     expect answer(party.vote(0, 1, "hal")) == "204"
     party.pass_deadline()
     expect answer(party.vote(2, 1, "hal")) == "204"
@@ -1326,7 +1288,7 @@ test "a day that's still quiet gets another overtime" with scenarios {
 
 test "overtime is the same day for stories and alibis" with scenarios {
   with_server(() => {
-    party = hourly_morning(sign_up_first(5))
+    party = morning_in_bellwick(sign_up_first(5), hourly)
     expect answer(party.claim_bed(0, 1)) == "204" and answer(party.tell(0, 1, "s")) == "201"
     expect answer(party.abstain(0, 1)) == "204"
     party.pass_deadline()
@@ -1334,7 +1296,7 @@ test "overtime is the same day for stories and alibis" with scenarios {
     expect answer(party.sleep(0, 2)) == "409 wrong_time"
     expect answer(party.claim_bed(2, 1)) == "204" and answer(party.tell(2, 1, "s")) == "201"
 
-    stories = party.host.get("{party.path}/days/1/stories")
+    stories = party.stories(1)
     expect stories.int_at("stories.size") == 2 and party.alibis(1).int_at("alibis.size") == 2
     for i, name in ["ann", "cy"] {
       expect stories.text_at("stories.{i}.by") == name
@@ -1348,7 +1310,7 @@ test "overtime is the same day for stories and alibis" with scenarios {
 
 test "a day's limit of 50 stories doesn't start afresh in overtime" with scenarios {
   with_server(() => {
-    party = hourly_morning(sign_up_first(5))
+    party = morning_in_bellwick(sign_up_first(5), hourly)
     for _ in 0..49 { expect answer(party.tell(0, 1, "s")) == "201" }
     party.go_into_overtime("ed")
     expect answer(party.tell(0, 1, "s")) == "201"
@@ -1358,7 +1320,7 @@ test "a day's limit of 50 stories doesn't start afresh in overtime" with scenari
 
 test "overtime on the last day doesn't end the game, or reveal anything" with scenarios {
   with_server(() => {
-    party = hourly_morning(sign_up_first(5), Options { ..hourly, nights: 1 })
+    party = morning_in_bellwick(sign_up_first(5), Options { ..hourly, nights: 1 })
     party.go_into_overtime("bo")
     expect not party.shown().contains(`"winner"`)
     expect answer(party.all[4].get("{party.path}/nights/1/reports/ann")) == "403 not_over"
@@ -1383,7 +1345,7 @@ test "a quiet night has no overtime, and nor has a lobby" with scenarios {
 test "votes that race with a deadline either end the day, or leave it to overtime" with scenarios {
   set_time_limit(5m)
   with_server(() => {
-    party = hourly_morning(sign_up_first(5))
+    party = morning_in_bellwick(sign_up_first(5), hourly)
     for seat in [0, 2] { expect answer(party.vote(seat, 1, "ed")) == "204" }
     lead = each(1s, 2ms, 0ms, -1s)
     wait_until(party.deadline() - lead)
@@ -1406,7 +1368,7 @@ test "votes that race with a deadline either end the day, or leave it to overtim
 test "whatever fails, a deadline begins one overtime, which loses nothing" with scenarios {
   set_time_limit(5m)
   with_server(() => {
-    party = hourly_morning(sign_up_first(5))
+    party = morning_in_bellwick(sign_up_first(5), hourly)
     expect answer(party.claim_bed(0, 1)) == "204" and answer(party.tell(0, 1, "s")) == "201"
     expect answer(party.vote(0, 1, "ed")) == "204"
     paths = ["alibis", "stories"].map(list => "{party.path}/days/1/{list}")
@@ -1465,9 +1427,8 @@ test "a game that the fifth release saved keeps its village, title, story and re
   with_saved_day(fifth_release, party => {
     expect party.shown().text_at("title") == "  "
     expect party.shown().text_at("places.2.name") == forged_sighting
-    expect party.host.get("{party.path}/days/1/stories").text_at("stories.0.text") == "   "
-    expect party.host.get("{party.path}/nights/1/report").text_at("text")
-      == "Dawn came before you could reach the Bakery."
+    expect party.stories(1).text_at("stories.0.text") == "   "
+    expect party.report(0).text_at("text") == "Dawn came before you could reach the Bakery."
     expect fifth_release.has_same_reports(party)
   })
 }
@@ -1574,12 +1535,7 @@ fn every_change() -> List<Change> {
 fn Change.set_up(self, all: List<TestClient>) -> Text {
   if @route.contains("/nights/") { return dusk_in_bellwick(all).path }
   if @route.contains("/days/") { return morning_in_bellwick(all).path }
-  path = path_of(host_game(all[1]))
-  if not @route.ends_with("/players") {
-    for player in all { expect answer(player.post("{path}/players", "")) == "204" }
-  }
-
-  path
+  open_lobby(all[1], if @route.ends_with("/players") { [] } else { all }).path
 }
 
 fn Change.send(self, client: TestClient, game: Str) -> Reply {
@@ -1658,15 +1614,6 @@ test "requests that race can't get past the limit on retry keys, and no vote is 
   })
 }
 
-fn lobby_in_bellwick(host: TestClient, all: List<TestClient>) -> Party {
-  party = Party { path: path_of(host_game(host)), host, all }
-  for player in all {
-    expect answer(player.post("{party.path}/players", "")) == "204"
-  }
-
-  party
-}
-
 fn Party.unseat(self, name: Str) -> Reply {
   @host.delete("{@path}/players/{name.percent_encode()}")
 }
@@ -1679,7 +1626,7 @@ fn Party.seated(self) -> List<Text> {
 test "naming Strauss never unseats Strauß, or votes against them" with scenarios {
   with_server(() => {
     (all, strauss, namesake) = (sign_up_first(3), sign_up("Strauss"), sign_up("Strauß"))
-    lobby = lobby_in_bellwick(all[0], [strauss, namesake, all[1]])
+    lobby = open_lobby(all[0], [strauss, namesake, all[1]])
     expect answer(lobby.unseat("Strauss")) == "204"
     for name in ["Strauss", "strauss"] { expect answer(lobby.unseat(name)) == "404 no_such_player" }
     expect answer(lobby.unseat("BO")) == "204" and lobby.seated() == ["Strauß"]
@@ -1738,14 +1685,14 @@ test "in every route, a name means the member that it logs in as, or else the on
 
     // In the game that's over, only the first of the two went out.
     (day_game, over) = (morning_in_bellwick(all), dusk_in_bellwick(all, Options { nights: 1 }))
-    expect answer(over.walk(3, 1, "D", "stroll")) == "200"
+    expect answer(over.walk(3, 1, walk_body("D", "stroll"))) == "200"
     over.pass_deadline()
     for seat in 0..all.size { expect answer(over.abstain(seat, 1)) == "204" }
 
     for typed in spellings_of(own) + spellings_of(other) {
       meant: Text? = logs_in_as(typed) else if is_playing { none } else { own }
       for sent in [typed, "{typed}\u{a0}"] {
-        lobby = lobby_in_bellwick(all[0], all[3..])
+        lobby = open_lobby(all[0], all[3..])
         (unseated, voted) = (lobby.unseat(sent), day_game.vote(0, 1, sent))
         report = all[0].get("{over.path}/nights/1/reports/{sent.percent_encode()}")
         expect lobby.seated() == playing.filter(name => name != meant)
@@ -1803,19 +1750,23 @@ test "a second ann, Kim or Bakery can't be told apart by a blank, a sign or a sp
   })
 }
 
-fn Party.report(self, seat: Size) -> Reply { @all[seat].get("{@path}/nights/1/report") }
+fn Party.report(self, seat: Size, night: Int = 1) -> Reply {
+  @all[seat].get("{@path}/nights/{night}/report")
+}
+
+fn Party.stories(self, number: Int) -> Reply { @host.get("{@path}/days/{number}/stories") }
 
 test "a walker who meant to leave at dawn is told that they never set out" with scenarios {
   with_server(() => {
     all = sign_up_first(4)
     anns = walk_body("A", "stroll", 60)
-    party = bellwick_after(all, [anns, walk_body("B2", "guard_bell", 60), none, none])
+    party = morning_in_bellwick(all, walks: [anns, walk_body("B2", "guard_bell", 60), none, none])
     for seat in [0, 1] {
       expect party.report(seat).text_at("text") == "Dawn came before you set out."
       expect party.report(seat).text_at("outcome") == "too_late"
     }
 
-    sooner = bellwick_after(all, [anns, walk_body("B2", "guard_bell", 59), none, none])
+    sooner = morning_in_bellwick(all, walks: [anns, walk_body("B2", "guard_bell", 59), none, none])
     expect sooner.report(1).text_at("text") == "Dawn came before you could reach the School."
   })
 }
@@ -1824,10 +1775,9 @@ test "a saved game's next night tells who never set out, and its last reads as i
     with scenarios {
   with_saved_day(fifth_release, party => {
     for seat in 0..4 { expect answer(party.abstain(seat, 1)) == "204" }
-    expect answer(party.walk(0, 2, "A", "stroll", 60)) == "200"
+    expect answer(party.walk(0, 2, walk_body("A", "stroll", 60))) == "200"
     party.pass_deadline()
-    expect party.host.get("{party.path}/nights/2/report").text_at("text")
-      == "Dawn came before you set out."
+    expect party.report(0, 2).text_at("text") == "Dawn came before you set out."
     expect party.report(0).text_at("text") == "Dawn came before you could reach the Bakery."
   })
 }
@@ -1840,7 +1790,7 @@ test "a title or a story of only spaces is refused, and any other keeps its spac
     expect party.host.get("/games").int_at("games.size") == 1
 
     expect answer(party.tell(0, 1, " hi ")) == "201"
-    stories = party.host.get("{party.path}/days/1/stories")
+    stories = party.stories(1)
     expect stories.int_at("stories.size") == 1 and stories.text_at("stories.0.text") == " hi "
   })
 }
