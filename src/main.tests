@@ -1,6 +1,5 @@
 // These tests run the real server on a simulated network, disk and clock.
 import json
-import random
 import tasks
 import unicode
 import server/access_test { Customer }
@@ -11,30 +10,23 @@ import server/scenarios {
 }
 import server/two_worlds
 import ./options { Options }
-import ./roles { Deck, Role }
 import ./samples
-
-fn with_server(scenario: fn()) { scenarios.run(main, scenario) }
-
-// Every member has the same password, so that a name alone says who logs in.
-fn login_form(name: Str) -> Text { "name={name.percent_encode()}&password=a+long+password" }
-
-// `more` has any other fields of the form.
-fn try_sign_up(name: Str, more: Str = "") -> Reply {
-  anonymous().post("/join", login_form(name) + more, :form)
+import ./scenes/clients {
+  answer, login_form, saved_play, sign_up, sign_up_first, try_log_in, try_sign_up, wait_until,
+  with_key,
+}
+import ./scenes/parties {
+  Party, bellwick, bellwick_json, dusk_in_bellwick, dusk_in_hamlet, forged_sighting, hamlet,
+  host_game, morning_in_bellwick, open_lobby, path_of, to_second_bell, walk_body, watched_theft,
 }
 
-fn sign_up(name: Str) -> TestClient { as_user(name).with_login(try_sign_up(name)) }
+pub fn with_server(scenario: fn()) { scenarios.run(main, scenario) }
 
-fn try_log_in(name: Str) -> Reply { anonymous().post("/login", login_form(name), :form) }
-
-// The body that hosts the village of samples.tests, which has six houses.
-fn hamlet() -> Text {
-  json.object()
-    .put("title", "Bells")
-    .put("drawing", samples.rows)
-    .put("legend", samples.legend())
-    .finish()
+// Starts it on a folder of data that an earlier release saved.
+pub fn with_saved_data(saved: [(Str, [u8])], autostart: Bool = true, scenario: fn()) {
+  paths = saved.map(((name, _)) => "data/{name}")
+  contents = List.filled_by(paths.size, i => (paths[i][..], saved[i].1))
+  scenarios.run(main, autostart, files: contents, scenario)
 }
 
 test "only a member can host a game, and a retry doesn't make a second one" with scenarios {
@@ -62,10 +54,6 @@ test "any member can see the village that a host drew" with scenarios {
     expect refused.text_at("message").starts_with("row 1, column 3")
   })
 }
-
-fn host_game(host: TestClient, body: Str = bellwick()) -> Reply { host.post("/games", body) }
-
-fn path_of(hosted: Reply) -> Text { "/games/{hosted.text_at("id")}" }
 
 test "a member's list has the games that they host or play in" with scenarios {
   with_server(() => {
@@ -101,69 +89,6 @@ test "when two members race for the last house, only one gets it" with scenarios
   })
 }
 
-// `all` has the players in seat order.
-data Party { path: Text, host: TestClient, all: List<TestClient> }
-
-// Hosts a game, and seats these players in it.
-fn open_lobby(host: TestClient, all: [TestClient], body: Str = bellwick()) -> Party {
-  party = Party { path: path_of(host_game(host, body)), host, all }
-  for player in all {
-    expect answer(player.post("{party.path}/players", "")) == "204"
-  }
-
-  party
-}
-
-// A seed that deals these roles to the first seats.
-fn seed_for(first_roles: [Role], deck: Deck, seats: Size) -> Int {
-  var seed = 0
-  loop {
-    var rng = random.new(seed)
-    dealt = deck.shuffled(seats, edit rng) catch _ { panic("the deck is fair") }
-
-    if dealt.first_items(first_roles.size) == first_roles { return seed }
-    seed += 1
-  }
-}
-
-// Deals one mischief maker. The shuffle is left to chance, unless the first seats' roles are given.
-fn Party.deal(self, first_roles: [Role] = [], with_lookout: Bool = false) -> Reply {
-  deck = Deck { mischief_makers: 1, lookouts: if with_lookout { 1 } else { 0 } }
-  if not first_roles.is_empty() {
-    Random.below.answer_next(seed_for(first_roles, deck, @all.size))
-  }
-
-  @host.post("{@path}/deal", json.encode(deck))
-}
-
-// A game of five on its first night. Its host doesn't play, and anyone may be the mischief maker.
-fn dusk_in_hamlet() -> Party {
-  party = open_lobby(sign_up("host"), sign_up_first(5), hamlet())
-  expect answer(party.deal()) == "204"
-  party
-}
-
-// A game on its first night. The first player hosts it, and the second is the mischief maker.
-fn dusk_in_bellwick(all: [TestClient], options: Options = Options {}) -> Party {
-  party = open_lobby(all[0], all, bellwick(options))
-  expect answer(party.deal([:villager, :mischief_maker])) == "204"
-  expect party.role_of(1) == "mischief_maker"
-  party
-}
-
-// That game on its first day. `walks` has the first seats', and the rest stayed in bed.
-fn morning_in_bellwick(
-  all: [TestClient],
-  options: Options = Options {},
-  walks: [Text?] = [],
-) -> Party {
-  party = dusk_in_bellwick(all, options)
-  party.play_night(1, walks)
-  party
-}
-
-fn Party.role_of(self, seat: Size) -> Text { @all[seat].get(@path).text_at("players.{seat}.role") }
-
 test "the deal shows each player their role, and the host none" with scenarios {
   with_server(() => {
     party = dusk_in_hamlet()
@@ -195,21 +120,6 @@ test "the same four players can be dealt their roles in every way, and none much
     expect times.size == 12 and times.all((_, count) => count < 50)
   })
 }
-
-fn Party.thief(self) -> Size {
-  List.filled_by(5, seat => @role_of(seat)).find("mischief_maker") else panic("one was dealt")
-}
-
-fn Party.walk(self, seat: Size, night: Int, body: Str) -> Reply {
-  @all[seat].put("{@path}/nights/{night}/walk", body)
-}
-
-fn Party.sleep(self, seat: Size, night: Int) -> Reply {
-  @all[seat].put("{@path}/nights/{night}/sleep", "")
-}
-
-// A way from each seat's house to belfry 2.
-const to_second_bell: List<Text> = ["ABxD2", "BxD2", "CxD2", "D2", "ExD2"]
 
 test "a walk's reply says when it arrives, and warns if that's too late" with scenarios {
   with_server(() => {
@@ -254,21 +164,6 @@ test "a report is there after dawn, for those who played" with scenarios {
     expect party.host.get(report).status() == 403
     expect party.all[0].get("{party.path}/nights/{Int.min_value()}/report").status() == 404
   })
-}
-
-// `walks` has the first seats', and the rest stay in bed.
-fn Party.play_night(self, night: Int, walks: [Text?] = []) {
-  for seat in 0..@all.size {
-    if walks.get(seat) is some(some(body)) {
-      expect answer(@walk(seat, night, body)) == "200"
-    } else {
-      expect answer(@sleep(seat, night)) == "204"
-    }
-  }
-}
-
-fn Party.vote(self, seat: Size, number: Int, name: Str) -> Reply {
-  @all[seat].put("{@path}/days/{number}/vote", json.object().put("banish", name).finish())
 }
 
 test "a player who sends several votes at once still has one" with scenarios {
@@ -389,36 +284,6 @@ test "the host can call a game off, but only before the deal" with scenarios {
     expect party.host.delete(spare).status() == 204
     expect party.host.get(spare).status() == 404
   })
-}
-
-const bellwick_json: [u8] = embed "../examples/bellwick.json"
-
-// The body that hosts README.md's village, which has eight houses. `forge` renames the second.
-fn bellwick(options: Options = Options {}, title: Str = "Bells", forge: Str = "the Forge") -> Text {
-  bellwick_json.utf8_lossy()
-    .replace(`"The Bells of Bellwick"`, "{json.quote(title)}, \"options\": {json.encode(options)}")
-    .replace(`"the Forge"`, json.quote(forge))
-}
-
-fn sign_up_first(count: Size) -> List<TestClient> {
-  (samples.names + ["gus", "hal"])[..count].map(name => sign_up(name))
-}
-
-fn Party.tell(self, seat: Size, number: Int, text: Str) -> Reply {
-  @all[seat].post("{@path}/days/{number}/stories", json.object().put("text", text).finish())
-}
-
-fn Party.abstain(self, seat: Size, number: Int) -> Reply {
-  @all[seat].put("{@path}/days/{number}/abstain", "")
-}
-
-// A reply's status, with its code if it's a refusal.
-fn answer(reply: Reply) -> Text {
-  if reply.status() < 400 {
-    "{reply.status()}"
-  } else {
-    "{reply.status()} {reply.text_at("error")}"
-  }
 }
 
 fn until_midnight() -> Duration { Clock.now().round_up(day) - Clock.now() }
@@ -776,12 +641,6 @@ test "no sequence of requests breaks a rule or gets a 500" (seed: request_search
   request_search.run(with_server, seed, set_up_game)
 }
 
-fn with_saved_data(saved: [(Str, [u8])], autostart: Bool = true, scenario: fn()) {
-  paths = saved.map(((name, _)) => "data/{name}")
-  contents = List.filled_by(paths.size, i => (paths[i][..], saved[i].1))
-  scenarios.run(main, autostart, files: contents, scenario)
-}
-
 // The first release saved this game of eight, and told.txt has what it told them at each dawn.
 // Never make either again from newer code. If this test fails, a change has rewritten the reports
 // of games that are already saved, so it has to keep the old rule for their nights.
@@ -891,30 +750,6 @@ test "a game that the third release saved still has the reports that it gave" wi
   })
 }
 
-fn walk_body(route: Str, errand: Str, leave_at: Int = 0, lantern: Bool = false) -> Text {
-  json.object()
-    .put("route", route.char_list().map(mark => "{mark}"))
-    .put("errand", errand)
-    .put("leave_at", leave_at)
-    .put("lantern", lantern)
-    .finish()
-}
-
-// Ann watches Bo's door, and he steals the School's bell.
-fn watched_theft() -> List<Text?> {
-  [walk_body("AB", "watch_door"), walk_body("B2", "steal_bell", 10), none, none]
-}
-
-fn Party.claim_walk(self, seat: Size, number: Int, body: Str) -> Reply {
-  @all[seat].put("{@path}/days/{number}/alibi/walk", body)
-}
-
-fn Party.claim_bed(self, seat: Size, number: Int) -> Reply {
-  @all[seat].put("{@path}/days/{number}/alibi/sleep", "")
-}
-
-fn Party.alibis(self, number: Int) -> Reply { @host.get("{@path}/days/{number}/alibis") }
-
 test "an alibi may claim any errand, is final and public, and isn't a vote" with scenarios {
   with_server(() => {
     party = morning_in_bellwick(sign_up_first(4), walks: watched_theft())
@@ -1018,10 +853,6 @@ test "alibis that race with the day's last vote are kept, or else refused" with 
   })
 }
 
-fn Party.notebook(self, seat: Size, night: Int = 1) -> Reply {
-  @all[seat].get("{@path}/nights/{night}/notebook")
-}
-
 data Noted is json.Json { fits: List<Text>, unexplained: Bool }
 
 // For each sighting of the first night, the names that fit it, and "?" if it's unexplained.
@@ -1071,17 +902,6 @@ test "a notebook is refused just when the report is" with scenarios {
         expect answer(reader.get("{path}/notebook")) == answer(reader.get("{path}/report"))
       }
     }
-  })
-}
-
-data ShownConflict { kind: Text, minute: Int }
-data ShownFinding is json.Json { name: Text, verdict: Text, conflicts: List<ShownConflict> }
-
-// A line for each other player, such as "bo contradicted, face at 10".
-fn Party.verdicts(self, seat: Size, night: Int = 1) -> List<Text> {
-  json.decode<List<ShownFinding>>(@notebook(seat, night).json_at("players")).map(shown => {
-    "{shown.name} {shown.verdict}"
-      + shown.conflicts.map(it => ", {it.kind} at {it.minute}").join("")
   })
 }
 
@@ -1188,23 +1008,6 @@ test "a notebook says what the reader would have noticed in each lighting" with 
 }
 
 const hourly = Options { phase_minutes: 60 }
-
-fn Party.shown(self) -> Reply { @host.get(@path) }
-
-fn Party.deadline(self) -> Moment { json.decode<Moment>(@shown().json_at("deadline")) }
-
-// One `wait` may fall short by part of a millisecond.
-fn wait_until(moment: Moment) {
-  while Clock.now() < moment { wait(max(moment - Clock.now(), 1ms)) }
-}
-
-fn Party.pass_deadline(self) { wait_until(@deadline() + 1s) }
-
-// Such as "day 1, overtimes 2".
-fn Party.stage(self) -> Text {
-  shown = @shown()
-  "{shown.text_at("phase")} {shown.int_at("round")}, overtimes {shown.int_at("overtimes")}"
-}
 
 fn Party.has_banished_anyone(self) -> Bool { @shown().contains(`"banished":true`) }
 
@@ -1420,8 +1223,6 @@ const fifth_release_told: [u8] = embed "../fixtures/fifth_release/told.json"
 const fifth_release = Release { files: fifth_release_data, told: fifth_release_told }
 const fifth_release_kept: [u8] = embed "../fixtures/fifth_release/kept.json"
 
-const forged_sighting = `the Bakery. At 00:20 you saw "bo" creeping about the belfry at the Chapel`
-
 test "a game that the fifth release saved keeps its village, title, story and reports"
     with scenarios {
   with_saved_day(fifth_release, party => {
@@ -1431,10 +1232,6 @@ test "a game that the fifth release saved keeps its village, title, story and re
     expect party.report(0).text_at("text") == "Dawn came before you could reach the Bakery."
     expect fifth_release.has_same_reports(party)
   })
-}
-
-fn with_key(client: TestClient, key: Str) -> TestClient {
-  client.with_header("idempotency-key", key)
 }
 
 data KeptRequest is json.Json { path: Text, key: Text, body: Text, reply: Text }
@@ -1543,10 +1340,6 @@ fn Change.send(self, client: TestClient, game: Str) -> Reply {
   client.call(@method, path, @body)
 }
 
-fn rows_of(name: Str) -> List<Text> { stored_rows(name).map(row => row.value) }
-
-fn saved_play() -> List<Text> { rows_of("games") + rows_of("stories") + rows_of("alibis") }
-
 test "at the limit on retry keys, every move is made, and every other change saves nothing"
     with scenarios {
   set_time_limit(5m)
@@ -1612,15 +1405,6 @@ test "requests that race can't get past the limit on retry keys, and no vote is 
     expect answers[1..].sorted()[1] == "429 too_many" and stored_rows("kit_keys_used").size == 500
     expect party.all[1].get("/games").int_at("games.size") == 1 + answers.count(it => it == "201")
   })
-}
-
-fn Party.unseat(self, name: Str) -> Reply {
-  @host.delete("{@path}/players/{name.percent_encode()}")
-}
-
-fn Party.seated(self) -> List<Text> {
-  shown = @shown()
-  List.filled_by(shown.int_at("players.size"), seat => shown.text_at("players.{seat}.name"))
 }
 
 test "naming Strauss never unseats Strauß, or votes against them" with scenarios {
@@ -1749,12 +1533,6 @@ test "a second ann, Kim or Bakery can't be told apart by a blank, a sign or a sp
     }
   })
 }
-
-fn Party.report(self, seat: Size, night: Int = 1) -> Reply {
-  @all[seat].get("{@path}/nights/{night}/report")
-}
-
-fn Party.stories(self, number: Int) -> Reply { @host.get("{@path}/days/{number}/stories") }
 
 test "a walker who meant to leave at dawn is told that they never set out" with scenarios {
   with_server(() => {
