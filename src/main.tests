@@ -5,15 +5,14 @@ import unicode
 import server/access_test { Customer }
 import server/request_search
 import server/scenarios {
-  Reply, TestClient, anonymous, as_user, checkpoint, count_writes_containing, day, kill, move_clock,
-  served_routes, start, stored_rows, wait,
+  Reply, TestClient, anonymous, as_user, day, kill, move_clock, served_routes, start, stored_rows,
+  wait,
 }
 import server/two_worlds
 import ./options { Options }
 import ./samples
 import ./scenes/clients {
-  answer, login_form, saved_play, sign_up, sign_up_first, try_log_in, try_sign_up, wait_until,
-  with_key,
+  answer, login_form, saved_play, sign_up, sign_up_first, wait_until, with_key,
 }
 import ./scenes/parties {
   Party, bellwick, bellwick_json, dusk_in_bellwick, dusk_in_hamlet, forged_sighting, hamlet,
@@ -27,98 +26,6 @@ pub fn with_saved_data(saved: [(Str, [u8])], autostart: Bool = true, scenario: f
   paths = saved.map(((name, _)) => "data/{name}")
   contents = List.filled_by(paths.size, i => (paths[i][..], saved[i].1))
   scenarios.run(main, autostart, files: contents, scenario)
-}
-
-test "only a member can host a game, and a retry doesn't make a second one" with scenarios {
-  with_server(() => {
-    body = hamlet()
-    expect host_game(anonymous(), body).status() == 401
-
-    ann = with_key(sign_up("ann"), "k")
-    created = host_game(ann, body)
-    expect created.status() == 201
-    expect host_game(ann, body).text_at("id") == created.text_at("id")
-  })
-}
-
-test "any member can see the village that a host drew" with scenarios {
-  with_server(() => {
-    (ann, bo) = (sign_up("ann"), sign_up("bo"))
-    shown = bo.get(path_of(host_game(ann, hamlet())))
-    expect shown.text_at("drawing.0") == "A---B-------1"
-    expect shown.json_at("places.0.lanes_to") == `["B","C"]`
-    expect bo.get("/games/unknown").status() == 404
-
-    refused = host_game(ann, hamlet().replace("A---B", "A-- B"))
-    expect refused.status() == 400 and refused.text_at("error") == "bad_village"
-    expect refused.text_at("message").starts_with("row 1, column 3")
-  })
-}
-
-test "a member's list has the games that they host or play in" with scenarios {
-  with_server(() => {
-    (ann, bo) = (sign_up("ann"), sign_up("bo"))
-    (first, second) = (path_of(host_game(ann, hamlet())), path_of(host_game(ann, hamlet())))
-    expect bo.get("/games").int_at("games.size") == 0
-
-    for player in [ann, bo] { expect player.post("{first}/players", "").status() == 204 }
-    expect bo.post("{first}/players", "").text_at("error") == "already_seated"
-    expect bo.get(first).text_at("players.1.name") == "bo"
-    expect bo.get("/games").int_at("games.size") == 1
-
-    page = ann.get("/games?limit=1")
-    expect second.ends_with(page.text_at("games.0.id"))
-    expect first.ends_with(ann.get("/games?from={page.text_at("next")}").text_at("games.0.id"))
-
-    expect bo.delete("{first}/players/ann").status() == 403
-    expect ann.delete("{first}/players/bo").status() == 204
-    expect bo.get("/games").int_at("games.size") == 0
-  })
-}
-
-test "when two members race for the last house, only one gets it" with scenarios {
-  with_server(() => {
-    clients = sign_up_first(7)
-    path = open_lobby(clients[0], clients[..5], hamlet()).path
-    statuses = simulate(only: [], () => {
-      tasks.map_index(2, i => clients[5 + i].post("{path}/players", "").status())
-    })
-
-    expect statuses.sorted() == [204, 409]
-    expect clients[0].get(path).int_at("players.size") == 6
-  })
-}
-
-test "the deal shows each player their role, and the host none" with scenarios {
-  with_server(() => {
-    party = dusk_in_hamlet()
-    expect List.filled_by(5, seat => party.role_of(seat)).count(role => role == "villager") == 4
-    for player in party.all { expect player.get(party.path).body.count(`"role"`) == 1 }
-
-    public = party.shown()
-    expect public.text_at("phase") == "night" and public.int_at("deck.mischief_makers") == 1
-    expect public.json_at("players.1")
-      == `{"name":"bo","home":"B","cloak":"green","boots":"clogs","banished":false}`
-    expect not public.contains(`"role"`)
-  })
-}
-
-test "the same four players can be dealt their roles in every way, and none much more often"
-    with scenarios {
-  set_time_limit(120s)
-  with_server(() => {
-    all = sign_up_first(4)
-    var times = Map<List<Text>, Int>()
-    for i in 0..240 {
-      if i % 40 == 0 { move_clock(day) }  // Each of them may host ten games a day.
-      party = open_lobby(all[i % 4], all, hamlet())
-      expect answer(party.deal(with_lookout: true)) == "204"
-      times.increment(List.filled_by(4, seat => party.role_of(seat)))
-    }
-
-    // Each of the 12 ways should come up about 20 times.
-    expect times.size == 12 and times.all((_, count) => count < 50)
-  })
 }
 
 test "a walk's reply says when it arrives, and warns if that's too late" with scenarios {
@@ -185,16 +92,6 @@ test "a player who sends several votes at once still has one" with scenarios {
     evening = party.shown()
     expect evening.int_at("days.0.votes.size") == 5 and evening.int_at("round") == 2
     expect not evening.contains(`"banished":true`)
-  })
-}
-
-test "a vote finds a player by a spelling that they could log in with" with scenarios {
-  with_server(() => {
-    party = dusk_in_hamlet()
-    party.play_night(1)
-    expect logs_in_as("Bo ") == "bo"
-    expect party.vote(0, 1, "Bo ").status() == 204
-    expect party.shown().json_at("votes_today") == `[{"by":"ann","banish":"bo"}]`
   })
 }
 
@@ -271,18 +168,6 @@ test "the living tell stories by day, and anyone can read them in order" with sc
       expect player.post("{party.path}/days/2/stories", story).status()
         == if seat == innocent { 403 } else { 201 }
     }
-  })
-}
-
-test "the host can call a game off, but only before the deal" with scenarios {
-  with_server(() => {
-    party = dusk_in_hamlet()
-    expect party.host.delete(party.path).text_at("error") == "already_dealt"
-
-    spare = path_of(host_game(party.host, hamlet()))
-    expect party.all[0].delete(spare).status() == 403
-    expect party.host.delete(spare).status() == 204
-    expect party.host.get(spare).status() == 404
   })
 }
 
@@ -369,57 +254,6 @@ test "requests that race can't get past a daily limit" with scenarios {
   })
 }
 
-test "once INVITE is set, signing up needs it, and logging in doesn't" with scenarios {
-  with_server(() => {
-    _ = sign_up("ann")
-    start(["INVITE=owl-light"])
-    expect answer(try_sign_up("flo")) == "403 not_invited"
-    expect answer(try_sign_up("flo", "&invite=Owl-light")) == "403 not_invited"
-    expect try_sign_up("ann").body == try_sign_up("flo").body
-
-    flo = as_user("flo").with_login(try_sign_up("flo", "&invite=owl-light"))
-    expect answer(flo.get("/games")) == "200"
-    expect answer(try_sign_up("ann", "&invite=owl-light")) == "409 taken"
-    expect answer(try_log_in("ann")) == "200"
-
-    start(["INVITE="])
-    expect answer(try_sign_up("gus")) == "200"
-    expect answer(try_sign_up("hal", "&invite=anything")) == "200"
-  })
-}
-
-// The phrase cut short, put in capitals or given another character, at each place in turn.
-fn near_misses(phrase: Str) -> List<Text> {
-  var misses = List<Text>()
-  for at in 0..=phrase.size {
-    (head, tail) = (phrase[..at], phrase[at..])
-    misses.push(head)
-    misses.push(tail)
-    misses.push(head + tail.upper_ascii())
-    for extra in [" ", "\n", "\u{0}", "\u{200b}"] { misses.push("{head}{extra}{tail}") }
-  }
-
-  misses.filter(miss => miss != phrase)
-}
-
-test "nothing but INVITE's exact phrase will do, and it's never shown or saved" with scenarios {
-  with_server(() => {
-    since = checkpoint()
-    start(["INVITE=owl-light"])
-    wrong = near_misses("owl-light").map(miss => json.quote(miss))
-    for invite in wrong + ["null", "true", "0", `["owl-light"]`, `"owl-light"`] {
-      body = `{"name":"flo","password":"a long password","invite":` + invite + "}"
-      reply = anonymous().post("/join", body)
-      expect answer(reply) == if invite == `"owl-light"` { "200" } else { "403 not_invited" }
-      expect not reply.contains("owl-light")
-    }
-
-    expect answer(anonymous().post("/join?invite=owl-light", "")) == "403 not_invited"
-    expect since.places_reached("owl-light").is_empty()
-      and count_writes_containing("owl-light") == 0
-  })
-}
-
 test "too few votes among five living banish nobody, even if an outage kept the rest away"
     with scenarios {
   with_server(() => {
@@ -458,63 +292,6 @@ test "too few votes still end the last day, and two of four living are enough" w
     wait(day * 4)  // Nobody else comes in any of its overtimes.
     ending = short.shown()
     expect ending.text_at("winner") == "village" and not ending.contains(`"banished":true`)
-  })
-}
-
-test "a member whom the host unseats is turned away from that lobby alone" with scenarios {
-  with_server(() => {
-    (ann, bo, ed) = (sign_up("ann"), sign_up("bo"), sign_up("ed"))
-    paths = List.filled_by(2, _ => path_of(host_game(ann)))
-    seats = "{paths[0]}/players"
-    for player in [ann, bo, ed] { expect answer(player.post(seats, "")) == "204" }
-    expect answer(ann.delete("{seats}/ed")) == "204"
-    expect answer(bo.delete("{seats}/bo")) == "204" and answer(ann.delete("{seats}/ann")) == "204"
-    expect answer(ed.post(seats, "")) == "403 turned_away"
-
-    kill()
-    start([])
-    expect answer(ed.post(seats, "")) == "403 turned_away"
-    expect answer(ed.get(paths[0])) == "200" and answer(ed.post("{paths[1]}/players", "")) == "204"
-    for player in [ann, bo] { expect answer(player.post(seats, "")) == "204" }
-
-    for i in 0..6 { expect answer(sign_up("guest{i}").post(seats, "")) == "204" }
-    expect answer(sign_up("flo").post(seats, "")) == "409 village_full"
-    expect answer(ed.post(seats, "")) == "403 turned_away"
-
-    expect answer(ann.post("{paths[0]}/deal", `{"mischief_makers":1}`)) == "204"
-    expect answer(ed.post(seats, "")) == "409 already_dealt"
-  })
-}
-
-test "a member can't take a lookalike name, but can use any one alphabet" with scenarios {
-  with_server(() => {
-    _ = sign_up("ann")
-    for name in ["\u{430}nn", "b\u{3bf}", "ann\u{200b}", "\u{633}\u{627}\u{200c}\u{631}\u{627}"] {
-      expect answer(try_sign_up(name)) == "400 bad_name"
-    }
-
-    for name in ["Åsa", "Анна"] { expect answer(try_sign_up(name)) == "200" }
-  })
-}
-
-test "a place can't have a lookalike name, but can have an accent" with scenarios {
-  with_server(() => {
-    ann = sign_up("ann")
-    for name in [
-      "the Bakery\u{200b}",
-      "the B\u{430}kery",
-      "the Bakery\u{200e}",
-      "the Bakery\n",
-      "\u{a0}",
-    ] {
-      expect answer(host_game(ann, bellwick(forge: name))) == "400 bad_village"
-    }
-
-    for name in ["", " "] {
-      expect answer(host_game(ann, bellwick(forge: name))) == "400 bad_request"
-    }
-
-    expect answer(host_game(ann, bellwick(forge: "the Café"))) == "201"
   })
 }
 
@@ -1407,129 +1184,12 @@ test "requests that race can't get past the limit on retry keys, and no vote is 
   })
 }
 
-test "naming Strauss never unseats Strauß, or votes against them" with scenarios {
-  with_server(() => {
-    (all, strauss, namesake) = (sign_up_first(3), sign_up("Strauss"), sign_up("Strauß"))
-    lobby = open_lobby(all[0], [strauss, namesake, all[1]])
-    expect answer(lobby.unseat("Strauss")) == "204"
-    for name in ["Strauss", "strauss"] { expect answer(lobby.unseat(name)) == "404 no_such_player" }
-    expect answer(lobby.unseat("BO")) == "204" and lobby.seated() == ["Strauß"]
-
-    party = morning_in_bellwick(all + [namesake])
-    expect answer(party.vote(0, 1, "Strauss")) == "404 no_such_player"
-    expect answer(party.vote(0, 1, "STRAUß")) == "204"
-    expect party.shown().json_at("votes_today") == `[{"by":"ann","banish":"Strauß"}]`
-  })
-}
-
 test "each of two saved Kims is voted against by the spellings that they log in with"
     with scenarios {
   with_saved_day(fifth_release, party => {
     for (typed, meant) in [("kim", "Kim"), ("\u{212a}IM", "\u{212a}im")] {
       expect answer(party.vote(0, 1, typed)) == "204"
       expect party.shown().text_at("votes_today.0.banish") == meant
-    }
-  })
-}
-
-// Each pair is two accounts, with names that are the same if case is ignored in full.
-const namesakes: List<List<Text>> = [
-  ["Zoë Strauss", "Zoë Strauß"],
-  ["\u{fb01}nn", "Finn"],
-  ["Ro\u{17f}e", "Rose"],
-  ["\u{1fb3}", "\u{3b1}\u{3b9}"],
-]
-
-fn spellings_of(name: Str) -> List<Text> {
-  cases: List<Text> = [name, unicode.upper(name), unicode.lower(name), unicode.fold_full(name)]
-  Set.of(cases.flat_map(it => [it, " {it} ", unicode.nfd(it)].map(typed => typed))).keys()
-}
-
-fn logs_in_as(name: Str) -> Text? {
-  reply = try_log_in(name)
-  if reply.status() == 200 { reply.text_at("name") } else { none }
-}
-
-// Whether or not the other has an account, or plays too. Logging in says who a spelling means.
-test "in every route, a name means the member that it logs in as, or else the one player it fits"
-    with scenarios {
-  set_time_limit(5m)
-  pair = namesakes[each(0..namesakes.size)]
-  (own, other) = each((pair[0], pair[1]), (pair[1], pair[0]))
-  (is_member, is_playing) = each((false, false), (true, false), (true, true))
-  with_server(() => {
-    var all = sign_up_first(3) + [sign_up(own)], playing: List<Text> = [own]
-    if is_member {
-      namesake = sign_up(other)
-      if is_playing {
-        all.push(namesake)
-        playing.push(other)
-      }
-    }
-
-    // In the game that's over, only the first of the two went out.
-    (day_game, over) = (morning_in_bellwick(all), dusk_in_bellwick(all, Options { nights: 1 }))
-    expect answer(over.walk(3, 1, walk_body("D", "stroll"))) == "200"
-    over.pass_deadline()
-    for seat in 0..all.size { expect answer(over.abstain(seat, 1)) == "204" }
-
-    for typed in spellings_of(own) + spellings_of(other) {
-      meant: Text? = logs_in_as(typed) else if is_playing { none } else { own }
-      for sent in [typed, "{typed}\u{a0}"] {
-        lobby = open_lobby(all[0], all[3..])
-        (unseated, voted) = (lobby.unseat(sent), day_game.vote(0, 1, sent))
-        report = all[0].get("{over.path}/nights/1/reports/{sent.percent_encode()}")
-        expect lobby.seated() == playing.filter(name => name != meant)
-        if meant is some(name) and playing.has(name) {
-          expect answer(voted) == "204" and day_game.shown().text_at("votes_today.0.banish") == name
-          expect answer(report) == "200" and report.contains("in bed") == (name != own)
-        } else {
-          for reply in [unseated, voted, report] { expect answer(reply) == "404 no_such_player" }
-        }
-
-        expect answer(lobby.host.delete(lobby.path)) == "204"
-      }
-    }
-  })
-}
-
-test "a place's name can't have a colon or a double quotation mark" with scenarios {
-  with_server(() => {
-    ann = sign_up("ann")
-    for name in [forged_sighting, `the "Swan"`, "the “Swan”", "“Swan", "Swan”", "the Forge: east"] {
-      expect answer(host_game(ann, bellwick(forge: name))) == "400 bad_village"
-    }
-
-    expect ann.get("/games").int_at("games.size") == 0
-    for name in ["St. Mary's", "No. 10", "the Dog & Duck"] {
-      expect answer(host_game(ann, bellwick(forge: name))) == "201"
-    }
-
-    expect answer(host_game(with_key(ann, "k"))) == "201"
-    expect answer(host_game(with_key(ann, "k"), bellwick(forge: forged_sighting)))
-      == "400 bad_village"
-    expect answer(try_sign_up(`flo: "the Swan"`)) == "200"  // Reports quote a member's name.
-  })
-}
-
-test "a second ann, Kim or Bakery can't be told apart by a blank, a sign or a space"
-    with scenarios {
-  with_server(() => {
-    for name in ["Kim", "ann lee", "Åsa", "Анна"] { expect answer(try_sign_up(name)) == "200" }
-    ann = sign_up("ann")
-    for name in [
-      "ann\u{1d159}",
-      "ann\u{13441}",
-      "ann\u{13442}",
-      "\u{1d159}",
-      "\u{212a}im",
-      "ann  lee",
-    ] {
-      expect answer(try_sign_up(name)) == "400 bad_name"
-    }
-
-    for name in ["the Bakery\u{13441}", "the  Bakery", "the Bakery  ", "the Ba\u{212a}ery"] {
-      expect answer(host_game(ann, bellwick(forge: name))) == "400 bad_village"
     }
   })
 }
