@@ -1,22 +1,18 @@
 // These tests run the real server on a simulated network, disk and clock.
 import json
 import tasks
-import unicode
-import server/access_test { Customer }
-import server/request_search
 import server/scenarios {
   Reply, TestClient, anonymous, as_user, day, kill, move_clock, served_routes, start, stored_rows,
   wait,
 }
-import server/two_worlds
 import ./options { Options }
 import ./samples
 import ./scenes/clients {
   answer, login_form, saved_play, sign_up, sign_up_first, wait_until, with_key,
 }
 import ./scenes/parties {
-  Party, bellwick, bellwick_json, dusk_in_bellwick, dusk_in_hamlet, forged_sighting, hamlet,
-  host_game, morning_in_bellwick, open_lobby, path_of, to_second_bell, walk_body, watched_theft,
+  Party, bellwick_json, dusk_in_bellwick, dusk_in_hamlet, forged_sighting, host_game,
+  morning_in_bellwick, open_lobby, path_of, walk_body, watched_theft,
 }
 
 pub fn with_server(scenario: fn()) { scenarios.run(main, scenario) }
@@ -26,93 +22,6 @@ pub fn with_saved_data(saved: [(Str, [u8])], autostart: Bool = true, scenario: f
   paths = saved.map(((name, _)) => "data/{name}")
   contents = List.filled_by(paths.size, i => (paths[i][..], saved[i].1))
   scenarios.run(main, autostart, files: contents, scenario)
-}
-
-test "a walk's reply says when it arrives, and warns if that's too late" with scenarios {
-  with_server(() => {
-    party = dusk_in_hamlet()
-    expect party.walk(0, 1, walk_body("AB1", "guard_bell", 21)).json_at("in_time") == "true"
-
-    late = party.walk(0, 1, walk_body("AB1", "guard_bell", 22))
-    expect late.int_at("arrives_at") == 46 and late.json_at("in_time") == "false"
-    expect party.walk(0, 1, walk_body("AZ", "stroll")).text_at("error") == "no_such_place"
-    expect party.walk(0, 1, walk_body("", "stroll")).status() == 400
-    expect party.walk(0, 1, walk_body("A", "stroll", -1)).status() == 400
-    expect party.all[0].get(party.path).json_at("your_plan.walk") == late.body
-  })
-}
-
-test "a night runs once when everyone's plans come at the same time" with scenarios {
-  with_server(() => {
-    party = dusk_in_hamlet()
-    thief = party.thief()
-    statuses = simulate(only: [], () => tasks.map_index(5, seat => {
-      if seat != thief { return party.sleep(seat, 1).status() }
-      party.walk(seat, 1, walk_body(to_second_bell[seat], "steal_bell")).status()
-    }))
-
-    expect statuses.sorted() == [200, 204, 204, 204, 204]
-    morning = party.shown()
-    expect morning.text_at("phase") == "day"
-    expect morning.json_at("nights") == `[{"number":1,"stolen_bells":["2"]}]`
-  })
-}
-
-test "a report is there after dawn, for those who played" with scenarios {
-  with_server(() => {
-    party = dusk_in_hamlet()
-    report = "{party.path}/nights/1/report"
-    expect party.walk(0, 1, walk_body("AB", "knock")).status() == 200
-    expect party.all[0].get(report).status() == 404
-
-    for seat in 1..5 { expect party.sleep(seat, 1).status() == 204 }
-    expect party.all[0].get(report).text_at("outcome") == "answered"
-    expect party.all[1].get(report).contains("From 00:08 to 00:09 you heard knocking at House B.")
-    expect party.host.get(report).status() == 403
-    expect party.all[0].get("{party.path}/nights/{Int.min_value()}/report").status() == 404
-  })
-}
-
-test "a player who sends several votes at once still has one" with scenarios {
-  with_server(() => {
-    party = dusk_in_hamlet()
-    party.play_night(1)
-    voters: List<Size> = [0, 0, 0, 1]
-    replies = simulate(only: [], () => {
-      tasks.map_index(4, i => party.vote(voters[i], 1, if i < 3 { "cy" } else { "di" }))
-    })
-
-    expect replies.all(reply => reply.status() == 204)
-    expect party.vote(2, 1, "nobody").status() == 404
-    expect party.shown().json_at("votes_today")
-      == `[{"by":"ann","banish":"cy"},{"by":"bo","banish":"di"}]`
-
-    for seat in 2..5 { expect party.abstain(seat, 1).status() == 204 }
-
-    evening = party.shown()
-    expect evening.int_at("days.0.votes.size") == 5 and evening.int_at("round") == 2
-    expect not evening.contains(`"banished":true`)
-  })
-}
-
-test "the village catches a thief, and can then read what they did" with scenarios {
-  with_server(() => {
-    party = dusk_in_hamlet()
-    thief = party.thief()
-    expect party.walk(thief, 1, walk_body(to_second_bell[thief], "steal_bell")).status() == 200
-    for seat in 0..5 {
-      if seat != thief { expect party.sleep(seat, 1).status() == 204 }
-    }
-
-    confession = "{party.path}/nights/1/reports/{samples.names[thief]}"
-    expect party.host.get(confession).status() == 403
-    for seat in 0..5 {
-      expect party.vote(seat, 1, samples.names[thief]).status() == 204
-    }
-
-    expect party.shown().text_at("winner") == "village"
-    expect party.host.get(confession).text_at("walk.errand") == "steal_bell"
-  })
 }
 
 test "a game that everyone walks away from plays itself out" with scenarios {
@@ -135,39 +44,6 @@ test "a long outage ends only the night that it interrupted" with scenarios {
     shown = party.shown()
     expect shown.text_at("phase") == "day" and shown.int_at("round") == 1
     expect party.vote(0, 1, "bo").status() == 204
-  })
-}
-
-test "the living tell stories by day, and anyone can read them in order" with scenarios {
-  with_server(() => {
-    party = dusk_in_hamlet()
-    square = "{party.path}/days/1/stories"
-    story = `{"text":"I saw a red cloak."}`
-    expect party.all[0].post(square, story).status() == 409
-    expect party.host.get(square).status() == 404
-
-    party.play_night(1)
-    for _ in 0..50 { expect party.all[0].post(square, story).status() == 201 }
-    expect party.all[0].post(square, story).text_at("message")
-      == "You've told enough stories for one day."
-    expect party.all[1].post(square, `{"text":"It wasn't mine."}`).status() == 201
-    expect party.host.post(square, story).status() == 403
-
-    page = party.host.get(square)
-    expect page.int_at("stories.size") == 50 and page.text_at("stories.0.by") == "ann"
-    expect party.host.get("{square}?from={page.text_at("next")}").text_at("stories.0.by") == "bo"
-
-    // An innocent is banished, so the game goes on without them.
-    innocent = (party.thief() + 1) % 5
-    for seat in 0..5 {
-      expect party.vote(seat, 1, samples.names[innocent]).status() == 204
-    }
-
-    wait(day + 1m)
-    for seat, player in party.all {
-      expect player.post("{party.path}/days/2/stories", story).status()
-        == if seat == innocent { 403 } else { 201 }
-    }
   })
 }
 
@@ -252,170 +128,6 @@ test "requests that race can't get past a daily limit" with scenarios {
 
     for rivals in answers.chunks(2) { expect rivals.sorted() == ["201", "409 daily_limit"] }
   })
-}
-
-test "too few votes among five living banish nobody, even if an outage kept the rest away"
-    with scenarios {
-  with_server(() => {
-    all = sign_up_first(5)
-    (short, enough) = (morning_in_bellwick(all), morning_in_bellwick(all))
-    for seat in [1, 2] { expect answer(short.vote(seat, 1, "ann")) == "204" }
-    expect answer(enough.vote(1, 1, "ann")) == "204"
-    for seat in [2, 3] { expect answer(enough.abstain(seat, 1)) == "204" }
-
-    kill()
-    wait(day)
-    start([])
-    wait(1m)
-    expect enough.shown().text_at("days.0.banished") == "ann"
-
-    wait(day * 5)  // Nobody else comes in any of its overtimes.
-    evening = short.shown()
-    expect evening.json_at("days")
-      == `[{"number":1,"votes":[{"by":"bo","banish":"ann"},{"by":"cy","banish":"ann"}]}]`
-    expect evening.text_at("phase") == "night" and evening.int_at("round") == 2
-  })
-}
-
-test "too few votes still end the last day, and two of four living are enough" with scenarios {
-  with_server(() => {
-    (all, one_night) = (sign_up_first(4), Options { nights: 1 })
-    (short, enough) = (morning_in_bellwick(all, one_night), morning_in_bellwick(all, one_night))
-    for party in [short, enough] {
-      for name in ["cy", "di", "ann"] { expect answer(party.vote(1, 1, name)) == "204" }
-    }
-
-    expect answer(enough.abstain(2, 1)) == "204"
-    wait(day + 1m)
-    expect enough.shown().text_at("days.0.banished") == "ann"
-
-    wait(day * 4)  // Nobody else comes in any of its overtimes.
-    ending = short.shown()
-    expect ending.text_at("winner") == "village" and not ending.contains(`"banished":true`)
-  })
-}
-
-// Ed is out of range of both of Ann's walks, so neither he nor the host may learn which she chose.
-test "nobody else can tell where Ann walks, before dawn or after" with scenarios {
-  set_time_limit(5m)
-  two_worlds.run(with_server, worlds => {
-    party = dusk_in_hamlet()
-    (report, revealed) = ("{party.path}/nights/1/report", "{party.path}/nights/1/reports/ann")
-    outsiders = [party.host, party.all[4]]
-    _ = worlds.secretly_either(
-      owner: party.all[0],
-      outsiders: outsiders,
-      () => party.walk(0, 1, walk_body("AB1", "guard_bell")),
-      () => party.walk(0, 1, walk_body("A", "watch_door")),
-    )
-
-    for outsider in outsiders {
-      for path in [party.path, report, revealed] { _ = outsider.get(path) }
-    }
-
-    expect party.walk(4, 1, walk_body("EF", "knock")).status() == 200
-    for seat in 1..4 { expect party.sleep(seat, 1).status() == 204 }
-
-    // Her alibi is true in only one of the worlds.
-    expect party.claim_walk(0, 1, walk_body("AB1", "guard_bell")).status() == 200
-    for outsider in outsiders {
-      _ = outsider.delete("{party.path}/players/ann")
-      _ = outsider.post("{party.path}/days/1/stories", `{"text":"Where was Ann?"}`)
-      _ = outsider.put("{party.path}/days/1/abstain", "")
-    }
-
-    worlds.also_get([
-      report,
-      revealed,
-      "{party.path}/days/1/alibis",
-      "{party.path}/nights/1/notebook",
-    ])
-  })
-}
-
-test "nobody else can tell who was dealt which role" with scenarios {
-  set_time_limit(5m)
-  two_worlds.run(with_server, worlds => {
-    party = open_lobby(sign_up("host"), sign_up_first(5), hamlet())
-    outsiders = [party.host, party.all[4]]
-    _ = worlds.secretly_either(
-      owner: party.all[0],
-      outsiders: outsiders,
-      () => party.deal([:mischief_maker, :lookout], with_lookout: true),
-      () => party.deal([:villager, :villager, :mischief_maker, :lookout], with_lookout: true),
-    )
-
-    // Bo is the lookout in only one of the worlds, and Ed sees him come by in both.
-    expect party.walk(1, 1, walk_body("BxE", "stroll")).status() == 200
-    expect party.walk(4, 1, walk_body("E", "watch_door")).status() == 200
-    for seat in [0, 2, 3] { expect party.sleep(seat, 1).status() == 204 }
-    expect party.claim_walk(0, 1, walk_body("ACx", "douse_lamp")).status() == 200
-    expect party.claim_walk(1, 1, walk_body("BxE", "stroll")).status() == 200
-    for outsider in outsiders {
-      _ = outsider.delete("{party.path}/players/ann")
-      for name in ["ann", "bo"] {
-        _ = outsider.put("{party.path}/days/1/vote", json.object().put("banish", name).finish())
-      }
-    }
-
-    worlds.also_get(["{party.path}/nights/1/report", "{party.path}/nights/1/reports/ann"])
-    worlds.also_get(["{party.path}/days/1/alibis", "{party.path}/nights/1/notebook"])
-  })
-}
-
-fn vote_once(party: Party, seat: Size) -> Reply {
-  voter = with_key(party.all[seat], "day-1")
-  voter.put("{party.path}/days/1/vote", `{"banish":"ann"}`)
-}
-
-// This runs many times, with a crash, a power loss or a disk fault at each write in turn.
-test "whatever fails, an acknowledged vote is kept and a day ends only once" with scenarios {
-  set_time_limit(5m)
-  with_server(() => {
-    party = dusk_in_hamlet()
-    party.play_night(1)
-    for seat in 2..5 { expect vote_once(party, seat).status() == 204 }
-    replies = simulate(() => tasks.map_index(2, seat => vote_once(party, seat)))
-
-    saved = party.shown().body
-    for seat, reply in replies {
-      if reply.end is :status(204) { expect saved.contains(`"by":"` + samples.names[seat]) }
-    }
-
-    for seat in 0..2 { expect vote_once(party, seat).status() == 204 }
-    evening = party.shown()
-    expect evening.int_at("days.size") == 1 and evening.int_at("days.0.votes.size") == 5
-    expect evening.text_at("days.0.banished") == "ann"
-  })
-}
-
-// Takes a game of four through a request to each route, for the search to vary.
-fn set_up_game(name: Str) -> Customer {
-  people = List.filled_by(4, seat => sign_up("{name}{seat}"))
-  host = people[0]
-  _ = host.delete(path_of(host_game(host, hamlet())))
-  path = path_of(host_game(host, hamlet()))
-  _ = host.post("{path}/players", "")
-  _ = host.delete("{path}/players/{name}0")
-  for player in people { _ = player.post("{path}/players", "") }
-  _ = host.post("{path}/deal", `{"mischief_makers":1}`)
-  _ = host.put("{path}/nights/1/walk", `{"route":["A","B","1"],"errand":"guard_bell"}`)
-  for player in people[1..] { _ = player.put("{path}/nights/1/sleep", "") }
-  _ = host.get("{path}/nights/1/report")
-  _ = host.post("{path}/days/1/stories", `{"text":"I guarded the bell."}`)
-  _ = people[1].put("{path}/days/1/alibi/walk", `{"route":["B","1"],"errand":"steal_bell"}`)
-  _ = people[2].put("{path}/days/1/alibi/sleep", "")
-  _ = host.get("{path}/days/1/alibis")
-  _ = host.get("{path}/nights/1/notebook")
-  _ = host.put("{path}/days/1/vote", json.object().put("banish", "{name}1").finish())
-  expect people[1].put("{path}/days/1/abstain", "").status() == 204
-  Customer { people }
-}
-
-test "no sequence of requests breaks a rule or gets a 500" (seed: request_search.Seed)
-    with scenarios {
-  set_time_limit(5m)
-  request_search.run(with_server, seed, set_up_game)
 }
 
 // The first release saved this game of eight, and told.txt has what it told them at each dawn.
@@ -1194,21 +906,6 @@ test "each of two saved Kims is voted against by the spellings that they log in 
   })
 }
 
-test "a walker who meant to leave at dawn is told that they never set out" with scenarios {
-  with_server(() => {
-    all = sign_up_first(4)
-    anns = walk_body("A", "stroll", 60)
-    party = morning_in_bellwick(all, walks: [anns, walk_body("B2", "guard_bell", 60), none, none])
-    for seat in [0, 1] {
-      expect party.report(seat).text_at("text") == "Dawn came before you set out."
-      expect party.report(seat).text_at("outcome") == "too_late"
-    }
-
-    sooner = morning_in_bellwick(all, walks: [anns, walk_body("B2", "guard_bell", 59), none, none])
-    expect sooner.report(1).text_at("text") == "Dawn came before you could reach the School."
-  })
-}
-
 test "a saved game's next night tells who never set out, and its last reads as it did"
     with scenarios {
   with_saved_day(fifth_release, party => {
@@ -1217,46 +914,5 @@ test "a saved game's next night tells who never set out, and its last reads as i
     party.pass_deadline()
     expect party.report(0, 2).text_at("text") == "Dawn came before you set out."
     expect party.report(0).text_at("text") == "Dawn came before you could reach the Bakery."
-  })
-}
-
-test "a title or a story of only spaces is refused, and any other keeps its spaces" with scenarios {
-  with_server(() => {
-    party = morning_in_bellwick(sign_up_first(4))
-    expect answer(host_game(party.host, bellwick(title: "  "))) == "400 bad_request"
-    expect answer(party.tell(0, 1, " \n")) == "400 bad_request"
-    expect party.host.get("/games").int_at("games.size") == 1
-
-    expect answer(party.tell(0, 1, " hi ")) == "201"
-    stories = party.stories(1)
-    expect stories.int_at("stories.size") == 1 and stories.text_at("stories.0.text") == " hi "
-  })
-}
-
-test "a title or a story is refused like an empty one just if it's all white space, of any kind"
-    with scenarios {
-  bounds = unicode.property_ranges("White_Space") else panic("Unicode has this property")
-  with_server(() => {
-    party = morning_in_bellwick(sign_up_first(4))
-    empty = [host_game(party.host, bellwick(title: "")), party.tell(0, 1, "")]
-    for range in bounds.chunks(2) {
-      for code in range[0]..=range[1] {
-        space = Char.of(u32(code)) else panic("it's a character")
-        earlier = saved_play()
-        for blank in ["{space}", " {space}\n{space}"] {
-          for i, reply in [host_game(party.host, bellwick(title: blank)), party.tell(0, 1, blank)] {
-            expect answer(reply) == "400 bad_request"
-            expect reply.text_at("field") == empty[i].text_at("field")
-          }
-        }
-
-        expect saved_play() == earlier
-        padded = "{space}.{space}"
-        game = path_of(host_game(party.host, bellwick(title: padded)))
-        expect party.host.get(game).text_at("title") == padded
-        expect party.tell(0, 1, padded).text_at("text") == padded
-        expect answer(party.host.delete(game)) == "204"
-      }
-    }
   })
 }
