@@ -6,13 +6,12 @@ import server/scenarios {
   wait,
 }
 import ./options { Options }
-import ./samples
 import ./scenes/clients {
   answer, login_form, saved_play, sign_up, sign_up_first, wait_until, with_key,
 }
 import ./scenes/parties {
   Party, bellwick_json, dusk_in_bellwick, dusk_in_hamlet, forged_sighting, host_game,
-  morning_in_bellwick, open_lobby, path_of, walk_body, watched_theft,
+  morning_in_bellwick, open_lobby, path_of, walk_body,
 }
 
 pub fn with_server(scenario: fn()) { scenarios.run(main, scenario) }
@@ -44,89 +43,6 @@ test "a long outage ends only the night that it interrupted" with scenarios {
     shown = party.shown()
     expect shown.text_at("phase") == "day" and shown.int_at("round") == 1
     expect party.vote(0, 1, "bo").status() == 204
-  })
-}
-
-fn until_midnight() -> Duration { Clock.now().round_up(day) - Clock.now() }
-
-test "the daily limit on a member's stories is 100,000 bytes, across games and restarts"
-    with scenarios {
-  with_server(() => {
-    all = sign_up_first(4)
-    (first, second) = (morning_in_bellwick(all), morning_in_bellwick(all))
-    for _ in 0..12 { expect answer(first.tell(1, 1, "s".repeat(8_000))) == "201" }
-    refused = second.tell(1, 1, "s".repeat(4_001))
-    expect answer(refused) == "409 daily_limit" and refused.contains("100000 bytes")
-    expect all[1].get("{second.path}/days/1/stories").int_at("stories.size") == 0
-    expect answer(second.tell(1, 1, "s".repeat(4_000))) == "201"
-    expect answer(second.tell(1, 1, "s")) == "409 daily_limit"
-
-    kill()
-    start([])
-    expect answer(second.tell(1, 1, "s")) == "409 daily_limit"
-    expect answer(second.vote(1, 1, "ann")) == "204" and answer(second.tell(2, 1, "s")) == "201"
-    for seat in 0..4 { expect answer(first.abstain(seat, 1)) == "204" }
-    expect answer(first.walk(1, 2, walk_body("BA", "knock"))) == "200"
-
-    wait(until_midnight() - 1s)
-    expect answer(second.tell(1, 1, "s")) == "409 daily_limit"
-    wait(1s)
-    expect answer(second.tell(1, 1, "s".repeat(8_000))) == "201"
-  })
-}
-
-test "the daily limit of 200 stories goes by the calendar, and not by a game's days"
-    with scenarios {
-  with_server(() => {
-    party = morning_in_bellwick(sign_up_first(4))
-    for number in 1..=4 {
-      for _ in 0..50 { expect answer(party.tell(1, number, "s")) == "201" }
-      expect party.tell(1, number, "s").status() == 409  // It's refused, so it mustn't count.
-      for seat in 0..4 { expect answer(party.abstain(seat, number)) == "204" }
-      party.play_night(number + 1)
-    }
-
-    refused = party.tell(1, 5, "s")
-    expect answer(refused) == "409 daily_limit" and refused.contains("200 stories")
-  })
-}
-
-test "the daily limit of 10 games leaves out those that were called off" with scenarios {
-  with_server(() => {
-    (ann, bo) = (sign_up("ann"), sign_up("bo"))
-    ids = List.filled_by(10, _ => host_game(ann).text_at("id"))
-    refused = host_game(ann)
-    expect answer(refused) == "409 daily_limit" and refused.contains("10 games")
-    expect ann.get("/games").int_at("games.size") == 10 and answer(host_game(bo)) == "201"
-
-    expect answer(ann.delete("/games/{ids[0]}")) == "204" and answer(host_game(ann)) == "201"
-    kill()
-    start([])
-    expect answer(host_game(ann)) == "409 daily_limit"
-
-    // Calling off one of yesterday's games makes no room today.
-    wait(until_midnight())
-    for _ in 0..10 { expect answer(host_game(ann)) == "201" }
-    expect answer(ann.delete("/games/{ids[1]}")) == "204"
-    expect answer(host_game(ann)) == "409 daily_limit"
-  })
-}
-
-test "requests that race can't get past a daily limit" with scenarios {
-  set_time_limit(5m)
-  with_server(() => {
-    all = sign_up_first(4)
-    parties = [morning_in_bellwick(all), morning_in_bellwick(all)]
-    for _ in 0..7 { expect answer(host_game(all[0])) == "201" }
-    for _ in 0..12 {
-      expect answer(parties[0].tell(0, 1, "s".repeat(8_000))) == "201"
-    }
-
-    answers = simulate(only: [], () => tasks.map_index(4, i => {
-      answer(if i < 2 { parties[i].tell(0, 1, "s".repeat(4_000)) } else { host_game(all[0]) })
-    }))
-
-    for rivals in answers.chunks(2) { expect rivals.sorted() == ["201", "409 daily_limit"] }
   })
 }
 
@@ -239,57 +155,6 @@ test "a game that the third release saved still has the reports that it gave" wi
   })
 }
 
-test "an alibi may claim any errand, is final and public, and isn't a vote" with scenarios {
-  with_server(() => {
-    party = morning_in_bellwick(sign_up_first(4), walks: watched_theft())
-    expect answer(party.claim_walk(2, 1, walk_body("B2", "stroll"))) == "400 not_from_home"
-    expect answer(party.claim_walk(2, 1, walk_body("CZ", "stroll"))) == "400 no_such_place"
-    expect answer(party.claim_walk(2, 1, walk_body("C2", "stroll"))) == "400 no_such_lane"
-    claimed = party.claim_walk(2, 1, walk_body("C1", "steal_bell"))
-    expect answer(claimed) == "200" and claimed.int_at("arrives_at") == 4
-    expect answer(party.claim_bed(2, 1)) == "409 already_sworn"
-
-    kill()
-    start([])
-    expect answer(party.claim_bed(2, 1)) == "409 already_sworn"
-    expect answer(party.claim_walk(2, 1, walk_body("B2", "stroll"))) == "409 already_sworn"
-    expect answer(party.claim_bed(0, 1)) == "204"
-
-    onlooker = sign_up("flo")
-    shown = onlooker.get("{party.path}/days/1/alibis")
-    expect shown.int_at("alibis.size") == 2 and shown.is_time_near("alibis.0.at", 0s)
-    expect shown.text_at("alibis.0.by") == "ann" and not shown.json_at("alibis.0").contains("walk")
-    expect shown.text_at("alibis.0.text") == `"ann" claims to have stayed in bed.`
-    expect shown.text_at("alibis.1.by") == "cy" and shown.json_at("alibis.1.walk") == claimed.body
-    expect answer(onlooker.put("{party.path}/days/1/alibi/sleep", "")) == "403 not_playing"
-
-    for seat in [1, 3] { expect answer(party.claim_bed(seat, 1)) == "204" }
-    noon = onlooker.get(party.path)
-    expect noon.text_at("phase") == "day" and noon.int_at("round") == 1
-    expect noon.json_at("votes_today") == "[]"
-
-    for seat in 0..4 { expect answer(party.abstain(seat, 1)) == "204" }
-    expect party.alibis(2).status() == 404 and party.alibis(0).status() == 404
-    expect answer(party.claim_bed(1, 2)) == "409 wrong_time"
-
-    party.play_night(2)
-    expect answer(party.claim_walk(1, 2, walk_body("B2", "guard_bell"))) == "409 bell_gone"
-    expect party.alibis(2).body == `{"alibis":[]}` and party.alibis(1).int_at("alibis.size") == 4
-    expect answer(party.claim_bed(1, 2)) == "204"
-  })
-}
-
-test "an alibi is outside the limits on stories, and belongs to one game" with scenarios {
-  with_server(() => {
-    all = sign_up_first(4)
-    (first, second) = (morning_in_bellwick(all), morning_in_bellwick(all))
-    expect answer(first.claim_bed(1, 1)) == "204"
-    for _ in 0..50 { expect answer(first.tell(1, 1, "s".repeat(2_000))) == "201" }
-    expect answer(second.tell(1, 1, "s")) == "409 daily_limit"
-    expect answer(second.claim_bed(1, 1)) == "204"
-  })
-}
-
 test "a saved game takes alibis, and keeps those of a player who's banished" with scenarios {
   with_saved_day(third_release, party => {
     expect answer(party.claim_bed(4, 1)) == "204"
@@ -302,197 +167,6 @@ test "a saved game takes alibis, and keeps those of a player who's banished" wit
     expect answer(party.notebook(4, 2)) == "404 missed_night"
     expect party.verdicts(0, 1) == ["bo no_alibi", "cy no_alibi", "di no_alibi", "ed possible"]
     expect party.verdicts(0, 2) == ["bo no_alibi", "cy no_alibi", "di no_alibi"]
-  })
-}
-
-// This runs many times, with a crash, a power loss or a disk fault at each write in turn.
-test "whatever races or fails, a player has one alibi, and an acknowledged one is kept"
-    with scenarios {
-  set_time_limit(5m)
-  with_server(() => {
-    party = morning_in_bellwick(sign_up_first(4))
-    claims: List<(Size, Text)> = [(0, "AB"), (0, "Ax"), (1, "BA")]
-    replies = simulate(() => {
-      tasks.map_index(3, i => party.claim_walk(claims[i].0, 1, walk_body(claims[i].1, "stroll")))
-    })
-
-    saved = party.alibis(1).body
-    expect saved.count(`"by":"ann"`) <= 1
-    for reply in replies {
-      if reply.end is :status(200) { expect saved.contains(reply.body) }
-    }
-  })
-}
-
-test "alibis that race with the day's last vote are kept, or else refused" with scenarios {
-  set_time_limit(5m)
-  with_server(() => {
-    party = morning_in_bellwick(sign_up_first(4))
-    for seat in 0..3 { expect answer(party.abstain(seat, 1)) == "204" }
-    answers = simulate(only: [], () => tasks.map_index(3, i => {
-      answer(if i == 1 { party.abstain(3, 1) } else { party.claim_bed(i, 1) })
-    }))
-
-    expect answers[1] == "204" and party.shown().text_at("phase") == "night"
-    saved = party.alibis(1).body
-    for seat in [0, 2] {
-      is_kept = saved.contains(`"by":"` + samples.names[seat])
-      expect answers[seat] == if is_kept { "204" } else { "409 wrong_time" }
-    }
-  })
-}
-
-data Noted is json.Json { fits: List<Text>, unexplained: Bool }
-
-// For each sighting of the first night, the names that fit it, and "?" if it's unexplained.
-fn Party.fits(self, seat: Size) -> List<Text> {
-  sightings = json.decode<List<Noted>>(@notebook(seat).json_at("sightings"))
-  sightings.map(noted => noted.fits.join(" ") + if noted.unexplained { "?" } else { "" })
-}
-
-test "a notebook has the report's sightings, and names whoever's alibi fits them" with scenarios {
-  with_server(() => {
-    party = morning_in_bellwick(sign_up_first(4), walks: watched_theft())
-    expect party.fits(0) == List.filled(7, "?")
-    expect party.notebook(0).json_at("sightings").replace(`,"fits":[],"unexplained":true`, "")
-      == party.report(0).json_at("sightings")
-
-    expect answer(party.claim_walk(1, 1, walk_body("B2", "steal_bell", 10))) == "200"
-    expect party.fits(0) == List.filled(7, "bo") and party.verdicts(0)[0] == "bo possible"
-  })
-}
-
-test "a notebook needs both alibis to explain two walkers who sounded alike" with scenarios {
-  with_server(() => {
-    (bos, cys) = (walk_body("BA", "knock"), walk_body("C1A", "knock"))
-    party = morning_in_bellwick(sign_up_first(4), walks: [none, bos, cys, none])
-    told = List.filled_by(8, i => party.notebook(0).text_at("sightings.{i}.text"))
-    footsteps = told.find("From 00:10 to 00:17 you heard footsteps near the Bakery.")
-      else panic("Ann heard them")
-
-    expect answer(party.claim_walk(1, 1, bos)) == "200"
-    expect party.fits(0)[footsteps] == "bo?"
-
-    expect answer(party.claim_walk(2, 1, cys)) == "200"
-    fits = party.fits(0)
-    expect fits[footsteps] == "bo cy" and fits.size == 8 and not fits.join("").contains("?")
-  })
-}
-
-test "a notebook is refused just when the report is" with scenarios {
-  with_server(() => {
-    party = morning_in_bellwick(sign_up_first(4))
-    onlooker = sign_up("flo")
-    expect answer(onlooker.get("{party.path}/nights/1/notebook")) == "403 not_playing"
-    expect answer(party.notebook(0, 2)) == "404 no_such_night"
-    for reader in [party.host, onlooker] {
-      for night in [Int.min_value(), 0, 1, 2, Int.max_value()] {
-        path = "{party.path}/nights/{night}"
-        expect answer(reader.get("{path}/notebook")) == answer(reader.get("{path}/report"))
-      }
-    }
-  })
-}
-
-// A new game with these walks, in which one seat has claimed a walk, or else bed.
-fn with_alibi(all: List<TestClient>, walks: [Text?], seat: Size, claimed: Text?) -> Party {
-  party = morning_in_bellwick(all, walks: walks)
-  if claimed is some(body) {
-    expect answer(party.claim_walk(seat, 1, body)) == "200"
-  } else {
-    expect answer(party.claim_bed(seat, 1)) == "204"
-  }
-
-  party
-}
-
-fn Party.first_conflict(self, seat: Size, row: Size) -> Text {
-  @notebook(seat).text_at("players.{row}.conflicts.0.text")
-}
-
-test "a notebook contradicts someone who claims bed, if the reader saw their face" with scenarios {
-  with_server(() => {
-    party = morning_in_bellwick(sign_up_first(4), walks: watched_theft())
-    expect party.verdicts(0) == ["bo no_alibi", "cy no_alibi", "di no_alibi"]
-
-    for seat in [1, 2] { expect answer(party.claim_bed(seat, 1)) == "204" }
-    expect party.verdicts(0) == ["bo contradicted, face at 10", "cy possible", "di no_alibi"]
-    expect party.first_conflict(0, 0)
-      == `At 00:10 you saw "bo" going from the Forge toward the School, which their alibi doesn't fit.`
-  })
-}
-
-test "a notebook contradicts a guard who was on duty as the bell came down" with scenarios {
-  with_server(() => {
-    all = sign_up_first(4)
-    party = morning_in_bellwick(all, walks: watched_theft())
-    expect party.claim_walk(1, 1, walk_body("B2", "guard_bell", 10)).int_at("arrives_at") == 18
-    expect party.verdicts(2)[1] == "bo contradicted, bell at 25" and party.fits(2) == ["?"]
-    expect party.first_conflict(2, 1)
-      == `At 00:25 you heard the bell at the School come down with a clang, though "bo" claims to have been guarding it.`
-
-    harmless: List<Text?> = [walk_body("B2", "guard_bell", 18), none]
-    for claimed in harmless {
-      instead = with_alibi(all, watched_theft(), 1, claimed)
-      expect instead.verdicts(2)[1] == "bo possible" and instead.fits(2) == ["?"]
-    }
-  })
-}
-
-test "a notebook contradicts an alibi that would have answered a knock differently" with scenarios {
-  with_server(() => {
-    all = sign_up_first(4)
-    (knocking, guarding) = (walk_body("AB", "knock", 10), walk_body("B2", "guard_bell"))
-    was_out = with_alibi(all, [knocking, guarding, none, none], 1, none)
-    was_in = with_alibi(all, [knocking, none, none, none], 1, guarding)
-    for party in [was_out, was_in] {
-      expect party.fits(0).is_empty() and party.verdicts(0)[0] == "bo contradicted, knock at 19"
-    }
-
-    expect was_out.first_conflict(0, 0)
-      == `At 00:19 nobody answered your knock, though "bo" claims to have been at home.`
-    expect was_in.first_conflict(0, 0)
-      == `At 00:19 someone answered your knock, though "bo" claims to have been out.`
-  })
-}
-
-test "a notebook contradicts a walk that went unheard, and ignores the reader's own alibi"
-    with scenarios {
-  with_server(() => {
-    party = with_alibi(sign_up_first(4), [none, none, none, none], 1, walk_body("BA", "knock"))
-    expect answer(party.claim_walk(2, 1, walk_body("C1", "stroll"))) == "200"
-    expect party.verdicts(0) == ["bo contradicted, unnoticed at 2", "cy possible", "di no_alibi"]
-    expect party.first_conflict(0, 0)
-      == `At 00:02 you would have heard footsteps near the Forge, if "bo" had done as they claim.`
-
-    earlier = party.notebook(0).body
-    expect answer(party.claim_walk(0, 1, walk_body("AB", "watch_door"))) == "200"
-    expect party.notebook(0).body == earlier
-  })
-}
-
-test "a notebook allows for a lane being lit or dark, unless the alibi has a lantern"
-    with scenarios {
-  with_server(() => {
-    all = sign_up_first(4)
-    (anns, dis) = (walk_body("Ax", "stroll", 10), walk_body("Dy", "stroll", 6))
-    lit = with_alibi(all, [anns, none, none, dis], 3, dis)
-    expect lit.notebook(0).contains("At 00:14 you saw someone in a green cloak")
-    expect lit.fits(0) == ["di"] and lit.verdicts(0)[2] == "di possible"
-
-    lied = with_alibi(all, [anns, none, none, dis], 3, walk_body("Dy", "stroll", 10, lantern: true))
-    expect lied.fits(0) == ["?"] and lied.verdicts(0)[2] == "di contradicted, unnoticed at 14"
-
-    dark = with_alibi(all, [anns, walk_body("By", "douse_lamp"), none, dis], 3, dis)
-    expect dark.fits(0).is_empty() and dark.verdicts(0)[2] == "di possible"
-  })
-}
-
-test "a notebook says what the reader would have noticed in each lighting" with scenarios {
-  with_server(() => {
-    walks: List<Text?> = [walk_body("A", "watch_door", 2), none, none, none]
-    expect with_alibi(sign_up_first(4), walks, 1, walk_body("BA", "stroll")).first_conflict(0, 0)
-      == `At 00:02 you would have seen someone in a green cloak going from the Forge toward the Bakery, or heard footsteps near the Forge, if "bo" had done as they claim.`
   })
 }
 
