@@ -1,6 +1,6 @@
 // Signing up, logging in and logging out.
 import json
-import server/scenarios { anonymous, as_user, checkpoint, count_writes_containing, start }
+import server/scenarios { anonymous, as_user, checkpoint, count_writes_containing, kill, start }
 import ../main { with_server }
 import ./clients { answer, sign_up, try_log_in, try_sign_up }
 
@@ -54,5 +54,18 @@ test "nothing but INVITE's exact phrase will do, and it's never shown or saved" 
     expect answer(anonymous().post("/join?invite=owl-light", "")) == "403 not_invited"
     expect since.places_reached("owl-light").is_empty()
       and count_writes_containing("owl-light") == 0
+  })
+}
+
+test "logging out ends one token for good, and the health check needs none" {
+  with_server(() => {
+    first = sign_up("bo")
+    second = as_user("bo").with_login(try_log_in("bo"))
+    expect answer(first.post("/logout", "")) == "204"
+
+    kill()
+    start([])
+    expect first.get("/games").status() == 401 and second.get("/games").status() == 200
+    expect anonymous().get("/healthz").status() == 200
   })
 }

@@ -49,6 +49,21 @@ test "the daily limit of 200 stories goes by the calendar, and not by a game's d
   })
 }
 
+test "the daily limit on stories is refused ahead of the limit on one day of a game" {
+  with_server(() => {
+    party = morning_in_bellwick(sign_up_first(4))
+    for _ in 0..50 {
+      expect answer(party.tell(2, 1, "s".repeat(2_000))) == "201"
+      expect answer(party.tell(3, 1, "s")) == "201"
+    }
+
+    expect answer(party.tell(2, 1, "s")) == "409 daily_limit"
+    refused = party.tell(3, 1, "s")
+    expect answer(refused) == "409 conflict"
+    expect refused.text_at("message") == "You've told enough stories for one day."
+  })
+}
+
 test "the daily limit of 10 games leaves out those that were called off" {
   with_server(() => {
     (ann, bo) = (sign_up("ann"), sign_up("bo"))

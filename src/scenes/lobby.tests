@@ -1,9 +1,11 @@
 // Hosting a game, taking seats in it and dealing it.
+import json
 import tasks
 import server/scenarios { anonymous, day, kill, move_clock, start }
 import ../main { with_server }
+import ../options { Options }
 import ./clients { answer, sign_up, sign_up_first, with_key }
-import ./parties { dusk_in_hamlet, hamlet, host_game, open_lobby, path_of }
+import ./parties { bellwick, dusk_in_hamlet, hamlet, host_game, open_lobby, path_of }
 
 with scenarios
 
@@ -30,6 +32,23 @@ test "any member can see the village that a host drew" {
     refused = host_game(ann, hamlet().replace("A---B", "A-- B"))
     expect refused.status() == 400 and refused.text_at("error") == "bad_village"
     expect refused.text_at("message").starts_with("row 1, column 3")
+  })
+}
+
+test "each option is accepted from its least value to its most, and a refusal names it" {
+  (option, least, most) =
+    each(("minutes_to_dawn", 20, 240), ("nights", 1, 30), ("phase_minutes", 1, 43_200))
+  with_server(() => {
+    ann = sign_up("ann")
+    for value in [least - 1, least, most, most + 1] {
+      chosen = json.object().put(option, value).finish()
+      reply = host_game(ann, bellwick().replace(json.encode(Options {}), chosen))
+      if least <= value <= most {
+        expect answer(reply) == "201" and reply.int_at("options.{option}") == value
+      } else {
+        expect answer(reply) == "400 bad_request" and reply.text_at("field") == "options.{option}"
+      }
+    }
   })
 }
 

@@ -61,13 +61,14 @@ pub const to_second_bell: List<Text> = ["ABxD2", "BxD2", "CxD2", "D2", "ExD2"]
 // `all` has the players in seat order.
 pub data Party { path: Text, host: TestClient, all: List<TestClient> }
 
+pub fn Party.take_seats(self) {
+  for player in @all { expect answer(player.post("{@path}/players", "")) == "204" }
+}
+
 // Hosts a game, and seats these players in it.
 pub fn open_lobby(host: TestClient, all: [TestClient], body: Str = bellwick()) -> Party {
   party = Party { path: path_of(host_game(host, body)), host, all }
-  for player in all {
-    expect answer(player.post("{party.path}/players", "")) == "204"
-  }
-
+  party.take_seats()
   party
 }
 

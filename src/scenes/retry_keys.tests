@@ -6,10 +6,44 @@ import server/scenarios {
 import ../main { with_server }
 import ./clients { answer, login_form, saved_play, sign_up, sign_up_first, with_key }
 import ./parties {
-  bellwick_json, dusk_in_bellwick, host_game, morning_in_bellwick, open_lobby, path_of, walk_body,
+  Party, bellwick, bellwick_json, dusk_in_bellwick, host_game, morning_in_bellwick, open_lobby,
+  path_of, walk_body,
 }
 
 with scenarios
+
+test "a repeat of a hosting shows the empty lobby, and another request can't have its key" {
+  with_server(() => {
+    all = sign_up_first(4)
+    bo = with_key(all[1], "k")
+    first = host_game(bo)
+    party = Party { path: path_of(first), host: all[1], all }
+    party.take_seats()
+    expect answer(party.deal()) == "204"
+
+    repeated = host_game(bo)
+    expect answer(repeated) == "201" and repeated.body == first.body
+    expect repeated.text_at("phase") == "lobby" and repeated.json_at("players") == "[]"
+    expect party.stage() == "night 1, overtimes 0"
+
+    expect answer(host_game(bo, bellwick(title: "Other"))) == "409 key_reused"
+    expect answer(host_game(bo, bellwick(title: " "))) == "400 bad_request"
+  })
+}
+
+test "a refused walk leaves its key free, and a repeat doesn't undo a later plan" {
+  with_server(() => {
+    party = dusk_in_bellwick(sign_up_first(4))
+    (bo, path) = (with_key(party.all[1], "w"), "{party.path}/nights/1/walk")
+    expect answer(bo.put(path, walk_body("A", "stroll"))) == "400 not_from_home"
+    first = bo.put(path, walk_body("B", "stroll"))
+    expect answer(first) == "200" and answer(party.sleep(1, 1)) == "204"
+
+    repeated = bo.put(path, walk_body("B", "stroll"))
+    expect answer(repeated) == "200" and repeated.body == first.body
+    expect party.all[1].get(party.path).text_at("your_plan") == "sleep"
+  })
+}
 
 // Has this many new keys kept, by hosting games with them and calling those off without.
 fn use_keys(member: TestClient, count: Size) {
@@ -65,6 +99,18 @@ test "a member with no retry keys left still walks, swears and votes, but tells 
     expect answer(with_key(bo, "story").post("{today}/stories", story)) == "429 too_many"
     expect bo.get("{today}/stories").int_at("stories.size") == 0
     expect answer(bo.post("{today}/stories", story)) == "201"
+  })
+}
+
+test "the limit on retry keys is refused ahead of a missing game, and after a blank title" {
+  set_time_limit(5m)
+  with_server(() => {
+    member = sign_up("bo")
+    use_keys(member, 500)
+    bo = with_key(member, "new")
+    expect answer(bo.post("/games/unknown/players", "")) == "429 too_many"
+    expect answer(bo.put("/games/unknown/days/1/vote", `{"banish":"bo"}`)) == "404 not_found"
+    expect answer(host_game(bo, bellwick(title: " "))) == "400 bad_request"
   })
 }
 
