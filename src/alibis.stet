@@ -1,14 +1,14 @@
 // The routes by which the living say what they did last night. An alibi needn't be true.
-import error
 import json { Json }
 import server/http { Request, Response, SignedIn }
 import server/saved_state { Tx }
 import server/verbs { Verbs }
+import ./days
 import ./game { Game, Plan, Seat }
 import ./games
 import ./nights { NewWalk }
 import ./reports
-import ./state { Alibi, State, database }
+import ./state { Alibi, State }
 import ./views { WalkView }
 import ./village { Village }
 import ./walk { Errand, Outing }
@@ -26,28 +26,23 @@ fn claim_walk(
   number: Int,
   new: NewWalk,
 ) -> Response {
-  games.write_move(request, caller, (state, tx) => {
-    game = error.found(state.games.get(id))
-    claimed = new.in_village(game.village) catch refusal { fail refusal.to_error() }
-    swear(edit state, tx, id, number, :walk(claimed))
+  games.write_move(request, caller, id, (state, game, tx) => {
+    claimed = new.in_village(game.village)
+    swear(edit state, tx, id, game, number, :walk(claimed))
     http.json_of(200, views.of_walk(game.village, game.outing(claimed)))
   })
 }
 
 fn claim_sleep(caller: SignedIn<Text>, request: Request, id: Str, number: Int) -> Response {
-  games.write_move(request, caller, (state, tx) => {
-    swear(edit state, tx, id, number, :sleep)
+  games.write_move(request, caller, id, (state, game, tx) => {
+    swear(edit state, tx, id, game, number, :sleep)
     http.empty(204)
   })
 }
 
-fn swear(edit state: State, tx: Tx, id: Str, number: Int, claimed: Plan) {
-  game = error.found(state.games.get(id))
+fn swear(edit state: State, tx: Tx, id: Str, game: Game, number: Int, claimed: Plan) {
   sworn = state.sworn(id, number, game.seats())
-  seat = game.check_alibi(tx.user_id, number, claimed, sworn, tx.now) catch refusal {
-    fail refusal.to_error()
-  }
-
+  seat = game.check_alibi(tx.user_id, number, claimed, sworn, tx.now)
   state.alibis.insert((id, number, seat), Alibi { at: tx.now, claimed })
 }
 
@@ -55,9 +50,8 @@ data AlibiView { by: Text, at: Moment, walk: WalkView?, text: Text }
 data Listing is Json { alibis: List<AlibiView> }
 
 fn list(_: SignedIn<Text>, request: Request, id: Str, number: Int) -> Listing {
-  database.read(request, state => {
-    game = error.found(state.games.get(id))
-    if not game.has_begun_day(number) { fail error.not_found("that day hasn't begun") }
+  games.read(request, id, (state, game) => {
+    days.check_has_begun(game, number)
     alibis =
       game.seats().filter_map(seat => view(game, seat, try state.alibis.get((id, number, seat))))
     Listing { alibis }

@@ -1,5 +1,4 @@
 // The routes that set a game up, and show it.
-import error
 import json { Json }
 import random
 import time
@@ -10,6 +9,7 @@ import ./game { Game, Title }
 import ./games
 import ./options { Options }
 import ./paging { Wanted }
+import ./retries
 import ./roles { Deck }
 import ./state { database }
 import ./views { GameView }
@@ -43,7 +43,7 @@ fn create(caller: SignedIn<Text>, request: Request, new: NewGame) -> Response {
     blanks.check("title", new.title)
     Village.draw(new.drawing, new.legend)
   } catch refusal {
-    return games.refuse_if_new(request, caller, refusal)
+    return retries.refuse_unless_repeat(request, caller, refusal)
   }
 
   kept = database.write(request, caller, (state, tx) => {
@@ -75,13 +75,12 @@ fn list(caller: SignedIn<Text>, request: Request, wanted: Wanted) -> Listing {
 fn show(caller: SignedIn<Text>, request: Request, id: Str) -> GameView {
   claim before views.of_game(_, _, member) { member == caller.id }
 
-  games.read(request, id, game => views.of_game(id, game, caller.id))
+  games.read(request, id, (_, game) => views.of_game(id, game, caller.id))
 }
 
 fn call_off(caller: SignedIn<Text>, request: Request, id: Str) -> Response {
-  database.write(request, caller, (state, tx) => {
-    game = error.found(state.games.get(id))
-    game.check_host_in_lobby(tx.user_id) catch refusal { fail refusal.to_error() }
+  games.write(request, caller, id, (state, game, tx) => {
+    game.check_host_in_lobby(tx.user_id)
     state.games.remove(id)
     http.empty(204)
   })
@@ -89,15 +88,17 @@ fn call_off(caller: SignedIn<Text>, request: Request, id: Str) -> Response {
 
 fn join(caller: SignedIn<Text>, request: Request, id: Str) -> Response {
   account = database.members().get(caller.id) else panic("accounts are never deleted")
-  games.change(request, caller, id, (game, tx) => {
+  games.write(request, caller, id, (state, game, tx) => {
     game.join(tx.user_id, account.name)
+    state.games.put(id, game)
     http.empty(204)
   })
 }
 
 fn unseat(caller: SignedIn<Text>, request: Request, id: Str, name: Str) -> Response {
-  games.change(request, caller, id, (game, tx) => {
+  games.write(request, caller, id, (state, game, tx) => {
     game.unseat(tx.user_id, games.who_is(name, tx.members))
+    state.games.put(id, game)
     http.empty(204)
   })
 }
@@ -109,9 +110,10 @@ fn deal(caller: SignedIn<Text>, request: Request, id: Str, deck: Deck) -> Respon
   }
 
   seed = Random.below(Int.max_value())
-  games.change(request, caller, id, (game, tx) => {
+  games.write(request, caller, id, (state, game, tx) => {
     var rng = random.new(seed)
     game.deal(tx.user_id, deck, edit rng, tx.now)
+    state.games.put(id, game)
     http.empty(204)
   })
 }

@@ -41,16 +41,19 @@ fn plan_walk(
   number: Int,
   new: NewWalk,
 ) -> Response {
-  games.make_move(request, caller, id, (game, tx) => {
+  games.write_move(request, caller, id, (state, game, tx) => {
     planned = new.in_village(game.village)
     game.plan(tx.user_id, number, :walk(planned), tx.now)
-    http.json_of(200, views.of_walk(game.village, game.outing(planned)))
+    shown = views.of_walk(game.village, game.outing(planned))
+    state.games.put(id, game)
+    http.json_of(200, shown)
   })
 }
 
 fn plan_sleep(caller: SignedIn<Text>, request: Request, id: Str, number: Int) -> Response {
-  games.make_move(request, caller, id, (game, tx) => {
+  games.write_move(request, caller, id, (state, game, tx) => {
     game.plan(tx.user_id, number, :sleep, tx.now)
+    state.games.put(id, game)
     http.empty(204)
   })
 }
@@ -58,7 +61,9 @@ fn plan_sleep(caller: SignedIn<Text>, request: Request, id: Str, number: Int) ->
 fn report(caller: SignedIn<Text>, request: Request, id: Str, number: Int) -> ReportView {
   claim before Game.report_for(_, member, night) { member == caller.id and night == number }
 
-  games.read(request, id, game => reports.view(game.village, game.report_for(caller.id, number)))
+  games.read(request, id, (_, game) => {
+    reports.view(game.village, game.report_for(caller.id, number))
+  })
 }
 
 fn reveal_report(
@@ -69,7 +74,7 @@ fn reveal_report(
   name: Str,
 ) -> ReportView {
   named = games.who_is(name, database.members())
-  games.read(request, id, game => {
+  games.read(request, id, (_, game) => {
     reports.view(game.village, game.revealed_report(game.seat_named(named), number))
   })
 }

@@ -1,14 +1,13 @@
 // The route that shows a player their notebook.
-import error
 import format
 import json { Json }
 import server/http { Request, SignedIn }
 import server/verbs { Verbs }
 import ./editions
 import ./game { Game }
+import ./games
 import ./notebook { Conflict, Finding, Notebook, Reason, Verdict }
 import ./reports { Narrator, SightingView }
-import ./state { database }
 import ./village { Village }
 
 pub fn add_routes(edit router: http.Router<Text>) {
@@ -18,11 +17,9 @@ pub fn add_routes(edit router: http.Router<Text>) {
 fn show(caller: SignedIn<Text>, request: Request, id: Str, number: Int) -> NotebookView {
   claim before Game.notebook_for(_, member, night, _) { member == caller.id and night == number }
 
-  database.read(request, state => {
-    game = error.found(state.games.get(id))
+  games.read(request, id, (state, game) => {
     sworn = state.sworn(id, number, game.seats())
-    written = game.notebook_for(caller.id, number, sworn) catch refusal { fail refusal.to_error() }
-    view(game.village, written)
+    view(game.village, game.notebook_for(caller.id, number, sworn))
   })
 }
 

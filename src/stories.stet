@@ -1,13 +1,14 @@
 // The village square, where the living tell their stories by day. Nothing checks that they're true.
-import error
 import json { Json }
 import time
 import server/http { Created, Reply, Request, Response, SignedIn }
 import server/verbs { Verbs }
 import ./blanks
+import ./days
 import ./games
 import ./paging { Wanted }
-import ./state { Story, StoryText, database }
+import ./retries
+import ./state { Story, StoryText }
 
 pub fn add_routes(edit router: http.Router<Text>) {
   router.write("POST /games/:id/days/:number/stories", tell)
@@ -24,12 +25,11 @@ fn view(story: Story) -> StoryView {
 
 fn tell(caller: SignedIn<Text>, request: Request, id: Str, number: Int, new: NewStory) -> Response {
   blanks.check("text", new.text) catch refusal {
-    return games.refuse_if_new(request, caller, refusal)
+    return retries.refuse_unless_repeat(request, caller, refusal)
   }
 
-  database.write(request, caller, (state, tx) => {
-    game = error.found(state.games.get(id))
-    teller = game.speaker(tx.user_id, number, tx.now) catch refusal { fail refusal.to_error() }
+  games.write(request, caller, id, (state, game, tx) => {
+    teller = game.speaker(tx.user_id, number, tx.now)
     story = Story { teller, at: tx.now, text: new.text }
     state.stories.insert((id, number, tx.new_id()), story)
     state.check_daily_stories(teller, time.date(tx.now))
@@ -39,9 +39,8 @@ fn tell(caller: SignedIn<Text>, request: Request, id: Str, number: Int, new: New
 
 // Lists one day's stories, oldest first.
 fn list(_: SignedIn<Text>, request: Request, id: Str, number: Int, wanted: Wanted) -> Listing {
-  database.read(request, state => {
-    game = error.found(state.games.get(id))
-    if not game.has_begun_day(number) { fail error.not_found("that day hasn't begun") }
+  games.read(request, id, (state, game) => {
+    days.check_has_begun(game, number)
     told = state.stories.all().under((id, number))
     page = told.page(wanted.from, wanted.limit, (_, story) => view(story))
     Listing { stories: page.items, next: page.next }
