@@ -3,6 +3,7 @@ import json { Json }
 import random
 import time
 import server/http { Created, Reply, Request, Response, SignedIn }
+import server/saved_state { Tx }
 import server/verbs { Verbs }
 import ./blanks
 import ./game { Game, Title }
@@ -11,7 +12,7 @@ import ./options { Options }
 import ./paging { Wanted }
 import ./retries
 import ./roles { Deck }
-import ./state { database }
+import ./state { State, database }
 import ./views { GameView }
 import ./village { Label, Rows, Village }
 
@@ -32,30 +33,49 @@ data NewGame is Json {
   options: Options = Options {},
 }
 
-// All that's kept of a new game's reply for a retry. The whole of it can be over 20 KB, and the
-// rest follows from the request, which a repeat has to match.
-data Hosted is Json { id: Text }
+// Fails if this isn't fit to host.
+fn NewGame.checked_village(self) -> Village {
+  blanks.check("title", @title)
+  Village.draw(@drawing, @legend)
+}
 
-fn Hosted.in_reply(kept: Response) -> Hosted? { json.try_decode<Hosted>(try kept.bytes()?.utf8()) }
+fn NewGame.lobby(self, host: Str, village: Village, now: Moment) -> Game {
+  Game(host, @title, village, now, @options)
+}
 
 fn create(caller: SignedIn<Text>, request: Request, new: NewGame) -> Response {
-  village = {
-    blanks.check("title", new.title)
-    Village.draw(new.drawing, new.legend)
-  } catch refusal {
+  village = new.checked_village() catch refusal {
     return retries.refuse_unless_repeat(request, caller, refusal)
   }
 
   kept = database.write(request, caller, (state, tx) => {
-    id = tx.new_id()
-    state.games.insert(id, Game(tx.user_id, new.title, village, tx.now, new.options))
-    state.check_daily_games(tx.user_id, time.date(tx.now))
-    Created(Hosted { id }).respond()
+    add_game(edit state, edit tx, new.lobby(tx.user_id, village, tx.now))
   })
 
+  // A repeat has to get the first reply, and the saved game may have been dealt or called off
+  // since. So the lobby that's shown comes from the request, which a repeat has to match.
+  show_hosted(kept, new.lobby(caller.id, village, Clock.now()))
+}
+
+// All that the store keeps of a new game's reply for a retry, since the whole can be over 20 KB.
+data Hosted is Json { id: Text }
+
+// Returns the short reply that the store keeps.
+fn add_game(edit state: State, edit tx: Tx, take game: Game) -> Response {
+  id = tx.new_id()
+  state.games.insert(id, game)
+  state.check_daily_games(tx.user_id, time.date(tx.now))
+  Created(Hosted { id }).respond()
+}
+
+// A repeat doesn't run `add_game`, so the kept reply is the only place that has its game's id. One
+// that an earlier release kept has the whole view, in which the id is read in the same way.
+fn Hosted.in_reply(kept: Response) -> Hosted? { json.try_decode<Hosted>(try kept.bytes()?.utf8()) }
+
+// Turns the reply that the store keeps into the one that the host is sent.
+fn show_hosted(kept: Response, game: Game) -> Response {
   hosted = Hosted.in_reply(kept) else panic("a kept reply has its game's id")
-  game = Game(caller.id, new.title, village, Clock.now(), new.options)
-  reply = Created(views.of_game(hosted.id, game, caller.id)).respond()
+  reply = Created(views.of_game(hosted.id, game, game.host)).respond()
   if kept.is_repeat { reply.as_repeat() } else { reply }
 }
 
