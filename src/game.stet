@@ -3,7 +3,12 @@
 //
 // The private fields in this module are the game's secrets. Until it's over, only a method that
 // takes who is asking may give one out.
-part game_specs
+part game/names
+part game/lobby
+part game/nights
+part game/reports
+part game/notebooks
+part game/specs
 
 import random
 import time { Date }
@@ -146,75 +151,6 @@ fn Game.living_seat(self, member: Str) -> Seat {
 
 pub fn Game.seats(self) -> List<Seat> { List.filled_by(@players.size, seat => seat) }
 
-// Whom a request names. It's only `typed` if the name wouldn't log in as any member.
-pub type Named = member(id: Text) | typed(name: Text)
-
-pub fn Game.seat_named(self, named: Named) -> Seat {
-  // A member is found if they play, and is never mistaken for anyone else.
-  claim if named is :member(id) {
-    if succeeds { @players.get(result)?.member == id } else { not is_seated(self, id) }
-  }
-
-  seat = match named {
-    :member(id) => @seat_of(id)
-    :typed(name) => seat_among(@players.map(player => player.name), name)
-  }
-
-  seat else fail Refusal.no_such_player
-}
-
-// Two players may have one `name_key`, as Strauss and Strauß do. It then finds neither.
-fn seat_among(names: [Text], typed: Str) -> Seat? {
-  (keys, key) = (names.map(name => unicode.name_key(name)), unicode.name_key(typed))
-  if keys.count(other => other == key) == 1 { keys.find(key) } else { none }
-}
-
-pub fn Game.join(edit self, member: Str, name: Str) {
-  // Anyone who hasn't been turned away can take a free seat.
-  claim succeeds == may_sit_down(old self, member)
-
-  if @phase is not :lobby { fail Refusal.already_dealt }
-  if @turned_away.has(member) { fail Refusal.turned_away }
-  if @seat_of(member) is not none { fail Refusal.already_seated }
-  if @players.size == @village.all_of(:house).size { fail Refusal.village_full }
-  @players.push(Player { member, name })
-}
-
-// A player may leave and come back, and the host may turn anyone else away for good.
-pub fn Game.unseat(edit self, member: Str, named: Named) {
-  // It turns away whoever loses their seat at another's hand, and nobody else.
-  claim every other: Text {
-    has_lost_seat = is_seated(old self, other) and not is_seated(self, other)
-    @turned_away.has(other)
-      == ((old @turned_away).has(other) or (has_lost_seat and other != member))
-  }
-
-  // Naming a member frees their seat, and never another's.
-  claim if succeeds and named is :member(id) { not is_seated(self, id) }
-  claim if named is :member(id) {
-    every was in old @players { was.member == id or is_seated(self, was.member) }
-  }
-
-  seat = @seat_named(named)
-  if member != @host and member != @players[seat].member { fail Refusal.not_host }
-  if @phase is not :lobby { fail Refusal.already_dealt }
-  leaver = @players.remove(seat).member
-  if leaver != member { @turned_away.push(leaver) }
-}
-
-// The host's powers end with the deal.
-pub fn Game.check_host_in_lobby(self, member: Str) {
-  if member != @host { fail Refusal.not_host }
-  if @phase is not :lobby { fail Refusal.already_dealt }
-}
-
-pub fn Game.deal(edit self, member: Str, deck: Deck, edit rng: random.Rng, now: Moment) {
-  @check_host_in_lobby(member)
-  for seat, role in deck.shuffled(@players.size, edit rng) { @players[seat].role = role }
-  @deck = deck
-  @phase = :night(now + @options.phase_length())
-}
-
 pub fn Game.home(self, seat: Seat) -> PlaceId { @village.all_of(:house)[seat] }
 
 // Outfits depend on how many play, so there are none in the lobby.
@@ -245,200 +181,6 @@ pub fn Game.round(self) -> Int {
 }
 
 pub fn Game.has_begun_day(self, number: Int) -> Bool { 1 <= number <= @nights.size }
-
-pub fn Game.stolen_bells(self) -> List<PlaceId> { @nights.flat_map(past => past.stolen_bells) }
-
-fn Game.stolen_before(self, number: Int) -> List<PlaceId> {
-  @nights[..number - 1].flat_map(past => past.stolen_bells)
-}
-
-pub fn Game.outing(self, planned: Walk) -> Outing {
-  Outing(@village, planned, @options.minutes_to_dawn)
-}
-
-// Replaces the member's plan for tonight. Dawn comes as soon as everyone has one.
-pub fn Game.plan(edit self, member: Str, number: Int, plan: Plan, now: Moment) {
-  // Only a living player can plan, for tonight and from their own house. They can always sleep.
-  claim if succeeds { may_plan(old self, member, number, now) }
-  claim if plan is :sleep and may_plan(old self, member, number, now) { succeeds }
-  claim if fails { self == old self }
-  claim if succeeds { @keeps_choices_of(old self, member) }
-  claim if succeeds and plan is :walk(planned) {
-    (old self).seat_of(member) is some(own)
-      and walk.goes_straight_from(@village, (old self).home(own), planned.route)
-  }
-
-  // It takes the place of their earlier plan, and touches nobody else's. The night is run once
-  // every living player has one, and not before.
-  claim if succeeds {
-    plans = plans_after(old self, member, plan)
-    if every seat, player in old @players { player.is_banished or plans[seat] is not none } {
-      has_run(old self, plans, self)
-    } else {
-      plans_in(self) == plans and @nights == old @nights and @phase == old @phase
-    }
-  }
-
-  seat = @living_seat(member)
-  :night(ends) = @phase else fail Refusal.wrong_time
-  if number != @round() or now >= ends { fail Refusal.wrong_time }
-  if plan is :walk(planned) { @check_walk(seat, planned) }
-  @players[seat].plan = plan
-  if @players.all(player => player.is_banished or player.plan is not none) { @end_night(now) }
-}
-
-fn Game.check_walk(self, seat: Seat, planned: Walk) {
-  planned.check_route(@village, @home(seat))
-  if planned.errand.is_mischief and @players[seat].role.team is not :mischief {
-    fail Refusal.not_your_errand
-  }
-
-  check_bell(planned, @stolen_bells())
-}
-
-fn check_bell(planned: Walk, stolen_earlier: [PlaceId]) {
-  if planned.errand is :steal_bell | :guard_bell and stolen_earlier.has(planned.destination()) {
-    fail Refusal.bell_gone
-  }
-}
-
-pub fn Game.plan_of(self, member: Str) -> Plan? {
-  // A member is only ever given their own.
-  claim every player in @players {
-    if player.member == member { result == player.plan }
-  }
-
-  claim result is none or any player in @players { player.member == member }
-
-  @players[try @seat_of(member)].plan
-}
-
-fn Game.end_night(edit self, now: Moment) {
-  proved require @phase is :night(_)
-  claim has_run(old self, plans_in(old self), self)
-
-  living = @seats().filter(seat => not @players[seat].is_banished)
-  deeds = living.map(seat => {
-    Deed { seat, walk: if @players[seat].plan is some(:walk(planned)) { planned } else { none } }
-  })
-
-  edition = editions.current
-  stolen_bells = @stage(deeds, edition, none).stolen_bells()
-  @nights.push(PastNight { stolen_bells, deeds, edition })
-  for edit player in @players { player.plan = none }
-  @phase = :day(now + @options.phase_length())
-}
-
-// The night in which these deeds are done, with a walker for each. Only the witness's role goes
-// into it, so that their report can't give another's away.
-fn Game.stage(self, deeds: [Deed], edition: Edition, witness: Seat?) -> Night {
-  claim is_replay(self, deeds, witness, result) and result.edition == edition
-
-  walkers = deeds.map(deed => Walker {
-    home: @home(deed.seat),
-    outfit: roles.outfit_for(deed.seat, @players.size),
-    is_lookout: witness == deed.seat and @players[deed.seat].role is :lookout,
-    outing: deed.walk.map(planned => @outing(planned)),
-  })
-
-  Night { village: @village, dawn: @options.minutes_to_dawn, walkers, edition }
-}
-
-// One player's side of a night. `names` has the name of each of its walkers.
-pub data Report {
-  edition: Edition,
-  outing: Outing?,
-  outcome: Outcome?,
-  sightings: List<Sighting>,
-  names: List<Text>,
-}
-
-pub fn Game.report_for(self, member: Str, number: Int) -> Report {
-  // A member is only ever given their own.
-  claim if succeeds {
-    any seat, player in @players {
-      player.member == member and is_report(self, seat, number, result)
-    }
-  }
-
-  @report(@seat_of(member) else fail Refusal.not_playing, number)
-}
-
-// Once the game is over, anyone may read anyone's report.
-pub fn Game.revealed_report(self, seat: Seat, number: Int) -> Report {
-  claim if succeeds { @phase is :over(_) and is_report(self, seat, number, result) }
-
-  if @phase is not :over(_) { fail Refusal.not_over }
-  @report(seat, number)
-}
-
-// Only the walks are saved, and a report is worked out from them each time that it's asked for.
-fn Game.report(self, seat: Seat, number: Int) -> Report {
-  claim succeeds
-    == (1 <= number <= @nights.size and any deed in @nights[number - 1].deeds { deed.seat == seat })
-  claim if succeeds { is_report(self, seat, number, result) }
-
-  PastNight { deeds, edition, .. } = @past_night(number)
-  witness = deeds.find_where(deed => deed.seat == seat) else fail Refusal.missed_night
-  staged = @stage(deeds, edition, seat)
-  Report {
-    edition,
-    outing: staged.walkers[witness].outing,
-    outcome: staged.outcome(witness),
-    sightings: evidence.sightings(staged, witness),
-    names: deeds.map(deed => @players[deed.seat].name),
-  }
-}
-
-// Sets the member's report beside the others' alibis for that night, which `sworn` has by seat.
-pub fn Game.notebook_for(self, member: Str, number: Int, sworn: [Plan?]) -> Notebook {
-  // A true alibi is never contradicted, whatever the others claim. If all the others give true
-  // alibis, nothing is unexplained. Every night is saved in seat order, as `has_run` says.
-  claim if succeeds and @nights.get(number - 1) is some(past) and is_in_seat_order(past.deeds) {
-    every finding in result.findings {
-      past.deeds.get(finding.who) is some(deed)
-        and if is_true_alibi(deed, sworn) { finding.verdict is :possible }
-    }
-  }
-
-  claim if succeeds and @nights.get(number - 1) is some(past) and is_in_seat_order(past.deeds) {
-    if every deed in past.deeds { @seat_of(member) == deed.seat or is_true_alibi(deed, sworn) } {
-      every explanation in result.explanations { not explanation.is_unexplained }
-    }
-  }
-
-  seat = @seat_of(member) else fail Refusal.not_playing
-  report = @report(seat, number)
-  past = @past_night(number)
-  inquiry = @inquiry(seat, report, past.living(), sworn)
-  spec real = @stage(past.deeds, past.edition, seat)
-  proof if is_in_seat_order(past.deeds) {
-    inquiry_is_about_its_night(self, seat, number, report, sworn, inquiry, real)
-  }
-
-  Notebook(inquiry)
-}
-
-// The night is staged with the walks that the others claim, so that their real ones can't show.
-fn Game.inquiry(self, own: Seat, report: Report, living: [Seat], sworn: [Plan?]) -> Inquiry {
-  claimed = living.map(seat => {
-    Deed { seat, walk: if seat == own { report.outing?.walk } else { sworn[seat]?.as_walk() } }
-  })
-
-  Inquiry {
-    report,
-    reader: living.find(own) else panic("whoever has a report was living"),
-    claimed: @stage(claimed, report.edition, own),
-    has_alibi: living.map(seat => sworn[seat] is not none),
-  }
-}
-
-fn PastNight.living(self) -> List<Seat> { @deeds.map(deed => deed.seat) }
-
-fn Game.past_night(self, number: Int) -> read PastNight {
-  if not 1 <= number <= @nights.size { fail Refusal.no_such_night }
-  @nights[number - 1]
-}
 
 // Replaces the member's vote for today. The day ends as soon as everyone has voted.
 pub fn Game.vote(edit self, member: Str, number: Int, choice: Ballot, now: Moment) {

@@ -1,4 +1,4 @@
-// The terms that game.stet's claims are written in. None of this is built into the program.
+// The terms that a game's claims are written in. None of this is built into the program.
 part of game
 
 spec fn is_seated(game: Game, member: Str) -> Bool {
