@@ -1,13 +1,18 @@
 // One game, from its lobby to its end. Nothing here uses a port: callers pass in the time and who
-// is asking.
+// is asking. This file has what's saved, what's always true of it, and the questions that many
+// rules ask. The rules of play are in the parts below.
 //
-// The private fields in this module are the game's secrets. Until it's over, only a method that
-// takes who is asking may give one out.
+// The private fields in this module are the game's secrets, and every part can read them. Until
+// it's over, only a method that takes who is asking may give one out.
 part game/names
 part game/lobby
 part game/nights
 part game/reports
 part game/notebooks
+part game/talk
+part game/votes
+part game/deadlines
+part game/save_checks
 part game/specs
 
 import random
@@ -182,219 +187,7 @@ pub fn Game.round(self) -> Int {
 
 pub fn Game.has_begun_day(self, number: Int) -> Bool { 1 <= number <= @nights.size }
 
-// Replaces the member's vote for today. The day ends as soon as everyone has voted.
-pub fn Game.vote(edit self, member: Str, number: Int, choice: Ballot, now: Moment) {
-  // A living player can always vote by day, for anyone who's living, and nobody else can.
-  claim succeeds == may_vote(old self, member, number, choice, now)
-  claim if fails { self == old self }
-
-  // It takes the place of their earlier vote, and touches nobody else's. The votes are counted once
-  // every living player has one, and not before.
-  claim if succeeds {
-    ballots = ballots_after(old self, member, choice)
-    if every seat, player in old @players { player.is_banished or ballots[seat] is not none } {
-      has_counted(old self, ballots, self)
-    } else {
-      @ballots() == ballots and (@days, @phase, @overtimes) == old (@days, @phase, @overtimes)
-    }
-  }
-
-  seat = @living_seat(member)
-  @check_day(number, now)
-  if choice is :against(accused) {
-    suspect = @players.get(accused) else fail Refusal.no_such_player
-    if suspect.is_banished { fail Refusal.already_banished }
-  }
-
-  @players[seat].ballot = choice
-  if @players.all(player => player.is_banished or player.ballot is not none) { @end_day(now) }
-}
-
-// Returns the member's name, if they may speak on this day.
-pub fn Game.speaker(self, member: Str, number: Int, now: Moment) -> Text {
-  seat = @living_seat(member)
-  @check_day(number, now)
-  @players[seat].name
-}
-
-// Returns the member's seat, if they may give this alibi. `sworn` has the day's alibis so far, by
-// seat. Anyone may claim any errand, since refusing one would give a role away.
-pub fn Game.check_alibi(
-  self,
-  member: Str,
-  number: Int,
-  claimed: Plan,
-  sworn: [Plan?],
-  now: Moment,
-) -> Seat {
-  // Only a living player can give one, for today, once, and in their own seat. They can always
-  // claim bed.
-  claim if succeeds {
-    may_swear(self, member, number, sworn, now) and @players[result].member == member
-  }
-
-  claim if claimed is :sleep and may_swear(self, member, number, sworn, now) { succeeds }
-
-  seat = @living_seat(member)
-  @check_day(number, now)
-  if sworn[seat] is not none { fail Refusal.already_sworn }
-  if claimed is :walk(planned) {
-    planned.check_route(@village, @home(seat))
-    check_bell(planned, @stolen_before(number))
-  }
-
-  seat
-}
-
 fn Game.check_day(self, number: Int, now: Moment) {
   :day(ends) = @phase else fail Refusal.wrong_time
   if number != @round() or now >= ends { fail Refusal.wrong_time }
-}
-
-// Today's ballots so far, by seat.
-pub fn Game.ballots(self) -> List<Ballot?> { @players.map(player => player.ballot) }
-
-// How many have voted or abstained today.
-fn Game.turnout(self) -> Size { @ballots().count(cast => cast is not none) }
-
-fn Game.is_quiet(self) -> Bool {
-  2 * @turnout() < @players.count(player => not player.is_banished)
-}
-
-fn Game.end_day(edit self, now: Moment) {
-  proved require @phase is :day(_)
-  claim has_counted(old self, old @ballots(), self)
-
-  ballots = @ballots()
-  fell_short = @is_quiet()
-  banished = if fell_short { none } else { ballot.verdict(ballots) }
-  players = List.filled_by(@players.size, seat => {
-    player = @players[seat]
-    Player { ..player, ballot: none, is_banished: player.is_banished or banished == seat }
-  })
-
-  winner = @standing_tonight(players).winner()
-  @players = players
-  @overtimes = 0
-  @days.push(PastDay { ballots, banished, fell_short })
-  @phase = if winner is some(team) { :over(team) } else { :night(now + @options.phase_length()) }
-}
-
-// How the teams will stand if today's vote leaves these players.
-fn Game.standing_tonight(self, players: [Player]) -> Standing {
-  living = players.filter(player => not player.is_banished)
-  Standing {
-    mischief_makers: living.count(player => player.role.team is :mischief),
-    others: living.count(player => player.role.team is :village),
-    bells_stolen: @stolen_bells().size,
-    bells: @village.all_of(:belfry).size,
-    is_last_day: @days.size + 1 >= @options.nights,
-  }
-}
-
-pub fn Game.deadline(self) -> Moment? {
-  claim (result is none) == (@phase is :lobby | :over(_))
-
-  match @phase {
-    :night(ends) | :day(ends) => ends
-    :lobby | :over(_) => none
-  }
-}
-
-// A quiet day may have this many overtimes, and one more for each player who has taken part.
-// Without a limit, a game that its players had left would never end.
-const base_overtimes = 3
-
-// Ends the night or day whose deadline has come, or gives a quiet day overtime. Whoever has no plan
-// stays in bed. The next deadline runs from `now` and not from this one, so that an outage doesn't
-// play the game out unseen.
-pub fn Game.time_out(edit self, now: Moment) {
-  require @deadline() is not none
-
-  claim if old @phase is :night(_) { has_run(old self, plans_in(old self), self) }
-  claim if old @phase is :day(_) {
-    if is_owed_overtime(old self) {
-      has_begun_overtime(old self, now, self)
-    } else {
-      has_counted(old self, old @ballots(), self)
-    }
-  }
-
-  // Once half have taken part, nobody is kept waiting. Until then, no day ends at its first
-  // deadline, and none that ends costs anyone their place.
-  claim if old @phase is :day(_) {
-    if half_took_part(old self, old @ballots()) {
-      @days.size == old @days.size + 1
-    } else {
-      (old @overtimes > 0 or @days == old @days)
-        and every seat, was in old @players { @players[seat].is_banished == was.is_banished }
-    }
-  }
-
-  // Deadlines alone end a game, after at most two for each of its nights, and its days' overtimes.
-  claim 0 <= deadlines_left(self) < deadlines_left(old self)
-  claim deadlines_left(old self) <= (2 + most_overtimes(self)) * @options.nights
-  claim deadlines_left(self) > 0 or @phase is :over(_)
-
-  if @phase is :night(_) {
-    @end_night(now)
-  } else if @is_quiet() and @overtimes < base_overtimes + @turnout() {
-    @overtimes += 1
-    @phase = :day(now + @options.phase_length())
-  } else {
-    @end_day(now)
-  }
-}
-
-// Whether this game has all that had happened in an earlier version of it.
-pub fn Game.keeps_past_of(self, earlier: Game) -> Bool {
-  if earlier.phase is :lobby { return true }
-  if earlier.phase is :over(_) { return self == earlier }
-
-  // Reports are worked out from the village, the options and the names, so those are part of the
-  // past too.
-  @village == earlier.village
-    and @options == earlier.options
-    and (@host, @title, @deck) == (earlier.host, earlier.title, earlier.deck)
-    and @nights.first_items(earlier.nights.size) == earlier.nights
-    and @days.first_items(earlier.days.size) == earlier.days
-    and @players.size == earlier.players.size
-    and every seat, was in earlier.players {
-      player = @players[seat]
-      player.member == was.member
-        and player.name == was.name
-        and player.role == was.role
-        and (player.is_banished or not was.is_banished)
-    }
-}
-
-// Whether everyone but `member` has the plan and the vote that they had in an earlier version of
-// this game. If a night or a day has ended since, that's where they have to be found.
-pub fn Game.keeps_choices_of(self, earlier: Game, member: Str) -> Bool {
-  if @nights.size + @days.size > earlier.nights.size + earlier.days.size + 1 { return false }
-  every seat, player in @players { player.member == member or @keeps_choice_of(earlier, seat) }
-}
-
-fn Game.keeps_choice_of(self, earlier: Game, seat: Seat) -> Bool {
-  player = @players[seat]
-  was: read Player? = earlier.players.get(seat)
-  if @nights.get(earlier.nights.size) is some(ended) {
-    return player.ballot is none and (player.is_banished or ended.has_followed(seat, was?.plan))
-  }
-
-  if @days.get(earlier.days.size) is some(ended) {
-    return player.plan is none and seat < ended.ballots.size and ended.ballots[seat] == was?.ballot
-  }
-
-  player.plan == was?.plan and player.ballot == was?.ballot
-}
-
-// Whether this seat's player was there that night, and did just what they had planned.
-fn PastNight.has_followed(self, seat: Seat, plan: Plan?) -> Bool {
-  @deeds.any(deed => deed.seat == seat) and @deeds.all(deed => {
-    deed.seat != seat or match plan {
-      some(:walk(planned)) => deed.walk == planned
-      some(:sleep) | none => deed.walk is none
-    }
-  })
 }

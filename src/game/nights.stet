@@ -73,10 +73,7 @@ fn Game.end_night(edit self, now: Moment) {
   claim has_run(old self, plans_in(old self), self)
 
   living = @seats().filter(seat => not @players[seat].is_banished)
-  deeds = living.map(seat => {
-    Deed { seat, walk: if @players[seat].plan is some(:walk(planned)) { planned } else { none } }
-  })
-
+  deeds = living.map(seat => Deed { seat, walk: @players[seat].plan?.as_walk() })
   edition = editions.current
   stolen_bells = @stage(deeds, edition, none).stolen_bells()
   @nights.push(PastNight { stolen_bells, deeds, edition })
