@@ -73,6 +73,12 @@ const max_daily_games = 10
 const max_daily_stories = 200
 const max_daily_story_bytes = 100_000
 
+// The daily limits are checked twice, on purpose. A route calls one of the next two methods, which
+// gives its member 409 `daily_limit` and says which limit it was. The rules `games_fit` and
+// `stories_fit` then hold every change to the limits, so that a route which forgets to ask fails
+// its proof. A rule can't do both jobs, since a broken one only gets 500, or a plain 409
+// `conflict`.
+
 // A route calls this once it has added a game, so that failing undoes that.
 pub fn State.check_daily_games(self, host: Str, today: Date) {
   if @games.count_by(it => it.daily, (host, today)) > max_daily_games {
@@ -99,93 +105,126 @@ pub State is saved_state.Stored {
   keeps_members = true
 
   fn rules(before: State, after: State, edit tx: Tx) {
-    // A new table won't compile until it's listed here.
-    State { games, stories, alibis } = after
+    // A new table won't compile until it's listed here, as a reminder to give it rules.
+    State { games: _, stories: _, alibis: _ } = after
 
-    past_is_kept = games.all_changes(before.games, (_, was, now) => {
-      earlier = was else return true
-      if now is some(game) { game.keeps_past_of(earlier) } else { earlier.phase is :lobby }
-    })
-
-    kept_past = tx.keeps_rule("a game's past is never rewritten", past_is_kept)
+    kept_past = tx.keeps_rule("a game's past is never rewritten", past_is_kept(before, after))
     proved require kept_past
 
-    choices_are_own = games.all_changes(before.games, (_, was, now) => match (was, now) {
-      (some(earlier), some(game)) => game.keeps_choices_of(earlier, tx.user_id)
-      else => true
-    })
-
-    kept_choices = tx.keeps_rule("nobody walks or votes for another", choices_are_own)
+    kept_choices =
+      tx.keeps_rule("nobody walks or votes for another", choices_are_own(before, after, tx))
     proved require kept_choices
 
-    stories_are_fixed = stories.all_old_rows(before.stories, _ => false)
-    kept_stories = tx.keeps_rule("a story is never changed", stories_are_fixed)
+    kept_stories = tx.keeps_rule("a story is never changed", stories_are_fixed(before, after))
     proved require kept_stories
 
-    alibis_are_fixed = alibis.all_old_rows(before.alibis, _ => false)
-    kept_alibis = tx.keeps_rule("an alibi is never changed", alibis_are_fixed)
+    kept_alibis = tx.keeps_rule("an alibi is never changed", alibis_are_fixed(before, after))
     proved require kept_alibis
 
-    alibis_are_own = alibis.all_changes(before.alibis, ((id, day, seat), _, given) => {
-      alibi = given else return true
-      game = games.get(id) else return false
-      player = game.players.get(seat) else return false
-      player.member == tx.user_id
-        and not player.is_banished
-        and game.phase is :day(_)
-        and day == game.nights.size
-        and alibi.at == tx.now
-    })
-
-    kept_own_alibis = tx.keeps_rule("an alibi is a living player's own, for today", alibis_are_own)
+    kept_own_alibis = tx.keeps_rule(
+      "an alibi is a living player's own, for today",
+      alibis_are_own(before, after, tx),
+    )
     proved require kept_own_alibis
 
-    // Whatever is added has to count against the member who adds it, and against today.
-    today = time.date(tx.now)
-    games_fit = games.all_changes(before.games, (_, was, now) => {
-      game = now else return true
-      if was is some(earlier) {
-        return game.host == earlier.host and game.hosted_on == earlier.hosted_on
-      }
-
-      game.host == tx.user_id
-        and game.hosted_on == today
-        and games.count_by(it => it.daily, (game.host, today)) <= max_daily_games
-    })
-
-    kept_game_limit = tx.keeps_rule("a new game fits its host's daily limit", games_fit)
+    kept_game_limit =
+      tx.keeps_rule("a new game fits its host's daily limit", games_fit(before, after, tx))
     proved require kept_game_limit
 
-    stories_fit = stories.all_changes(before.stories, ((id, _, _), _, told) => {
-      story = told else return true
-      game = games.get(id) else return false
-      game.players.any(player => player.member == tx.user_id and player.name == story.teller)
-        and story.at == tx.now
-        and stories.count_by(it => it.daily, (story.teller, today)) <= max_daily_stories
-        and stories.sum_by(it => it.daily, (story.teller, today)) <= max_daily_story_bytes
-    })
-
-    kept_story_limits = tx.keeps_rule("a new story fits its teller's daily limits", stories_fit)
+    kept_story_limits =
+      tx.keeps_rule("a new story fits its teller's daily limits", stories_fit(before, after, tx))
     proved require kept_story_limits
 
     // A request may break these last two, so they have messages.
-    within_quota = games.all_new_values(
-      before.games,
-      game => game.host,
-      host => games.count_by(it => it.host, host) <= max_hosted_games,
+    tx.guard_rule(
+      "a host's games are limited",
+      hosts_are_within_quota(before, after),
+      message: "You host too many games.",
     )
-
-    tx.guard_rule("a host's games are limited", within_quota, message: "You host too many games.")
-
-    not_too_talkative = stories.all_changes(before.stories, ((id, day, _), _, told) => {
-      story = told else return true
-      stories.count_by(it => it.teller, (id, day, story.teller)) <= max_stories_per_game_day
-    })
 
     tx.guard_rule(
       "a player's stories are limited",
-      not_too_talkative,
+      tellers_are_within_quota(before, after),
       message: "You've told enough stories for one day.",
     )
   }
+}
+
+// Only a lobby can be removed.
+fn past_is_kept(before: State, after: State) -> Bool {
+  after.games.all_changes(before.games, (_, was, now) => {
+    earlier = was else return true
+    if now is some(game) { game.keeps_past_of(earlier) } else { earlier.phase is :lobby }
+  })
+}
+
+fn choices_are_own(before: State, after: State, tx: Tx) -> Bool {
+  after.games.all_changes(before.games, (_, was, now) => match (was, now) {
+    (some(earlier), some(game)) => game.keeps_choices_of(earlier, tx.user_id)
+    else => true
+  })
+}
+
+fn stories_are_fixed(before: State, after: State) -> Bool {
+  after.stories.all_old_rows(before.stories, _ => false)
+}
+
+fn alibis_are_fixed(before: State, after: State) -> Bool {
+  after.alibis.all_old_rows(before.alibis, _ => false)
+}
+
+fn alibis_are_own(before: State, after: State, tx: Tx) -> Bool {
+  after.alibis.all_changes(before.alibis, ((id, day, seat), _, given) => {
+    alibi = given else return true
+    game = after.games.get(id) else return false
+    player = game.players.get(seat) else return false
+    player.member == tx.user_id
+      and not player.is_banished
+      and game.phase is :day(_)
+      and day == game.nights.size
+      and alibi.at == tx.now
+  })
+}
+
+// A new game has to count against the member who adds it, and against today.
+fn games_fit(before: State, after: State, tx: Tx) -> Bool {
+  today = time.date(tx.now)
+  after.games.all_changes(before.games, (_, was, now) => {
+    game = now else return true
+    if was is some(earlier) {
+      return game.host == earlier.host and game.hosted_on == earlier.hosted_on
+    }
+
+    game.host == tx.user_id
+      and game.hosted_on == today
+      and after.games.count_by(it => it.daily, (game.host, today)) <= max_daily_games
+  })
+}
+
+// The same, for a new story.
+fn stories_fit(before: State, after: State, tx: Tx) -> Bool {
+  today = time.date(tx.now)
+  after.stories.all_changes(before.stories, ((id, _, _), _, told) => {
+    story = told else return true
+    game = after.games.get(id) else return false
+    game.players.any(player => player.member == tx.user_id and player.name == story.teller)
+      and story.at == tx.now
+      and after.stories.count_by(it => it.daily, (story.teller, today)) <= max_daily_stories
+      and after.stories.sum_by(it => it.daily, (story.teller, today)) <= max_daily_story_bytes
+  })
+}
+
+fn hosts_are_within_quota(before: State, after: State) -> Bool {
+  after.games.all_new_values(
+    before.games,
+    game => game.host,
+    host => after.games.count_by(it => it.host, host) <= max_hosted_games,
+  )
+}
+
+fn tellers_are_within_quota(before: State, after: State) -> Bool {
+  after.stories.all_changes(before.stories, ((id, day, _), _, told) => {
+    story = told else return true
+    after.stories.count_by(it => it.teller, (id, day, story.teller)) <= max_stories_per_game_day
+  })
 }
