@@ -5,7 +5,7 @@ import server/saved_state { Tx }
 import server/verbs { Verbs }
 import ./days
 import ./game { Game, Plan, Seat }
-import ./games
+import ./games { Found }
 import ./nights { NewWalk }
 import ./reports
 import ./state { Alibi, State }
@@ -26,21 +26,22 @@ fn claim_walk(
   number: Int,
   new: NewWalk,
 ) -> Response {
-  games.write_move(request, caller, id, (state, game, tx) => {
-    claimed = new.in_village(game.village)
-    swear(edit state, tx, id, game, number, :walk(claimed))
-    http.json_of(200, views.of_walk(game.village, game.outing(claimed)))
+  games.write_move(request, caller, id, (state, found, tx) => {
+    claimed = new.in_village(found.game.village)
+    swear(edit state, tx, found, number, :walk(claimed))
+    http.json_of(200, views.of_walk(found.game.village, found.game.outing(claimed)))
   })
 }
 
 fn claim_sleep(caller: SignedIn<Text>, request: Request, id: Str, number: Int) -> Response {
-  games.write_move(request, caller, id, (state, game, tx) => {
-    swear(edit state, tx, id, game, number, :sleep)
+  games.write_move(request, caller, id, (state, found, tx) => {
+    swear(edit state, tx, found, number, :sleep)
     http.empty(204)
   })
 }
 
-fn swear(edit state: State, tx: Tx, id: Str, game: Game, number: Int, claimed: Plan) {
+fn swear(edit state: State, tx: Tx, found: Found, number: Int, claimed: Plan) {
+  Found { id, game } = found
   sworn = state.sworn(id, number, game.seats())
   seat = game.check_alibi(tx.user_id, number, claimed, sworn, tx.now)
   state.alibis.insert((id, number, seat), Alibi { at: tx.now, claimed })

@@ -20,18 +20,18 @@ pub fn check_has_begun(game: Game, number: Int) {
 data NewVote is Json { banish: Text }
 
 fn vote(caller: SignedIn<Text>, request: Request, id: Str, number: Int, new: NewVote) -> Response {
-  games.write_move(request, caller, id, (state, game, tx) => {
-    accused = game.seat_named(games.who_is(new.banish, tx.members))
-    game.vote(tx.user_id, number, :against(accused), tx.now)
-    state.games.put(id, game)
+  games.write_move(request, caller, id, (state, found, tx) => {
+    accused = found.game.seat_named(games.who_is(new.banish, tx.members))
+    found.game.vote(tx.user_id, number, :against(accused), tx.now)
+    found.save(edit state)
     http.empty(204)
   })
 }
 
 fn abstain(caller: SignedIn<Text>, request: Request, id: Str, number: Int) -> Response {
-  games.write_move(request, caller, id, (state, game, tx) => {
-    game.vote(tx.user_id, number, :abstain, tx.now)
-    state.games.put(id, game)
+  games.write_move(request, caller, id, (state, found, tx) => {
+    found.game.vote(tx.user_id, number, :abstain, tx.now)
+    found.save(edit state)
     http.empty(204)
   })
 }

@@ -25,10 +25,16 @@ pub fn read<T: Copy + Owned>(
   })
 }
 
-// Checks and acts in one change, which saves nothing if it fails. Its game is a copy, so it has to
-// put that back if it edits it. A story or an alibi has a row of its own, and leaves the game
-// alone.
-type Act = pure fn(edit State, take Game, edit Tx) -> Response fails Refusal | error.Error
+// A write's own copy of its game. Save rows under this `id` and not the route's, since the proofs
+// of `State.rules` can't tell that the two are the same.
+pub data Found { id: Text, game: Game }
+
+// A write calls this if it has edited the game. A story or an alibi is a row of its own, so those
+// don't have the whole game written again.
+pub fn Found.save(take self, edit state: State) { state.games.put(@id, @game) }
+
+// Checks and acts in one change, which saves nothing if it fails.
+type Act = pure fn(edit State, take Found, edit Tx) -> Response fails Refusal | error.Error
 
 pub fn write(request: Request, caller: SignedIn<Text>, id: Str, act: Act) -> Response {
   database.write(request, caller, (state, tx) => act_on(edit state, edit tx, id, act))
@@ -43,13 +49,13 @@ pub fn write_move(request: Request, caller: SignedIn<Text>, id: Str, act: Act) -
 }
 
 fn act_on(edit state: State, edit tx: Tx, id: Str, act: Act) -> Response {
-  game = error.found(state.games.get(id))
-  act(edit state, game, edit tx) catch Refusal(refusal) { fail refusal.to_error() }
+  found = Found { id, game: error.found(state.games.get(id)) }
+  act(edit state, found, edit tx) catch Refusal(refusal) { fail refusal.to_error() }
 }
 
 // A name that would log in as a member means them, whether or not they play.
 pub fn who_is(name: Str, accounts: Members) -> Named {
-  if accounts.by_name(unicode.trim(name)) is some(found) { :member(found.id) } else { :typed(name) }
+  if accounts.by_name(unicode.trim(name)) is some(known) { :member(known.id) } else { :typed(name) }
 }
 
 // Runs for as long as the server does.

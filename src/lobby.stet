@@ -99,26 +99,26 @@ fn show(caller: SignedIn<Text>, request: Request, id: Str) -> GameView {
 }
 
 fn call_off(caller: SignedIn<Text>, request: Request, id: Str) -> Response {
-  games.write(request, caller, id, (state, game, tx) => {
-    game.check_host_in_lobby(tx.user_id)
-    state.games.remove(id)
+  games.write(request, caller, id, (state, found, tx) => {
+    found.game.check_host_in_lobby(tx.user_id)
+    state.games.remove(found.id)
     http.empty(204)
   })
 }
 
 fn join(caller: SignedIn<Text>, request: Request, id: Str) -> Response {
   account = database.members().get(caller.id) else panic("accounts are never deleted")
-  games.write(request, caller, id, (state, game, tx) => {
-    game.join(tx.user_id, account.name)
-    state.games.put(id, game)
+  games.write(request, caller, id, (state, found, tx) => {
+    found.game.join(tx.user_id, account.name)
+    found.save(edit state)
     http.empty(204)
   })
 }
 
 fn unseat(caller: SignedIn<Text>, request: Request, id: Str, name: Str) -> Response {
-  games.write(request, caller, id, (state, game, tx) => {
-    game.unseat(tx.user_id, games.who_is(name, tx.members))
-    state.games.put(id, game)
+  games.write(request, caller, id, (state, found, tx) => {
+    found.game.unseat(tx.user_id, games.who_is(name, tx.members))
+    found.save(edit state)
     http.empty(204)
   })
 }
@@ -130,10 +130,10 @@ fn deal(caller: SignedIn<Text>, request: Request, id: Str, deck: Deck) -> Respon
   }
 
   seed = Random.below(Int.max_value())
-  games.write(request, caller, id, (state, game, tx) => {
+  games.write(request, caller, id, (state, found, tx) => {
     var rng = random.new(seed)
-    game.deal(tx.user_id, deck, edit rng, tx.now)
-    state.games.put(id, game)
+    found.game.deal(tx.user_id, deck, edit rng, tx.now)
+    found.save(edit state)
     http.empty(204)
   })
 }

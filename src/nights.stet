@@ -41,19 +41,19 @@ fn plan_walk(
   number: Int,
   new: NewWalk,
 ) -> Response {
-  games.write_move(request, caller, id, (state, game, tx) => {
-    planned = new.in_village(game.village)
-    game.plan(tx.user_id, number, :walk(planned), tx.now)
-    shown = views.of_walk(game.village, game.outing(planned))
-    state.games.put(id, game)
+  games.write_move(request, caller, id, (state, found, tx) => {
+    planned = new.in_village(found.game.village)
+    found.game.plan(tx.user_id, number, :walk(planned), tx.now)
+    shown = views.of_walk(found.game.village, found.game.outing(planned))
+    found.save(edit state)
     http.json_of(200, shown)
   })
 }
 
 fn plan_sleep(caller: SignedIn<Text>, request: Request, id: Str, number: Int) -> Response {
-  games.write_move(request, caller, id, (state, game, tx) => {
-    game.plan(tx.user_id, number, :sleep, tx.now)
-    state.games.put(id, game)
+  games.write_move(request, caller, id, (state, found, tx) => {
+    found.game.plan(tx.user_id, number, :sleep, tx.now)
+    found.save(edit state)
     http.empty(204)
   })
 }

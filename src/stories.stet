@@ -28,10 +28,10 @@ fn tell(caller: SignedIn<Text>, request: Request, id: Str, number: Int, new: New
     return retries.refuse_unless_repeat(request, caller, refusal)
   }
 
-  games.write(request, caller, id, (state, game, tx) => {
-    teller = game.speaker(tx.user_id, number, tx.now)
+  games.write(request, caller, id, (state, found, tx) => {
+    teller = found.game.speaker(tx.user_id, number, tx.now)
     story = Story { teller, at: tx.now, text: new.text }
-    state.stories.insert((id, number, tx.new_id()), story)
+    state.stories.insert((found.id, number, tx.new_id()), story)
     state.check_daily_stories(teller, time.date(tx.now))
     Created(view(story)).respond()
   })
