@@ -124,7 +124,11 @@ pub type Game {
   claim @overtimes == 0 or @phase is :day(_)
 
   // Nothing sets a new deadline without using one up, or adds to the number that may be left.
-  claim every method { moves_toward_its_end(old self, self) }
+  claim every method {
+    old @phase is :lobby
+      or (@phase == old @phase and deadlines_left(self) == deadlines_left(old self))
+      or (@phase is not :lobby and deadlines_left(self) < deadlines_left(old self))
+  }
 
   // However a day ends, it's counted by today's rule.
   claim every method {

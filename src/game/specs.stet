@@ -178,12 +178,6 @@ spec fn deadlines_left(game: Game) -> Int {
   phases_left(game) + (game.options.nights - game.days.size) * most - min(game.overtimes, most)
 }
 
-spec fn moves_toward_its_end(before: Game, after: Game) -> Bool {
-  before.phase is :lobby
-    or (after.phase == before.phase and deadlines_left(after) == deadlines_left(before))
-    or (after.phase is not :lobby and deadlines_left(after) < deadlines_left(before))
-}
-
 // Whether two games that aren't over differ only in what's kept from this member: the others' plans
 // and past walks, and the roles of the living. A mischief maker does know who the others are.
 pub spec fn differ_in_secrets(one: Game, other: Game, member: Str) -> Bool {
