@@ -229,7 +229,7 @@ The numbers are those of the rules in NOTES.md. These limits apply to all of the
 - *Proved:* in every minute of a sighting, some other walker really was there, doing and wearing
   what it says, and within the ranges above. Walkers follow the plans that they made, from the houses
   and in the outfits that everyone is shown. Footsteps "near" a place were within 3 squares of it,
-  except in nights that the first release saved.
+  except in nights that were saved under the first edition of the reports (see src/editions.stet).
 - *Where that stops:* one sighting may be of two walkers who look or sound alike, together or one
   after the other.
 - *Only tested:* that nothing is left out, and that a route keeps to the drawn lanes. Whole games are

@@ -39,7 +39,7 @@ fn nearer_end(village: Village, leg: Leg, square: Square) -> PlaceId {
 fn footsteps_on(night: Night, leg: Leg, square: Square) -> Clue {
   near = nearer_end(night.village, leg, square)
   is_in_earshot = square.distance(night.village.square(near)) <= Sound.footsteps.range
-  if is_in_earshot or night.edition is :first { return :heard(:footsteps, near) }
+  if is_in_earshot or not night.edition.says_between() { return :heard(:footsteps, near) }
   if leg.from < leg.to {
     :heard_between(leg.from, leg.to)
   } else {
@@ -283,7 +283,8 @@ spec fn is_within_earshot(
     }
 }
 
-// The first edition put footsteps near an end of their lane, however far off that was.
+// The first edition put footsteps near an end of their lane, however far off that was. This names
+// the edition itself, so that a slip in `says_between` can't change the claims too.
 spec fn is_made_at(night: Night, who: Size, minute: Minute, sound: Sound, near: PlaceId) -> Bool {
   there = night.walkers.get(who)?.pose(minute) else return false
   match sound {

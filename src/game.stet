@@ -49,13 +49,13 @@ data Deed { seat: Seat, walk: Walk? }
 pub type PastNight {
   pub readonly stolen_bells: List<PlaceId>,
   deeds: List<Deed>,
-  edition: Edition = :first,  // The first release didn't save one.
+  edition: Edition = :first,  // Nights of the first edition were saved without one.
 }
 
 pub PastNight is store.Row
 
 // `ballots` has an entry for each seat. A day `fell_short` if too few took part for them to be
-// counted. The first two releases counted every day, and those keep their verdicts.
+// counted. Days that were saved before that rule were all counted, and keep their verdicts.
 pub data PastDay { ballots: List<Ballot?>, banished: Seat?, fell_short: Bool = false }
 
 pub type Player {
@@ -72,7 +72,7 @@ pub Player is store.Row
 
 pub type Game {
   pub readonly host: Text,               // a member's id
-  pub readonly hosted_on: Date? = none,  // The first two releases didn't save this.
+  pub readonly hosted_on: Date? = none,  // Games from before the daily limits have none.
   pub readonly title: Title,
   pub readonly village: Village,
   pub readonly options: Options,

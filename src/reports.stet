@@ -92,9 +92,8 @@ fn Narrator.view_glimpse(self, seen: Glimpse) -> GlimpseView {
 pub fn clock(minute: Int) -> Text { "{(minute / 60).zero_pad(2)}:{(minute % 60).zero_pad(2)}" }
 
 // What a guard or a thief is said to be at. Its bell may have gone earlier in the night.
-table target(edition: Edition) -> Str {
-  :first => "the bell"
-  else   => "the belfry"
+fn Narrator.target(self) -> Literal {
+  if @edition.says_belfry() { "the belfry" } else { "the bell" }
 }
 
 // A thief may yet be foiled, so these words say only what an onlooker would see.
@@ -103,8 +102,8 @@ fn Narrator.doing(self, errand: Errand) -> Text {
     :stroll => "taking the air at"
     :knock => "knocking at"
     :watch_door => "watching the door of"
-    :guard_bell => "guarding {target(@edition)} at"
-    :steal_bell => "creeping about {target(@edition)} at"
+    :guard_bell => "guarding {@target()} at"
+    :steal_bell => "creeping about {@target()} at"
     :douse_lamp => "meddling with the lamp at"
   }
 }
@@ -114,10 +113,10 @@ fn Narrator.ending(self, errand: Errand, outcome: Outcome) -> Text {
     (_, :too_late) => "too little of the night was left for your errand"
     (_, :answered) => "someone answered your knock"
     (_, :unanswered) => "nobody answered your knock"
-    (_, :bell_guarded) => "a guard kept you from {target(@edition)}"
+    (_, :bell_guarded) => "a guard kept you from {@target()}"
     (_, :beaten_to_it) => "another thief got the bell"
     (:watch_door, :done) => "you kept watch on the door"
-    (:guard_bell, :done) => "you stood guard over {target(@edition)}"
+    (:guard_bell, :done) => "you stood guard over {@target()}"
     (:steal_bell, :done) => "you made off with the bell"
     (:douse_lamp, :done) => "you left the lamp dark"
     (:stroll | :knock, :done) => "you turned for home"
@@ -125,7 +124,7 @@ fn Narrator.ending(self, errand: Errand, outcome: Outcome) -> Text {
 }
 
 fn Narrator.tell_outing(self, outing: Outing, outcome: Outcome) -> Text {
-  if outing.walk.leave_at >= outing.dawn and @edition is not :first | :second {
+  if outing.walk.leave_at >= outing.dawn and @edition.says_never_left() {
     return "Dawn came before you set out."
   }
 
@@ -168,7 +167,7 @@ fn Narrator.tell_figure(self, seen: Glimpse) -> Text {
 
 // Players choose their names, so without the quotes one could pass for a cloak or a shadow.
 fn Narrator.tell_name(self, who: Size) -> Text {
-  if @edition is :first { @names[who] } else { json.quote(@names[who]) }
+  if @edition.quotes_names() { json.quote(@names[who]) } else { @names[who] }
 }
 
 fn Narrator.tell_activity(self, activity: Activity) -> Text {
