@@ -1,12 +1,10 @@
 // Twenty members have the server keep all that it lets them in one day, and the others have to be
 // able to go on. This takes minutes, so the gate leaves it out. README.md says how to run it.
-import exec
 import json
-import settings
 import tasks
 import web
 import ../test/floods { check_that_others_can_play, host_and_call_off }
-import ../test/served { longest_route, mark, new_game, night_count, send, sign_up, start }
+import ../test/served { largest_game, longest_route, mark, night_count, send, sign_up }
 
 // Goes back and forth between a seat's house and the place below it.
 fn longest_walk(seat: Size) -> Text {
@@ -16,7 +14,7 @@ fn longest_walk(seat: Size) -> Text {
 
 // Everyone walks and gives an alibi each time. The host tells a tenth of a day's stories.
 fn play_longest_game(host: web.Client, members: [web.Client]) {
-  id = host.post_json<json.Tree>("/games", new_game()).at("id").text()
+  id = host.post_json<json.Tree>("/games", largest_game()).at("id").text()
   walks = List.filled_by(members.size, seat => longest_walk(seat))
   story = json.object().put("text", "s".repeat(500)).finish()
   for member in members { send(member, "POST", "/games/{id}/players") }
@@ -39,22 +37,20 @@ fn play_longest_game(host: web.Client, members: [web.Client]) {
 }
 
 fn main() {
-  url = settings.url("URL") else panic("URL isn't set")
-  var server = start()
-  members = List.filled_by(20, i => sign_up(url, "member{i}"))
+  var server = served.start()
+  members = List.filled_by(20, i => sign_up("member{i}"))
 
   // The keys come first, while there's room to keep the longest replies.
   _ = tasks.map_index(members.size, i => {
-    host_and_call_off(members[i], if i < 12 { new_game() } else { floods.small_game() }, 2_000)
+    host_and_call_off(members[i], if i < 12 { largest_game() } else { floods.small_game() }, 2_000)
   })
 
   _ = tasks.map_index(members.size, i => {
     for _ in 0..10 { play_longest_game(members[i], members) }
   })
 
-  check_that_others_can_play(url, "flo")
-  _ = exec.stop(server, :kill, 0s)
-  server = start()
-  check_that_others_can_play(url, "gus")
-  if exec.stop(server, :term, 10s) is not :exited(0) { panic("the server didn't stop cleanly") }
+  check_that_others_can_play("flo")
+  server = served.kill_and_restart(server)
+  check_that_others_can_play("gus")
+  served.stop(server)
 }

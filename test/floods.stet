@@ -58,8 +58,8 @@ pub fn play_until_dawn(players: [web.Client]) -> Text {
 }
 
 // Four people sign up, host, finish a night, tell stories, give alibis and vote. Any refusal fails.
-pub fn check_that_others_can_play(url: Url, name: Str) {
-  players = List.filled_by(4, seat => sign_up(url, "{name}{seat}"))
+pub fn check_that_others_can_play(name: Str) {
+  players = List.filled_by(4, seat => sign_up("{name}{seat}"))
   id = play_until_dawn(players)
   for player in players {
     send(player, "POST", "/games/{id}/days/1/stories", `{"text":"I took the air."}`)
@@ -68,7 +68,7 @@ pub fn check_that_others_can_play(url: Url, name: Str) {
   }
 
   // The store stops keeping long replies once half of its memory is used.
-  first = send_with_key(players[1], "k", "POST", "/games", served.new_game())
-  repeat = send_with_key(players[1], "k", "POST", "/games", served.new_game())
+  first = send_with_key(players[1], "k", "POST", "/games", served.largest_game())
+  repeat = send_with_key(players[1], "k", "POST", "/games", served.largest_game())
   if first.status != 201 or repeat.body != first.body { panic("a repeat lost its first reply") }
 }

@@ -1,11 +1,9 @@
 // Plays the largest game that the limits allow through the built server, and then kills it.
-import exec
 import json { Json }
 import random
-import settings
 import web
 import ./served {
-  longest_route, mark, marks, new_game, night_count, player_count, send, sign_up, start,
+  largest_game, longest_route, mark, marks, night_count, player_count, send, sign_up,
 }
 
 data Place is Json { mark: Text, lanes_to: List<Text> }
@@ -60,11 +58,10 @@ fn check_notebook(reader: web.Client, id: Str, night: Int) {
 }
 
 fn main() {
-  url = settings.url("URL") else panic("URL isn't set")
-  var server = start(), rng = random.new(1)
-  players = List.filled_by(player_count, seat => sign_up(url, "player{seat}"))
+  var server = served.start(), rng = random.new(1)
+  players = List.filled_by(player_count, seat => sign_up("player{seat}"))
   host = players[0]
-  created = host.post_json<json.Tree>("/games", new_game())
+  created = host.post_json<json.Tree>("/games", largest_game())
   (id, places) = (created.at("id").text(), created.at("places").decode<List<Place>>())
   for player in players { send(player, "POST", "/games/{id}/players") }
   send(host, "POST", "/games/{id}/deal", `{"mischief_makers":1,"lookouts":24}`)
@@ -102,8 +99,7 @@ fn main() {
   if alibis.at("alibis").items().count() != player_count { panic("an alibi isn't listed") }
 
   // The game is really on the disk.
-  _ = exec.stop(server, :kill, 0s)
-  server = start()
+  server = served.kill_and_restart(server)
   if host.get_json<json.Tree>("/games/{id}").at("winner").text() != "village" {
     panic("the ending is lost")
   }
@@ -116,5 +112,5 @@ fn main() {
     panic("an alibi has changed")
   }
 
-  if exec.stop(server, :term, 10s) is not :exited(0) { panic("the server didn't stop cleanly") }
+  served.stop(server)
 }

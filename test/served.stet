@@ -9,6 +9,8 @@ pub const night_count = 30
 pub const longest_route = 121
 pub const marks = "ABCDEFGHIJKLMNOPQRSTUVWXYZabcdefghijklmnopqrstuvwxyz0123456789"
 
+fn url() -> Url { settings.url("URL") else panic("URL isn't set") }
+
 // Starts the server with the memory that README.md advises, and waits until it says that it's
 // ready.
 pub fn start() -> exec.Child {
@@ -22,6 +24,16 @@ pub fn start() -> exec.Child {
   :started(server) = exec.start(program, options) else panic("the server didn't start")
   if Exec.stream(server, :output)?.next() is none { panic("the server didn't start") }
   server
+}
+
+// Ends the server as a crash would, and starts it again.
+pub fn kill_and_restart(take server: exec.Child) -> exec.Child {
+  _ = exec.stop(server, :kill, 0s)
+  start()
+}
+
+pub fn stop(take server: exec.Child) {
+  if exec.stop(server, :term, 10s) is not :exited(0) { panic("the server didn't stop cleanly") }
 }
 
 pub fn mark(place: Size) -> Text { marks[place..place + 1] }
@@ -42,8 +54,9 @@ fn drawing() -> List<Text> {
 
 pub data Label is Json { mark: Text, name: Text, kind: Text, lamp: Bool }
 
-// Its names and title are of characters that JSON has to escape, which makes the longest reply.
-pub fn new_game() -> Text {
+// The body that hosts the largest game. Its names and title are of characters that JSON has to
+// escape, which makes the longest reply.
+pub fn largest_game() -> Text {
   legend = List.filled_by(marks.size, place => Label {
     mark: mark(place),
     name: "{place}".pad_start(80, '\\'),
@@ -59,11 +72,13 @@ pub fn new_game() -> Text {
     .finish()
 }
 
-pub fn sign_up(url: Url, name: Str) -> web.Client {
-  var client = web.Client { site: web.site(url) }
+pub fn anonymous() -> web.Client { web.Client { site: web.site(url()) } }
+
+pub fn sign_up(name: Str) -> web.Client {
+  var client = anonymous()
   login = json.object().put("name", name).put("password", "a long password").finish()
   token = client.post_json<json.Tree>("/join", login).at("token").text()
-  client.auth = web.bearer_from_secret(copy token, url)
+  client.auth = web.bearer_from_secret(copy token, url())
   client
 }
 
