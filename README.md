@@ -254,7 +254,7 @@ The numbers are those of the rules in NOTES.md. These limits apply to all of the
 **Secrets (5)**
 - *Proved, until the game is over:*
   - You're given no plan or report but your own.
-  - Your view of the game, and whether and why your move is refused, give away no hidden role, and
+  - Your view of the game, and whether and why your request is refused, give away no hidden role, and
     nobody else's plan or walk, apart from which bells are gone.
   - Your report depends on that night's walks, but on no hidden role, and on nobody's plan for
     tonight.

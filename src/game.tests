@@ -239,27 +239,27 @@ test "a day that stays quiet ends after three overtimes, and one more for each w
 }
 
 type Who = Int where 0 <= it < 6
-type Move = walk(Who, Ramble) | vote(voter: Who, accused: Who) | abstain(Who) | time_out
+type Step = walk(Who, Ramble) | vote(voter: Who, accused: Who) | abstain(Who) | time_out
 
 // The model keeps each voter's latest vote and the day's overtimes, and knows who has been
 // banished.
-test "any play keeps the past, counts one vote each, and can be waited out" (moves: List<Move>) {
+test "any play keeps the past, counts one vote each, and can be waited out" (steps: List<Step>) {
   var game = dealt(6, [:mischief_maker, :lookout])
   var latest = Map<Int, Int?>(), gone = Set<Int>(), overtimes = 0
-  for move in moves {
+  for step in steps {
     earlier = copy game
-    actor = game.try_move(move) else {
+    actor = game.try_step(step) else {
       expect game == earlier
       continue
     }
 
     expect game.keeps_past_of(earlier) and game.keeps_choices_of(earlier, actor)
-    if move is :vote(voter, accused) { latest[voter] = accused }
-    if move is :abstain(voter) { latest[voter] = none }
+    if step is :vote(voter, accused) { latest[voter] = accused }
+    if step is :abstain(voter) { latest[voter] = none }
     expect latest.all((voter, _) => not gone.has(voter))
 
     is_enough = latest.size >= (6 - gone.size).ceil_div(2)
-    is_due = move is :time_out and earlier.phase is :day(_)
+    is_due = step is :time_out and earlier.phase is :day(_)
     goes_on = is_due and not is_enough and overtimes < 3 + latest.size
     has_ended = latest.size == 6 - gone.size or (is_due and not goes_on)
     if goes_on { overtimes += 1 } else if has_ended { overtimes = 0 }
@@ -276,15 +276,15 @@ test "any play keeps the past, counts one vote each, and can be waited out" (mov
   }
 
   // Each night has one deadline, and each silent day four. Today may have two more for its voters.
-  for _ in 0..25 + min(latest.size, 2) { _ = game.try_move(:time_out) }
+  for _ in 0..25 + min(latest.size, 2) { _ = game.try_step(:time_out) }
   expect game.phase is :over(_) and game.nights.size <= 5
 }
 
-// Returns the member who moved, or none if the game refused.
-fn Game.try_move(edit self, move: Move) -> Text? {
+// Returns the member who acted, or none if the game refused.
+fn Game.try_step(edit self, step: Step) -> Text? {
   number = @round()
   {
-    match move {
+    match step {
       :walk(who, ramble) =>
         @plan(names[who], number, :walk(ramble.walk_from(@village, @home(who))), now)
       :vote(voter, accused) => @vote(names[voter], number, :against(accused), now)
@@ -295,7 +295,7 @@ fn Game.try_move(edit self, move: Move) -> Text? {
     return none
   }
 
-  match move {
+  match step {
     :walk(who, _) | :vote(who, _) | :abstain(who) => names[who]
     :time_out => ""
   }

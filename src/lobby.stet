@@ -5,11 +5,11 @@ import time
 import server/http { Created, Reply, Request, Response, SignedIn }
 import server/saved_state { Tx }
 import server/verbs { Verbs }
-import ./blanks
 import ./game { Game, Title }
 import ./games
 import ./options { Options }
 import ./paging { Wanted }
+import ./prose
 import ./retries
 import ./roles { Deck }
 import ./state { State, database }
@@ -35,7 +35,7 @@ data NewGame is Json {
 
 // Fails if this isn't fit to host.
 fn NewGame.checked_village(self) -> Village {
-  blanks.check("title", @title)
+  prose.check_not_blank("title", @title)
   Village.draw(@drawing, @legend)
 }
 

@@ -16,14 +16,14 @@ pub fn is_disguised(name: Str) -> Bool {
 const ascii_doubles: List<Char> = ['\u{212a}', '\u{37e}', '\u{1fef}']
 
 // The null notehead and the two blank hieroglyphs, which the library takes for visible.
-const blanks: List<Char> = ['\u{1d159}', '\u{13441}', '\u{13442}']
+const blank_characters: List<Char> = ['\u{1d159}', '\u{13441}', '\u{13442}']
 
 // `is_visible_name` lets a joiner through in some scripts, and refuses a space at either end, which
 // a place's name may have.
 fn has_invisible_character(name: Str) -> Bool {
   not account.is_visible_name(name.trim_chars(" "))
     or name.chars.any(it => unicode.is_default_ignorable(it) or it.is_unsafe_to_print())
-    or name.chars.any(it => blanks.has(it))
+    or name.chars.any(it => blank_characters.has(it))
 }
 
 fn mixes_alphabets(name: Str) -> Bool {

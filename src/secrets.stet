@@ -57,7 +57,7 @@ pub fn a_notebook_keeps_secrets(
 }
 
 // All else that a route asks of a game that's been dealt. Add a case for each new one.
-pub type Move =
+pub type Action =
   | plan(number: Int, plan: Plan)
   | vote(number: Int, choice: Ballot)
   | speak(number: Int)
@@ -67,9 +67,9 @@ pub type Move =
   | unseat(named: Named)
   | act_as_host
 
-fn refusal_of(take game: Game, member: Str, move: Move, now: Moment) -> Refusal? {
+fn refusal_of(take game: Game, member: Str, action: Action, now: Moment) -> Refusal? {
   {
-    match move {
+    match action {
       :plan(number, plan) => game.plan(member, number, plan, now)
       :vote(number, choice) => game.vote(member, number, choice, now)
       :speak(number) => _ = game.speaker(member, number, now)
@@ -86,13 +86,18 @@ fn refusal_of(take game: Game, member: Str, move: Move, now: Moment) -> Refusal?
   none
 }
 
-pub fn a_refusal_keeps_secrets(one: Game, other: Game, member: Str, move: Move, now: Moment) -> Bool
-    fails nothing {
+pub fn a_refusal_keeps_secrets(
+  one: Game,
+  other: Game,
+  member: Str,
+  action: Action,
+  now: Moment,
+) -> Bool fails nothing {
   proved require differ_in_secrets(one, other, member)
   claim result
 
   proof game.secrets_stay_in(one, other, member)
-  refusal_of(one, member, move, now) == refusal_of(other, member, move, now)
+  refusal_of(one, member, action, now) == refusal_of(other, member, action, now)
 }
 
 // An alibi is public, so whether it's accepted mustn't depend even on its own player's secrets.
@@ -101,12 +106,12 @@ pub fn an_alibi_keeps_secrets(
   other: Game,
   onlooker: Str,
   member: Str,
-  move: Move,
+  action: Action,
   now: Moment,
 ) -> Bool fails nothing {
-  proved require differ_in_secrets(one, other, onlooker) and move is :swear(_, _, _)
+  proved require differ_in_secrets(one, other, onlooker) and action is :swear(_, _, _)
   claim result
 
   proof game.secrets_stay_in(one, other, onlooker)
-  refusal_of(one, member, move, now) == refusal_of(other, member, move, now)
+  refusal_of(one, member, action, now) == refusal_of(other, member, action, now)
 }

@@ -3,10 +3,10 @@ import json { Json }
 import time
 import server/http { Created, Reply, Request, Response, SignedIn }
 import server/verbs { Verbs }
-import ./blanks
 import ./days
 import ./games
 import ./paging { Wanted }
+import ./prose
 import ./retries
 import ./state { Story, StoryText }
 
@@ -24,7 +24,7 @@ fn view(story: Story) -> StoryView {
 }
 
 fn tell(caller: SignedIn<Text>, request: Request, id: Str, number: Int, new: NewStory) -> Response {
-  blanks.check("text", new.text) catch refusal {
+  prose.check_not_blank("text", new.text) catch refusal {
     return retries.refuse_unless_repeat(request, caller, refusal)
   }
 
