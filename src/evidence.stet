@@ -89,7 +89,6 @@ fn sound_of(night: Night, witness: Size, other: Size, minute: Minute) -> Clue? {
 
 // Prints last all night, but only show by the light of the witness's own lantern.
 fn prints_of(night: Night, witness: Size, other: Size, minute: Minute) -> List<Clue> {
-  claim every clue in result { is_true(night, witness, other, minute, clue) }
   claim every clue: Clue {
     result.has(clue)
       == (clue is :found_prints(_, _) and is_true(night, witness, other, minute, clue))
